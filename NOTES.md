@@ -1,0 +1,18 @@
+# Notes
+
+## Open questions
+SPEC.md is a brief, so these were decided here. The owner may want them otherwise.
+- **Who wins a conflict?** The stronger pusher does, and a tie jams both. A push that loses still stops its weaker rivals, so no outcome depends on a chain of other outcomes.
+- **Does a sticky block hold on to an anchor?** Yes, so an anchor pins whatever is glued to it.
+- **Do pushers pull, or have an arm?** No. An arm would be a block that's created and lost.
+- **Do pushers that work together add their strength?** No. Each has to be able to move its whole load.
+- **What is one contraption, in a world of many?** Blocks that are near each other. It's judged as if it were alone.
+
+## Rules that must always hold
+1. A tick never creates a block, loses one or changes its kind.
+2. Two blocks are never in the same cell.
+3. An anchor never moves.
+4. A push moves everything that's attached to its load or in the way of it, or it moves nothing. It never moves more than the pusher's limit.
+5. What happens to each push doesn't depend on the order in which the blocks were added.
+6. The report tells the truth: its movements are exactly what changed, and each jam has its reason.
+7. A machine that's said to rest, cycle or crawl really does, if it's left alone.
