@@ -1,0 +1,82 @@
+// The world is cut into bricks of 4 by 4 by 4 cells, so that any set of a brick's cells is one u64.
+import ./space { Direction, Position }
+
+pub const side = 4
+
+// The cell at (x, y, z) from a brick's corner is number 16x + 4y + z, which makes a mask's lowest
+// bit its least position.
+pub type Cell = Int where 0 <= it < 64
+pub type Mask = u64
+
+// For each direction, the cells on that side of a brick.
+const faces: [Mask; 6] = [
+  0xffff_0000_0000_0000,
+  0x0000_0000_0000_ffff,
+  0xf000_f000_f000_f000,
+  0x000f_000f_000f_000f,
+  0x8888_8888_8888_8888,
+  0x1111_1111_1111_1111,
+]
+
+// For each direction, what a step adds to a cell's number, modulo 64. Rotating by these, instead of
+// shifting left or right, needs no branch.
+const steps_within: [u8; 6] = [16, 48, 4, 60, 1, 63]
+const steps_across: [u8; 6] = [16, 48, 52, 12, 61, 3]
+
+pub inline fn only(cell: Cell) -> Mask { u64(1) << cell }
+
+pub inline fn has(mask: Mask, cell: Cell) -> Bool { (mask >> cell) & 1 == 1 }
+
+// Moves each cell one step, and returns those that are still in the same brick.
+pub inline fn step_within(mask: Mask, direction: Direction) -> Mask {
+  claim every cell in 0..64 {
+    has(result, cell) == has_at(
+      mask,
+      cell / 16 - direction.dx,
+      cell / 4 % 4 - direction.dy,
+      cell % 4 - direction.dz,
+    )
+  }
+
+  (mask & ~faces[Int(direction)]).rotate_left(steps_within[Int(direction)])
+}
+
+// Moves each cell one step, and returns those that enter the next brick, as a mask of that brick.
+pub inline fn step_across(mask: Mask, direction: Direction) -> Mask {
+  claim every cell in 0..64 {
+    has(result, cell) == has_at(
+      mask,
+      cell / 16 + 3 * direction.dx,
+      cell / 4 % 4 + 3 * direction.dy,
+      cell % 4 + 3 * direction.dz,
+    )
+  }
+
+  (mask & faces[Int(direction)]).rotate_left(steps_across[Int(direction)])
+}
+
+pub inline fn each_cell(mask: Mask, visit: fn(Cell)) {
+  var remaining = mask
+  while remaining != 0 {
+    decreases remaining
+
+    visit(remaining.trailing_zeros())
+    remaining &= remaining - 1  // This clears the lowest bit that's set.
+  }
+}
+
+// Returns the least position in the brick that has the given one.
+pub inline fn corner_of(at: Position) -> Position { Position(at.x & ~3, at.y & ~3, at.z & ~3) }
+
+pub inline fn cell_of(at: Position) -> Cell { 16 * (at.x & 3) + 4 * (at.y & 3) + (at.z & 3) }
+
+pub inline fn position_of(corner: Position, cell: Cell) -> Position {
+  Position(corner.x + (cell >> 4), corner.y + ((cell >> 2) & 3), corner.z + (cell & 3))
+}
+
+// No two positions share a bit.
+pub proof fn position_is_kept(at: Position) { claim position_of(corner_of(at), cell_of(at)) == at }
+
+spec fn has_at(mask: Mask, x: Int, y: Int, z: Int) -> Bool {
+  0 <= x < 4 and 0 <= y < 4 and 0 <= z < 4 and (mask >> (16 * x + 4 * y + z)) & 1 == 1
+}
