@@ -1,7 +1,7 @@
 // The world is cut into bricks of 4 by 4 by 4 cells, so that any set of a brick's cells is one u64.
 import ./space { Direction, Position }
 
-pub const side = 4
+pub const brick_width = 4
 
 // The cell at (x, y, z) from a brick's corner is number 16x + 4y + z, which makes a mask's lowest
 // bit its least position.

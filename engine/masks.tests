@@ -7,7 +7,7 @@ fn positions(corner: Position, mask: Mask) -> List<Position> {
 test "a step takes each cell to the next position, in this brick or the next" {
   direction = each(Direction.all)
   corner = Position(-4, 0, 8)
-  next_corner = corner.step(direction, side) else panic("far from the edge")
+  next_corner = corner.step(direction, brick_width) else panic("far from the edge")
   for cell in 0..64 {
     arrived = positions(corner, step_within(only(cell), direction))
       + positions(next_corner, step_across(only(cell), direction))

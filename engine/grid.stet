@@ -1,0 +1,104 @@
+// Stores a sparse world, as bricks that are linked to their neighbors.
+import ./blocks { Block, Placed, Pusher }
+import ./masks { Cell, brick_width, cell_of, corner_of, each_cell, has, only, position_of }
+import ./matter { Matter }
+import ./space { Direction, Position }
+
+pub type BrickId = u32
+
+// The first brick stands for all the space that has no brick. It's always empty, so code can read
+// through any link without testing it.
+pub const void: BrickId = 0
+
+pub data Brick { matter: Matter = Matter {}, neighbors: [BrickId; 6] = [void; 6], corner: Position }
+
+pub inline fn Brick.neighbor(self, side: Direction) -> BrickId { @neighbors[Int(side)] }
+
+// A pusher and where it is. These are kept in one list, so that a tick can run all the timers
+// without touching the bricks.
+pub data Mounted { pusher: Pusher, brick: BrickId, cell: Cell }
+
+pub data Grid {
+  bricks: List<Brick> = [Brick { corner: Position(0, 0, 0) }],
+  by_corner: Map<Position, BrickId> = Map(),
+  pushers: List<Mounted> = [],
+  // For each cell that has a pusher, its index in `pushers`. The other entries mean nothing.
+  pusher_indexes: List<[u32; 64]> = [[0; 64]],
+  block_count: Size = 0,
+}
+
+pub data Occupied { at: Position }
+
+Occupied is Shown {
+  fn text(self) -> Text { "there's already a block at ({@at.x}, {@at.y}, {@at.z})" }
+}
+
+pub fn Grid.get(self, at: Position) -> Block? { @block_in(@find_brick(corner_of(at)), cell_of(at)) }
+
+pub fn Grid.place(edit self, at: Position, block: Block) fails Occupied {
+  brick = @by_corner.get(corner_of(at)) else { @add_brick(corner_of(at)) }
+  cell = cell_of(at)
+  if has(@bricks[brick].matter.solid, cell) { fail Occupied { at } }
+
+  @bricks[brick].matter.put(cell, block)
+  @block_count += 1
+  if block is :pusher(pusher) {
+    @pusher_indexes[brick][cell] = u32(@pushers.size)
+    @pushers.push(Mounted { pusher, brick, cell })
+  }
+}
+
+pub fn Grid.remove(edit self, at: Position) -> Block? {
+  brick = @find_brick(corner_of(at))
+  cell = cell_of(at)
+  block = try @block_in(brick, cell)
+
+  @bricks[brick].matter.clear(only(cell))
+  @block_count -= 1
+  if block is :pusher(_) {
+    index = @pusher_indexes[brick][cell]
+    _ = @pushers.swap_remove(index)
+    if @pushers.get(index) is some(moved) { @pusher_indexes[moved.brick][moved.cell] = index }
+  }
+
+  block
+}
+
+pub fn Grid.each_block(self, visit: fn(Placed)) {
+  for id, brick in @bricks {
+    each_cell(brick.matter.solid, cell => visit(@placed_in(u32(id), cell)))
+  }
+}
+
+pub fn Grid.placed_in(self, brick: BrickId, cell: Cell) -> Placed {
+  block = @block_in(brick, cell) else panic("the caller found this cell in a solid mask")
+  Placed { at: position_of(@bricks[brick].corner, cell), block }
+}
+
+fn Grid.block_in(self, brick: BrickId, cell: Cell) -> Block? {
+  matter = @bricks[brick].matter
+  if not has(matter.solid, cell) { return none }
+  if has(matter.sticky, cell) { return :sticky }
+  if has(matter.anchors(), cell) { return :anchor }
+  if has(matter.pushers(), cell) {
+    return :pusher(@pushers[@pusher_indexes[brick][cell]].pusher)
+  }
+
+  :slippery
+}
+
+pub fn Grid.find_brick(self, corner: Position) -> BrickId { @by_corner.get(corner) else void }
+
+fn Grid.add_brick(edit self, corner: Position) -> BrickId {
+  id = u32(@bricks.size)
+  @bricks.push(Brick { corner })
+  @pusher_indexes.push([0; 64])
+  @by_corner[corner] = id
+  for side in Direction.all {
+    neighbor = @find_brick(corner.step(side, brick_width) else continue)
+    @bricks[id].neighbors[Int(side)] = neighbor
+    if neighbor != void { @bricks[neighbor].neighbors[Int(side.opposite())] = id }
+  }
+
+  id
+}

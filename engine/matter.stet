@@ -1,0 +1,43 @@
+// The blocks of one brick, as eight masks.
+import ./blocks { Block }
+import ./masks { Cell, Mask, has, only }
+import ./space { Direction }
+
+// `grips` has, for each direction, the blocks whose face on that side can be glued. Sticky blocks
+// and anchors have six such faces, a pusher has five and a slippery block has none. That's enough
+// to tell the kinds apart, and keeps this to 64 bytes.
+pub data Matter { solid: Mask = 0, sticky: Mask = 0, grips: [Mask; 6] = [0; 6] }
+
+pub inline fn Matter.gripping(self, side: Direction) -> Mask { @grips[Int(side)] }
+
+pub inline fn Matter.anchors(self) -> Mask { @gripping_all_round() & ~@sticky }
+
+pub inline fn Matter.pushers(self) -> Mask { (@grips[0] | @grips[1]) & ~@gripping_all_round() }
+
+inline fn Matter.gripping_all_round(self) -> Mask {
+  @grips[0] & @grips[1] & @grips[2] & @grips[3] & @grips[4] & @grips[5]
+}
+
+pub fn Matter.put(edit self, cell: Cell, block: Block) {
+  require not has(@solid, cell)
+
+  @solid |= only(cell)
+  if block is :sticky { @sticky |= only(cell) }
+  for side in Direction.all {
+    if can_be_glued(block, side) { @grips[Int(side)] |= only(cell) }
+  }
+}
+
+pub inline fn Matter.clear(edit self, cells: Mask) {
+  @solid &= ~cells
+  @sticky &= ~cells
+  for side in 0..6 { @grips[side] &= ~cells }
+}
+
+fn can_be_glued(block: Block, side: Direction) -> Bool {
+  match block {
+    :sticky | :anchor => true
+    :slippery => false
+    :pusher(pusher) => side != pusher.facing
+  }
+}
