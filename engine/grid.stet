@@ -1,6 +1,6 @@
 // Stores a sparse world, as bricks that are linked to their neighbors.
 import ./blocks { Block, Placed, Pusher }
-import ./masks { Cell, brick_width, cell_of, corner_of, each_cell, has, only, position_of }
+import ./masks { Cell, Mask, brick_width, cell_of, corner_of, each_cell, has, only, position_of }
 import ./matter { Matter }
 import ./space { Direction, Position }
 
@@ -10,7 +10,13 @@ pub type BrickId = u32
 // through any link without testing it.
 pub const void: BrickId = 0
 
-pub data Brick { matter: Matter = Matter {}, neighbors: [BrickId; 6] = [void; 6], corner: Position }
+pub data Brick {
+  matter: Matter = Matter {},
+  neighbors: [BrickId; 6] = [void; 6],
+  // The blocks that the load being grown has reached. It's empty at any other time.
+  reached: Mask = 0,
+  corner: Position,
+}
 
 pub inline fn Brick.neighbor(self, side: Direction) -> BrickId { @neighbors[Int(side)] }
 

@@ -74,6 +74,13 @@ pub inline fn position_of(corner: Position, cell: Cell) -> Position {
   Position(corner.x + (cell >> 4), corner.y + ((cell >> 2) & 3), corner.z + (cell & 3))
 }
 
+// Returns the lesser of a position, if there is one, and the least of a brick's given cells.
+pub inline fn least(so_far: Position?, corner: Position, cells: Mask) -> Position? {
+  if cells == 0 { return so_far }
+  first = position_of(corner, cells.trailing_zeros())
+  if so_far is some(earlier) and earlier < first { earlier } else { first }
+}
+
 // No two positions share a bit.
 pub proof fn position_is_kept(at: Position) { claim position_of(corner_of(at), cell_of(at)) == at }
 

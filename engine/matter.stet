@@ -1,6 +1,6 @@
 // The blocks of one brick, as eight masks.
 import ./blocks { Block }
-import ./masks { Cell, Mask, has, only }
+import ./masks { Cell, Mask, has, only, step_across, step_within }
 import ./space { Direction }
 
 // `grips` has, for each direction, the blocks whose face on that side can be glued. Sticky blocks
@@ -40,4 +40,28 @@ fn can_be_glued(block: Block, side: Direction) -> Bool {
     :slippery => false
     :pusher(pusher) => side != pusher.facing
   }
+}
+
+// Returns the blocks whose neighbor on the given side, in this brick, has to go with them when
+// they're pushed.
+pub inline fn Matter.dragging(self, side: Direction, push: Direction) -> Mask {
+  back = side.opposite()
+  in_the_way = if side == push { step_within(@solid, back) } else { 0 }
+  in_the_way
+    | (@sticky & step_within(@gripping(back), back))
+    | (@gripping(side) & step_within(@sticky, back))
+}
+
+// Returns the blocks of the next brick on the given side that have to go with some of this one's.
+pub inline fn Matter.dragged_across(
+  self,
+  cells: Mask,
+  side: Direction,
+  push: Direction,
+  next: Matter,
+) -> Mask {
+  in_the_way = if side == push { step_across(cells, side) & next.solid } else { 0 }
+  in_the_way
+    | (step_across(cells & @sticky, side) & next.gripping(side.opposite()))
+    | (step_across(cells & @gripping(side), side) & next.sticky)
 }

@@ -1,0 +1,93 @@
+// Finds a pusher's load: the block in front of it, and all that's glued to the load or in its way.
+import ./grid { Brick, BrickId, Mounted }
+import ./masks { Mask, least, only, step_across, step_within }
+import ./matter { Matter }
+import ./report { Jam }
+import ./space { Direction, Position }
+
+// Part of a load. A load may have several pieces in one brick, but they never overlap.
+pub data Piece { brick: BrickId, cells: Mask }
+
+pub type Load = nothing | movable(Size) | stuck(Jam)
+
+// If the load is movable, this appends its pieces and returns how many blocks it has.
+//
+// The search stops as soon as the load is too heavy, so a weak pusher on a huge structure is cheap.
+// That's why :overloaded comes before the other jams: whether an anchor had been seen by then would
+// depend on the order of the search.
+pub fn grow_load(edit bricks: [Brick], from: Mounted, edit pieces: List<Piece>) -> Load {
+  push = from.pusher.facing
+  start = pieces.size
+  reach(edit bricks, from.brick, step_within(only(from.cell), push), edit pieces)
+  reach(
+    edit bricks,
+    bricks[from.brick].neighbor(push),
+    step_across(only(from.cell), push),
+    edit pieces,
+  )
+  if pieces.size == start { return :nothing }
+
+  // The pieces double as the queue. Each starts as the cells by which the load entered a brick.
+  var next = start, size: Size = 0, anchor: Position? = none, has_own_pusher = false
+  while next < pieces.size and size <= from.pusher.strength {
+    Piece { brick: id, cells: entry } = pieces[next]
+    matter = bricks[id].matter
+    anchors = matter.anchors()
+    own_pusher = if id == from.brick { only(from.cell) } else { 0 }
+    fixed = anchors | own_pusher
+
+    cells = entry | (flood(matter, entry, fixed, push) & ~bricks[id].reached)
+    bricks[id].reached |= cells
+    pieces[next].cells = cells
+    next += 1
+
+    moving = cells & ~fixed
+    size += moving.count_ones()
+    anchor = least(anchor, bricks[id].corner, cells & anchors)
+    has_own_pusher = has_own_pusher or cells & own_pusher != 0
+    for side in Direction.all {
+      if step_across(moving, side) == 0 { continue }
+      neighbor = bricks[id].neighbor(side)
+      dragged = matter.dragged_across(moving, side, push, bricks[neighbor].matter)
+      reach(edit bricks, neighbor, dragged, edit pieces)
+    }
+  }
+
+  for piece in pieces[start..] { bricks[piece.brick].reached = 0 }
+
+  jam: Jam = if size > from.pusher.strength {
+    :overloaded
+  } else if anchor is some(at) {
+    :anchored(at)
+  } else if has_own_pusher {
+    :pushes_itself
+  } else {
+    return :movable(size)
+  }
+
+  pieces.truncate(start)
+  :stuck(jam)
+}
+
+// Queues the blocks in the given cells, unless the load has them already.
+inline fn reach(edit bricks: [Brick], id: BrickId, cells: Mask, edit pieces: List<Piece>) {
+  edit brick = bricks[id]
+  fresh = cells & brick.matter.solid & ~brick.reached
+  if fresh == 0 { return }
+  brick.reached |= fresh
+  pieces.push(Piece { brick: id, cells: fresh })
+}
+
+// Grows a set as far as it goes inside one brick. It takes in fixed blocks, but not what's beyond.
+inline fn flood(matter: Matter, seeds: Mask, fixed: Mask, push: Direction) -> Mask {
+  var dragging = [Mask(0); 6]
+  for side in Direction.all { dragging[Int(side)] = matter.dragging(side, push) & ~fixed }
+
+  var cells = seeds
+  loop {
+    var grown = cells
+    for side in Direction.all { grown |= step_within(cells & dragging[Int(side)], side) }
+    if grown == cells { return cells }
+    cells = grown
+  }
+}

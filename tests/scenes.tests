@@ -1,0 +1,41 @@
+// Worlds for the tests to run.
+import random
+import ../engine/blocks { Block, Placed, Pusher }
+import ../engine/space { Direction, Position }
+
+// Fills part of a small box with blocks. The seed also picks the box and the mix of kinds, so that
+// some scenes are loose, and others are one tangle that spans many bricks.
+pub fn random_scene(seed: u64) -> List<Placed> {
+  var rng = random.new(seed), scene = List<Placed>()
+  (width, height, depth) = (3 + rng.below(7), 1 + rng.below(7), 1 + rng.below(7))
+  (left, bottom, back) = (-rng.below(8), -rng.below(8), -rng.below(8))
+  percent_full = 20 + rng.below(50)
+  percent_sticky = rng.below(50)
+  percent_anchors = rng.below(3) * 2
+  for i in 0..width * height * depth {
+    if rng.below(100) >= percent_full { continue }
+    at = Position(left + i % width, bottom + i / width % height, back + i / (width * height))
+    block: Block = if rng.below(100) < percent_anchors {
+      :anchor
+    } else if rng.below(100) < percent_sticky {
+      :sticky
+    } else if rng.below(3) == 0 {
+      :slippery
+    } else {
+      :pusher(random_pusher(edit rng))
+    }
+
+    scene.push(Placed { at, block })
+  }
+
+  scene
+}
+
+fn random_pusher(edit rng: random.Rng) -> Pusher {
+  Pusher {
+    facing: Direction.all[rng.below(6)],
+    period: 1 + rng.below(3),
+    delay: rng.below(4),
+    strength: [0, 2, 5, 12, 12, 12, 500, 500][rng.below(8)],
+  }
+}
