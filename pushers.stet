@@ -4,7 +4,9 @@ pub module
 
 import ./engine/blocks
 import ./engine/grid { Grid }
+import ./engine/report
 import ./engine/space
+import ./engine/ticks { Workspace }
 
 pub type Count = blocks.Count
 
@@ -17,11 +19,16 @@ pub type Block = blocks.Block
 pub type Pusher = blocks.Pusher
 pub type Placed = blocks.Placed
 pub type Occupied = grid.Occupied
+pub type Report = report.Report
+pub type Push = report.Push
+pub type Jammed = report.Jammed
+pub type Jam = report.Jam
+pub type Movement = report.Movement
 
 // Any number of contraptions, which may run into each other. Empty space costs nothing.
-pub type World { grid: Grid }
+pub type World { grid: Grid, workspace: Workspace }
 
-pub fn World.new() -> World { World { grid: Grid {} } }
+pub fn World.new() -> World { World { grid: Grid {}, workspace: Workspace {} } }
 
 // Builds a world from a list such as `blocks` returns. It fails if two are in the same cell.
 pub fn World.of(placed: [Placed]) -> World fails Occupied {
@@ -47,3 +54,6 @@ pub fn World.blocks(self) -> List<Placed> {
   found.sort_by(placed => placed.at)
   found
 }
+
+// Fires every pusher that's due, all at once, and moves the loads that can move by one cell.
+pub fn World.tick(edit self) -> Report { ticks.run(edit @grid, edit @workspace) }

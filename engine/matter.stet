@@ -1,4 +1,5 @@
 // The blocks of one brick, as eight masks.
+import arrays
 import ./blocks { Block }
 import ./masks { Cell, Mask, has, only, step_across, step_within }
 import ./space { Direction }
@@ -32,6 +33,19 @@ pub inline fn Matter.clear(edit self, cells: Mask) {
   @solid &= ~cells
   @sticky &= ~cells
   for side in 0..6 { @grips[side] &= ~cells }
+}
+
+// Applies one operation to all eight masks.
+pub inline fn Matter.map(self, change: fn(Mask) -> Mask) -> Matter {
+  Matter { solid: change(@solid), sticky: change(@sticky), grips: arrays.map(@grips, change) }
+}
+
+pub inline fn Matter.add(edit self, incoming: Matter) {
+  require @solid & incoming.solid == 0
+
+  @solid |= incoming.solid
+  @sticky |= incoming.sticky
+  for side in 0..6 { @grips[side] |= incoming.grips[side] }
 }
 
 fn can_be_glued(block: Block, side: Direction) -> Bool {

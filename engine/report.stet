@@ -1,5 +1,24 @@
 // What a tick tells its caller.
-import ./space { Position }
+import ./masks { Mask, each_cell, position_of }
+import ./space { Direction, Position }
+
+// Positions are those from before the tick, and the lists are in no particular order. A pusher that
+// fired at an empty cell isn't listed.
+pub data Report {
+  pushes: List<Push> = [],
+  jams: List<Jammed> = [],
+  // Each block that moved is in exactly one of these, even if several pushers moved it together.
+  movements: List<Movement> = [],
+}
+
+// A pusher that moved its load, which had this many blocks.
+pub data Push { pusher: Position, direction: Direction, load: Size }
+
+pub data Jammed { pusher: Position, reason: Jam }
+
+// Some blocks that each moved by one cell. They're all within the 4 by 4 by 4 cube that starts at
+// the corner, where the block at (x, y, z) from the corner is bit 16x + 4y + z of `cells`.
+pub data Movement { corner: Position, cells: Mask, direction: Direction }
 
 // Why a push moved nothing. If several reasons apply, the first of these is given, and if several
 // cells would do, the least is.
@@ -10,3 +29,18 @@ pub type Jam =
   | anchored(Position)
   // The load is glued to its own pusher, or would run into it.
   | pushes_itself
+  // The load would leave the range of a Coordinate.
+  | edge_of_world
+  // A push in another direction needs this cell too.
+  | deadlocked(Position)
+
+// Calls visit for each block that moved, with where it was and where it is now. One block often
+// takes another's place, so to update a copy of the world, lift them all before you put any down.
+pub fn Report.each_move(self, visit: fn(Position, Position)) {
+  for movement in @movements {
+    each_cell(movement.cells, cell => {
+      from = position_of(movement.corner, cell)
+      visit(from, from.step(movement.direction) else panic("a push at the edge is jammed"))
+    })
+  }
+}

@@ -1,6 +1,6 @@
 // The rules, a block at a time, with no masks. It shares only plain types with the package.
 import ../engine/blocks { Block, Placed, Pusher }
-import ../engine/report { Jam }
+import ../engine/report { Jam, Jammed, Push }
 import ../engine/space { Direction, Position }
 
 pub type Cells = Map<Position, Block>
@@ -50,4 +50,64 @@ pub fn plain_load(cells: Cells, at: Position, pusher: Pusher) -> (Set<Position>,
 
   if obstacles.has(at) { return (load, :pushes_itself) }
   (load, none)
+}
+
+// What a tick did, with each list in order of position.
+pub data Outcome { pushes: List<Push>, jams: List<Jammed>, moves: List<(Position, Position)> }
+
+data Candidate { at: Position, pusher: Pusher, from: Set<Position>, to: Set<Position> }
+
+// Returns the cells over which two pushes clash: a block that they'd tear two ways, or a cell that
+// they'd both fill.
+fn clashes(a: Candidate, b: Candidate) -> List<Position> {
+  if a.pusher.facing == b.pusher.facing { return [] }
+  a.from.keys().filter(at => b.from.has(at)) + a.to.keys().filter(at => b.to.has(at))
+}
+
+fn lost_conflict(own: Candidate, candidates: [Candidate]) -> Jam? {
+  :deadlocked(try candidates.flat_map(other => clashes(own, other)).min())
+}
+
+pub fn plain_tick(edit cells: Cells) -> Outcome {
+  var candidates = List<Candidate>(), pushes = List<Push>(), jams = List<Jammed>()
+  for at, block in cells {
+    :pusher(pusher) = block else continue
+    if pusher.delay > 0 { continue }
+    (from, jam) = plain_load(cells, at, pusher)
+    to = Set.of(from.keys().filter_map(each => next_to(each, pusher.facing)))
+    if jam is some(reason) {
+      jams.push(Jammed { pusher: at, reason })
+    } else if to.size < from.size {
+      jams.push(Jammed { pusher: at, reason: :edge_of_world })
+    } else if from.size > 0 {
+      candidates.push(Candidate { at, pusher, from, to })
+    }
+  }
+
+  var moves = Map<Position, Position>()
+  for own in candidates {
+    if lost_conflict(own, candidates) is some(reason) {
+      jams.push(Jammed { pusher: own.at, reason })
+    } else {
+      pushes.push(Push { pusher: own.at, direction: own.pusher.facing, load: own.from.size })
+      for at in own.from {
+        moves[at] = next_to(at, own.pusher.facing) else panic("it has room")
+      }
+    }
+  }
+
+  cells = Map.of_pairs(cells.map((at, block) => (moves.get(at) else at, a_tick_later(block))))
+  Outcome {
+    pushes: pushes.sorted_by(each => each.pusher),
+    jams: jams.sorted_by(each => each.pusher),
+    moves: moves.map((from, to) => (from, to)).sorted(),
+  }
+}
+
+pub fn a_tick_later(block: Block) -> Block {
+  :pusher(pusher) = block else return block
+  :pusher(Pusher {
+    ..pusher,
+    delay: if pusher.delay == 0 { pusher.period - 1 } else { pusher.delay - 1 },
+  })
 }
