@@ -3,6 +3,7 @@
 // A push needs the cells that its load leaves and those that it enters. Two pushes conflict if they
 // need the same cell and go in different directions. Pushes in one direction never conflict, since
 // whatever is in a load's way is part of it.
+import ./blocks { Count }
 import ./grid { Brick, BrickId }
 import ./loads { Piece }
 import ./masks { Mask, least, step_across, step_within }
@@ -14,21 +15,50 @@ import ./space { Direction, Position }
 pub data Attempt {
   pusher: Position,
   direction: Direction,
+  strength: Count,
   load: Size,
   start: Size,
   end: Size,
   jam: Jam? = none,
 }
 
-// Sets the jam of each attempt that has to give way. All the claims are made before any is judged,
-// so the order of the attempts can't matter.
+// Sets the jam of each attempt that meets a rival at least as strong as itself. All the claims of
+// one strength are made before any is judged, so the order of the attempts can't matter.
 pub fn settle(edit bricks: [Brick], pieces: [Piece], edit attempts: [Attempt]) {
+  // Most pushes have no rival, and this pass spares them the sort.
+  var rivals = List<Size>()
   for attempt in attempts { stake(edit bricks, pieces, attempt) }
-  for edit attempt in attempts {
-    if contested_cell(bricks, pieces, attempt) is some(at) { attempt.jam = :deadlocked(at) }
+  for index, attempt in attempts {
+    if contested_cell(bricks, pieces, attempt) is not none { rivals.push(index) }
   }
 
   for attempt in attempts { withdraw(edit bricks, pieces, attempt) }
+
+  rivals.sort_by_int(index => -attempts[index].strength)
+  var next = 0
+  while next < rivals.size {
+    strength = attempts[rivals[next]].strength
+    count = rivals[next..].partition_point(index => attempts[index].strength == strength)
+    judge_equals(edit bricks, pieces, edit attempts, rivals[next..next + count])
+    next += count
+  }
+
+  for index in rivals { withdraw(edit bricks, pieces, attempts[index]) }
+}
+
+// Judges the attempts of one strength, when just the stronger ones have made their claims.
+fn judge_equals(edit bricks: [Brick], pieces: [Piece], edit attempts: [Attempt], equals: [Size]) {
+  for index in equals {
+    at = contested_cell(bricks, pieces, attempts[index]) else continue
+    attempts[index].jam = :overpowered(at)
+  }
+
+  for index in equals { stake(edit bricks, pieces, attempts[index]) }
+  for index in equals {
+    if attempts[index].jam is not none { continue }
+    at = contested_cell(bricks, pieces, attempts[index]) else continue
+    attempts[index].jam = :deadlocked(at)
+  }
 }
 
 fn stake(edit bricks: [Brick], pieces: [Piece], attempt: Attempt) {

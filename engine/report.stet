@@ -31,7 +31,9 @@ pub type Jam =
   | pushes_itself
   // The load would leave the range of a Coordinate.
   | edge_of_world
-  // A push in another direction needs this cell too.
+  // A stronger push in another direction needs this cell too.
+  | overpowered(Position)
+  // An equally strong push in another direction needs this cell too.
   | deadlocked(Position)
 
 // Calls visit for each block that moved, with where it was and where it is now. One block often

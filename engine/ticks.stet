@@ -1,6 +1,7 @@
 // One tick: fire the pushers, settle their conflicts, and move the loads that won.
 //
 // No block moves until every push has been judged, so each is judged on the world as it was.
+import ./blocks { Pusher }
 import ./conflicts { Attempt, settle }
 import ./grid { BrickId, Grid, Mounted }
 import ./loads { Piece, grow_load }
@@ -36,7 +37,7 @@ pub fn run(edit grid: Grid, edit work: Workspace) -> Report {
   settle(edit grid.bricks, work.pieces, edit work.attempts)
 
   for attempt in work.attempts {
-    Attempt { pusher, direction, load, start, end, jam } = attempt
+    Attempt { pusher, direction, load, start, end, jam, .. } = attempt
     if jam is some(reason) {
       report.jams.push(Jammed { pusher, reason })
     } else {
@@ -60,7 +61,7 @@ pub fn run(edit grid: Grid, edit work: Workspace) -> Report {
 // Adds an attempt if the pusher's load could move, or a jam if it couldn't.
 fn fire(edit grid: Grid, index: Size, edit work: Workspace, edit report: Report) {
   mounted = grid.pushers[index]
-  direction = mounted.pusher.facing
+  Pusher { facing: direction, strength, .. } = mounted.pusher
   pusher = position_of(grid.bricks[mounted.brick].corner, mounted.cell)
   start = work.pieces.size
   match grow_load(edit grid.bricks, mounted, edit work.pieces) {
@@ -68,7 +69,14 @@ fn fire(edit grid: Grid, index: Size, edit work: Workspace, edit report: Report)
     :stuck(reason) => report.jams.push(Jammed { pusher, reason })
     :movable(load) => {
       if make_room(edit grid, work.pieces[start..], direction) {
-        work.attempts.push(Attempt { pusher, direction, load, start, end: work.pieces.size })
+        work.attempts.push(Attempt {
+          pusher,
+          direction,
+          strength,
+          load,
+          start,
+          end: work.pieces.size,
+        })
       } else {
         report.jams.push(Jammed { pusher, reason: :edge_of_world })
       }

@@ -65,7 +65,10 @@ fn clashes(a: Candidate, b: Candidate) -> List<Position> {
 }
 
 fn lost_conflict(own: Candidate, candidates: [Candidate]) -> Jam? {
-  :deadlocked(try candidates.flat_map(other => clashes(own, other)).min())
+  stronger = candidates.filter(other => other.pusher.strength > own.pusher.strength)
+  if stronger.flat_map(other => clashes(own, other)).min() is some(at) { return :overpowered(at) }
+  equals = candidates.filter(other => other.pusher.strength == own.pusher.strength)
+  :deadlocked(try equals.flat_map(other => clashes(own, other)).min())
 }
 
 pub fn plain_tick(edit cells: Cells) -> Outcome {

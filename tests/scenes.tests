@@ -39,3 +39,33 @@ fn random_pusher(edit rng: random.Rng) -> Pusher {
     strength: [0, 2, 5, 12, 12, 12, 500, 500][rng.below(8)],
   }
 }
+
+// Reads a view from above, in which x grows to the right and z down the page. # is sticky, o is
+// slippery, A is an anchor, and > < ^ v are pushers that fire on every tick. The legend adds
+// others.
+pub fn drawn(rows: [Str], legend: [(u8, Pusher)] = []) -> List<Placed> {
+  var scene = List<Placed>()
+  for z, row in rows {
+    for x, symbol in row.bytes {
+      block: Block = match symbol {
+        '.' => continue
+        '#' => :sticky
+        'o' => :slippery
+        'A' => :anchor
+        '>' => :pusher(Pusher { facing: :east })
+        '<' => :pusher(Pusher { facing: :west })
+        '^' => :pusher(Pusher { facing: :north })
+        'v' => :pusher(Pusher { facing: :south })
+        else => :pusher(legend.first_where(each => each.0 == symbol)?.1 else panic("no legend"))
+      }
+
+      scene.push(Placed { at: Position(x, 0, z), block })
+    }
+  }
+
+  scene
+}
+
+pub fn shifted(scene: [Placed], x: Int, y: Int, z: Int) -> List<Placed> {
+  scene.map(each => Placed { ..each, at: Position(each.at.x + x, each.at.y + y, each.at.z + z) })
+}
