@@ -10,8 +10,8 @@ pub fn random_scene(seed: u64) -> List<Placed> {
   (width, height, depth) = (3 + rng.below(7), 1 + rng.below(7), 1 + rng.below(7))
   (left, bottom, back) = (-rng.below(8), -rng.below(8), -rng.below(8))
   percent_full = 20 + rng.below(50)
-  percent_sticky = rng.below(50)
-  percent_anchors = rng.below(3) * 2
+  percent_sticky = rng.below(80)
+  percent_anchors = [0, 0, 0, 3][rng.below(4)]
   for i in 0..width * height * depth {
     if rng.below(100) >= percent_full { continue }
     at = Position(left + i % width, bottom + i / width % height, back + i / (width * height))
@@ -22,21 +22,39 @@ pub fn random_scene(seed: u64) -> List<Placed> {
     } else if rng.below(3) == 0 {
       :slippery
     } else {
-      :pusher(random_pusher(edit rng))
+      :pusher(random_pusher(edit rng, Direction.all[rng.below(6)]))
     }
 
     scene.push(Placed { at, block })
   }
 
+  // A pusher inside a tangle is usually glued to its own load, so some push from outside the box.
+  inside = copy scene
+  for target in inside {
+    if rng.below(inside.size) >= 10 { continue }
+    facing = Direction.all[rng.below(6)]
+    at = match facing {
+      :east => Position { ..target.at, x: left - 1 }
+      :west => Position { ..target.at, x: left + width }
+      :up => Position { ..target.at, y: bottom - 1 }
+      :down => Position { ..target.at, y: bottom + height }
+      :south => Position { ..target.at, z: back - 1 }
+      :north => Position { ..target.at, z: back + depth }
+    }
+
+    if scene.any(each => each.at == at) { continue }
+    scene.push(Placed { at, block: :pusher(random_pusher(edit rng, facing)) })
+  }
+
   scene
 }
 
-fn random_pusher(edit rng: random.Rng) -> Pusher {
+fn random_pusher(edit rng: random.Rng, facing: Direction) -> Pusher {
   Pusher {
-    facing: Direction.all[rng.below(6)],
+    facing,
     period: 1 + rng.below(3),
     delay: rng.below(4),
-    strength: [0, 2, 5, 12, 12, 12, 500, 500][rng.below(8)],
+    strength: [0, 2, 5, 12, 12, 500, 500, 501][rng.below(8)],
   }
 }
 

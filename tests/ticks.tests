@@ -1,10 +1,11 @@
-import pushers { Placed, World }
+import pushers { Coordinate, Placed, Position, World }
+import random
 import ./model { Outcome, cells_of, plain_tick }
-import ./scenes { random_scene }
+import ./scenes { random_scene, shifted }
 
 pub fn sorted_tick(edit world: World) -> Outcome {
   report = world.tick()
-  var moves = List<(pushers.Position, pushers.Position)>()
+  var moves = List<(Position, Position)>()
   report.each_move((from, to) => moves.push((from, to)))
   Outcome {
     pushes: report.pushes.sorted_by(each => each.pusher),
@@ -23,4 +24,40 @@ fn expect_same_as_model(scene: [Placed], ticks: Int) {
 
 test "each tick does what the plain model does" (seed: u64) {
   expect_same_as_model(random_scene(seed), 8)
+}
+
+// Returns what to add to some coordinates so that they touch an edge of the world.
+fn to_edge(coordinates: [Coordinate], is_high: Bool) -> Int {
+  if is_high {
+    (1 << 31) - 1 - (coordinates.max() else 0)
+  } else {
+    -(1 << 31) - (coordinates.min() else 0)
+  }
+}
+
+test "it does in each corner of the world too" (seed: u64, is_high: [Bool; 3]) {
+  scene = random_scene(seed)
+  x = to_edge(scene.map(each => each.at.x), is_high[0])
+  y = to_edge(scene.map(each => each.at.y), is_high[1])
+  z = to_edge(scene.map(each => each.at.z), is_high[2])
+  expect_same_as_model(shifted(scene, x, y, z), 4)
+}
+
+test "it does when blocks are placed and removed between ticks" (seed: u64, other_seed: u64) {
+  var world = World.of(random_scene(seed)), cells = cells_of(random_scene(seed))
+  var edits = random_scene(other_seed), rng = random.new(seed)
+  rng.shuffle(edit edits)
+  for batch in edits.chunks(edits.size / 8 + 1) {
+    for each in batch {
+      if cells.has(each.at) {
+        expect world.remove(each.at) == cells.swap_remove(each.at)
+      } else {
+        world.place(each.at, each.block)
+        cells[each.at] = each.block
+      }
+    }
+
+    expect sorted_tick(edit world) == plain_tick(edit cells)
+    expect cells_of(world.blocks()) == cells
+  }
 }
