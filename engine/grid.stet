@@ -10,6 +10,9 @@ pub type BrickId = u32
 // through any link without testing it.
 pub const void: BrickId = 0
 
+// With this many bricks swept for each that's added, about one in this many is left empty.
+const sweeps_per_new_brick = 4
+
 pub data Brick {
   matter: Matter = Matter {},
   neighbors: [BrickId; 6] = [void; 6],
@@ -18,6 +21,8 @@ pub data Brick {
   // For each direction, the cells that pushes in that direction need. It's empty between ticks.
   claims: [Mask; 6] = [0; 6],
   corner: Position,
+  // A spare brick is empty, and nothing links to it.
+  is_spare: Bool = false,
 }
 
 pub inline fn Brick.neighbor(self, side: Direction) -> BrickId { @neighbors[Int(side)] }
@@ -33,6 +38,10 @@ pub data Grid {
   // For each cell that has a pusher, its index in `pushers`. The other entries mean nothing.
   pusher_indexes: List<[u32; 64]> = [[0; 64]],
   block_count: Size = 0,
+  spare_bricks: List<BrickId> = [],
+  // Where `sweep` has got to, and how many bricks it has yet to look at.
+  sweep_position: Size = 0,
+  sweep_debt: Size = 0,
 }
 
 pub data Occupied { at: Position }
@@ -54,6 +63,8 @@ pub fn Grid.place(edit self, at: Position, block: Block) fails Occupied {
     @pusher_indexes[brick][cell] = u32(@pushers.size)
     @pushers.push(Mounted { pusher, brick, cell })
   }
+
+  @sweep()
 }
 
 pub fn Grid.remove(edit self, at: Position) -> Block? {
@@ -107,9 +118,14 @@ pub inline fn Grid.extend(edit self, brick: BrickId, side: Direction) -> Bool {
 }
 
 fn Grid.add_brick(edit self, corner: Position) -> BrickId {
-  id = u32(@bricks.size)
-  @bricks.push(Brick { corner })
-  @pusher_indexes.push([0; 64])
+  id = @spare_bricks.pop() else {
+    @bricks.push(Brick { corner })
+    @pusher_indexes.push([0; 64])
+    u32(@bricks.size - 1)
+  }
+
+  @bricks[id] = Brick { corner }
+  @sweep_debt += sweeps_per_new_brick
   @by_corner[corner] = id
   for side in Direction.all {
     neighbor = @find_brick(corner.step(side, brick_width) else continue)
@@ -118,4 +134,27 @@ fn Grid.add_brick(edit self, corner: Position) -> BrickId {
   }
 
   id
+}
+
+// Frees some empty bricks, so that a crawler doesn't leave a trail of them. Freeing each as soon as
+// it emptied would have a machine that shuttles over a boundary rebuild one on every stroke.
+pub fn Grid.sweep(edit self) {
+  for _ in 0..min(@sweep_debt, @bricks.size) {
+    @sweep_position = if @sweep_position + 1 < @bricks.size { @sweep_position + 1 } else { 0 }
+    id = u32(@sweep_position)
+    if id != void and @bricks[id].matter.solid == 0 and not @bricks[id].is_spare { @free_brick(id) }
+  }
+
+  @sweep_debt = 0
+}
+
+fn Grid.free_brick(edit self, id: BrickId) {
+  for side in Direction.all {
+    neighbor = @bricks[id].neighbor(side)
+    @bricks[neighbor].neighbors[Int(side.opposite())] = void
+  }
+
+  _ = @by_corner.swap_remove(@bricks[id].corner)
+  @bricks[id].is_spare = true
+  @spare_bricks.push(id)
 }

@@ -50,6 +50,7 @@ pub fn run(edit grid: Grid, edit work: Workspace) -> Report {
 
   for cargo in work.cargo { put_down(edit grid, cargo) }
   for (index, direction) in work.riders { remount(edit grid, index, direction) }
+  grid.sweep()
 
   work.pieces.clear()
   work.attempts.clear()

@@ -87,3 +87,7 @@ pub fn drawn(rows: [Str], legend: [(u8, Pusher)] = []) -> List<Placed> {
 pub fn shifted(scene: [Placed], x: Int, y: Int, z: Int) -> List<Placed> {
   scene.map(each => Placed { ..each, at: Position(each.at.x + x, each.at.y + y, each.at.z + z) })
 }
+
+// The rear pusher shoves the other up to the frame, and then that one shoves the frame, which
+// carries the rear one along. It goes east by one cell in two ticks.
+pub fn crawler() -> List<Placed> { drawn([">>.#", "#..#", "####"]) }
