@@ -7,7 +7,7 @@ fn World.expect_sound_bricks(self) {
   bricks = @grid.bricks
   expect bricks[void].matter.solid == 0 and bricks[void].neighbors.all(id => id == void)
   expect bricks.size == 1 + @grid.by_corner.size + @grid.spare_bricks.size
-  expect bricks.all(brick => brick.reached == 0 and brick.claims.all(mask => mask == 0))
+  expect bricks.all(brick => brick.reached == 0)
   for corner, id in @grid.by_corner {
     expect bricks[id].corner == corner and not bricks[id].is_spare
     for side in Direction.all {

@@ -18,8 +18,6 @@ pub data Brick {
   neighbors: [BrickId; 6] = [void; 6],
   // The blocks that the load being grown has reached. It's empty at any other time.
   reached: Mask = 0,
-  // For each direction, the cells that pushes in that direction need. It's empty between ticks.
-  claims: [Mask; 6] = [0; 6],
   corner: Position,
   // A spare brick is empty, and nothing links to it.
   is_spare: Bool = false,
@@ -108,13 +106,14 @@ fn Grid.block_in(self, brick: BrickId, cell: Cell) -> Block? {
 
 pub fn Grid.find_brick(self, corner: Position) -> BrickId { @by_corner.get(corner) else void }
 
-// Makes sure that a brick has a neighbor on one side. Returns false at the edge of the world.
-pub inline fn Grid.extend(edit self, brick: BrickId, side: Direction) -> Bool {
-  if @bricks[brick].neighbor(side) == void {
-    _ = @add_brick(@bricks[brick].corner.step(side, brick_width) else return false)
+// Returns a brick's neighbor, which is added if it's missing, or none at the edge of the world.
+pub inline fn Grid.extend(edit self, brick: BrickId, side: Direction) -> BrickId? {
+  neighbor = @bricks[brick].neighbor(side)
+  if neighbor != void {
+    neighbor
+  } else {
+    @add_brick(try @bricks[brick].corner.step(side, brick_width))
   }
-
-  true
 }
 
 fn Grid.add_brick(edit self, corner: Position) -> BrickId {

@@ -1,12 +1,17 @@
 // Finds a pusher's load: the block in front of it, and all that's glued to the load or in its way.
-import ./grid { Brick, BrickId, Mounted }
+import ./grid { Brick, BrickId, Mounted, void }
 import ./masks { Mask, least, only, step_across, step_within }
 import ./matter { Matter }
 import ./report { Jam }
 import ./space { Direction, Position }
 
 // Part of a load. A load may have several pieces in one brick, but they never overlap.
-pub data Piece { brick: BrickId, cells: Mask }
+pub data Piece {
+  brick: BrickId,
+  // The brick that some of these cells would enter, once the tick has made room for them.
+  ahead: BrickId = void,
+  cells: Mask,
+}
 
 pub type Load = nothing | movable(Size) | stuck(Jam)
 
@@ -30,7 +35,7 @@ pub fn grow_load(edit bricks: [Brick], from: Mounted, edit pieces: List<Piece>) 
   // The pieces double as the queue. Each starts as the cells by which the load entered a brick.
   var next = start, size: Size = 0, anchor: Position? = none, has_own_pusher = false
   while next < pieces.size and size <= from.pusher.strength {
-    Piece { brick: id, cells: entry } = pieces[next]
+    Piece { brick: id, cells: entry, .. } = pieces[next]
     matter = bricks[id].matter
     anchors = matter.anchors()
     own_pusher = if id == from.brick { only(from.cell) } else { 0 }

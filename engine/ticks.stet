@@ -2,7 +2,7 @@
 //
 // No block moves until every push has been judged, so each is judged on the world as it was.
 import ./blocks { Pusher }
-import ./conflicts { Attempt, settle }
+import ./conflicts { Attempt, Referee }
 import ./grid { BrickId, Grid, Mounted }
 import ./loads { Piece, grow_load }
 import ./masks { each_cell, only, position_of, step_across, step_within }
@@ -17,6 +17,7 @@ data Cargo { matter: Matter, brick: BrickId, direction: Direction }
 pub data Workspace {
   pieces: List<Piece> = [],
   attempts: List<Attempt> = [],
+  referee: Referee = Referee.new(),
   cargo: List<Cargo> = [],
   // The pushers in the cargo, by their indexes in the grid.
   riders: List<(u32, Direction)> = [],
@@ -34,7 +35,7 @@ pub fn run(edit grid: Grid, edit work: Workspace) -> Report {
     }
   }
 
-  settle(edit grid.bricks, work.pieces, edit work.attempts)
+  work.referee.settle(grid.bricks, work.pieces, edit work.attempts)
 
   for attempt in work.attempts {
     Attempt { pusher, direction, load, start, end, jam, .. } = attempt
@@ -69,7 +70,7 @@ fn fire(edit grid: Grid, index: Size, edit work: Workspace, edit report: Report)
     :nothing => {}
     :stuck(reason) => report.jams.push(Jammed { pusher, reason })
     :movable(load) => {
-      if make_room(edit grid, work.pieces[start..], direction) {
+      if make_room(edit grid, edit work.pieces[start..], direction) {
         work.attempts.push(Attempt {
           pusher,
           direction,
@@ -86,9 +87,10 @@ fn fire(edit grid: Grid, index: Size, edit work: Workspace, edit report: Report)
 }
 
 // Adds the bricks that a load would enter. Returns false if one would be outside the world.
-fn make_room(edit grid: Grid, pieces: [Piece], push: Direction) -> Bool {
-  for piece in pieces {
-    if step_across(piece.cells, push) != 0 and not grid.extend(piece.brick, push) { return false }
+fn make_room(edit grid: Grid, edit pieces: [Piece], push: Direction) -> Bool {
+  for edit piece in pieces {
+    if step_across(piece.cells, push) == 0 { continue }
+    piece.ahead = grid.extend(piece.brick, push) else return false
   }
 
   true
