@@ -3,6 +3,7 @@
 pub module
 
 import ./engine/blocks
+import ./engine/fates
 import ./engine/grid { Grid }
 import ./engine/report
 import ./engine/space
@@ -24,6 +25,9 @@ pub type Push = report.Push
 pub type Jammed = report.Jammed
 pub type Jam = report.Jam
 pub type Movement = report.Movement
+pub type Fate = fates.Fate
+pub type Cycle = fates.Cycle
+pub type Crawl = fates.Crawl
 
 // Any number of contraptions, which may run into each other. Empty space costs nothing.
 pub type World { grid: Grid, workspace: Workspace }
@@ -48,12 +52,13 @@ pub fn World.get(self, at: Position) -> Block? { @grid.get(at) }
 pub fn World.block_count(self) -> Size { @grid.block_count }
 
 // Returns every block, in order of position. This is the world's whole state, timers included.
-pub fn World.blocks(self) -> List<Placed> {
-  var found = List<Placed>()
-  @grid.each_block(placed => found.push(placed))
-  found.sort_by(placed => placed.at)
-  found
-}
+pub fn World.blocks(self) -> List<Placed> { @grid.blocks() }
 
 // Fires every pusher that's due, all at once, and moves the loads that can move by one cell.
 pub fn World.tick(edit self) -> Report { ticks.run(edit @grid, edit @workspace) }
+
+// Says what all of this world's blocks will do if they're left alone, by running a copy for up to
+// max_ticks. That's enough for any machine whose lead-in and period add up to no more.
+pub fn World.fate(self, max_ticks: Count) -> Fate {
+  fates.find_fate(@grid, max_ticks, fates.fingerprint_of)
+}

@@ -81,6 +81,13 @@ pub fn Grid.remove(edit self, at: Position) -> Block? {
   block
 }
 
+pub fn Grid.blocks(self) -> List<Placed> {
+  var found = List<Placed>()
+  @each_block(placed => found.push(placed))
+  found.sort_by(placed => placed.at)
+  found
+}
+
 pub fn Grid.each_block(self, visit: fn(Placed)) {
   for id, brick in @bricks {
     each_cell(brick.matter.solid, cell => visit(@placed_in(u32(id), cell)))

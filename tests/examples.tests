@@ -5,7 +5,7 @@ import ./scenes { drawn, shifted }
 import ./ticks { sorted_tick }
 
 // S and W are strong and weak pushers that face east, and s and w face south.
-const legend: [(u8, Pusher); 4] = [
+const legend: [(Char, Pusher); 4] = [
   ('S', Pusher { facing: :east, strength: 20 }),
   ('W', Pusher { facing: :east, strength: 2 }),
   ('s', Pusher { facing: :south, strength: 20 }),

@@ -61,7 +61,7 @@ fn random_pusher(edit rng: random.Rng, facing: Direction) -> Pusher {
 // Reads a view from above, in which x grows to the right and z down the page. # is sticky, o is
 // slippery, A is an anchor, and > < ^ v are pushers that fire on every tick. The legend adds
 // others.
-pub fn drawn(rows: [Str], legend: [(u8, Pusher)] = []) -> List<Placed> {
+pub fn drawn(rows: [Str], legend: [(Char, Pusher)] = []) -> List<Placed> {
   var scene = List<Placed>()
   for z, row in rows {
     for x, symbol in row.bytes {
@@ -74,7 +74,8 @@ pub fn drawn(rows: [Str], legend: [(u8, Pusher)] = []) -> List<Placed> {
         '<' => :pusher(Pusher { facing: :west })
         '^' => :pusher(Pusher { facing: :north })
         'v' => :pusher(Pusher { facing: :south })
-        else => :pusher(legend.first_where(each => each.0 == symbol)?.1 else panic("no legend"))
+        else =>
+          :pusher(legend.first_where(each => each.0 == Char(symbol))?.1 else panic("no legend"))
       }
 
       scene.push(Placed { at: Position(x, 0, z), block })

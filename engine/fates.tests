@@ -1,0 +1,132 @@
+import ./blocks { Placed }
+import ../tests/model { Cells, cells_of, plain_tick }
+import ../tests/scenes { crawler, drawn, random_scene, shifted }
+
+fn grid_of(scene: [Placed]) -> Grid {
+  var grid = Grid {}
+  for each in scene { grid.place(each.at, each.block) }
+  grid
+}
+
+fn fate_of(scene: [Placed], max_ticks: Count = 100) -> Fate {
+  find_fate(grid_of(scene), max_ticks, fingerprint_of)
+}
+
+test "a machine that travels is a crawler, and two ticks are enough to see it" {
+  expected = Crawl { after: 0, period: 2, dx: 1, dy: 0, dz: 0 }
+  expect fate_of(crawler(), 2) == :crawls(expected)
+  expect fate_of(crawler(), 1) == :unknown
+}
+
+test "a late start and a slow timer show in a crawler's numbers" {
+  legend = [('L', Pusher { facing: :north, period: 5, delay: 9 })]
+  scene = drawn(["###", "..#", "^.#", "L##"], legend)
+  expect fate_of(scene) == :crawls(Crawl { after: 6, period: 5, dx: 0, dy: 0, dz: -1 })
+}
+
+test "a block that's passed back and forth is a cycle" {
+  expect fate_of(drawn([">o.<"])) == :cycles(Cycle { after: 0, period: 2 })
+  expect fate_of(drawn([">o.<", "", ">o"])) == :cycles(Cycle { after: 1, period: 2 })
+}
+
+test "a machine rests once its last move is over" {
+  expect fate_of([], 0) == :rests(0) and fate_of(drawn(["#oA"]), 0) == :rests(0)
+  expect fate_of(drawn([">o.o<"])) == :rests(0)
+  expect fate_of(crawler() + drawn(["", ".......A"])) == :rests(7)
+}
+
+test "jammed pushers are at rest long before their timers line up again" {
+  legend = [
+    ('a', Pusher { facing: :east, period: 997 }),
+    ('b', Pusher { facing: :west, period: 991 }),
+  ]
+  expect fate_of(drawn(["aAb"], legend), 1) == :rests(0)
+}
+
+test "a deadlock isn't rest if the timers will drift apart" {
+  legend = [('a', Pusher { facing: :east, period: 2 }), ('b', Pusher { facing: :west, period: 3 })]
+  expect fate_of(drawn(["ao.ob"], legend)) == :cycles(Cycle { after: 3, period: 6 })
+}
+
+test "a pusher that waits as long as it can isn't at rest" {
+  expect fate_of(drawn(["ao"], [('a', Pusher { facing: :east, delay: Int.max_value() })]))
+    == :unknown
+}
+
+test "a crawler that leaves a block behind never repeats" {
+  expect fate_of(crawler() + shifted(drawn(["o"]), -1, 0, 0)) == :unknown
+}
+
+// Lists the blocks as seen from the first of them, and says where that is.
+fn plain_shape(cells: Cells) -> (List<(Int, Int, Int, Block)>, Position) {
+  order = cells.keys().sorted()
+  origin = order.first() else Position(0, 0, 0)
+  shape =
+    order.filter_map(at => (at.x - origin.x, at.y - origin.y, at.z - origin.z, try cells.get(at)))
+  (shape, origin)
+}
+
+// Keeps every state, and compares each with all those before it.
+fn plain_fate(scene: [Placed], max_ticks: Int) -> Fate {
+  var cells = cells_of(scene), last_move = 0
+  var history = List.filled(1, plain_shape(cells))
+  for now in 1..=max_ticks {
+    if not plain_tick(edit cells).moves.is_empty() { last_move = now }
+    (shape, to) = plain_shape(cells)
+    if history.find_where(each => each.0 == shape) is some(after) {
+      (period, from) = (now - after, history[after].1)
+      if last_move <= after { return :rests(last_move) }
+      if from == to { return :cycles(Cycle { after, period }) }
+      return :crawls(Crawl {
+        after,
+        period,
+        dx: to.x - from.x,
+        dy: to.y - from.y,
+        dz: to.z - from.z,
+      })
+    }
+
+    history.push((shape, to))
+  }
+
+  :unknown
+}
+
+fn expect_plain_fate(scene: [Placed]) {
+  expected = plain_fate(scene, 60)
+  found = fate_of(scene, 60)
+
+  // Rest can be certain before any state repeats, so then the model may need longer.
+  expect found
+    == if expected is :unknown and found is :rests(_) { plain_fate(scene, 600) } else { expected }
+  expect find_fate(grid_of(scene), 60, _ => 0) == found
+}
+
+test "random scenes get the plain search's answer, even if all fingerprints collide" (seed: u64) {
+  expect_plain_fate(random_scene(seed).first_items(40))
+}
+
+type Short = Int where 1 <= it <= 4
+
+test "so do crawlers and shuttles with any timers" (
+  periods: [Short; 2],
+  delays: [Short; 2],
+  crawls: Bool,
+) {
+  legend = [
+    ('a', Pusher { facing: :east, period: periods[0], delay: delays[0] }),
+    (
+      'b',
+      Pusher { facing: if crawls { :east } else { :west }, period: periods[1], delay: delays[1] },
+    ),
+  ]
+
+  scene = if crawls {
+    drawn(["ab.#", "#..#", "####"], legend)
+  } else {
+    drawn(["a#.b", ".#"], legend)
+  }
+
+  expect_plain_fate(scene)
+  expect if crawls { fate_of(scene) is :crawls(_) } else { fate_of(scene) is :cycles(_) }
+}
