@@ -5,6 +5,7 @@ pub module
 import ./engine/blocks
 import ./engine/fates
 import ./engine/grid { Grid }
+import ./engine/groups
 import ./engine/report
 import ./engine/space
 import ./engine/ticks { Workspace }
@@ -61,4 +62,14 @@ pub fn World.tick(edit self) -> Report { ticks.run(edit @grid, edit @workspace) 
 // max_ticks. That's enough for any machine whose lead-in and period add up to no more.
 pub fn World.fate(self, max_ticks: Count) -> Fate {
   fates.find_fate(@grid, max_ticks, fates.fingerprint_of)
+}
+
+// Copies each contraption into a world of its own, at the same position, so that it can be asked
+// its fate. Blocks belong together if at most `gap` cells lie between them along each axis. A push
+// crosses a gap of 1, and a machine whose parts drift further apart between strokes needs more. The
+// time that this takes grows with the cube of the gap. The worlds are in order of their first
+// blocks.
+pub fn World.contraptions(self, gap: u8 = 1) -> List<World> {
+  groups.groups_of(@grid, gap)
+    .map(group => World.of(group) catch _ { panic("each block has its own cell") })
 }

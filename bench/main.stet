@@ -67,6 +67,11 @@ fn measure(name: Str, take world: World) {
     "{name}: {world.block_count()} blocks, {pushes / tick_count} pushes and {jams / tick_count} jams a tick"
   )
   Console.print("  tick: median {times[tick_count / 2]}, slowest {times[tick_count - 1]}")
+
+  start = Clock.monotonic()
+  fates = world.contraptions().map(each => each.fate(100))
+  known = fates.count(fate => fate is not :unknown)
+  Console.print("  {known} of {fates.size} contraptions recognized in {Clock.monotonic() - start}")
 }
 
 fn main() -> u8 {
