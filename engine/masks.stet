@@ -84,6 +84,12 @@ pub inline fn least(so_far: Position?, corner: Position, cells: Mask) -> Positio
 // No two positions share a bit.
 pub proof fn position_is_kept(at: Position) { claim position_of(corner_of(at), cell_of(at)) == at }
 
+// A step loses no cell, and doubles none.
+pub proof fn step_keeps_count(mask: Mask, direction: Direction) {
+  claim step_within(mask, direction).count_ones() + step_across(mask, direction).count_ones()
+    == mask.count_ones()
+}
+
 spec fn has_at(mask: Mask, x: Int, y: Int, z: Int) -> Bool {
   0 <= x < 4 and 0 <= y < 4 and 0 <= z < 4 and (mask >> (16 * x + 4 * y + z)) & 1 == 1
 }

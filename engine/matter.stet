@@ -59,6 +59,10 @@ fn can_be_glued(block: Block, side: Direction) -> Bool {
 // Returns the blocks whose neighbor on the given side, in this brick, has to go with them when
 // they're pushed.
 pub inline fn Matter.dragging(self, side: Direction, push: Direction) -> Mask {
+  claim every cell in 0..64 {
+    has(result, cell) == (not is_on_face(cell, side) and drags(self, cell, side, push, self))
+  }
+
   back = side.opposite()
   in_the_way = if side == push { step_within(@solid, back) } else { 0 }
   in_the_way
@@ -74,8 +78,34 @@ pub inline fn Matter.dragged_across(
   push: Direction,
   next: Matter,
 ) -> Mask {
+  claim every cell in 0..64 {
+    has(result, beside(cell, side))
+      == (is_on_face(cell, side) and has(cells, cell) and drags(self, cell, side, push, next))
+  }
+
   in_the_way = if side == push { step_across(cells, side) & next.solid } else { 0 }
   in_the_way
     | (step_across(cells & @sticky, side) & next.gripping(side.opposite()))
     | (step_across(cells & @gripping(side), side) & next.sticky)
+}
+
+// The rule of dragging, a cell at a time. `next` is the brick that the cell's neighbor is in.
+spec fn drags(here: Matter, cell: Cell, side: Direction, push: Direction, next: Matter) -> Bool {
+  neighbor = beside(cell, side)
+  (side == push and has(next.solid, neighbor))
+    or (has(here.sticky, cell) and has(next.grips[Int(side.opposite())], neighbor))
+    or (has(next.sticky, neighbor) and has(here.grips[Int(side)], cell))
+}
+
+// The number that a cell's neighbor has in its own brick.
+spec fn beside(cell: Cell, side: Direction) -> Cell {
+  16 * ((cell / 16 + side.dx + 4) % 4)
+    + 4 * ((cell / 4 + side.dy + 4) % 4)
+    + (cell + side.dz + 4) % 4
+}
+
+spec fn is_on_face(cell: Cell, side: Direction) -> Bool {
+  not (0 <= cell / 16 + side.dx < 4
+    and 0 <= cell / 4 % 4 + side.dy < 4
+    and 0 <= cell % 4 + side.dz < 4)
 }
