@@ -1,5 +1,4 @@
 // The blocks of one brick, as eight masks.
-import arrays
 import ./blocks { Block }
 import ./masks { Cell, Mask, has, only, step_across, step_within }
 import ./space { Direction }
@@ -37,7 +36,9 @@ pub inline fn Matter.clear(edit self, cells: Mask) {
 
 // Applies one operation to all eight masks.
 pub inline fn Matter.map(self, change: fn(Mask) -> Mask) -> Matter {
-  Matter { solid: change(@solid), sticky: change(@sticky), grips: arrays.map(@grips, change) }
+  var grips = @grips
+  for side in 0..6 { grips[side] = change(grips[side]) }
+  Matter { solid: change(@solid), sticky: change(@sticky), grips }
 }
 
 pub inline fn Matter.add(edit self, incoming: Matter) {
