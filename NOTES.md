@@ -16,3 +16,10 @@ SPEC.md is a brief, so these were decided here. The owner may want them otherwis
 5. What happens to each push doesn't depend on the order in which the blocks were added.
 6. The report tells the truth: its movements are exactly what changed, and each jam has its reason.
 7. A machine that's said to rest, cycle or crawl really does, if it's left alone.
+
+## Other rules
+- When several reasons for a jam apply, the first in README.md's table is given. When several cells would do, the one with the least x, then y, then z is given.
+- Anchors and the pusher itself don't count toward a load, and nor does what lies beyond them.
+- A jammed pusher's timer runs on as usual, so it tries again a period later.
+- A pusher of strength 0 is allowed, and is overloaded by any block.
+- A contraption's fate is worked out where it stands, so the edge of the world can stop it. One that keeps jamming against the edge as it travels is `:unknown`.

@@ -10,15 +10,13 @@ import ./engine/report
 import ./engine/space
 import ./engine/ticks { Workspace }
 
-pub type Count = blocks.Count
-
-pub type Period = blocks.Period
-
 pub type Coordinate = space.Coordinate
 pub type Position = space.Position
 pub type Direction = space.Direction
 pub type Block = blocks.Block
 pub type Pusher = blocks.Pusher
+pub type Period = blocks.Period
+pub type Count = blocks.Count
 pub type Placed = blocks.Placed
 pub type Occupied = grid.Occupied
 pub type Report = report.Report
