@@ -57,6 +57,13 @@ test "a crawler that leaves a block behind never repeats" {
   expect fate_of(crawler() + shifted(drawn(["o"]), -1, 0, 0)) == :unknown
 }
 
+test "a machine isn't called a crawler while the edge of the world affects it" {
+  scene = drawn([">>.#", "#..#v", "####o"])
+  last = (1 << 31) - 1
+  expect fate_of(shifted(crawler(), 0, 0, last - 2)) is :crawls(_)
+  expect fate_of(shifted(scene, 0, 0, last - 2)) == :unknown
+}
+
 // Lists the blocks as seen from the first of them, and says where that is.
 fn plain_shape(cells: Cells) -> (List<(Int, Int, Int, Block)>, Position) {
   order = cells.keys().sorted()
