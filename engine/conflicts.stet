@@ -11,8 +11,8 @@ import ./report { Jam }
 import ./space { Direction, Position }
 
 // A push that will go ahead unless another stops it. Its load is the pieces from `start` to `end`.
+// Equally strong pushers that have the same load may share one.
 pub data Attempt {
-  pusher: Position,
   direction: Direction,
   strength: Count,
   load: Size,

@@ -21,6 +21,20 @@ pub type Load = nothing | movable(Size) | stuck(Jam)
 // That's why :overloaded comes before the other jams: whether an anchor had been seen by then would
 // depend on the order of the search.
 pub fn grow_load(edit bricks: [Brick], from: Mounted, edit pieces: List<Piece>) -> Load {
+  grow(edit bricks, from, true, edit pieces)
+}
+
+// The same, but for just the part of the load that's glued to the block in front of the pusher.
+pub fn grow_glued_part(edit bricks: [Brick], from: Mounted, edit pieces: List<Piece>) -> Load {
+  grow(edit bricks, from, false, edit pieces)
+}
+
+inline fn grow(
+  edit bricks: [Brick],
+  from: Mounted,
+  shoves: Bool,
+  edit pieces: List<Piece>,
+) -> Load {
   push = from.pusher.facing
   start = pieces.size
   reach(edit bricks, from.brick, step_within(only(from.cell), push), edit pieces)
@@ -41,7 +55,7 @@ pub fn grow_load(edit bricks: [Brick], from: Mounted, edit pieces: List<Piece>) 
     own_pusher = if id == from.brick { only(from.cell) } else { 0 }
     fixed = anchors | own_pusher
 
-    cells = entry | (flood(matter, entry, fixed, push) & ~bricks[id].reached)
+    cells = entry | (flood(matter, entry, fixed, push, shoves) & ~bricks[id].reached)
     bricks[id].reached |= cells
     pieces[next].cells = cells
     next += 1
@@ -53,7 +67,8 @@ pub fn grow_load(edit bricks: [Brick], from: Mounted, edit pieces: List<Piece>) 
     for side in Direction.all {
       if step_across(moving, side) == 0 { continue }
       neighbor = bricks[id].neighbor(side)
-      dragged = matter.dragged_across(moving, side, push, bricks[neighbor].matter)
+      dragged =
+        matter.dragged_across(moving, side, shoves and side == push, bricks[neighbor].matter)
       reach(edit bricks, neighbor, dragged, edit pieces)
     }
   }
@@ -84,9 +99,11 @@ inline fn reach(edit bricks: [Brick], id: BrickId, cells: Mask, edit pieces: Lis
 }
 
 // Grows a set as far as it goes inside one brick. It takes in fixed blocks, but not what's beyond.
-inline fn flood(matter: Matter, seeds: Mask, fixed: Mask, push: Direction) -> Mask {
+inline fn flood(matter: Matter, seeds: Mask, fixed: Mask, push: Direction, shoves: Bool) -> Mask {
   var dragging = [Mask(0); 6]
-  for side in Direction.all { dragging[Int(side)] = matter.dragging(side, push) & ~fixed }
+  for side in Direction.all {
+    dragging[Int(side)] = matter.dragging(side, shoves and side == push) & ~fixed
+  }
 
   var cells = seeds
   loop {

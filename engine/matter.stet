@@ -58,14 +58,14 @@ fn can_be_glued(block: Block, side: Direction) -> Bool {
 }
 
 // Returns the blocks whose neighbor on the given side, in this brick, has to go with them when
-// they're pushed.
-pub inline fn Matter.dragging(self, side: Direction, push: Direction) -> Mask {
+// they're pushed. `is_ahead` says whether that's the side that they're pushed toward.
+pub inline fn Matter.dragging(self, side: Direction, is_ahead: Bool) -> Mask {
   claim every cell in 0..64 {
-    has(result, cell) == (not is_on_face(cell, side) and drags(self, cell, side, push, self))
+    has(result, cell) == (not is_on_face(cell, side) and drags(self, cell, side, is_ahead, self))
   }
 
   back = side.opposite()
-  in_the_way = if side == push { step_within(@solid, back) } else { 0 }
+  in_the_way = if is_ahead { step_within(@solid, back) } else { 0 }
   in_the_way
     | (@sticky & step_within(@gripping(back), back))
     | (@gripping(side) & step_within(@sticky, back))
@@ -76,24 +76,24 @@ pub inline fn Matter.dragged_across(
   self,
   cells: Mask,
   side: Direction,
-  push: Direction,
+  is_ahead: Bool,
   next: Matter,
 ) -> Mask {
   claim every cell in 0..64 {
     has(result, beside(cell, side))
-      == (is_on_face(cell, side) and has(cells, cell) and drags(self, cell, side, push, next))
+      == (is_on_face(cell, side) and has(cells, cell) and drags(self, cell, side, is_ahead, next))
   }
 
-  in_the_way = if side == push { step_across(cells, side) & next.solid } else { 0 }
+  in_the_way = if is_ahead { step_across(cells, side) & next.solid } else { 0 }
   in_the_way
     | (step_across(cells & @sticky, side) & next.gripping(side.opposite()))
     | (step_across(cells & @gripping(side), side) & next.sticky)
 }
 
 // The rule of dragging, a cell at a time. `next` is the brick that the cell's neighbor is in.
-spec fn drags(here: Matter, cell: Cell, side: Direction, push: Direction, next: Matter) -> Bool {
+spec fn drags(here: Matter, cell: Cell, side: Direction, is_ahead: Bool, next: Matter) -> Bool {
   neighbor = beside(cell, side)
-  (side == push and has(next.solid, neighbor))
+  (is_ahead and has(next.solid, neighbor))
     or (has(here.sticky, cell) and has(next.grips[Int(side.opposite())], neighbor))
     or (has(next.sticky, neighbor) and has(here.grips[Int(side)], cell))
 }

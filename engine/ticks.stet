@@ -1,23 +1,22 @@
 // One tick: fire the pushers, settle their conflicts, and move the loads that won.
 //
 // No block moves until every push has been judged, so each is judged on the world as it was.
-import ./blocks { Pusher }
-import ./conflicts { Attempt, Referee }
-import ./grid { BrickId, Grid, Mounted }
-import ./loads { Piece, grow_load }
+import ./attempts { Attempts }
+import ./grid { BrickId, Grid }
+import ./loads { Piece }
 import ./masks { each_cell, only, position_of, step_across, step_within }
 import ./matter { Matter }
 import ./report { Jammed, Movement, Push, Report }
-import ./space { Direction }
+import ./space { Direction, Position }
 
 // Blocks that have been lifted out of a brick, and not yet put down.
 data Cargo { matter: Matter, brick: BrickId, direction: Direction }
 
 // Lists that are empty between ticks, and are only kept so that their memory is used again.
 pub data Workspace {
-  pieces: List<Piece> = [],
-  attempts: List<Attempt> = [],
-  referee: Referee = Referee.new(),
+  attempts: Attempts = Attempts.new(),
+  // Each pusher that could move its load, and the index of its attempt.
+  firings: List<(Position, Size)> = [],
   cargo: List<Cargo> = [],
   // The pushers in the cargo, by their indexes in the grid.
   riders: List<(u32, Direction)> = [],
@@ -26,26 +25,44 @@ pub data Workspace {
 pub fn run(edit grid: Grid, edit work: Workspace) -> Report {
   var report = Report {}
   for index in 0..grid.pushers.size {
-    edit pusher = grid.pushers[index].pusher
-    if pusher.delay > 0 {
-      pusher.delay -= 1
-    } else {
-      pusher.delay = pusher.period - 1
-      fire(edit grid, index, edit work, edit report)
+    edit timer = grid.pushers[index].pusher
+    if timer.delay > 0 {
+      timer.delay -= 1
+      continue
+    }
+
+    timer.delay = timer.period - 1
+    mounted = grid.pushers[index]
+    pusher = position_of(grid.bricks[mounted.brick].corner, mounted.cell)
+    match work.attempts.fire(edit grid, mounted) {
+      :nothing => {}
+      :stuck(reason) => report.jams.push(Jammed { pusher, reason })
+      :attempt(attempt) => work.firings.push((pusher, attempt))
     }
   }
 
-  work.referee.settle(grid.bricks, work.pieces, edit work.attempts)
+  work.attempts.settle(grid.bricks)
 
-  for attempt in work.attempts {
-    Attempt { pusher, direction, load, start, end, jam, .. } = attempt
-    if jam is some(reason) {
+  for (pusher, index) in work.firings {
+    attempt = work.attempts.list[index]
+    if attempt.jam is some(reason) {
       report.jams.push(Jammed { pusher, reason })
     } else {
-      report.pushes.push(Push { pusher, direction, load })
-      for piece in work.pieces[start..end] {
-        lift(edit grid, piece, direction, edit work.cargo, edit work.riders, edit report.movements)
-      }
+      report.pushes.push(Push { pusher, direction: attempt.direction, load: attempt.load })
+    }
+  }
+
+  for attempt in work.attempts.list {
+    if attempt.jam is not none { continue }
+    for piece in work.attempts.pieces[attempt.start..attempt.end] {
+      lift(
+        edit grid,
+        piece,
+        attempt.direction,
+        edit work.cargo,
+        edit work.riders,
+        edit report.movements,
+      )
     }
   }
 
@@ -53,47 +70,11 @@ pub fn run(edit grid: Grid, edit work: Workspace) -> Report {
   for (index, direction) in work.riders { remount(edit grid, index, direction) }
   grid.sweep()
 
-  work.pieces.clear()
   work.attempts.clear()
+  work.firings.clear()
   work.cargo.clear()
   work.riders.clear()
   report
-}
-
-// Adds an attempt if the pusher's load could move, or a jam if it couldn't.
-fn fire(edit grid: Grid, index: Size, edit work: Workspace, edit report: Report) {
-  mounted = grid.pushers[index]
-  Pusher { facing: direction, strength, .. } = mounted.pusher
-  pusher = position_of(grid.bricks[mounted.brick].corner, mounted.cell)
-  start = work.pieces.size
-  match grow_load(edit grid.bricks, mounted, edit work.pieces) {
-    :nothing => {}
-    :stuck(reason) => report.jams.push(Jammed { pusher, reason })
-    :movable(load) => {
-      if make_room(edit grid, edit work.pieces[start..], direction) {
-        work.attempts.push(Attempt {
-          pusher,
-          direction,
-          strength,
-          load,
-          start,
-          end: work.pieces.size,
-        })
-      } else {
-        report.jams.push(Jammed { pusher, reason: :edge_of_world })
-      }
-    }
-  }
-}
-
-// Adds the bricks that a load would enter. Returns false if one would be outside the world.
-fn make_room(edit grid: Grid, edit pieces: [Piece], push: Direction) -> Bool {
-  for edit piece in pieces {
-    if step_across(piece.cells, push) == 0 { continue }
-    piece.ahead = grid.extend(piece.brick, push) else return false
-  }
-
-  true
 }
 
 fn lift(

@@ -92,3 +92,32 @@ pub fn shifted(scene: [Placed], x: Int, y: Int, z: Int) -> List<Placed> {
 // The rear pusher shoves the other up to the frame, and then that one shoves the frame, which
 // carries the rear one along. It goes east by one cell in two ticks.
 pub fn crawler() -> List<Placed> { drawn([">>.#", "#..#", "####"]) }
+
+// A sheet of 70 or so blocks, with a few seams and obstacles, and a bank of pushers on each side.
+// Most of a bank's pushers have the same load, and some have strengths close to its size.
+pub fn random_platform(seed: u64) -> List<Placed> {
+  var rng = random.new(seed), scene = List<Placed>()
+  seam = rng.below(30)
+  for i in 0..80 {
+    block: Block = if i / 8 == seam or rng.below(20) == 0 { :slippery } else { :sticky }
+    scene.push(Placed { at: Position(i / 8, 0, i % 8), block })
+  }
+
+  for z in 0..8 {
+    for (x, y, facing) in [(-1, 0, Direction.east), (11, 0, :west), (z, 1, Direction.down)] {
+      if rng.below(if y == 0 { 2 } else { 20 }) != 0 { continue }
+      strength = [500, 500, 500, 501, 64 + rng.below(20)][rng.below(5)]
+      pusher = Pusher { ..random_pusher(edit rng, facing), strength }
+      scene.push(Placed { at: Position(x, y, z), block: :pusher(pusher) })
+    }
+  }
+
+  // This one faces the sheet, and is glued to it by its side.
+  if rng.below(2) == 0 {
+    pusher = Pusher { facing: :east, strength: 500 }
+    scene.push(Placed { at: Position(4, -1, 3), block: :pusher(pusher) })
+    scene.push(Placed { at: Position(5, -1, 3), block: :sticky })
+  }
+
+  scene
+}

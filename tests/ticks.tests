@@ -1,7 +1,7 @@
 import pushers { Coordinate, Placed, Position, World }
 import random
 import ./model { Outcome, cells_of, plain_tick }
-import ./scenes { random_scene, shifted }
+import ./scenes { random_platform, random_scene, shifted }
 
 pub fn sorted_tick(edit world: World) -> Outcome {
   report = world.tick()
@@ -24,6 +24,10 @@ fn expect_same_as_model(scene: [Placed], ticks: Int) {
 
 test "each tick does what the plain model does" (seed: u64) {
   expect_same_as_model(random_scene(seed), 8)
+}
+
+test "it does when banks of pushers share a large load" (seed: u64) {
+  expect_same_as_model(random_platform(seed), 6)
 }
 
 // Returns what to add to some coordinates so that they touch an edge of the world.
