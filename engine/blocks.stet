@@ -24,3 +24,13 @@ pub data Pusher {
 }
 
 pub data Placed { at: Position, block: Block }
+
+// The part of a pusher that changes by itself.
+pub data Timer { delay: Count, period: Period }
+
+// Counts one tick, and says whether the pusher fires in it.
+pub inline fn Timer.advance(edit self) -> Bool {
+  is_due = @delay == 0
+  @delay = (if is_due { @period } else { @delay }) - 1
+  is_due
+}
