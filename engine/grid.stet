@@ -51,7 +51,7 @@ Occupied is Shown {
 pub fn Grid.get(self, at: Position) -> Block? { @block_in(@find_brick(corner_of(at)), cell_of(at)) }
 
 pub fn Grid.place(edit self, at: Position, block: Block) fails Occupied {
-  brick = @by_corner.get(corner_of(at)) else { @add_brick(corner_of(at)) }
+  brick = @find_or_add_brick(corner_of(at))
   cell = cell_of(at)
   if has(@bricks[brick].matter.solid, cell) { fail Occupied { at } }
 
@@ -112,6 +112,10 @@ fn Grid.block_in(self, brick: BrickId, cell: Cell) -> Block? {
 }
 
 pub fn Grid.find_brick(self, corner: Position) -> BrickId { @by_corner.get(corner) else void }
+
+pub fn Grid.find_or_add_brick(edit self, corner: Position) -> BrickId {
+  @by_corner.get(corner) else { @add_brick(corner) }
+}
 
 // Returns a brick's neighbor, which is added if it's missing, or none at the edge of the world.
 pub inline fn Grid.extend(edit self, brick: BrickId, side: Direction) -> BrickId? {

@@ -1,0 +1,267 @@
+// Remembers each shape that a small structure has had, and what its pushers did to it.
+//
+// A shape leaves out where the structure is and what its timers say. So all the copies of a design
+// share a few shapes, and a machine that repeats itself only has its loads grown once.
+import ./blocks { Count, Timer }
+import ./bounds { Bounds, Point, by_axis }
+import ./clusters { Cluster }
+import ./masks { only }
+import ./parts { Part }
+import ./workbench { Note, PusherSet, Tile, Workbench }
+
+pub type ShapeId = u32
+pub type StepId = u32
+
+// Stands for a step that hasn't been worked out.
+pub const unknown_step: StepId = 0
+
+// A shape with up to this many pushers has a table of links, with one for each set of them.
+pub const max_linked_pushers = 8
+
+// A structure is cut in two once a gap this thick runs through it. Two cells would be safe, but
+// then parts that only just separate would be cut and joined on every stroke.
+pub const parting_gap = 4
+
+// What a tick needs to know about a shape, if that has a table of links.
+pub data Entry {
+  shape: ShapeId = 0,
+  // Each pusher has a note of what it would do alone.
+  first_note: u32 = 0,
+  first_link: u32 = 0,
+  stuck: u8 = 0,
+  movable: u8 = 0,
+}
+
+pub data Shape {
+  first_part: u32,
+  first_strength: u32,
+  first_note: u32,
+  first_link: u32,
+  // The pushers that would jam even if they were alone, and those that would move something.
+  stuck: PusherSet,
+  movable: PusherSet,
+  part_count: u16,
+  pusher_count: u8,
+  widths: [u8; 3],
+  // It fits in a cluster, and has no parting gap.
+  is_whole: Bool,
+}
+
+// What happens when some of a shape's movable pushers fire together.
+pub data Step {
+  next: Entry = Entry {},
+  // What this adds to a Slack.
+  slack_change: u64 = 0,
+  // Each pusher that fired has a note.
+  first_note: u32 = 0,
+  first_tile: u32 = 0,
+  tile_count: u16 = 0,
+  note_count: u8 = 0,
+  // How far the shape's corner moves.
+  shift: [i8; 3] = [0; 3],
+  reorders_pushers: Bool = false,
+}
+
+// How far a shape could spread on each side and stay inside some box. There's a byte for each
+// direction, so that one addition updates all six, and one test finds any that's below 0 or above
+// 127. A step that leaves a shape in pieces fails that test too, through the next byte.
+pub type Slack = u64
+
+pub const max_slack = 127
+
+pub inline fn is_spent(slack: Slack) -> Bool { slack & 0x0080_8080_8080_8080 != 0 }
+
+pub fn slack_between(inner: Bounds, outer: Bounds) -> Slack {
+  var sum = 0
+  for axis in 0..3 {
+    sum += (outer.high[axis] - inner.high[axis]) * (1 << (16 * axis))
+    sum += (inner.low[axis] - outer.low[axis]) * (1 << (16 * axis + 8))
+  }
+
+  u64.wrap(sum)
+}
+
+const in_pieces: Slack = 0xc0 << 48
+
+// Each list holds a run of items for each shape or step.
+pub data Atlas {
+  shapes: List<Shape> = [],
+  steps: List<Step> = [Step {}],
+  parts: List<Part> = [],
+  strengths: List<Count> = [],
+  notes: List<Note> = [],
+  tiles: List<Tile> = [],
+  links: List<StepId> = [],
+  // The links of the shapes that have too many pushers for a table.
+  wide_links: Map<(ShapeId, PusherSet), StepId> = Map(),
+  // For each step that reorders pushers, their old numbers in the new order.
+  orders: Map<StepId, List<u8>> = Map(),
+  // A shape whose hash is taken uses the next number that's free.
+  by_hash: Map<u32, ShapeId> = Map(),
+}
+
+pub inline fn Atlas.parts_of(self, id: ShapeId) -> [Part] { parts_in(@parts, @shapes[id]) }
+
+pub inline fn Atlas.strengths_of(self, id: ShapeId) -> [Count] {
+  strengths_in(@strengths, @shapes[id])
+}
+
+pub inline fn Atlas.entry_of(self, id: ShapeId) -> Entry {
+  Shape { first_note, first_link, stuck, movable, .. } = @shapes[id]
+  Entry { shape: id, first_note, first_link, stuck: u8.wrap(stuck), movable: u8.wrap(movable) }
+}
+
+pub inline fn Shape.bounds_at(self, corner: Point) -> Bounds {
+  Bounds { low: corner, high: by_axis(axis => corner[axis] + @widths[axis] - 1) }
+}
+
+pub fn Atlas.cluster_of(self, id: ShapeId, corner: Point, take timers: List<Timer>) -> Cluster {
+  Cluster {
+    bounds: @shapes[id].bounds_at(corner),
+    parts: copy @parts_of(id),
+    strengths: copy @strengths_of(id),
+    timers,
+  }
+}
+
+// Returns the id of a shape, which is added if it's new. It has to start at 0 on each axis.
+pub fn Atlas.intern(edit self, all: [Part], strengths: [Count], edit bench: Workbench) -> ShapeId {
+  var key = hash_of(all, strengths)
+  while @by_hash.get(key) is some(id) {
+    if @parts_of(id) == all and @strengths_of(id) == strengths { return id }
+    key = key +% 1
+  }
+
+  first_note = @notes.size
+  bench.survey(all, strengths, edit @notes)
+  var stuck: PusherSet = 0, movable: PusherSet = 0
+  for rank, note in @notes[first_note..] {
+    match note.verdict {
+      :nothing => {}
+      :movable(_) => movable |= only(rank)
+      else => stuck |= only(rank)
+    }
+  }
+
+  extent = parts.bounds_of(all)
+  widths = by_axis(axis => extent.width(axis))
+  @shapes.push(Shape {
+    first_part: u32(@parts.size),
+    first_strength: u32(@strengths.size),
+    first_note: u32(first_note),
+    first_link: u32(@links.size),
+    stuck,
+    movable,
+    part_count: u16(all.size),
+    pusher_count: u8(strengths.size),
+    widths: [u8(widths[0]), u8(widths[1]), u8(widths[2])],
+    is_whole: clusters.fits(extent, all.size, strengths.size)
+      and parts.find_gap(all, widths, parting_gap) is none,
+  })
+
+  @parts.extend(all)
+  @strengths.extend(strengths)
+  @links.grow_by(@shapes[@shapes.size - 1].link_count(), unknown_step)
+  @by_hash[key] = u32(@shapes.size - 1)
+  u32(@shapes.size - 1)
+}
+
+// Replaces each pusher with the first that always fares as it does, so that a bank of pushers needs
+// one step and not one for each subset. A table has room for every subset, so it does without.
+pub fn Atlas.leaders_of(self, id: ShapeId, due: PusherSet) -> PusherSet {
+  var leaders: PusherSet = 0
+  masks.each_cell(due, rank => { leaders |= only(@leader_of(id, rank)) })
+  leaders
+}
+
+pub inline fn Atlas.leader_of(self, id: ShapeId, rank: Int) -> u8 {
+  if @shapes[id].pusher_count <= max_linked_pushers { return u8(rank) }
+  :movable(leader) = @notes[@shapes[id].first_note + rank].verdict else panic("it's movable")
+  leader
+}
+
+// `due` has to be some of the shape's movable pushers.
+pub inline fn Atlas.find_step(self, id: ShapeId, due: PusherSet) -> StepId {
+  shape = @shapes[id]
+  if shape.pusher_count <= max_linked_pushers {
+    @links[shape.first_link + Int(due)]
+  } else {
+    @wide_links.get((id, due)) else unknown_step
+  }
+}
+
+// Works out a step that isn't known yet. The shape has to fit in a cluster.
+pub fn Atlas.add_step(edit self, id: ShapeId, due: PusherSet, edit bench: Workbench) -> StepId {
+  shape = @shapes[id]
+  before = parts_in(@parts, shape)
+  strengths = strengths_in(@strengths, shape)
+  (first_note, first_tile) = (@notes.size, @tiles.size)
+  bench.fire(before, strengths, due, edit @notes, edit @tiles)
+  step_id = u32(@steps.size)
+  var step = Step {
+    next: @entry_of(id),
+    first_note: u32(first_note),
+    first_tile: u32(first_tile),
+    tile_count: u16(@tiles.size - first_tile),
+    note_count: u8(@notes.size - first_note),
+  }
+
+  if step.tile_count > 0 {
+    var after = List<Part>(), new_strengths = copy strengths
+    after.reserve(before.size)
+    bench.rebuild(before, edit after)
+    if bench.new_order(before) is some(order) {
+      reorder(edit new_strengths, order)
+      @orders[step_id] = order
+      step.reorders_pushers = true
+    }
+
+    extent = parts.bounds_of(after)
+    parts.shift(edit after, by_axis(axis => -extent.low[axis]))
+    next = @intern(after, new_strengths, edit bench)
+    step.next = @entry_of(next)
+    step.shift = [i8(extent.low[0] - 1), i8(extent.low[1] - 1), i8(extent.low[2] - 1)]
+    step.slack_change = slack_between(extent, shape.bounds_at([1, 1, 1]))
+      +% (if @shapes[next].is_whole { 0 } else { in_pieces })
+  }
+
+  @steps.push(step)
+  if shape.pusher_count <= max_linked_pushers {
+    @links[shape.first_link + Int(due)] = step_id
+  } else {
+    @wide_links[(id, due)] = step_id
+  }
+
+  step_id
+}
+
+// Puts something that each pusher has into the order that a step leaves the pushers in.
+pub fn reorder<T: Plain>(edit items: [T], order: [u8]) {
+  before = copy items
+  for rank, old_rank in order { items[rank] = before[old_rank] }
+}
+
+fn Shape.link_count(self) -> Size {
+  if @movable == 0 or @pusher_count > max_linked_pushers { 0 } else { Int(@movable) + 1 }
+}
+
+inline fn parts_in(all: [Part], shape: Shape) -> [Part] {
+  from all
+
+  all[shape.first_part..shape.first_part + shape.part_count]
+}
+
+inline fn strengths_in(all: [Count], shape: Shape) -> [Count] {
+  from all
+
+  all[shape.first_strength..shape.first_strength + shape.pusher_count]
+}
+
+// The factor is 2^64 over the golden ratio.
+fn hash_of(all: [Part], strengths: [Count]) -> u32 {
+  factor = u64(0x9e37_79b9_7f4a_7c15)
+  var hash: u64 = 0
+  for part in all { hash = (hash.rotate_left(23) ^ u64(part)) *% factor }
+  for strength in strengths { hash = (hash.rotate_left(23) ^ u64(strength)) *% factor }
+  u32(hash >> 32)
+}

@@ -1,0 +1,71 @@
+import ./blocks { Placed }
+import ../tests/model { cells_of, plain_tick }
+import ../tests/scenes { crawler, random_platform, random_scene, shifted }
+
+fn Atlas.shape_of(edit self, cluster: Cluster, edit bench: Workbench) -> ShapeId {
+  @intern(cluster.parts, cluster.strengths, edit bench)
+}
+
+fn expect_steps_match_model(scene: [Placed]) {
+  if scene.is_empty() { return }
+  var cluster = Cluster.of(scene) else return
+  var atlas = Atlas {}, bench = Workbench.new(), cells = cells_of(scene)
+  for _ in 0..6 {
+    id = atlas.shape_of(cluster, edit bench)
+    var due: PusherSet = 0
+    for rank in 0..cluster.timers.size {
+      if cluster.timers[rank].advance() { due |= only(rank) }
+    }
+
+    leaders = atlas.leaders_of(id, due & atlas.shapes[id].movable)
+    if leaders != 0 {
+      step_id = atlas.add_step(id, leaders, edit bench)
+      expect atlas.find_step(id, leaders) == step_id
+      step = atlas.steps[step_id]
+      if step.reorders_pushers { reorder(edit cluster.timers, atlas.orders[step_id]) }
+      corner = by_axis(axis => cluster.bounds.low[axis] + step.shift[axis])
+      cluster = atlas.cluster_of(step.next.shape, corner, cluster.timers)
+    }
+
+    _ = plain_tick(edit cells)
+    var found = List<Placed>()
+    cluster.each_block(placed => found.push(placed))
+    expect cells_of(found) == cells
+  }
+}
+
+test "a step leads to the shape that the plain model reaches" (seed: u64) {
+  expect_steps_match_model(random_scene(seed))
+  expect_steps_match_model(random_platform(seed))
+}
+
+test "a crawler has two shapes, wherever it is" {
+  var atlas = Atlas {}, bench = Workbench.new()
+  first = atlas.shape_of(try Cluster.of(crawler()), edit bench)
+  expect atlas.shape_of(try Cluster.of(shifted(crawler(), -7, 1, 30)), edit bench) == first
+  var id = first
+  for _ in 0..2 {
+    step = atlas.add_step(id, atlas.shapes[id].movable, edit bench)
+    id = atlas.steps[step].next.shape
+  }
+
+  expect id == first and atlas.shapes.size == 2
+}
+
+test "a shape whose hash is taken is still told apart" {
+  var atlas = Atlas {}, bench = Workbench.new()
+  first = atlas.intern([0], [], edit bench)
+  atlas.by_hash[hash_of([1], [])] = first
+  second = atlas.intern([1], [], edit bench)
+  expect second != first and atlas.intern([1], [], edit bench) == second
+}
+
+test "slack is spent just when a side runs out" {
+  side = each(0..3)
+  inner = Bounds.of_cell([0, 0, 0])
+  moved = Bounds.of_cell(by_axis(axis => each(-1, 1) * Int(axis == side)))
+  change = slack_between(moved, inner)
+  slack = slack_between(inner, inner.grown(1))
+  expect not is_spent(slack +% change) and is_spent(slack +% change +% change)
+  expect is_spent(slack +% change +% in_pieces) and is_spent(slack +% change +% change +% in_pieces)
+}
