@@ -11,6 +11,13 @@ pub inline fn position_at(point: Point) -> Position { Position(point[0], point[1
 
 pub inline fn by_axis(value: fn(Int) -> Int) -> Point { [value(0), value(1), value(2)] }
 
+// The form in which a point is stored.
+pub type ShortPoint = [i32; 3]
+
+pub inline fn narrow(at: Point) -> ShortPoint { [i32(at[0]), i32(at[1]), i32(at[2])] }
+
+pub inline fn widen(at: ShortPoint) -> Point { by_axis(axis => at[axis]) }
+
 // Both corners are included.
 pub data Bounds { low: Point, high: Point }
 
