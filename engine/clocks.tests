@@ -1,0 +1,15 @@
+type Delay = Int where 0 <= it <= max_short_time
+type Period = Int where 1 <= it <= max_short_time
+
+test "timers in rows fire when plain ones do" (settings: [(Delay, Period); 8], lane: Lane) {
+  var timers = settings.map(((delay, period)) => Timer { delay, period })
+  var rows = List.filled(timers.size, Row {})
+  for rank, timer in timers { rows[rank].set(lane, timer) }
+  for _ in 0..150 {
+    due = advance(edit rows)
+    for rank in 0..timers.size {
+      expect timers[rank].advance() == ((due[lane] >> rank) & 1 == 1)
+      expect rows[rank].timer(lane) == timers[rank]
+    }
+  }
+}
