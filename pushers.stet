@@ -4,11 +4,11 @@ pub module
 
 import ./engine/blocks
 import ./engine/fates
-import ./engine/grid { Grid }
+import ./engine/grid
 import ./engine/groups
+import ./engine/realm { Realm }
 import ./engine/report
 import ./engine/space
-import ./engine/ticks { Workspace }
 
 pub type Coordinate = space.Coordinate
 pub type Position = space.Position
@@ -29,9 +29,9 @@ pub type Cycle = fates.Cycle
 pub type Crawl = fates.Crawl
 
 // Any number of contraptions, which may run into each other. Empty space costs nothing.
-pub type World { grid: Grid, workspace: Workspace }
+pub type World { realm: Realm }
 
-pub fn World.new() -> World { World { grid: Grid {}, workspace: Workspace {} } }
+pub fn World.new() -> World { World { realm: Realm.new() } }
 
 // Builds a world from a list such as `blocks` returns. It fails if two are in the same cell.
 pub fn World.of(placed: [Placed]) -> World fails Occupied {
@@ -41,25 +41,30 @@ pub fn World.of(placed: [Placed]) -> World fails Occupied {
 }
 
 // Fails, and changes nothing, if the cell already has a block.
-pub fn World.place(edit self, at: Position, block: Block) fails Occupied { @grid.place(at, block) }
+pub fn World.place(edit self, at: Position, block: Block) fails Occupied { @realm.place(at, block) }
 
 // Empties a cell, and returns the block that was in it.
-pub fn World.remove(edit self, at: Position) -> Block? { @grid.remove(at) }
+pub fn World.remove(edit self, at: Position) -> Block? { @realm.remove(at) }
 
-pub fn World.get(self, at: Position) -> Block? { @grid.get(at) }
+pub fn World.get(self, at: Position) -> Block? { @realm.get(at) }
 
-pub fn World.block_count(self) -> Size { @grid.block_count }
+pub fn World.block_count(self) -> Size { @realm.block_count }
 
 // Returns every block, in order of position. This is the world's whole state, timers included.
-pub fn World.blocks(self) -> List<Placed> { @grid.blocks() }
+pub fn World.blocks(self) -> List<Placed> {
+  var found = List<Placed>()
+  @realm.each_block(placed => found.push(placed))
+  found.sort_by(placed => placed.at)
+  found
+}
 
 // Fires every pusher that's due, all at once, and moves the loads that can move by one cell.
-pub fn World.tick(edit self) -> Report { ticks.run(edit @grid, edit @workspace) }
+pub fn World.tick(edit self) -> Report { @realm.tick() }
 
 // Says what all of this world's blocks will do if they're left alone, by running a copy for up to
 // max_ticks. That's enough for any machine whose lead-in and period add up to no more.
 pub fn World.fate(self, max_ticks: Count) -> Fate {
-  fates.find_fate(@grid, max_ticks, fates.fingerprint_of)
+  fates.find_fate(@realm.to_grid(), max_ticks, fates.fingerprint_of)
 }
 
 // Copies each contraption into a world of its own, at the same position, so that it can be asked
@@ -68,6 +73,6 @@ pub fn World.fate(self, max_ticks: Count) -> Fate {
 // time that this takes grows with the cube of the gap. The worlds are in order of their first
 // blocks.
 pub fn World.contraptions(self, gap: u8 = 1) -> List<World> {
-  groups.groups_of(@grid, gap)
+  groups.groups_of(@realm.to_grid(), gap)
     .map(group => World.of(group) catch _ { panic("each block has its own cell") })
 }

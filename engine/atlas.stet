@@ -107,8 +107,9 @@ pub inline fn Atlas.strengths_of(self, id: ShapeId) -> [Count] {
 }
 
 pub inline fn Atlas.entry_of(self, id: ShapeId) -> Entry {
-  Shape { first_note, first_link, stuck, movable, .. } = @shapes[id]
-  Entry { shape: id, first_note, first_link, stuck: u8.wrap(stuck), movable: u8.wrap(movable) }
+  Shape { first_note, first_link, stuck, movable, pusher_count, .. } = @shapes[id]
+  if pusher_count > max_linked_pushers { return Entry { shape: id, first_note } }
+  Entry { shape: id, first_note, first_link, stuck: u8(stuck), movable: u8(movable) }
 }
 
 pub inline fn Shape.bounds_at(self, corner: Point) -> Bounds {

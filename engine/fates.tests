@@ -1,12 +1,6 @@
 import ./blocks { Placed }
 import ../tests/model { Cells, cells_of, plain_tick }
-import ../tests/scenes { crawler, drawn, random_scene, shifted }
-
-fn grid_of(scene: [Placed]) -> Grid {
-  var grid = Grid {}
-  for each in scene { grid.place(each.at, each.block) }
-  grid
-}
+import ../tests/scenes { crawler, drawn, grid_of, random_scene, shifted }
 
 fn fate_of(scene: [Placed], max_ticks: Count = 100) -> Fate {
   find_fate(grid_of(scene), max_ticks, fingerprint_of)

@@ -1,5 +1,6 @@
 // Stores a sparse world, as bricks that are linked to their neighbors.
 import ./blocks { Block, Placed, Pusher }
+import ./bounds { Bounds, by_axis, position_at }
 import ./masks { Cell, Mask, brick_width, cell_of, corner_of, each_cell, has, only, position_of }
 import ./matter { Matter }
 import ./space { Direction, Position }
@@ -48,7 +49,27 @@ Occupied is Shown {
   fn text(self) -> Text { "there's already a block at ({@at.x}, {@at.y}, {@at.z})" }
 }
 
-pub fn Grid.get(self, at: Position) -> Block? { @block_in(@find_brick(corner_of(at)), cell_of(at)) }
+pub inline fn Grid.get(self, at: Position) -> Block? {
+  if @block_count == 0 { none } else { @block_in(@find_brick(corner_of(at)), cell_of(at)) }
+}
+
+// Whether the box around some brick's blocks overlaps the given one, which is inside the world.
+pub fn Grid.has_block_in(self, bounds: Bounds) -> Bool {
+  var is_found = false
+  bounds.each_cube(2, at => {
+    if is_found { return }
+    brick = @bricks[@find_brick(position_at(by_axis(axis => at[axis] * brick_width)))]
+    is_found =
+      brick.matter.solid != 0 and Bounds.of_mask(brick.corner, brick.matter.solid).overlaps(bounds)
+  })
+
+  is_found
+}
+
+// Adds a block that's coming from another part of the same world.
+pub fn Grid.put(edit self, placed: Placed) {
+  @place(placed.at, placed.block) catch _ { panic("two blocks are in one cell") }
+}
 
 pub fn Grid.place(edit self, at: Position, block: Block) fails Occupied {
   brick = @find_or_add_brick(corner_of(at))

@@ -1,6 +1,7 @@
 // Worlds for the tests to run.
 import random
 import ../engine/blocks { Block, Placed, Pusher }
+import ../engine/grid { Grid }
 import ../engine/space { Direction, Position }
 
 // Fills part of a small box with blocks. The seed also picks the box and the mix of kinds, so that
@@ -120,4 +121,51 @@ pub fn random_platform(seed: u64) -> List<Placed> {
   }
 
   scene
+}
+
+// Machines of every kind, with any timers, a few cells apart and facing every way. Its crawlers run
+// into the others, graze them and leave them behind.
+pub fn random_town(seed: u64) -> List<Placed> {
+  var rng = random.new(seed), scene = List<Placed>()
+  spacing = 9 + rng.below(3)
+  for site in 0..18 {
+    design = match rng.below(8) {
+      0..=3 => crawler()
+      4 => drawn([">#", ".#", ".#.<"])
+      5 => drawn([">o.o<"])
+      6 => drawn([">oA"])
+      else => drawn([">#.<", ">#.<", ">#.<", ">#.<", ">#.<"].first_items(1 + rng.below(5)))
+    }
+
+    corner = Position(site % 3 * spacing + rng.below(2), site / 9 * spacing, site / 3 % 3 * spacing)
+    forward = Direction.all[rng.below(6)]
+    for each in design { scene.push(turned_to(each, corner, forward, edit rng)) }
+  }
+
+  scene
+}
+
+// Turns a block of a flat design so that east becomes `forward`, and gives a pusher a new timer.
+fn turned_to(placed: Placed, corner: Position, forward: Direction, edit rng: random.Rng) -> Placed {
+  sideways = Direction.all[(Int(forward) + 4) % 6]
+  at = corner.step(forward, placed.at.x)?.step(sideways, placed.at.z)
+    else panic("far from the edge")
+  :pusher(pusher) = placed.block else return Placed { ..placed, at }
+  facing = if pusher.facing == :east { forward } else { forward.opposite() }
+  period = if rng.below(30) == 0 { 126 + rng.below(4) } else { 1 + rng.below(4) }
+  Placed {
+    at,
+    block: :pusher(Pusher {
+      facing,
+      period,
+      delay: rng.below(5),
+      strength: 12 + rng.below(2) * 20,
+    }),
+  }
+}
+
+pub fn grid_of(scene: [Placed]) -> Grid {
+  var grid = Grid {}
+  for each in scene { grid.put(each) }
+  grid
 }

@@ -1,10 +1,12 @@
-import pushers { Coordinate, Placed, Position, World }
+import pushers { Coordinate, Placed, Position, Report, World }
 import random
+import ../engine/ticks { Workspace }
 import ./model { Outcome, cells_of, plain_tick }
-import ./scenes { random_platform, random_scene, shifted }
+import ./scenes { grid_of, random_platform, random_scene, random_town, shifted }
 
-pub fn sorted_tick(edit world: World) -> Outcome {
-  report = world.tick()
+pub fn sorted_tick(edit world: World) -> Outcome { outcome_of(world.tick()) }
+
+pub fn outcome_of(report: Report) -> Outcome {
   var moves = List<(Position, Position)>()
   report.each_move((from, to) => moves.push((from, to)))
   Outcome {
@@ -14,11 +16,14 @@ pub fn sorted_tick(edit world: World) -> Outcome {
   }
 }
 
-fn expect_same_as_model(scene: [Placed], ticks: Int) {
-  var world = World.of(scene), cells = cells_of(scene)
-  for _ in 0..ticks {
-    expect sorted_tick(edit world) == plain_tick(edit cells)
-    expect cells_of(world.blocks()) == cells
+// A world keeps most small scenes as islands, so each is also run in a bare Grid.
+fn expect_same_as_model(scene: [Placed], tick_count: Int) {
+  var world = World.of(scene), cells = cells_of(scene), grid = grid_of(scene), work = Workspace {}
+  for _ in 0..tick_count {
+    expected = plain_tick(edit cells)
+    expect sorted_tick(edit world) == expected and cells_of(world.blocks()) == cells
+    expect outcome_of(ticks.run(edit grid, edit work)) == expected
+      and cells_of(grid.blocks()) == cells
   }
 }
 
@@ -28,6 +33,10 @@ test "each tick does what the plain model does" (seed: u64) {
 
 test "it does when banks of pushers share a large load" (seed: u64) {
   expect_same_as_model(random_platform(seed), 6)
+}
+
+test "it does when machines run into each other" (seed: u64) {
+  expect_same_as_model(random_town(seed), 20)
 }
 
 // Returns what to add to some coordinates so that they touch an edge of the world.

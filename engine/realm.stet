@@ -1,0 +1,304 @@
+// A whole world. Each of its blocks is in one of three places:
+// - An island, if it's part of a small structure with at least two empty cells all round it.
+// - The mainland, which is a Grid. That takes whatever is too large for an island, is too close to
+//   the edge of the world, or changes too often for its steps to be worth remembering.
+// - The sketch, which gathers a run of nearby edits, so that they make one new shape and not many.
+//
+// Blocks can only affect each other if they touch, or would both enter one cell. So each island has
+// a territory, which holds its blocks and every cell next to them. Between ticks, no territory
+// overlaps another, or has a cell that's in or next to a block of the mainland.
+import ./atlas { Atlas, is_spent, parting_gap, slack_between, unknown_step }
+import ./blocks { Block, Placed }
+import ./bounds { Bounds, by_axis, point_of, widen }
+import ./clusters { Cluster }
+import ./grid { Grid, Occupied }
+import ./islands { Errands, Islands }
+import ./parts
+import ./report { Report }
+import ./space { Position }
+import ./territories { IslandId, Territories }
+import ./ticks { Workspace }
+import ./workbench { PusherSet, Workbench }
+
+// An island that leaves its territory asks for this many more cells in that direction.
+const look_ahead = 64
+
+// No territory goes outside this, so an island's pushes never meet the edge of the world.
+const inland = Bounds { low: [-(1 << 31); 3], high: [(1 << 31) - 1; 3] }.grown(-256)
+
+pub type Realm {
+  pub readonly islands: Islands,
+  pub readonly atlas: Atlas,
+  pub readonly territories: Territories,
+  pub readonly mainland: Grid,
+  pub readonly sketch: Cluster,
+  pub readonly block_count: Size,
+  // The rest is only kept so that its memory is used again.
+  workspace: Workspace,
+  bench: Workbench,
+  errands: Errands,
+  nearby: List<IslandId>,
+  // The sizes of the last report's lists.
+  last_sizes: (Size, Size, Size),
+}
+
+pub fn Realm.new() -> Realm {
+  Realm {
+    islands: Islands.new(),
+    atlas: Atlas {},
+    territories: Territories.new(),
+    mainland: Grid {},
+    sketch: Cluster {},
+    block_count: 0,
+    workspace: Workspace {},
+    bench: Workbench.new(),
+    errands: Errands {},
+    nearby: [],
+    last_sizes: (0, 0, 0),
+  }
+}
+
+pub fn Realm.get(self, at: Position) -> Block? {
+  @sketch.get(at) else @get_from_island(at) else @mainland.get(at)
+}
+
+fn Realm.get_from_island(self, at: Position) -> Block? {
+  id = try @territories.owner_of(point_of(at))
+  bounds = @bounds_of(id)
+  if not bounds.holds(Bounds.of_cell(point_of(at))) { return none }
+  shape = @islands.list[id].shape
+  all = @atlas.parts_of(shape)
+  (index, is_found) = parts.search(all, by_axis(axis => point_of(at)[axis] - bounds.low[axis]))
+  if not is_found { return none }
+  clusters.block_at(
+    all,
+    index,
+    rank => (@atlas.strengths_of(shape)[rank], @islands.timer(id, rank)),
+  )
+}
+
+pub fn Realm.place(edit self, at: Position, block: Block) fails Occupied {
+  if @get(at) is not none { fail Occupied { at } }
+  @block_count += 1
+  is_near = @sketch.bounds.grown(parting_gap).holds(Bounds.of_cell(point_of(at)))
+  if is_near and @sketch.add(at, block) { return }
+  @finish_sketch()
+  if not @sketch.add(at, block) { panic("one block always fits") }
+}
+
+pub fn Realm.remove(edit self, at: Position) -> Block? {
+  block = try @get(at)
+  @block_count -= 1
+  if @sketch.remove(at) is not none or @mainland.remove(at) is not none { return block }
+
+  // Finishing the sketch may join the block's island to another, or to the mainland.
+  @finish_sketch()
+  if @mainland.remove(at) is not none { return block }
+  id = @territories.owner_of(point_of(at)) else panic("the block is on an island")
+  @territories.release(id)
+  @sketch = @take_island(id)
+  @sketch.remove(at)
+}
+
+// Visits the blocks in no particular order.
+pub fn Realm.each_block(self, visit: fn(Placed)) {
+  @sketch.each_block(visit)
+  @mainland.each_block(visit)
+  @islands.each_id(id => @cluster_of(id).each_block(visit))
+}
+
+pub fn Realm.to_grid(self) -> Grid {
+  var all = copy @mainland
+  @sketch.each_block(each => all.put(each))
+  @islands.each_id(id => @cluster_of(id).each_block(each => all.put(each)))
+  all
+}
+
+pub fn Realm.tick(edit self) -> Report {
+  @finish_sketch()
+  var report = ticks.run(edit @mainland, edit @workspace)
+  mainland_moves = report.movements.size
+
+  // A report is usually about as long as the last.
+  report.pushes.reserve(@last_sizes.0 * 5 / 4)
+  report.jams.reserve(@last_sizes.1 * 5 / 4)
+  report.movements.reserve(@last_sizes.2 * 5 / 4)
+  @islands.run(@atlas, edit report, edit @errands)
+  while @errands.reordered.pop() is some((id, step)) {
+    @islands.reorder_timers(id, @atlas.orders[step])
+  }
+
+  while @errands.unfinished.pop() is some((id, fired)) { @finish_tick(id, fired, edit report) }
+
+  // The strays all leave first, so that every territory that's left does hold its island.
+  for id in @errands.strays { @territories.release(id) }
+  for movement in report.movements[..mainland_moves] {
+    @make_way(Bounds.of_mask(movement.corner, movement.cells).grown(1))
+  }
+
+  while @errands.strays.pop() is some(id) { @rehome(id) }
+  @last_sizes = (report.pushes.size, report.jams.size, report.movements.size)
+  report
+}
+
+fn Realm.finish_tick(edit self, id: IslandId, fired: PusherSet, edit report: Report) {
+  shape = @islands.list[id].shape
+  leaders = @atlas.leaders_of(shape, fired)
+  var step = @atlas.find_step(shape, leaders)
+  if step == unknown_step { step = @atlas.add_step(shape, leaders, edit @bench) }
+  @islands.take_step(id, fired, leaders, step, @atlas, edit report)
+  if is_spent(@islands.list[id].slack) { @errands.strays.push(id) }
+}
+
+// Finds a new territory for a stray, which reaches a long way in the direction that it left by.
+fn Realm.rehome(edit self, id: IslandId) {
+  core = @core_of(id)
+  last = @territories.of(id)
+  wanted = Bounds {
+    low: by_axis(axis => {
+      if core.low[axis] < last.low[axis] {
+        core.low[axis] - look_ahead
+      } else {
+        max(
+          last.low[axis],
+          core.low[axis] - if core.high[axis] > last.high[axis] { 1 } else { look_ahead },
+        )
+      }
+    }),
+    high: by_axis(axis => {
+      if core.high[axis] > last.high[axis] {
+        core.high[axis] + look_ahead
+      } else {
+        min(
+          last.high[axis],
+          core.high[axis] + if core.low[axis] < last.low[axis] { 1 } else { look_ahead },
+        )
+      }
+    }),
+  }
+
+  if @atlas.shapes[@islands.list[id].shape].is_whole
+      and @find_site(core, wanted) is :free(territory) {
+    @assign(id, territory)
+  } else {
+    @settle(@take_island(id))
+  }
+}
+
+inline fn Realm.finish_sketch(edit self) {
+  if @sketch.is_empty() { return }
+  @sketch.tighten()
+  @settle(replace(edit @sketch, Cluster {}))
+}
+
+// Makes some loose blocks into islands, or adds them to whatever they're near.
+fn Realm.settle(edit self, take cluster: Cluster) {
+  var whole = cluster
+  if parts.find_gap(whole.parts, by_axis(axis => whole.bounds.width(axis)), parting_gap)
+      is some(gap) {
+    (below, above) = whole.cut(gap)
+    @settle(below)
+    return @settle(above)
+  }
+
+  while clusters.fits(whole.bounds, whole.parts.size, whole.timers.size) {
+    core = whole.bounds.grown(1)
+    match @find_site(core, core.grown(1)) {
+      :free(territory) => {
+        shape = @atlas.intern(whole.parts, whole.strengths, edit @bench)
+        id = @islands.add(@atlas.entry_of(shape), whole.bounds.low, take whole.timers)
+        return @assign(id, territory)
+      }
+      :beside(id) => {
+        @territories.release(id)
+        neighbor = @take_island(id)
+        if not whole.can_absorb(neighbor) {
+          @add_to_mainland(neighbor)
+          break
+        }
+
+        whole.absorb(neighbor)
+      }
+      :unfit => break
+    }
+  }
+
+  @add_to_mainland(whole)
+}
+
+type Site = free(Bounds) | beside(IslandId) | unfit
+
+// Finds as much of the wanted box as is free, which has to include the core. Other islands give up
+// any part of the core that they aren't using.
+fn Realm.find_site(edit self, core: Bounds, wanted: Bounds) -> Site {
+  if not inland.holds(wanted) { return :unfit }
+  var site = wanted
+  if @territories.survey(wanted, edit @nearby) {
+    if @mainland.has_block_in(core.grown(1)) { return :unfit }
+    if @mainland.has_block_in(wanted.grown(1)) { site = core }
+  }
+
+  for index in 0..@nearby.size {
+    id = @nearby[index]
+    if @territories.of(id).overlaps(core) {
+      if @core_of(id).overlaps(core) { return :beside(id) }
+      @shrink(id, core)
+    }
+
+    site = site.clear_of(@territories.of(id), core)
+  }
+
+  :free(site)
+}
+
+fn Realm.add_to_mainland(edit self, cluster: Cluster) {
+  cluster.each_block(each => @mainland.put(each))
+  @make_way(cluster.bounds)
+}
+
+// Clears the territories away from a box that has blocks of the mainland in it. An island that's
+// too close joins the mainland. That can't crowd any other, since it's still inside its territory.
+fn Realm.make_way(edit self, bounds: Bounds) {
+  needed = bounds.grown(1)
+  @territories.add_mainland(needed, edit @nearby)
+  if @nearby.is_empty() { return }
+  for id in @nearby.take() {
+    if not @core_of(id).overlaps(needed) {
+      @shrink(id, needed)
+      continue
+    }
+
+    @territories.release(id)
+    @add_to_mainland(@take_island(id))
+  }
+}
+
+fn Realm.shrink(edit self, id: IslandId, obstacle: Bounds) {
+  @territories.release(id)
+  @assign(id, @territories.of(id).clear_of(obstacle, @core_of(id)))
+}
+
+fn Realm.assign(edit self, id: IslandId, territory: Bounds) {
+  @territories.assign(id, territory)
+  @islands.list[id].slack = slack_between(@core_of(id), territory)
+}
+
+// The island must have released its territory.
+fn Realm.take_island(edit self, id: IslandId) -> Cluster {
+  cluster = @cluster_of(id)
+  @islands.remove(id)
+  cluster
+}
+
+pub fn Realm.cluster_of(self, id: IslandId) -> Cluster {
+  island = @islands.list[id]
+  @atlas.cluster_of(island.shape, widen(island.corner), @islands.timers_of(id, @atlas))
+}
+
+inline fn Realm.bounds_of(self, id: IslandId) -> Bounds {
+  island = @islands.list[id]
+  @atlas.shapes[island.shape].bounds_at(widen(island.corner))
+}
+
+// The least territory that an island could have.
+pub inline fn Realm.core_of(self, id: IslandId) -> Bounds { @bounds_of(id).grown(1) }

@@ -1,0 +1,94 @@
+// Compares a Realm with a bare Grid, which tests/ticks.tests compares with the plain model.
+import random
+import ./blocks { Pusher }
+import ./space { Direction }
+import ../tests/scenes { crawler, drawn, grid_of, random_town, shifted }
+import ../tests/ticks as checks
+
+fn realm_of(scene: [Placed]) -> Realm {
+  var realm = Realm.new()
+  for each in scene { realm.place(each.at, each.block) }
+  realm
+}
+
+fn Realm.ids(self) -> List<IslandId> {
+  var found = List<IslandId>()
+  @islands.each_id(id => found.push(id))
+  found
+}
+
+fn Realm.expect_sound_territories(self) {
+  ids = @ids()
+  for id in ids {
+    territory = @territories.of(id)
+    expect territory.holds(@core_of(id)) and @territories.owner_of(territory.high) == id
+    expect @islands.list[id].slack == slack_between(@core_of(id), territory)
+    expect ids.all(other => other == id or not @territories.of(other).overlaps(territory))
+  }
+
+  @mainland.each_block(each => {
+    around = Bounds.of_cell(point_of(each.at)).grown(1)
+    expect ids.all(id => not @territories.of(id).overlaps(around))
+  })
+}
+
+// After each tick, this toggles so many cells next to random blocks.
+fn expect_same_as_grid(scene: [Placed], tick_count: Int, edit_count: Int, seed: u64) -> Realm {
+  var realm = realm_of(scene), plain = grid_of(scene), work = Workspace {}, rng = random.new(seed)
+  for now in 0..tick_count {
+    expect checks.outcome_of(realm.tick()) == checks.outcome_of(ticks.run(edit plain, edit work))
+    if now % 16 == 0 { realm.expect_sound_territories() }
+    for _ in 0..edit_count {
+      at = scene[rng.below(scene.size)].at.step(Direction.all[rng.below(6)], rng.below(4))
+        else continue
+      expect realm.get(at) == plain.get(at)
+      if plain.remove(at) is some(block) {
+        expect realm.remove(at) == block
+      } else {
+        block = scene[rng.below(scene.size)].block
+        realm.place(at, block)
+        plain.place(at, block)
+      }
+    }
+  }
+
+  expect realm.to_grid().blocks() == plain.blocks() and realm.block_count == plain.block_count
+  realm
+}
+
+// It's too long to be an island, and is pushed to and fro.
+fn long_beam() -> List<Placed> {
+  shifted(drawn([">" + "#".repeat(clusters.max_width) + ".<"]), -60, 5, 10)
+}
+
+test "islands meet, part and are edited just as blocks in a grid are" (seed: u64, edit_count: u8) {
+  _ = expect_same_as_grid(random_town(seed), 100, edit_count % 3, seed)
+}
+
+test "so they are in any order of placing, and beside the mainland" (seed: u64, edit_count: u8) {
+  var scene = random_town(seed), rng = random.new(seed)
+  scene.append(long_beam().filter(each => not scene.any(other => other.at == each.at)))
+  rng.shuffle(edit scene)
+  _ = expect_same_as_grid(scene, 60, edit_count % 3, seed)
+}
+
+test "and as they crawl to the edge of the world" {
+  last = (1 << 31) - 1
+  realm = expect_same_as_grid(shifted(crawler(), last - 300, 0, 0), 700, 0, 0)
+  expect realm.get(Position(last, 0, 0)) == :sticky
+}
+
+test "timers follow their pushers when one is carried past another" {
+  period = each(3, 300)
+  legend = [('a', Pusher { facing: :north, period }), ('b', Pusher { facing: :south, period: 2 })]
+  realm = expect_same_as_grid(drawn([".a", ">#.<", "", ".b", ".A"], legend), 20, 0, 0)
+  expect not realm.atlas.orders.is_empty()
+}
+
+test "machines that are apart are islands, and share their shapes" {
+  scene = List.filled_by(100, i => shifted(crawler(), i, 5 * i, -i)).flatten()
+  realm = expect_same_as_grid(scene, 10, 0, 0)
+  expect realm.mainland.block_count == 0
+    and realm.ids().size == 100
+    and realm.atlas.shapes.size == 2
+}
