@@ -3,9 +3,9 @@
 pub module
 
 import ./engine/blocks
+import ./engine/census { Contents }
 import ./engine/fates
 import ./engine/grid
-import ./engine/groups
 import ./engine/realm { Realm }
 import ./engine/report
 import ./engine/space
@@ -29,9 +29,9 @@ pub type Cycle = fates.Cycle
 pub type Crawl = fates.Crawl
 
 // Any number of contraptions, which may run into each other. Empty space costs nothing.
-pub type World { realm: Realm }
+pub type World { contents: Contents }
 
-pub fn World.new() -> World { World { realm: Realm.new() } }
+pub fn World.new() -> World { World { contents: :realm(Box.of(Realm.new())) } }
 
 // Builds a world from a list such as `blocks` returns. It fails if two are in the same cell.
 pub fn World.of(placed: [Placed]) -> World fails Occupied {
@@ -41,30 +41,50 @@ pub fn World.of(placed: [Placed]) -> World fails Occupied {
 }
 
 // Fails, and changes nothing, if the cell already has a block.
-pub fn World.place(edit self, at: Position, block: Block) fails Occupied { @realm.place(at, block) }
+pub fn World.place(edit self, at: Position, block: Block) fails Occupied {
+  @realm().place(at, block)
+}
 
 // Empties a cell, and returns the block that was in it.
-pub fn World.remove(edit self, at: Position) -> Block? { @realm.remove(at) }
+pub fn World.remove(edit self, at: Position) -> Block? { @realm().remove(at) }
 
-pub fn World.get(self, at: Position) -> Block? { @realm.get(at) }
+pub fn World.get(self, at: Position) -> Block? {
+  match @contents {
+    :realm(whole) => whole.get(at)
+    :specimen(specimen) => specimen.get(at)
+  }
+}
 
-pub fn World.block_count(self) -> Size { @realm.block_count }
+pub fn World.block_count(self) -> Size {
+  match @contents {
+    :realm(whole) => whole.block_count
+    :specimen(specimen) => specimen.block_count()
+  }
+}
 
 // Returns every block, in order of position. This is the world's whole state, timers included.
 pub fn World.blocks(self) -> List<Placed> {
   var found = List<Placed>()
-  @realm.each_block(placed => found.push(placed))
+  found.reserve(@block_count())
+  match @contents {
+    :realm(whole) => whole.each_block(placed => found.push(placed))
+    :specimen(specimen) => specimen.to_cluster().each_block(placed => found.push(placed))
+  }
+
   found.sort_by(placed => placed.at)
   found
 }
 
 // Fires every pusher that's due, all at once, and moves the loads that can move by one cell.
-pub fn World.tick(edit self) -> Report { @realm.tick() }
+pub fn World.tick(edit self) -> Report { @realm().tick() }
 
 // Says what all of this world's blocks will do if they're left alone, by running a copy for up to
 // max_ticks. That's enough for any machine whose lead-in and period add up to no more.
 pub fn World.fate(self, max_ticks: Count) -> Fate {
-  fates.find_fate(@realm.to_grid(), max_ticks, fates.fingerprint_of)
+  match @contents {
+    :realm(whole) => fates.find_fate(whole.to_grid(), max_ticks, fates.fingerprint_of)
+    :specimen(specimen) => specimen.fate(max_ticks)
+  }
 }
 
 // Copies each contraption into a world of its own, at the same position, so that it can be asked
@@ -73,6 +93,22 @@ pub fn World.fate(self, max_ticks: Count) -> Fate {
 // time that this takes grows with the cube of the gap. The worlds are in order of their first
 // blocks.
 pub fn World.contraptions(self, gap: u8 = 1) -> List<World> {
-  groups.groups_of(@realm.to_grid(), gap)
-    .map(group => World.of(group) catch _ { panic("each block has its own cell") })
+  match @contents {
+    :realm(whole) => census.contraptions_of(whole.value, gap, contents => World { contents })
+    :specimen(specimen) => census.contraptions_of(
+      Realm.of_cluster(specimen.to_cluster()),
+      gap,
+      contents => World { contents },
+    )
+  }
+}
+
+// A specimen can't change, so it becomes a realm when it's first edited or run.
+inline fn World.realm(edit self) -> edit Realm {
+  if @contents is :specimen(specimen) {
+    @contents = :realm(Box.of(Realm.of_cluster(specimen.to_cluster())))
+  }
+
+  :realm(whole) = edit @contents else panic("it has just been made one")
+  whole.value
 }

@@ -2,11 +2,12 @@
 //
 // A shape leaves out where the structure is and what its timers say. So all the copies of a design
 // share a few shapes, and a machine that repeats itself only has its loads grown once.
-import ./blocks { Count, Timer }
-import ./bounds { Bounds, Point, by_axis }
+import ./blocks { Block, Count, Timer }
+import ./bounds { Bounds, Point, by_axis, point_of }
 import ./clusters { Cluster }
 import ./masks { only }
 import ./parts { Part }
+import ./space { Position }
 import ./workbench { Note, PusherSet, Tile, Workbench }
 
 pub type ShapeId = u32
@@ -116,6 +117,36 @@ pub inline fn Shape.bounds_at(self, corner: Point) -> Bounds {
   Bounds { low: corner, high: by_axis(axis => corner[axis] + @widths[axis] - 1) }
 }
 
+pub fn Shape.all_pushers(self) -> PusherSet {
+  if @pusher_count == 0 { 0 } else { u64.max_value() >> (64 - @pusher_count) }
+}
+
+// Reads a cell of a structure that has this shape and corner.
+pub inline fn Atlas.get(
+  self,
+  id: ShapeId,
+  corner: Point,
+  at: Position,
+  timer_at: fn(Size) -> Timer,
+) -> Block? {
+  if not @shapes[id].bounds_at(corner).holds(Bounds.of_cell(point_of(at))) { return none }
+  (index, is_found) =
+    parts.search(@parts_of(id), by_axis(axis => point_of(at)[axis] - corner[axis]))
+  if not is_found { return none }
+  clusters.block_at(@parts_of(id), index, rank => (@strengths_of(id)[rank], timer_at(rank)))
+}
+
+// Whether a shape could move, and has no steps yet.
+pub fn Atlas.is_untried(self, id: ShapeId) -> Bool {
+  shape = @shapes[id]
+  if shape.movable == 0 { return false }
+  if shape.pusher_count > max_linked_pushers {
+    return @find_step(id, @leaders_of(id, shape.movable)) == unknown_step
+  }
+
+  @links[shape.first_link..shape.first_link + shape.link_count()].all(step => step == unknown_step)
+}
+
 pub fn Atlas.cluster_of(self, id: ShapeId, corner: Point, take timers: List<Timer>) -> Cluster {
   Cluster {
     bounds: @shapes[id].bounds_at(corner),
@@ -169,7 +200,8 @@ pub fn Atlas.intern(edit self, all: [Part], strengths: [Count], edit bench: Work
 
 // Replaces each pusher with the first that always fares as it does, so that a bank of pushers needs
 // one step and not one for each subset. A table has room for every subset, so it does without.
-pub fn Atlas.leaders_of(self, id: ShapeId, due: PusherSet) -> PusherSet {
+pub inline fn Atlas.leaders_of(self, id: ShapeId, due: PusherSet) -> PusherSet {
+  if @shapes[id].pusher_count <= max_linked_pushers { return due }
   var leaders: PusherSet = 0
   masks.each_cell(due, rank => { leaders |= only(@leader_of(id, rank)) })
   leaders

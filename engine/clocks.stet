@@ -2,16 +2,18 @@
 import masks as lanes
 import ./atlas { max_linked_pushers }
 import ./blocks { Timer }
+import ./workbench { PusherSet }
 
 // A row has one timer from each of this many islands.
 pub const row_size = 64
 
 pub type Lane = Int where 0 <= it < row_size
 
-// The top bit of a byte is left free, so that a Clock can test eight of them in one subtraction.
+// The top bit of a byte is left free, so that a ShortClock can test eight of them in one
+// subtraction.
 const max_short_time = 127
 
-// Whether these can be kept in rows, or in a Clock.
+// Whether these can be kept in rows, or in a ShortClock.
 pub fn are_short(timers: [Timer]) -> Bool {
   timers.size <= max_linked_pushers
     and timers.all(timer => timer.delay <= max_short_time and timer.period <= max_short_time)
@@ -47,4 +49,80 @@ pub inline fn advance(edit rows: [Row]) -> [u8; row_size] {
 // Returns a bit for each lane in which two sets of pushers meet.
 pub inline fn lanes_in_both(a: [u8; row_size], b: [u8; row_size]) -> u64 {
   lanes.bitmask_x64(lane => a[lane] & b[lane] != 0)
+}
+
+// All the timers of one structure.
+pub trait Timekeeper: Copy + Equal + Owned {
+  // Counts one tick, and returns the pushers that are due. Bits past the last pusher mean nothing.
+  advance(edit self) -> PusherSet
+  timer(self, rank: Size) -> Timer
+  reorder(edit self, order: [u8])
+}
+
+pub data LongClock { timers: List<Timer> }
+
+pub LongClock is Timekeeper {
+  fn advance(edit self) -> PusherSet { advance_each(edit @timers) }
+  fn timer(self, rank: Size) -> Timer { @timers[rank] }
+  fn reorder(edit self, order: [u8]) { atlas.reorder(edit @timers, order) }
+}
+
+pub inline fn advance_each(edit timers: [Timer]) -> PusherSet {
+  var due: PusherSet = 0
+  for rank in 0..timers.size { due |= u64(timers[rank].advance()) << rank }
+  due
+}
+
+const low_bits: u64 = 0x0101_0101_0101_0101
+const high_bits: u64 = 0x8080_8080_8080_8080
+
+// Short timers, with a byte of each word for each. The bytes that aren't used are always due.
+pub data ShortClock { delays: u64 = 0, periods: u64 = low_bits }
+
+pub inline fn ShortClock.of(count: Size, timer_at: fn(Size) -> Timer) -> ShortClock {
+  var clock = ShortClock {}
+  for rank in 0..count {
+    timer = timer_at(rank)
+    clock.delays |= u64(timer.delay) << (8 * rank)
+    clock.periods += u64(timer.period - 1) << (8 * rank)
+  }
+
+  clock
+}
+
+pub ShortClock is Timekeeper {
+  fn advance(edit self) -> PusherSet {
+    // Subtracting a delay from 128 leaves the top bit set only if the delay is 0.
+    due = (high_bits -% @delays) & high_bits
+    @delays = (@delays | (@periods & (due -% (due >> 7)))) -% low_bits
+
+    // This product gathers the eight top bits in its top byte.
+    (due *% 0x0002_0408_1020_4081) >> 56
+  }
+
+  fn timer(self, rank: Size) -> Timer {
+    Timer { delay: u8.wrap(@delays >> (8 * rank)), period: u8.wrap(@periods >> (8 * rank)) }
+  }
+
+  fn reorder(edit self, order: [u8]) {
+    self = ShortClock.of(order.size, rank => @timer(order[rank]))
+  }
+}
+
+// Either kind of clock.
+pub type Timers = short(ShortClock) | long(Box<LongClock>)
+
+pub fn Timers.of(take timers: List<Timer>) -> Timers {
+  if are_short(timers) {
+    return :short(ShortClock.of(timers.size, rank => timers[rank]))
+  }
+
+  :long(Box.of(LongClock { timers }))
+}
+
+pub fn Timers.at(self, rank: Size) -> Timer {
+  match self {
+    :short(clock) => clock.timer(rank)
+    :long(clock) => clock.timers[rank]
+  }
 }

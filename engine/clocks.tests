@@ -13,3 +13,18 @@ test "timers in rows fire when plain ones do" (settings: [(Delay, Period); 8], l
     }
   }
 }
+
+test "so do those of a short clock, in any order" (settings: [(Delay, Period); 8], count: u8) {
+  var long = LongClock {
+    timers: settings[..count % 9].map(((delay, period)) => Timer { delay, period }),
+  }
+
+  var short = ShortClock.of(long.timers.size, rank => long.timer(rank))
+  order = List.filled_by(long.timers.size, rank => u8((rank + 3) % long.timers.size))
+  for _ in 0..150 {
+    expect short.advance() % (u64(1) << order.size) == long.advance()
+    short.reorder(order)
+    long.reorder(order)
+    expect short == ShortClock.of(order.size, rank => long.timer(rank))
+  }
+}

@@ -3,7 +3,7 @@
 import ./atlas { Atlas, Entry, ShapeId, Slack, Step, StepId, is_spent, unknown_step }
 import ./blocks { Timer }
 import ./bounds { Point, ShortPoint, by_axis, narrow, position_at, widen }
-import ./clocks { Lane, Row, lanes_in_both, row_size }
+import ./clocks { Lane, Row, ShortClock, Timers, lanes_in_both, row_size }
 import ./masks { each_cell, has, only }
 import ./report { Jam, Jammed, Movement, Push, Report }
 import ./space { Position }
@@ -118,6 +118,21 @@ pub fn Islands.timers_of(self, id: IslandId, known: Atlas) -> List<Timer> {
   List.filled_by(known.shapes[@list[id].shape].pusher_count, rank => @timer(id, rank))
 }
 
+// Copies the timers of some of an island's pushers.
+pub inline fn Islands.copy_timers(self, id: IslandId, pushers: PusherSet) -> Timers {
+  var ranks = [u8(0); 64], count = 0
+  each_cell(pushers, rank => {
+    ranks[count] = u8(rank)
+    count += 1
+  })
+
+  if @banks[id / row_size].class == 0 {
+    return Timers.of(ranks[..count].map(rank => @timer(id, rank)))
+  }
+
+  :short(ShortClock.of(count, index => @timer(id, ranks[index])))
+}
+
 pub fn Islands.reorder_timers(edit self, id: IslandId, order: [u8]) {
   bank = @banks[id / row_size]
   if bank.class == 0 { return atlas.reorder(edit @long_timers[id], order) }
@@ -130,8 +145,7 @@ pub fn Islands.reorder_timers(edit self, id: IslandId, order: [u8]) {
 pub fn Islands.run(edit self, known: Atlas, edit report: Report, edit errands: Errands) {
   run_banks(edit @banks, edit @rows, edit @list, known, edit report, edit errands)
   for id, edit timers in @long_timers {
-    var due: PusherSet = 0
-    for rank in 0..timers.size { due |= u64(timers[rank].advance()) << rank }
+    due = clocks.advance_each(edit timers)
     if due == 0 { continue }
     island = @list[id]
     shape = known.shapes[island.shape]

@@ -58,23 +58,33 @@ pub fn Realm.new() -> Realm {
   }
 }
 
+pub fn Realm.of_cluster(take cluster: Cluster) -> Realm {
+  Realm { ..Realm.new(), block_count: cluster.parts.size, sketch: cluster }
+}
+
+// The blocks have to be in different cells.
+pub fn Realm.of_mainland(blocks: [Placed]) -> Realm {
+  var whole = Realm { ..Realm.new(), block_count: blocks.size }
+  for each in blocks { whole.mainland.put(each) }
+  for brick in whole.mainland.bricks {
+    if brick.matter.solid == 0 { continue }
+    whole.territories.add_mainland(
+      Bounds.of_mask(brick.corner, brick.matter.solid).grown(1),
+      edit whole.nearby,
+    )
+  }
+
+  whole
+}
+
 pub fn Realm.get(self, at: Position) -> Block? {
   @sketch.get(at) else @get_from_island(at) else @mainland.get(at)
 }
 
 fn Realm.get_from_island(self, at: Position) -> Block? {
   id = try @territories.owner_of(point_of(at))
-  bounds = @bounds_of(id)
-  if not bounds.holds(Bounds.of_cell(point_of(at))) { return none }
-  shape = @islands.list[id].shape
-  all = @atlas.parts_of(shape)
-  (index, is_found) = parts.search(all, by_axis(axis => point_of(at)[axis] - bounds.low[axis]))
-  if not is_found { return none }
-  clusters.block_at(
-    all,
-    index,
-    rank => (@atlas.strengths_of(shape)[rank], @islands.timer(id, rank)),
-  )
+  island = @islands.list[id]
+  @atlas.get(island.shape, widen(island.corner), at, rank => @islands.timer(id, rank))
 }
 
 pub fn Realm.place(edit self, at: Position, block: Block) fails Occupied {

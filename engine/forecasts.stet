@@ -1,0 +1,149 @@
+// Finds the fate of a small structure by following its steps through an atlas. A state is just a
+// shape and a clock, so a repeat is found by comparing states exactly, and none has to be stored.
+//
+// This gives the answers of fates.stet, but knows nothing of the edge of the world.
+import ./atlas { Atlas, ShapeId, parting_gap, unknown_step }
+import ./blocks { Count }
+import ./bounds { Bounds, Point, by_axis }
+import ./clocks { LongClock, Timekeeper }
+import ./clusters { Cluster }
+import ./fates { Crawl, Cycle, Fate }
+import ./parts
+import ./workbench { PusherSet, Workbench }
+
+// Past this, remembering a structure's shapes costs more memory than it's likely to save time.
+const max_remembered_parts = 1 << 18
+
+// A structure that's running by itself.
+data Run<C: Timekeeper> {
+  shape: ShapeId,
+  clock: C,
+  now: Count = 0,
+  last_move: Count = 0,
+  travel: Point = [0; 3],
+}
+
+// A search that can stop for a step that the atlas lacks, and go on once that's been added.
+data Search<C: Timekeeper> {
+  start: Run<C>,
+  run: Run<C>,
+  // A later state to compare with, in case the start is never seen again.
+  mark: Run<C>,
+}
+
+type Progress = found(Fate) | lacks(ShapeId, PusherSet)
+
+// Returns none if the structure outgrows a cluster, or keeps finding new shapes.
+pub fn forecast<C: Timekeeper>(known: Atlas, shape: ShapeId, clock: C, max_ticks: Count) -> Fate? {
+  var search = Search.new(shape, clock)
+  if search.resume(known, max_ticks) is :found(fate) { return fate }
+
+  // The atlas is shared, so the steps that it lacks are worked out in a new one.
+  var own = Atlas {}, bench = Workbench.new()
+  own_shape = own.intern(known.parts_of(shape), known.strengths_of(shape), edit bench)
+  explore(edit own, edit bench, own_shape, clock, max_ticks)
+}
+
+fn explore<C: Timekeeper>(
+  edit known: Atlas,
+  edit bench: Workbench,
+  shape: ShapeId,
+  clock: C,
+  max_ticks: Count,
+) -> Fate? {
+  var search = Search.new(shape, clock)
+  loop {
+    (id, due) = match search.resume(known, max_ticks) {
+      :found(fate) => return fate
+      :lacks(id, due) => (id, due)
+    }
+
+    is_too_wide = known.shapes[id].bounds_at([0; 3]).longest_side() > clusters.max_width
+    if is_too_wide or known.parts.size > max_remembered_parts { return none }
+    _ = known.add_step(id, due, edit bench)
+  }
+}
+
+inline fn Search.new(shape: ShapeId, clock: C) -> Search<C> {
+  start = Run { shape, clock }
+  Search { start, run: start, mark: start }
+}
+
+inline fn Search.resume(edit self, known: Atlas, max_ticks: Count) -> Progress {
+  loop {
+    // If no pusher can move anything, it's at rest once they've all tried.
+    shape = known.shapes[@run.shape]
+    if shape.movable == 0 {
+      var longest = -1
+      for rank in 0..shape.pusher_count { longest = max(longest, @run.clock.timer(rank).delay) }
+      return :found(if longest < max_ticks - @run.now { :rests(@run.last_move) } else { :unknown })
+    }
+
+    if @run.now == max_ticks { return :found(look_back(@start, @run, known)) }
+    if @run.advance(known) is some(due) { return :lacks(@run.shape, due) }
+    if @run.is_like(@start) { return :found(fate_between(@start, @run)) }
+    if @run.is_like(@mark) {
+      return :found(first_repeat(@start, @run.now - @mark.now, known))
+    }
+
+    if @run.now >= 4 * @mark.now + 8 { @mark = @run }
+  }
+}
+
+// If any state has repeated, then so has the last.
+fn look_back<C: Timekeeper>(start: Run<C>, last: Run<C>, known: Atlas) -> Fate {
+  var run = copy start, period = 0
+  while run.now < last.now {
+    if run.is_like(last) { period = last.now - run.now }
+    run.retrace(known)
+  }
+
+  if period == 0 { :unknown } else { first_repeat(start, period, known) }
+}
+
+fn first_repeat<C: Timekeeper>(start: Run<C>, period: Count, known: Atlas) -> Fate {
+  var earlier = copy start, later = copy start
+  for _ in 0..period { later.retrace(known) }
+  while not later.is_like(earlier) {
+    earlier.retrace(known)
+    later.retrace(known)
+  }
+
+  fate_between(earlier, later)
+}
+
+inline fn fate_between<C: Timekeeper>(earlier: Run<C>, later: Run<C>) -> Fate {
+  (after, period) = (earlier.now, later.now - earlier.now)
+  [dx, dy, dz] = by_axis(axis => later.travel[axis] - earlier.travel[axis])
+  if later.last_move <= after { return :rests(later.last_move) }
+  if (dx, dy, dz) == (0, 0, 0) { return :cycles(Cycle { after, period }) }
+  :crawls(Crawl { after, period, dx, dy, dz })
+}
+
+inline fn Run.is_like(self, other: Run<C>) -> Bool {
+  @clock == other.clock and @shape == other.shape
+}
+
+// Runs one tick. If the atlas lacks its step, this changes nothing and says which pushers were due.
+inline fn Run.advance(edit self, known: Atlas) -> PusherSet? {
+  var clock = @clock
+  fired = clock.advance() & known.shapes[@shape].movable
+  if fired != 0 {
+    due = known.leaders_of(@shape, fired)
+    id = known.find_step(@shape, due)
+    if id == unknown_step { return due }
+    step = known.steps[id]
+    if step.reorders_pushers { clock.reorder(known.orders[id]) }
+    if step.tile_count > 0 { @last_move = @now + 1 }
+    @shape = step.next.shape
+    @travel = by_axis(axis => @travel[axis] + step.shift[axis])
+  }
+
+  @clock = clock
+  @now += 1
+  none
+}
+
+inline fn Run.retrace(edit self, known: Atlas) {
+  if @advance(known) is not none { panic("the search has been this way") }
+}

@@ -1,0 +1,93 @@
+// A contraption that's taken from a world is kept in a form of its own. These compare it with a
+// bare Grid of the same blocks, which other tests compare with the plain model.
+import pushers { Count, Direction, Position, Pusher, World }
+import random
+import ../engine/fates
+import ../engine/groups
+import ./scenes { crawler, drawn, grid_of, random_platform, random_scene, random_town, shifted }
+import ./ticks { sorted_tick }
+
+fn expect_plain_contraptions(world: World, gap: u8, max_ticks: Count) {
+  found = world.contraptions(gap)
+  expect found.map(each => each.blocks()) == groups.groups_of(grid_of(world.blocks()), gap)
+  for each in found {
+    expect each.fate(max_ticks)
+      == fates.find_fate(grid_of(each.blocks()), max_ticks, fates.fingerprint_of)
+  }
+}
+
+test "a running town has the contraptions and fates that a grid gives" (seed: u64, max_ticks: u8) {
+  var world = World.of(random_town(seed)), rng = random.new(seed)
+  for round in 0..4 {
+    expect_plain_contraptions(world, u8(rng.below(3)), max_ticks % 80)
+    for _ in 0..15 { _ = world.tick() }
+    if round == 0 { continue }
+    blocks = world.blocks()
+    at = blocks[rng.below(blocks.size)].at.step(Direction.all[rng.below(6)], 2) else continue
+    if world.remove(at) is none { world.place(at, :slippery) }
+  }
+}
+
+test "so do tangles and platforms, with any limit" (seed: u64, max_ticks: u8) {
+  expect_plain_contraptions(World.of(random_scene(seed)), max_ticks % 2, max_ticks % 40)
+  expect_plain_contraptions(World.of(random_platform(seed)), 1, max_ticks % 40)
+}
+
+type Short = Int where 1 <= it <= 6
+
+test "each limit gives a shuttle or a crawler the grid's answer" (periods: [Short; 2], delay: u8) {
+  legend = [
+    ('a', Pusher { facing: :east, period: periods[0], delay: delay % 12 }),
+    ('b', Pusher { facing: :east, period: periods[1] }),
+    ('c', Pusher { facing: :west, period: periods[1] }),
+  ]
+
+  scene = drawn(["ab.#", "#..#", "####", "", "", "a#.c", "", "", "ao.oc", "", "", "aoA"], legend)
+  for max_ticks in 0..45 { expect_plain_contraptions(World.of(scene), 1, max_ticks) }
+}
+
+test "pushers that swap places repeat before their timers do" {
+  legend = [
+    ('a', Pusher { facing: :up, period: 4 }),
+    ('b', Pusher { facing: :up, period: 4, delay: 2 }),
+  ]
+
+  expect_plain_contraptions(World.of(drawn([".v..", ">a..", "..b<", "..^."], legend)), 1, 30)
+}
+
+test "the edge of the world can stop a contraption, however long it's given" {
+  last = (1 << 31) - 1
+  world = World.of(shifted(crawler(), last - each(3, 4, 20, 400), 0, 0))
+  expect_plain_contraptions(world, 1, each(1, 2, 50, Int.max_value()))
+  expect_plain_contraptions(
+    World.of(shifted(crawler() + drawn(["", ".", "", "", "o"]), last - 9, 0, 0)),
+    1,
+    50,
+  )
+}
+
+test "a crawler that leaves a block behind is followed for as long as it's asked" {
+  world = World.of(crawler() + shifted(drawn(["o"]), -1, 0, 0))
+  expect_plain_contraptions(world, 1, each(5, 400))
+}
+
+test "a contraption can be read, edited, run and divided like any world" (seed: u64) {
+  for contraption in World.of(random_scene(seed)).contraptions(2).first_items(3) {
+    blocks = contraption.blocks()
+    var taken = copy contraption, built = World.of(blocks)
+    expect taken.block_count() == blocks.size
+      and blocks.all(each => taken.get(each.at) == each.block)
+    expect taken.get(Position(100, 0, 0)) is none
+    expect_plain_contraptions(taken, 0, 5)
+    expect taken.remove(blocks[0].at) == built.remove(blocks[0].at)
+    expect sorted_tick(edit taken) == sorted_tick(edit built) and taken.blocks() == built.blocks()
+    expect contraption.blocks() == blocks
+  }
+}
+
+test "one that's too large for a specimen still meets what's placed beside it" {
+  beam = drawn(["S" + "#".repeat(200)], [('S', Pusher { facing: :east, strength: 500 })])
+  var taken = copy World.of(beam).contraptions()[0]
+  taken.place(Position(201, 0, 0), :anchor)
+  expect taken.tick().jams.map(each => each.reason) == [:anchored(Position(201, 0, 0))]
+}
