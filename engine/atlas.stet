@@ -34,13 +34,14 @@ pub data Entry {
 }
 
 pub data Shape {
-  first_part: u32,
-  first_strength: u32,
+  first_part: u32 = 0,
+  first_strength: u32 = 0,
   first_note: u32,
-  first_link: u32,
+  first_link: u32 = 0,
   // The pushers that would jam even if they were alone, and those that would move something.
   stuck: PusherSet,
   movable: PusherSet,
+  hash: u32,
   part_count: u16,
   pusher_count: u8,
   widths: [u8; 3],
@@ -158,7 +159,8 @@ pub fn Atlas.cluster_of(self, id: ShapeId, corner: Point, take timers: List<Time
 
 // Returns the id of a shape, which is added if it's new. It has to start at 0 on each axis.
 pub fn Atlas.intern(edit self, all: [Part], strengths: [Count], edit bench: Workbench) -> ShapeId {
-  var key = hash_of(all, strengths)
+  hash = hash_of(all, strengths)
+  var key = hash
   while @by_hash.get(key) is some(id) {
     if @parts_of(id) == all and @strengths_of(id) == strengths { return id }
     key = key +% 1
@@ -177,25 +179,36 @@ pub fn Atlas.intern(edit self, all: [Part], strengths: [Count], edit bench: Work
 
   extent = parts.bounds_of(all)
   widths = by_axis(axis => extent.width(axis))
-  @shapes.push(Shape {
-    first_part: u32(@parts.size),
-    first_strength: u32(@strengths.size),
+  shape = Shape {
     first_note: u32(first_note),
-    first_link: u32(@links.size),
     stuck,
     movable,
+    hash,
     part_count: u16(all.size),
     pusher_count: u8(strengths.size),
     widths: [u8(widths[0]), u8(widths[1]), u8(widths[2])],
     is_whole: clusters.fits(extent, all.size, strengths.size)
       and parts.find_gap(all, widths, parting_gap) is none,
+  }
+
+  @add_shape(shape, all, strengths)
+}
+
+fn Atlas.add_shape(edit self, shape: Shape, all: [Part], strengths: [Count]) -> ShapeId {
+  id = u32(@shapes.size)
+  @shapes.push(Shape {
+    ..shape,
+    first_part: u32(@parts.size),
+    first_strength: u32(@strengths.size),
+    first_link: u32(@links.size),
   })
 
   @parts.extend(all)
   @strengths.extend(strengths)
-  @links.grow_by(@shapes[@shapes.size - 1].link_count(), unknown_step)
-  @by_hash[key] = u32(@shapes.size - 1)
-  u32(@shapes.size - 1)
+  @links.grow_by(shape.link_count(), unknown_step)
+  var key = shape.hash
+  while @by_hash.get_or_insert(key, id) != id { key = key +% 1 }
+  id
 }
 
 // Replaces each pusher with the first that always fares as it does, so that a bank of pushers needs
@@ -258,14 +271,101 @@ pub fn Atlas.add_step(edit self, id: ShapeId, due: PusherSet, edit bench: Workbe
       +% (if @shapes[next].is_whole { 0 } else { in_pieces })
   }
 
+  @add_link(id, due, step)
+}
+
+fn Atlas.add_link(edit self, id: ShapeId, due: PusherSet, step: Step) -> StepId {
+  step_id = u32(@steps.size)
   @steps.push(step)
-  if shape.pusher_count <= max_linked_pushers {
-    @links[shape.first_link + Int(due)] = step_id
+  if @shapes[id].pusher_count <= max_linked_pushers {
+    @links[@shapes[id].first_link + Int(due)] = step_id
   } else {
     @wide_links[(id, due)] = step_id
   }
 
   step_id
+}
+
+// Roughly how much memory it holds, in parts.
+pub inline fn Atlas.weight(self) -> Size { @parts.size + 40 * (@shapes.size + @steps.size) }
+
+// Copies some of an atlas's shapes, and all that their known steps lead to, into a new atlas.
+pub type Excerpt {
+  copied: Atlas,
+  // For each shape of the source, its new id, if it has one.
+  new_ids: List<ShapeId>,
+  old_ids: List<ShapeId>,
+}
+
+const not_copied: ShapeId = u32.max_value()
+
+pub fn Excerpt.new(source: Atlas) -> Excerpt {
+  Excerpt { copied: Atlas {}, new_ids: List.filled(source.shapes.size, not_copied), old_ids: [] }
+}
+
+// Returns the shape's id in the new atlas.
+pub inline fn Excerpt.add(edit self, source: Atlas, id: ShapeId) -> ShapeId {
+  if @new_ids[id] == not_copied { @copy_shape(source, id) }
+  @new_ids[id]
+}
+
+pub inline fn Excerpt.add_entry(edit self, source: Atlas, id: ShapeId) -> Entry {
+  new_id = @add(source, id)
+  @copied.entry_of(new_id)
+}
+
+pub fn Excerpt.finish(take self, source: Atlas) -> Atlas {
+  var excerpt = self, wide_links = source.wide_links.map(((id, due), step) => (id, due, step))
+  wide_links.sort_by_int(link => link.0)
+
+  // The list of shapes grows as their steps are followed.
+  var next = 0
+  while next < excerpt.old_ids.size {
+    id = excerpt.old_ids[next]
+    shape = source.shapes[id]
+    for due, step in source.links[shape.first_link..shape.first_link + shape.link_count()] {
+      if step != unknown_step { excerpt.copy_step(source, u32(next), u64(due), step) }
+    }
+
+    if shape.pusher_count > max_linked_pushers {
+      for (owner, due, step) in wide_links[wide_links.partition_point(link => link.0 < id)..] {
+        if owner != id { break }
+        excerpt.copy_step(source, u32(next), due, step)
+      }
+    }
+
+    next += 1
+  }
+
+  take excerpt.copied
+}
+
+fn Excerpt.copy_shape(edit self, source: Atlas, id: ShapeId) {
+  shape = source.shapes[id]
+  first_note = @copied.notes.size
+  @copied.notes.extend(source.notes[shape.first_note..shape.first_note + shape.pusher_count])
+  @new_ids[id] = @copied.add_shape(
+    Shape { ..shape, first_note: u32(first_note) },
+    source.parts_of(id),
+    source.strengths_of(id),
+  )
+  @old_ids.push(id)
+}
+
+fn Excerpt.copy_step(edit self, source: Atlas, from: ShapeId, due: PusherSet, id: StepId) {
+  step = source.steps[id]
+  next = @add(source, step.next.shape)
+  edit copied = @copied
+  new_id = copied.add_link(from, due, Step {
+    ..step,
+    next: copied.entry_of(next),
+    first_note: u32(copied.notes.size),
+    first_tile: u32(copied.tiles.size),
+  })
+
+  copied.notes.extend(source.notes[step.first_note..step.first_note + step.note_count])
+  copied.tiles.extend(source.tiles[step.first_tile..step.first_tile + step.tile_count])
+  if step.reorders_pushers { copied.orders[new_id] = source.orders[id] }
 }
 
 // Puts something that each pusher has into the order that a step leaves the pushers in.

@@ -1,5 +1,5 @@
 // Divides a realm into contraptions, each of which becomes a specimen if it's small enough.
-import ./atlas { Atlas, ShapeId, unknown_step }
+import ./atlas { Atlas, Excerpt, ShapeId, unknown_step }
 import ./bounds { Point, ShortPoint, by_axis, narrow, point_of, widen }
 import ./clocks { Timers }
 import ./clusters { Cluster }
@@ -41,7 +41,6 @@ pub fn contraptions_of<T>(from: Realm, gap: u8, wrap: fn(take Contents) -> T) ->
   if gap >= island_spacing {
     census.add_grid(from.to_grid(), gap)
   } else {
-    census.known = from.atlas
     census.add_realm(from, gap)
   }
 
@@ -59,6 +58,13 @@ pub fn contraptions_of<T>(from: Realm, gap: u8, wrap: fn(take Contents) -> T) ->
 }
 
 fn Census.add_realm(edit self, from: Realm, gap: u8) {
+  var excerpt = Excerpt.new(from.atlas), new_ids = List.filled(from.islands.list.size, u32(0))
+  from.islands.each_id(id => {
+    new_ids[id] = excerpt.add(from.atlas, from.islands.list[id].shape)
+  })
+
+  @known = excerpt.finish(from.atlas)
+
   // The sketch may touch anything, so it's divided along with the mainland and the islands near it.
   var near_sketch = List<IslandId>()
   if from.sketch.is_empty() {
@@ -71,17 +77,17 @@ fn Census.add_realm(edit self, from: Realm, gap: u8) {
     @add_grid(loose, gap)
   }
 
-  var shares = List<Share>(), ranges = List.filled(from.atlas.shapes.size, (u32(0), u32(0)))
+  var shares = List<Share>(), ranges = List.filled(@known.shapes.size, (u32(0), u32(0)))
   from.islands.each_id(id => {
     if near_sketch.has(id) { return }
     island = from.islands.list[id]
-    if ranges[island.shape].1 == 0 {
+    if ranges[new_ids[id]].1 == 0 {
       start = shares.size
-      @divide(from, id, gap, edit shares)
-      ranges[island.shape] = (u32(start), u32(shares.size))
+      @divide(from, id, new_ids[id], gap, edit shares)
+      ranges[new_ids[id]] = (u32(start), u32(shares.size))
     }
 
-    (start, end) = ranges[island.shape]
+    (start, end) = ranges[new_ids[id]]
     for share in shares[start..end] {
       corner = by_axis(axis => island.corner[axis] + share.offset[axis])
       @add_small(share.shape, corner, from.islands.copy_timers(id, share.pushers))
@@ -90,12 +96,18 @@ fn Census.add_realm(edit self, from: Realm, gap: u8) {
 }
 
 // Appends the contraptions of an island's shape.
-fn Census.divide(edit self, from: Realm, id: IslandId, gap: u8, edit shares: List<Share>) {
-  shape = from.islands.list[id].shape
-  all = from.atlas.parts_of(shape)
+fn Census.divide(
+  edit self,
+  from: Realm,
+  id: IslandId,
+  shape: ShapeId,
+  gap: u8,
+  edit shares: List<Share>,
+) {
+  all = from.atlas.parts_of(from.islands.list[id].shape)
   (count, labels) = groups.label_parts(all, gap) else {
     @rehearse(shape)
-    pushers = from.atlas.shapes[shape].all_pushers()
+    pushers = @known.shapes[shape].all_pushers()
     return shares.push(Share { shape, offset: [0; 3], pushers })
   }
 

@@ -99,6 +99,15 @@ pub inline fn Islands.set_shape(edit self, id: IslandId, entry: Entry) {
   enter(edit @list[id], edit @banks[id / row_size], id % row_size, entry)
 }
 
+pub inline fn Islands.change_shapes(edit self, change: fn(ShapeId) -> Entry) {
+  for index in 0..@banks.size {
+    each_cell(@banks[index].used, lane => {
+      id = u32(index * row_size + lane)
+      @set_shape(id, change(@list[id].shape))
+    })
+  }
+}
+
 pub inline fn Islands.each_id(self, visit: fn(IslandId)) {
   for index, bank in @banks {
     each_cell(bank.used, lane => visit(u32(index * row_size + lane)))

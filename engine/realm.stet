@@ -7,7 +7,7 @@
 // Blocks can only affect each other if they touch, or would both enter one cell. So each island has
 // a territory, which holds its blocks and every cell next to them. Between ticks, no territory
 // overlaps another, or has a cell that's in or next to a block of the mainland.
-import ./atlas { Atlas, is_spent, parting_gap, slack_between, unknown_step }
+import ./atlas { Atlas, Excerpt, is_spent, parting_gap, slack_between, unknown_step }
 import ./blocks { Block, Placed }
 import ./bounds { Bounds, by_axis, point_of, widen }
 import ./clusters { Cluster }
@@ -26,6 +26,9 @@ const look_ahead = 64
 // No territory goes outside this, so an island's pushes never meet the edge of the world.
 const inland = Bounds { low: [-(1 << 31); 3], high: [(1 << 31) - 1; 3] }.grown(-256)
 
+// The atlas is pruned when it has grown by this much more than it weighed after the last pruning.
+const atlas_allowance = 1 << 18
+
 pub type Realm {
   pub readonly islands: Islands,
   pub readonly atlas: Atlas,
@@ -33,6 +36,7 @@ pub type Realm {
   pub readonly mainland: Grid,
   pub readonly sketch: Cluster,
   pub readonly block_count: Size,
+  pruned_weight: Size,
   // The rest is only kept so that its memory is used again.
   workspace: Workspace,
   bench: Workbench,
@@ -50,6 +54,7 @@ pub fn Realm.new() -> Realm {
     mainland: Grid {},
     sketch: Cluster {},
     block_count: 0,
+    pruned_weight: 0,
     workspace: Workspace {},
     bench: Workbench.new(),
     errands: Errands {},
@@ -147,6 +152,7 @@ pub fn Realm.tick(edit self) -> Report {
   }
 
   while @errands.strays.pop() is some(id) { @rehome(id) }
+  @tidy_atlas()
   @last_sizes = (report.pushes.size, report.jams.size, report.movements.size)
   report
 }
@@ -199,6 +205,19 @@ inline fn Realm.finish_sketch(edit self) {
   if @sketch.is_empty() { return }
   @sketch.tighten()
   @settle(replace(edit @sketch, Cluster {}))
+  @tidy_atlas()
+}
+
+inline fn Realm.tidy_atlas(edit self) {
+  if @atlas.weight() > 2 * @pruned_weight + atlas_allowance { @prune_atlas() }
+}
+
+// Forgets the shapes that no island has, or is known to be heading for.
+fn Realm.prune_atlas(edit self) {
+  var excerpt = Excerpt.new(@atlas)
+  @islands.change_shapes(shape => excerpt.add_entry(@atlas, shape))
+  @atlas = excerpt.finish(@atlas)
+  @pruned_weight = @atlas.weight()
 }
 
 // Makes some loose blocks into islands, or adds them to whatever they're near.

@@ -38,6 +38,7 @@ fn expect_same_as_grid(scene: [Placed], tick_count: Int, edit_count: Int, seed: 
   for now in 0..tick_count {
     expect checks.outcome_of(realm.tick()) == checks.outcome_of(ticks.run(edit plain, edit work))
     if now % 16 == 0 { realm.expect_sound_territories() }
+    if now % 24 == 23 { realm.prune_atlas() }
     for _ in 0..edit_count {
       at = scene[rng.below(scene.size)].at.step(Direction.all[rng.below(6)], rng.below(4))
         else continue
@@ -91,4 +92,17 @@ test "machines that are apart are islands, and share their shapes" {
   expect realm.mainland.block_count == 0
     and realm.ids().size == 100
     and realm.atlas.shapes.size == 2
+}
+
+test "the atlas forgets the shapes that edits leave behind" {
+  var realm = realm_of(crawler())
+  for strength in 0..20_000 {
+    at = Position(0, 100 * (1 + strength % 2), 0)
+    realm.place(at, :pusher(Pusher { facing: :up, strength }))
+    _ = realm.tick()
+    _ = realm.remove(at)
+  }
+
+  expect realm.atlas.weight() <= atlas_allowance + 1000
+  expect realm.to_grid().blocks() == grid_of(shifted(crawler(), 10_000, 0, 0)).blocks()
 }
