@@ -16,6 +16,8 @@ pub data Cluster {
   // Each of these has an item for each pusher, in the order of the parts.
   strengths: List<Count> = [],
   timers: List<Timer> = [],
+  // How many shapes and steps have had to be worked out for it lately.
+  misses: Int = 0,
 }
 
 pub inline fn fits(bounds: Bounds, block_count: Size, pusher_count: Size) -> Bool {
@@ -94,6 +96,7 @@ pub fn Cluster.absorb(edit self, take other: Cluster) {
   require @can_absorb(other)
 
   var guest = other
+  @misses = max(@misses, guest.misses)
   @widen(@bounds.joined(guest.bounds))
   guest.widen(@bounds)
   parts.merge(edit @parts, guest.parts)
@@ -111,7 +114,7 @@ pub fn Cluster.absorb(edit self, take other: Cluster) {
 
 // Returns a cluster of the blocks that pass a test, which is given each one's index.
 pub fn Cluster.select(self, is_wanted: fn(Size) -> Bool) -> Cluster {
-  var chosen = Cluster { bounds: @bounds }, rank = 0
+  var chosen = Cluster { bounds: @bounds, misses: @misses / 2 }, rank = 0
   for index, part in @parts {
     if is_wanted(index) {
       chosen.parts.push(part)

@@ -53,6 +53,11 @@ pub inline fn Grid.get(self, at: Position) -> Block? {
   if @block_count == 0 { none } else { @block_in(@find_brick(corner_of(at)), cell_of(at)) }
 }
 
+// Whether a cell's brick has any blocks.
+pub inline fn Grid.has_blocks_beside(self, at: Position) -> Bool {
+  @block_count > 0 and @bricks[@find_brick(corner_of(at))].matter.solid != 0
+}
+
 // Whether the box around some brick's blocks overlaps the given one, which is inside the world.
 pub fn Grid.has_block_in(self, bounds: Bounds) -> Bool {
   var is_found = false

@@ -7,25 +7,34 @@ import ./parts { Part, along }
 import ./space { Direction, Position }
 
 // Two blocks are in one group if at most `gap` cells lie between them along each axis. The groups
-// and their blocks are in order of position.
-pub fn groups_of(grid: Grid, gap: u8) -> List<List<Placed>> {
+// and their blocks are in order of position. A group with more than max_blocks is left out.
+pub fn groups_of(grid: Grid, gap: u8, max_blocks: Int = Int.max_value()) -> List<List<Placed>> {
   var ungrouped = grid.bricks.map(brick => brick.matter.solid), groups = List<List<Placed>>()
-  var waiting = List<(BrickId, Mask)>()
+  var pieces = List<(BrickId, Mask)>()
   for start in 0..grid.bricks.size {
     while ungrouped[start] != 0 {
       seed = only(ungrouped[start].trailing_zeros())
       ungrouped[start] &= ~seed
-      waiting.push((u32(start), seed))
+      pieces.clear()
+      pieces.push((u32(start), seed))
 
-      var group = List<Placed>()
-      while waiting.pop() is some((id, cells)) {
-        each_cell(cells, cell => group.push(grid.placed_in(id, cell)))
+      var next = 0, size = 0
+      while pieces.get(next) is some((id, cells)) {
+        next += 1
+        size += cells.count_ones()
         each_nearby(grid.bricks[id].corner, cells, Int(gap) + 1, (corner, nearby) => {
           other = grid.find_brick(corner)
           fresh = nearby & ungrouped[other]
           ungrouped[other] &= ~fresh
-          if fresh != 0 { waiting.push((other, fresh)) }
+          if fresh != 0 { pieces.push((other, fresh)) }
         })
+      }
+
+      if size > max_blocks { continue }
+      var group = List<Placed>()
+      group.reserve(size)
+      for (id, cells) in pieces {
+        each_cell(cells, cell => group.push(grid.placed_in(id, cell)))
       }
 
       group.sort_by(placed => placed.at)

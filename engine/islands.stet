@@ -36,6 +36,8 @@ data Bank {
 
 pub type Islands {
   pub list: List<Island>,
+  // For each island, how many shapes and steps have had to be worked out for it lately.
+  pub misses: List<u8>,
   banks: List<Bank>,
   rows: List<Row>,
   // For each class, the banks that have a free lane.
@@ -54,7 +56,14 @@ pub data Errands {
 }
 
 pub fn Islands.new() -> Islands {
-  Islands { list: [], banks: [], rows: [], open_banks: [[], [], [], []], long_timers: Map() }
+  Islands {
+    list: [],
+    misses: [],
+    banks: [],
+    rows: [],
+    open_banks: [[], [], [], []],
+    long_timers: Map(),
+  }
 }
 
 pub fn Islands.add(edit self, entry: Entry, corner: Point, take timers: List<Timer>) -> IslandId {
@@ -82,6 +91,7 @@ fn Islands.add_bank(edit self, class: Size) -> Size {
   @banks.push(Bank { first_row: @rows.size, class })
   @rows.grow_by(bank_depths[class], Row {})
   @list.grow_by(row_size, Island {})
+  @misses.grow_by(row_size, 0)
   @open_banks[class].push(@banks.size - 1)
   @banks.size - 1
 }

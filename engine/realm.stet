@@ -12,6 +12,7 @@ import ./blocks { Block, Placed }
 import ./bounds { Bounds, by_axis, point_of, widen }
 import ./clusters { Cluster }
 import ./grid { Grid, Occupied }
+import ./groups
 import ./islands { Errands, Islands }
 import ./parts
 import ./report { Report }
@@ -29,6 +30,14 @@ const inland = Bounds { low: [-(1 << 31); 3], high: [(1 << 31) - 1; 3] }.grown(-
 // The atlas is pruned when it has grown by this much more than it weighed after the last pruning.
 const atlas_allowance = 1 << 18
 
+// An island with more misses than this joins the mainland. They're halved at each cooling period.
+const max_misses = 64
+const cooling_period = 256
+
+// The mainland is searched for islands once it has reported this many things for each of its
+// blocks, so that searching takes a small share of its time even if it never finds any.
+const work_between_searches = 32
+
 pub type Realm {
   pub readonly islands: Islands,
   pub readonly atlas: Atlas,
@@ -37,6 +46,8 @@ pub type Realm {
   pub readonly sketch: Cluster,
   pub readonly block_count: Size,
   pruned_weight: Size,
+  ticks_since_cooling: Size,
+  mainland_work: Size,
   // The rest is only kept so that its memory is used again.
   workspace: Workspace,
   bench: Workbench,
@@ -55,6 +66,8 @@ pub fn Realm.new() -> Realm {
     sketch: Cluster {},
     block_count: 0,
     pruned_weight: 0,
+    ticks_since_cooling: 0,
+    mainland_work: 0,
     workspace: Workspace {},
     bench: Workbench.new(),
     errands: Errands {},
@@ -71,14 +84,7 @@ pub fn Realm.of_cluster(take cluster: Cluster) -> Realm {
 pub fn Realm.of_mainland(blocks: [Placed]) -> Realm {
   var whole = Realm { ..Realm.new(), block_count: blocks.size }
   for each in blocks { whole.mainland.put(each) }
-  for brick in whole.mainland.bricks {
-    if brick.matter.solid == 0 { continue }
-    whole.territories.add_mainland(
-      Bounds.of_mask(brick.corner, brick.matter.solid).grown(1),
-      edit whole.nearby,
-    )
-  }
-
+  whole.mark_mainland()
   whole
 }
 
@@ -95,6 +101,11 @@ fn Realm.get_from_island(self, at: Position) -> Block? {
 pub fn Realm.place(edit self, at: Position, block: Block) fails Occupied {
   if @get(at) is not none { fail Occupied { at } }
   @block_count += 1
+  if @mainland.has_blocks_beside(at) {
+    @mainland.put(Placed { at, block })
+    return @make_way(Bounds.of_cell(point_of(at)))
+  }
+
   is_near = @sketch.bounds.grown(parting_gap).holds(Bounds.of_cell(point_of(at)))
   if is_near and @sketch.add(at, block) { return }
   @finish_sketch()
@@ -133,6 +144,7 @@ pub fn Realm.tick(edit self) -> Report {
   @finish_sketch()
   var report = ticks.run(edit @mainland, edit @workspace)
   mainland_moves = report.movements.size
+  @mainland_work += report.pushes.size + report.jams.size + mainland_moves
 
   // A report is usually about as long as the last.
   report.pushes.reserve(@last_sizes.0 * 5 / 4)
@@ -152,6 +164,11 @@ pub fn Realm.tick(edit self) -> Report {
   }
 
   while @errands.strays.pop() is some(id) { @rehome(id) }
+  if @mainland_work > work_between_searches * (@mainland.block_count + @mainland.bricks.size) {
+    @free_islands()
+  }
+
+  @cool()
   @tidy_atlas()
   @last_sizes = (report.pushes.size, report.jams.size, report.movements.size)
   report
@@ -161,9 +178,52 @@ fn Realm.finish_tick(edit self, id: IslandId, fired: PusherSet, edit report: Rep
   shape = @islands.list[id].shape
   leaders = @atlas.leaders_of(shape, fired)
   var step = @atlas.find_step(shape, leaders)
-  if step == unknown_step { step = @atlas.add_step(shape, leaders, edit @bench) }
+  if step == unknown_step {
+    step = @atlas.add_step(shape, leaders, edit @bench)
+    @islands.misses[id] += 1
+  }
+
   @islands.take_step(id, fired, leaders, step, @atlas, edit report)
-  if is_spent(@islands.list[id].slack) { @errands.strays.push(id) }
+  if is_spent(@islands.list[id].slack) or @islands.misses[id] > max_misses {
+    @errands.strays.push(id)
+  }
+}
+
+inline fn Realm.cool(edit self) {
+  @ticks_since_cooling += 1
+  if @ticks_since_cooling < cooling_period { return }
+  @ticks_since_cooling = 0
+  for edit misses in @islands.misses { misses /= 2 }
+}
+
+// Gives each small group of the mainland another try at being an island.
+fn Realm.free_islands(edit self) {
+  @mainland_work = 0
+  var freed = List<Cluster>()
+  for group in groups.groups_of(@mainland, 1, clusters.max_blocks) {
+    freed.push(Cluster.of(group) else continue)
+    for each in group { _ = @mainland.remove(each.at) }
+  }
+
+  if @mainland.block_count == 0 {
+    @mainland = Grid {}
+    @workspace = Workspace {}
+  }
+
+  @mark_mainland()
+  for cluster in take freed { @settle(cluster) }
+}
+
+// The marks are only ever added to between calls of this, so a crawler leaves a trail of them.
+fn Realm.mark_mainland(edit self) {
+  @territories.forget_mainland()
+  for brick in @mainland.bricks {
+    if brick.matter.solid == 0 { continue }
+    @territories.add_mainland(
+      Bounds.of_mask(brick.corner, brick.matter.solid).grown(1),
+      edit @nearby,
+    )
+  }
 }
 
 // Finds a new territory for a stray, which reaches a long way in the direction that it left by.
@@ -194,6 +254,7 @@ fn Realm.rehome(edit self, id: IslandId) {
   }
 
   if @atlas.shapes[@islands.list[id].shape].is_whole
+      and @islands.misses[id] <= max_misses
       and @find_site(core, wanted) is :free(territory) {
     @assign(id, territory)
   } else {
@@ -230,12 +291,14 @@ fn Realm.settle(edit self, take cluster: Cluster) {
     return @settle(above)
   }
 
-  while clusters.fits(whole.bounds, whole.parts.size, whole.timers.size) {
+  while whole.misses <= max_misses
+      and clusters.fits(whole.bounds, whole.parts.size, whole.timers.size) {
     core = whole.bounds.grown(1)
     match @find_site(core, core.grown(1)) {
       :free(territory) => {
         shape = @atlas.intern(whole.parts, whole.strengths, edit @bench)
         id = @islands.add(@atlas.entry_of(shape), whole.bounds.low, take whole.timers)
+        @islands.misses[id] = u8(whole.misses + 1)
         return @assign(id, territory)
       }
       :beside(id) => {
@@ -314,7 +377,7 @@ fn Realm.assign(edit self, id: IslandId, territory: Bounds) {
 
 // The island must have released its territory.
 fn Realm.take_island(edit self, id: IslandId) -> Cluster {
-  cluster = @cluster_of(id)
+  cluster = Cluster { ..@cluster_of(id), misses: @islands.misses[id] }
   @islands.remove(id)
   cluster
 }

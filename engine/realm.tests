@@ -39,6 +39,7 @@ fn expect_same_as_grid(scene: [Placed], tick_count: Int, edit_count: Int, seed: 
     expect checks.outcome_of(realm.tick()) == checks.outcome_of(ticks.run(edit plain, edit work))
     if now % 16 == 0 { realm.expect_sound_territories() }
     if now % 24 == 23 { realm.prune_atlas() }
+    if now % 40 == 30 and tick_count < 1000 { realm.free_islands() }
     for _ in 0..edit_count {
       at = scene[rng.below(scene.size)].at.step(Direction.all[rng.below(6)], rng.below(4))
         else continue
@@ -105,4 +106,22 @@ test "the atlas forgets the shapes that edits leave behind" {
 
   expect realm.atlas.weight() <= atlas_allowance + 1000
   expect realm.to_grid().blocks() == grid_of(shifted(crawler(), 10_000, 0, 0)).blocks()
+}
+
+test "a structure that keeps changing joins the mainland, and leaves once it has settled" {
+  var realm = realm_of(drawn([">o.<"]))
+  for x in 0..100 {
+    realm.place(Position(x, 1, 0), :slippery)
+    _ = realm.tick()
+  }
+
+  expect realm.mainland.block_count == 103
+  for _ in 0..3000 { _ = realm.tick() }
+  expect realm.mainland.block_count == 0 and realm.ids().size == 1
+  realm.expect_sound_territories()
+}
+
+test "a crawler that has passed the mainland is an island again" {
+  realm = expect_same_as_grid(long_beam() + shifted(crawler(), 50, 3, 10), 2500, 0, 0)
+  expect realm.mainland.block_count == long_beam().size and realm.ids().size == 1
 }
