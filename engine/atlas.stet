@@ -137,6 +137,21 @@ pub inline fn Atlas.get(
   clusters.block_at(@parts_of(id), index, rank => (@strengths_of(id)[rank], timer_at(rank)))
 }
 
+// Shapes that have the same number here tend to add the same kinds of things to a report.
+pub fn Atlas.likeness(self, id: ShapeId) -> u32 {
+  shape = @shapes[id]
+  var first_jam = 0
+  if shape.stuck != 0 {
+    first_jam = match @notes[shape.first_note + shape.stuck.trailing_zeros()].verdict {
+      :overloaded => 1
+      :pushes_itself => 2
+      else => 3
+    }
+  }
+
+  u32((Int(shape.movable == 0) * 4 + first_jam) * 64 + min(shape.part_count, 63))
+}
+
 // Whether a shape could move, and has no steps yet.
 pub fn Atlas.is_untried(self, id: ShapeId) -> Bool {
   shape = @shapes[id]

@@ -89,7 +89,7 @@ fn Census.add_realm(edit self, from: Realm, gap: u8) {
 
     (start, end) = ranges[new_ids[id]]
     for share in shares[start..end] {
-      corner = by_axis(axis => island.corner[axis] + share.offset[axis])
+      corner = by_axis(axis => island.corner.point()[axis] + share.offset[axis])
       @add_small(share.shape, corner, from.islands.copy_timers(id, share.pushers))
     }
   })

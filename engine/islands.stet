@@ -2,7 +2,7 @@
 // corner and some timers, so its tick is a matter of copying a remembered step into the report.
 import ./atlas { Atlas, Entry, ShapeId, Slack, Step, StepId, is_spent, unknown_step }
 import ./blocks { Timer }
-import ./bounds { Point, ShortPoint, by_axis, narrow, position_at, widen }
+import ./bounds { Point, by_axis }
 import ./clocks { Lane, Row, ShortClock, Timers, lanes_in_both, row_size }
 import ./masks { each_cell, has, only }
 import ./report { Jam, Jammed, Movement, Push, Report }
@@ -10,8 +10,17 @@ import ./space { Position }
 import ./territories { IslandId }
 import ./workbench { Note, PusherSet, Spot, Verdict }
 
+// A coordinate of an island's corner. Adding a byte to it gives a Coordinate, with no need to test.
+type Inland = i32 where it < (1 << 31) - 256
+
+pub data Corner { x: Inland = 0, y: Inland = 0, z: Inland = 0 }
+
+inline fn Corner.of(at: Point) -> Corner { Corner { x: i32(at[0]), y: i32(at[1]), z: i32(at[2]) } }
+
+pub inline fn Corner.point(self) -> Point { [@x, @y, @z] }
+
 pub data Island {
-  corner: ShortPoint = [0; 3],
+  corner: Corner = Corner {},
   shape: ShapeId = 0,
   // These two are copied from its shape.
   first_note: u32 = 0,
@@ -43,10 +52,20 @@ pub type Islands {
   // For each class, the banks that have a free lane.
   open_banks: [List<Size>; 4],
   long_timers: Map<IslandId, List<Timer>>,
+  // How many have been added since the last `regroup`.
+  newcomers: Size,
 }
 
-// What's left to do after the quick part of a tick.
+// How many islands ahead to start fetching from the atlas.
+const fetch_ahead = 8
+
+data Firing { id: IslandId, step: StepId, fired: u8 }
+
+// What's left to do in a tick.
 pub data Errands {
+  // Pushers that jam by themselves, as an island and the index of a note.
+  jams: List<(IslandId, u32)> = [],
+  firings: List<Firing> = [],
   // Islands whose steps weren't looked up, with the movable pushers that fired.
   unfinished: List<(IslandId, PusherSet)> = [],
   // Islands that have outgrown their territories, or come apart.
@@ -63,28 +82,67 @@ pub fn Islands.new() -> Islands {
     rows: [],
     open_banks: [[], [], [], []],
     long_timers: Map(),
+    newcomers: 0,
   }
 }
 
 pub fn Islands.add(edit self, entry: Entry, corner: Point, take timers: List<Timer>) -> IslandId {
   is_short = clocks.are_short(timers)
-  class = if is_short { bank_depths.count(depth => depth < timers.size) } else { 0 }
+  id = @take_lane(if is_short { bank_depths.count(depth => depth < timers.size) } else { 0 })
+  if is_short {
+    first_row = @banks[id / row_size].first_row
+    for rank, timer in timers { @rows[first_row + rank].set(id % row_size, timer) }
+  } else {
+    @long_timers[id] = timers
+  }
+
+  @list[id].corner = Corner.of(corner)
+  @set_shape(id, entry)
+  @newcomers += 1
+  id
+}
+
+inline fn Islands.take_lane(edit self, class: Size) -> IslandId {
   index = @open_banks[class].last() else { @add_bank(class) }
   edit bank = @banks[index]
   lane = (~bank.used).trailing_zeros()
   bank.used |= only(lane)
   if ~bank.used == 0 { @open_banks[class].pop() }
+  u32(index * row_size + lane)
+}
 
-  id = u32(index * row_size + lane)
-  if is_short {
-    for rank, timer in timers { @rows[bank.first_row + rank].set(lane, timer) }
-  } else {
-    @long_timers[id] = timers
-  }
+// Whether enough has changed since the last `regroup` for another to pay.
+pub inline fn Islands.is_jumbled(self) -> Bool { @newcomers > @list.size / 4 + 4 * row_size }
 
-  @list[id].corner = narrow(corner)
-  @set_shape(id, entry)
-  id
+// Renumbers the islands so that those that are alike are together, and returns each one's old id
+// and new one. Then the branches that a tick takes, and that its caller takes in reading the
+// report, are mostly the same from one island to the next.
+pub fn Islands.regroup(edit self, known: Atlas) -> List<(IslandId, IslandId)> {
+  var order = List<(u32, IslandId)>()
+  @each_id(id => order.push((known.likeness(@list[id].shape), id)))
+  order.sort_by_int(each => each.0)
+
+  var before = replace(edit self, Islands.new())
+  @list.reserve_exact(order.size + bank_depths.size * row_size)
+  order.map(((_, old_id)) => {
+    old_bank = before.banks[old_id / row_size]
+    id = @take_lane(old_bank.class)
+    edit bank = @banks[id / row_size]
+    (lane, old_lane) = (id % row_size, old_id % row_size)
+    bank.stuck[lane] = old_bank.stuck[old_lane]
+    bank.movable[lane] = old_bank.movable[old_lane]
+    for row in 0..bank_depths[bank.class] {
+      @rows[bank.first_row + row].set(lane, before.rows[old_bank.first_row + row].timer(old_lane))
+    }
+
+    if bank.class == 0 and before.long_timers.swap_remove(old_id) is some(timers) {
+      @long_timers[id] = timers
+    }
+
+    @list[id] = before.list[old_id]
+    @misses[id] = before.misses[old_id]
+    (old_id, id)
+  })
 }
 
 fn Islands.add_bank(edit self, class: Size) -> Size {
@@ -162,7 +220,12 @@ pub fn Islands.reorder_timers(edit self, id: IslandId, order: [u8]) {
 // Runs every timer, and reports the pushers that jam by themselves. It also takes each step that's
 // in a table of links.
 pub fn Islands.run(edit self, known: Atlas, edit report: Report, edit errands: Errands) {
-  run_banks(edit @banks, edit @rows, edit @list, known, edit report, edit errands)
+  errands.jams.clear()
+  errands.firings.clear()
+  find_firings(@banks, edit @rows, @list, known, edit errands)
+  report_jams(errands.jams, @list, known.notes, edit report.jams)
+  report_steps(errands.firings, @list, known, edit report)
+  take_steps(edit @banks, edit @list, known.steps, edit errands)
   for id, edit timers in @long_timers {
     due = clocks.advance_each(edit timers)
     if due == 0 { continue }
@@ -176,17 +239,18 @@ pub fn Islands.run(edit self, known: Atlas, edit report: Report, edit errands: E
   }
 }
 
-simd fn run_banks(
-  edit banks: [Bank],
+// This only lists the work, and starts to fetch what that will need from the atlas. Doing each item
+// at once would wait for memory several times over.
+simd fn find_firings(
+  banks: [Bank],
   edit rows: [Row],
-  edit list: [Island],
+  list: [Island],
   known: Atlas,
-  edit report: Report,
   edit errands: Errands,
 ) {
-  for index in 0..banks.size {
-    edit bank = banks[index]
-    edit members = list.chunk(index, row_size)
+  for index, bank in banks {
+    members = list.chunk(index, row_size)
+    first_id = u32(index * row_size)
     due = clocks.advance(edit rows[bank.first_row..bank.first_row + bank_depths[bank.class]])
 
     // Each round takes one pusher from every island that has any left, which is easier to predict
@@ -195,32 +259,65 @@ simd fn run_banks(
     loop {
       jammed = lanes_in_both(stuck, due)
       if jammed == 0 { break }
+      for lane in 0..row_size { stuck[lane] &= due[lane] }
       each_cell(jammed, lane => {
-        note = known.notes[members[lane].first_note + (stuck[lane] & due[lane]).trailing_zeros()]
-        report.jams.push(jam_at(members[lane].corner, note))
+        note = Int(members[lane].first_note) + stuck[lane].trailing_zeros()
+        known.notes.prefetch(note)
+        errands.jams.push((first_id | u32(lane), u32(note)))
       })
 
-      for lane in 0..row_size {
-        stuck[lane] = stuck[lane] & due[lane] & ((stuck[lane] & due[lane]) -% 1)
-      }
+      for lane in 0..row_size { stuck[lane] &= stuck[lane] -% 1 }
     }
 
     each_cell(lanes_in_both(bank.movable, due), lane => {
-      id = u32(index * row_size + lane)
-      edit island = members[lane]
       fired = bank.movable[lane] & due[lane]
-      step_id = known.links[island.first_link + fired]
-      if step_id == unknown_step { return errands.unfinished.push((id, fired)) }
-      step = known.steps[step_id]
-      for note in known.notes[step.first_note..step.first_note + step.note_count] {
-        report_push(edit report, island.corner, note)
-      }
-
-      move(edit island, step, known, edit report)
-      enter(edit island, edit bank, lane, step.next)
-      if step.reorders_pushers { errands.reordered.push((id, step_id)) }
-      if is_spent(island.slack) { errands.strays.push(id) }
+      step = known.links[Int(members[lane].first_link) + fired]
+      errands.firings.push(Firing { id: first_id | u32(lane), step, fired })
     })
+  }
+}
+
+simd fn report_jams(
+  jams: [(IslandId, u32)],
+  list: [Island],
+  notes: [Note],
+  edit reported: List<Jammed>,
+) {
+  for (id, note) in jams { reported.push(jam_at(list[id].corner, notes[note])) }
+}
+
+simd fn report_steps(firings: [Firing], list: [Island], known: Atlas, edit report: Report) {
+  for index, firing in firings {
+    if firings.get(index + 2 * fetch_ahead) is some(later) { known.steps.prefetch(later.step) }
+    if firings.get(index + fetch_ahead) is some(later) {
+      known.notes.prefetch(known.steps[later.step].first_note)
+      known.tiles.prefetch(known.steps[later.step].first_tile)
+    }
+
+    step = known.steps[firing.step]
+    corner = list[firing.id].corner
+    for note in known.notes[step.first_note..Int(step.first_note) + step.note_count] {
+      report_push(edit report, corner, note)
+    }
+
+    report_moves(edit report, corner, step, known)
+  }
+}
+
+simd fn take_steps(edit banks: [Bank], edit list: [Island], steps: [Step], edit errands: Errands) {
+  for firing in errands.firings {
+    Firing { id, step: step_id, fired } = firing
+    if step_id == unknown_step {
+      errands.unfinished.push((id, fired))
+      continue
+    }
+
+    step = steps[step_id]
+    edit island = list[id]
+    move(edit island, step)
+    enter(edit island, edit banks[id / row_size], id % row_size, step.next)
+    if step.reorders_pushers { errands.reordered.push((id, step_id)) }
+    if is_spent(island.slack) { errands.strays.push(id) }
   }
 }
 
@@ -244,7 +341,8 @@ pub fn Islands.take_step(
     })
   })
 
-  move(edit island, step, known, edit report)
+  report_moves(edit report, island.corner, step, known)
+  move(edit island, step)
   @set_shape(id, step.next)
   if step.reorders_pushers { @reorder_timers(id, known.orders[step_id]) }
 }
@@ -257,17 +355,19 @@ inline fn enter(edit island: Island, edit bank: Bank, lane: Lane, entry: Entry) 
   bank.movable[lane] = entry.movable
 }
 
-inline fn move(edit island: Island, step: Step, known: Atlas, edit report: Report) {
-  for tile in known.tiles[step.first_tile..step.first_tile + step.tile_count] {
-    corner = position_from(island.corner, tile.corner)
-    report.movements.push(Movement { corner, cells: tile.cells, direction: tile.direction })
+inline fn report_moves(edit report: Report, corner: Corner, step: Step, known: Atlas) {
+  for tile in known.tiles[step.first_tile..Int(step.first_tile) + step.tile_count] {
+    at = position_from(corner, tile.corner)
+    report.movements.push(Movement { corner: at, cells: tile.cells, direction: tile.direction })
   }
+}
 
-  island.corner = narrow(by_axis(axis => Int(island.corner[axis]) + step.shift[axis]))
+inline fn move(edit island: Island, step: Step) {
+  island.corner = Corner.of(by_axis(axis => island.corner.point()[axis] + step.shift[axis]))
   island.slack = island.slack +% step.slack_change
 }
 
-inline fn report_push(edit report: Report, corner: ShortPoint, note: Note) {
+inline fn report_push(edit report: Report, corner: Corner, note: Note) {
   if note.verdict is :pushes(direction, load) {
     report.pushes.push(Push { pusher: position_from(corner, note.pusher), direction, load })
   } else {
@@ -275,7 +375,7 @@ inline fn report_push(edit report: Report, corner: ShortPoint, note: Note) {
   }
 }
 
-inline fn jam_at(corner: ShortPoint, note: Note) -> Jammed {
+inline fn jam_at(corner: Corner, note: Note) -> Jammed {
   reason: Jam = match note.verdict {
     :overloaded => :overloaded
     :pushes_itself => :pushes_itself
@@ -288,6 +388,6 @@ inline fn jam_at(corner: ShortPoint, note: Note) -> Jammed {
   Jammed { pusher: position_from(corner, note.pusher), reason }
 }
 
-inline fn position_from(corner: ShortPoint, spot: Spot) -> Position {
-  position_at(by_axis(axis => Int(corner[axis]) + spot[axis]))
+inline fn position_from(corner: Corner, spot: Spot) -> Position {
+  Position(Int(corner.x) + spot[0], Int(corner.y) + spot[1], Int(corner.z) + spot[2])
 }

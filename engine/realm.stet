@@ -9,7 +9,7 @@
 // overlaps another, or has a cell that's in or next to a block of the mainland.
 import ./atlas { Atlas, Excerpt, is_spent, parting_gap, slack_between, unknown_step }
 import ./blocks { Block, Placed }
-import ./bounds { Bounds, by_axis, point_of, widen }
+import ./bounds { Bounds, by_axis, point_of }
 import ./clusters { Cluster }
 import ./grid { Grid, Occupied }
 import ./groups
@@ -31,7 +31,7 @@ const inland = Bounds { low: [-(1 << 31); 3], high: [(1 << 31) - 1; 3] }.grown(-
 const atlas_allowance = 1 << 18
 
 // An island with more misses than this joins the mainland. They're halved at each cooling period.
-const max_misses = 64
+const max_misses = 200
 const cooling_period = 256
 
 // The mainland is searched for islands once it has reported this many things for each of its
@@ -95,7 +95,7 @@ pub fn Realm.get(self, at: Position) -> Block? {
 fn Realm.get_from_island(self, at: Position) -> Block? {
   id = try @territories.owner_of(point_of(at))
   island = @islands.list[id]
-  @atlas.get(island.shape, widen(island.corner), at, rank => @islands.timer(id, rank))
+  @atlas.get(island.shape, island.corner.point(), at, rank => @islands.timer(id, rank))
 }
 
 pub fn Realm.place(edit self, at: Position, block: Block) fails Occupied {
@@ -142,6 +142,7 @@ pub fn Realm.to_grid(self) -> Grid {
 
 pub fn Realm.tick(edit self) -> Report {
   @finish_sketch()
+  if @islands.is_jumbled() { @regroup() }
   var report = ticks.run(edit @mainland, edit @workspace)
   mainland_moves = report.movements.size
   @mainland_work += report.pushes.size + report.jams.size + mainland_moves
@@ -188,6 +189,8 @@ fn Realm.finish_tick(edit self, id: IslandId, fired: PusherSet, edit report: Rep
     @errands.strays.push(id)
   }
 }
+
+fn Realm.regroup(edit self) { @territories.renumber(@islands.regroup(@atlas)) }
 
 inline fn Realm.cool(edit self) {
   @ticks_since_cooling += 1
@@ -384,12 +387,12 @@ fn Realm.take_island(edit self, id: IslandId) -> Cluster {
 
 pub fn Realm.cluster_of(self, id: IslandId) -> Cluster {
   island = @islands.list[id]
-  @atlas.cluster_of(island.shape, widen(island.corner), @islands.timers_of(id, @atlas))
+  @atlas.cluster_of(island.shape, island.corner.point(), @islands.timers_of(id, @atlas))
 }
 
 inline fn Realm.bounds_of(self, id: IslandId) -> Bounds {
   island = @islands.list[id]
-  @atlas.shapes[island.shape].bounds_at(widen(island.corner))
+  @atlas.shapes[island.shape].bounds_at(island.corner.point())
 }
 
 // The least territory that an island could have.

@@ -110,13 +110,13 @@ test "the atlas forgets the shapes that edits leave behind" {
 
 test "a structure that keeps changing joins the mainland, and leaves once it has settled" {
   var realm = realm_of(drawn([">o.<"]))
-  for x in 0..100 {
-    realm.place(Position(x, 1, 0), :slippery)
+  for x in 0..300 {
+    realm.place(Position(x / 3, 1, x % 3), :slippery)
     _ = realm.tick()
   }
 
-  expect realm.mainland.block_count == 103
-  for _ in 0..3000 { _ = realm.tick() }
+  expect realm.mainland.block_count == 303
+  for _ in 0..6000 { _ = realm.tick() }
   expect realm.mainland.block_count == 0 and realm.ids().size == 1
   realm.expect_sound_territories()
 }
@@ -124,4 +124,15 @@ test "a structure that keeps changing joins the mainland, and leaves once it has
 test "a crawler that has passed the mainland is an island again" {
   realm = expect_same_as_grid(long_beam() + shifted(crawler(), 50, 3, 10), 2500, 0, 0)
   expect realm.mainland.block_count == long_beam().size and realm.ids().size == 1
+}
+
+test "regrouping a crowd of islands changes nothing" (seed: u64) {
+  var realm = realm_of(random_town(seed)), plain = grid_of(random_town(seed)), work = Workspace {}
+  for _ in 0..30 {
+    expect checks.outcome_of(realm.tick()) == checks.outcome_of(ticks.run(edit plain, edit work))
+    realm.regroup()
+  }
+
+  realm.expect_sound_territories()
+  expect realm.to_grid().blocks() == plain.blocks()
 }

@@ -40,9 +40,34 @@ pub type Jam =
 // takes another's place, so to update a copy of the world, lift them all before you put any down.
 pub fn Report.each_move(self, visit: fn(Position, Position)) {
   for movement in @movements {
-    each_cell(movement.cells, cell => {
-      from = position_of(movement.corner, cell)
-      visit(from, from.step(movement.direction) else panic("a push at the edge is jammed"))
-    })
+    Movement { corner, cells, direction } = movement
+    Position { x, y, z } = corner
+
+    // Away from the edge of the world, one test here saves nine for each block.
+    if is_inland(x) and is_inland(y) and is_inland(z) {
+      (dx, dy, dz) = steps[Int(direction)]
+      each_cell(cells, cell => {
+        from = Position(x + (cell >> 4), y + ((cell >> 2) & 3), z + (cell & 3))
+        visit(from, Position(from.x + dx, from.y + dy, from.z + dz))
+      })
+    } else {
+      each_cell(cells, cell => {
+        from = position_of(corner, cell)
+        visit(from, from.step(direction) else panic("a push at the edge is jammed"))
+      })
+    }
   }
 }
+
+type UnitStep = Int where -1 <= it <= 1
+
+const steps: [(UnitStep, UnitStep, UnitStep); 6] = [
+  (1, 0, 0),
+  (-1, 0, 0),
+  (0, 1, 0),
+  (0, -1, 0),
+  (0, 0, 1),
+  (0, 0, -1),
+]
+
+inline fn is_inland(n: Int) -> Bool { -(1 << 31) < n < (1 << 31) - 4 }

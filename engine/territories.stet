@@ -41,6 +41,21 @@ pub fn Territories.release(edit self, id: IslandId) {
   })
 }
 
+// Takes the old id and the new one of every island that has a territory.
+pub fn Territories.renumber(edit self, changes: [(IslandId, IslandId)]) {
+  var new_ids = List.filled(@plots.size, u32(0))
+  before = @plots.take()
+  for (old_id, id) in changes {
+    new_ids[old_id] = id
+    @plots.grow_to(id + 1, Plot {})
+    @plots[id] = before[old_id]
+  }
+
+  for _, edit sector in @sectors {
+    for edit id in sector.residents { id = new_ids[id] }
+  }
+}
+
 pub fn Territories.owner_of(self, at: Point) -> IslandId? {
   sector = try @sectors.get(narrow(by_axis(axis => at[axis] >> sector_shift)))
   try sector.residents.first_where(id => @of(id).holds(Bounds.of_cell(at)))
