@@ -5,10 +5,11 @@
 import ./blocks { Block, Count, Timer }
 import ./bounds { Bounds, Point, by_axis, point_of }
 import ./clusters { Cluster }
-import ./masks { only }
+import ./masks { Cell, each_cell, only }
+import ./mover { Tile }
 import ./parts { Part }
-import ./space { Position }
-import ./workbench { Note, PusherSet, Tile, Workbench }
+import ./space { Direction, Position }
+import ./workbench { Note, PusherSet, Workbench }
 
 pub type ShapeId = u32
 pub type StepId = u32
@@ -38,6 +39,7 @@ pub data Shape {
   first_strength: u32 = 0,
   first_note: u32,
   first_link: u32 = 0,
+  first_load: u32,
   // The pushers that would jam even if they were alone, and those that would move something.
   stuck: PusherSet,
   movable: PusherSet,
@@ -92,6 +94,8 @@ pub data Atlas {
   parts: List<Part> = [],
   strengths: List<Count> = [],
   notes: List<Note> = [],
+  // Each movable pusher's load, as words with a bit for each part.
+  loads: List<u64> = [],
   tiles: List<Tile> = [],
   links: List<StepId> = [],
   // The links of the shapes that have too many pushers for a table.
@@ -181,13 +185,13 @@ pub fn Atlas.intern(edit self, all: [Part], strengths: [Count], edit bench: Work
     key = key +% 1
   }
 
-  first_note = @notes.size
-  bench.survey(all, strengths, edit @notes)
+  (first_note, first_load) = (@notes.size, @loads.size)
+  bench.survey(all, strengths, edit @notes, edit @loads)
   var stuck: PusherSet = 0, movable: PusherSet = 0
   for rank, note in @notes[first_note..] {
     match note.verdict {
       :nothing => {}
-      :movable(_) => movable |= only(rank)
+      :movable(_, _) => movable |= only(rank)
       else => stuck |= only(rank)
     }
   }
@@ -196,6 +200,7 @@ pub fn Atlas.intern(edit self, all: [Part], strengths: [Count], edit bench: Work
   widths = by_axis(axis => extent.width(axis))
   shape = Shape {
     first_note: u32(first_note),
+    first_load: u32(first_load),
     stuck,
     movable,
     hash,
@@ -231,13 +236,13 @@ fn Atlas.add_shape(edit self, shape: Shape, all: [Part], strengths: [Count]) -> 
 pub inline fn Atlas.leaders_of(self, id: ShapeId, due: PusherSet) -> PusherSet {
   if @shapes[id].pusher_count <= max_linked_pushers { return due }
   var leaders: PusherSet = 0
-  masks.each_cell(due, rank => { leaders |= only(@leader_of(id, rank)) })
+  each_cell(due, rank => { leaders |= only(@leader_of(id, rank)) })
   leaders
 }
 
 pub inline fn Atlas.leader_of(self, id: ShapeId, rank: Int) -> u8 {
   if @shapes[id].pusher_count <= max_linked_pushers { return u8(rank) }
-  :movable(leader) = @notes[@shapes[id].first_note + rank].verdict else panic("it's movable")
+  :movable(_, leader) = @notes[@shapes[id].first_note + rank].verdict else panic("it's movable")
   leader
 }
 
@@ -254,40 +259,75 @@ pub inline fn Atlas.find_step(self, id: ShapeId, due: PusherSet) -> StepId {
 // Works out a step that isn't known yet. The shape has to fit in a cluster.
 pub fn Atlas.add_step(edit self, id: ShapeId, due: PusherSet, edit bench: Workbench) -> StepId {
   shape = @shapes[id]
-  before = parts_in(@parts, shape)
-  strengths = strengths_in(@strengths, shape)
   (first_note, first_tile) = (@notes.size, @tiles.size)
-  bench.fire(before, strengths, due, edit @notes, edit @tiles)
-  step_id = u32(@steps.size)
+  var directions: u64 = 0
+  each_cell(due, rank => {
+    direction = @direction_of(shape, rank)
+    directions |= only(Int(direction))
+    load = @load_of(shape, rank).sum(word => word.count_ones())
+    pusher = @notes[shape.first_note + rank].pusher
+    @notes.push(Note { pusher, verdict: :pushes(direction, u16(load)) })
+  })
+
+  // Pushes in one direction never conflict.
+  winners = if directions.is_power_of_two() {
+    due
+  } else {
+    bench.find_winners(
+      parts_in(@parts, shape),
+      strengths_in(@strengths, shape),
+      due,
+      edit @notes[first_note..],
+    )
+  }
+
   var step = Step {
     next: @entry_of(id),
     first_note: u32(first_note),
     first_tile: u32(first_tile),
-    tile_count: u16(@tiles.size - first_tile),
     note_count: u8(@notes.size - first_note),
   }
 
-  if step.tile_count > 0 {
-    var after = List<Part>(), new_strengths = copy strengths
-    after.reserve(before.size)
-    bench.rebuild(before, edit after)
-    if bench.new_order(before) is some(order) {
-      reorder(edit new_strengths, order)
-      @orders[step_id] = order
-      step.reorders_pushers = true
-    }
+  if winners == 0 { return @add_link(id, due, step) }
 
-    extent = parts.bounds_of(after)
-    parts.shift(edit after, by_axis(axis => -extent.low[axis]))
-    next = @intern(after, new_strengths, edit bench)
-    step.next = @entry_of(next)
-    step.shift = [i8(extent.low[0] - 1), i8(extent.low[1] - 1), i8(extent.low[2] - 1)]
-    step.slack_change = slack_between(extent, shape.bounds_at([1, 1, 1]))
-      +% (if @shapes[next].is_whole { 0 } else { in_pieces })
+  bench.mover.start(parts_in(@parts, shape))
+  each_cell(directions, way => {
+    each_cell(winners, rank => {
+      if Int(@direction_of(shape, rank)) == way { bench.mover.pick(@load_of(shape, rank)) }
+    })
+
+    bench.mover.move_picked(Direction.all[way], edit @tiles)
+  })
+
+  var strengths = copy strengths_in(@strengths, shape)
+  if bench.mover.new_order() is some(order) {
+    reorder(edit strengths, order)
+    @orders[u32(@steps.size)] = order
+    step.reorders_pushers = true
   }
 
+  (after, extent) = bench.mover.finish()
+  next = @intern(after, strengths, edit bench)
+  bench.mover.recycle(after)
+  step.next = @entry_of(next)
+  step.tile_count = u16(@tiles.size - first_tile)
+  step.shift = [i8(extent.low[0] - 1), i8(extent.low[1] - 1), i8(extent.low[2] - 1)]
+  step.slack_change = slack_between(extent, shape.bounds_at([1, 1, 1]))
+    +% (if @shapes[next].is_whole { 0 } else { in_pieces })
   @add_link(id, due, step)
 }
+
+inline fn Atlas.direction_of(self, shape: Shape, rank: Int) -> Direction {
+  :movable(direction, _) = @notes[shape.first_note + rank].verdict else panic("it's movable")
+  direction
+}
+
+inline fn Atlas.load_of(self, shape: Shape, rank: Cell) -> [u64] {
+  start = shape.first_load + (shape.movable & (only(rank) - 1)).count_ones() * shape.load_size()
+  @loads[start..start + shape.load_size()]
+}
+
+inline fn Shape.load_size(self) -> Size { (@part_count + 63) / 64 }
 
 fn Atlas.add_link(edit self, id: ShapeId, due: PusherSet, step: Step) -> StepId {
   step_id = u32(@steps.size)
@@ -357,10 +397,12 @@ pub fn Excerpt.finish(take self, source: Atlas) -> Atlas {
 
 fn Excerpt.copy_shape(edit self, source: Atlas, id: ShapeId) {
   shape = source.shapes[id]
-  first_note = @copied.notes.size
+  (first_note, first_load) = (@copied.notes.size, @copied.loads.size)
+  load_words = shape.movable.count_ones() * shape.load_size()
+  @copied.loads.extend(source.loads[shape.first_load..shape.first_load + load_words])
   @copied.notes.extend(source.notes[shape.first_note..shape.first_note + shape.pusher_count])
   @new_ids[id] = @copied.add_shape(
-    Shape { ..shape, first_note: u32(first_note) },
+    Shape { ..shape, first_note: u32(first_note), first_load: u32(first_load) },
     source.parts_of(id),
     source.strengths_of(id),
   )

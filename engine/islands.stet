@@ -5,10 +5,11 @@ import ./blocks { Timer }
 import ./bounds { Point, by_axis }
 import ./clocks { Lane, Row, ShortClock, Timers, lanes_in_both, row_size }
 import ./masks { each_cell, has, only }
+import ./parts { Spot }
 import ./report { Jam, Jammed, Movement, Push, Report }
 import ./space { Position }
 import ./territories { IslandId }
-import ./workbench { Note, PusherSet, Spot, Verdict }
+import ./workbench { Note, PusherSet }
 
 // A coordinate of an island's corner. Adding a byte to it gives a Coordinate, with no need to test.
 type Inland = i32 where it < (1 << 31) - 256
@@ -382,7 +383,7 @@ inline fn jam_at(corner: Corner, note: Note) -> Jammed {
     :anchored(spot) => :anchored(position_from(corner, spot))
     :overpowered(spot) => :overpowered(position_from(corner, spot))
     :deadlocked(spot) => :deadlocked(position_from(corner, spot))
-    :nothing | :movable(_) | :pushes(_, _) => panic("only a jam's note is passed here")
+    :nothing | :movable(_, _) | :pushes(_, _) => panic("only a jam's note is passed here")
   }
 
   Jammed { pusher: position_from(corner, note.pusher), reason }

@@ -28,6 +28,23 @@ pub fn Matter.put(edit self, cell: Cell, block: Block) {
   }
 }
 
+// A quicker way to fill an empty brick: `put_roughly` each block, `spread_grips`, and then
+// `free_face` for the front of each pusher.
+pub inline fn Matter.put_roughly(edit self, cell: Cell, is_sticky: Bool, can_grip: Bool) {
+  @solid |= only(cell)
+  @sticky |= u64(is_sticky) << cell
+  @grips[0] |= u64(can_grip) << cell
+}
+
+pub inline fn Matter.spread_grips(edit self) {
+  gripping = @grips[0]
+  for side in 1..6 { @grips[side] = gripping }
+}
+
+pub inline fn Matter.free_face(edit self, cell: Cell, side: Direction) {
+  @grips[Int(side)] &= ~only(cell)
+}
+
 pub inline fn Matter.clear(edit self, cells: Mask) {
   @solid &= ~cells
   @sticky &= ~cells

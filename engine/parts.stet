@@ -7,6 +7,11 @@ import ./space { Direction }
 // sort as their positions do, and adding an `offset` to one moves it.
 pub type Part = u32
 
+// A cell, counted from a structure's corner.
+pub type Spot = [u8; 3]
+
+pub inline fn spot_of(at: Point) -> Spot { [u8(at[0]), u8(at[1]), u8(at[2])] }
+
 // A pusher's kind is `first_pusher_kind` plus its direction.
 const first_pusher_kind = 3
 
@@ -39,7 +44,14 @@ pub inline fn along(part: Part, axis: Int) -> Int { (part >> (24 - 8 * axis)) & 
 
 pub inline fn point_in(part: Part) -> Point { [along(part, 0), along(part, 1), along(part, 2)] }
 
+// Its cell in a brick. This product gathers two bits of each coordinate.
+pub inline fn cell_in(part: Part) -> u32 { ((part & 0x0303_0300) *% 0x0004_1040) >> 26 }
+
 pub inline fn kind_of(part: Part) -> Int { part & 0xff }
+
+pub inline fn is_sticky(part: Part) -> Bool { kind_of(part) == 0 }
+
+pub inline fn is_slippery(part: Part) -> Bool { kind_of(part) == 1 }
 
 pub inline fn is_pusher(part: Part) -> Bool { kind_of(part) >= first_pusher_kind }
 
@@ -65,16 +77,16 @@ pub inline fn search(parts: [Part], at: Point) -> (Size, Bool) {
   (index, parts.get(index) is some(part) and same_cell(part, least))
 }
 
-pub fn bounds_of(parts: [Part]) -> Bounds {
-  var low_y = 255, high_y = 0, low_z = 255, high_z = 0
+pub simd fn bounds_of(parts: [Part]) -> Bounds {
+  var low_y = u32.max_value(), high_y: u32 = 0, low_z = u32.max_value(), high_z: u32 = 0
   for part in parts {
-    (low_y, high_y) = (min(low_y, along(part, 1)), max(high_y, along(part, 1)))
-    (low_z, high_z) = (min(low_z, along(part, 2)), max(high_z, along(part, 2)))
+    (low_y, high_y) = (min(low_y, part & 0xff_0000), max(high_y, part & 0xff_0000))
+    (low_z, high_z) = (min(low_z, part & 0xff00), max(high_z, part & 0xff00))
   }
 
   Bounds {
-    low: [along(parts[0], 0), low_y, low_z],
-    high: [along(parts[parts.size - 1], 0), high_y, high_z],
+    low: [along(parts[0], 0), along(low_y, 1), along(low_z, 2)],
+    high: [along(parts[parts.size - 1], 0), along(high_y, 1), along(high_z, 2)],
   }
 }
 
@@ -100,6 +112,7 @@ pub data Gap { axis: Int, above: Int }
 pub fn find_gap(parts: [Part], widths: Point, thickness: Int) -> Gap? {
   for axis in 0..3 {
     if widths[axis] < thickness + 2 { continue }
+    if widths[axis] <= 64 and not may_have_gap(parts, axis, thickness) { continue }
     var is_filled = [false; 256], empty_run = 0
     for part in parts { is_filled[along(part, axis)] = true }
     for layer in 0..widths[axis] {
@@ -109,4 +122,16 @@ pub fn find_gap(parts: [Part], widths: Point, thickness: Int) -> Gap? {
   }
 
   none
+}
+
+// A quick test, for an axis along which the structure is at most 64 cells wide.
+simd fn may_have_gap(parts: [Part], axis: Int, thickness: Int) -> Bool {
+  require 0 <= axis < 3
+
+  var filled: u64 = 0
+  for part in parts { filled |= u64(1) << (along(part, axis) & 63) }
+
+  // Smearing each layer downward closes any gap that's thinner.
+  for _ in 1..thickness { filled |= filled >> 1 }
+  filled & (filled +% 1) != 0
 }

@@ -1,17 +1,16 @@
 // Works out what a small structure's pushers do, by laying it out in bricks and firing them there.
 // The answers are counted from the structure's corner, so they hold wherever it stands.
-import ./attempts { Attempts }
+import ./attempts { Attempts, Outcome }
 import ./blocks { Count, Pusher }
-import ./bounds { Point, by_axis, point_of, position_at }
-import ./grid { BrickId, Grid, Mounted, void }
-import ./masks { Cell, Mask, has, only }
+import ./bounds { by_axis, point_of, position_at }
+import ./conflicts { Attempt }
+import ./grid { Brick, BrickId, Grid, Mounted, void }
+import ./masks { each_cell, only }
 import ./matter { Matter }
-import ./parts { Part, along, facing_of, is_pusher, point_in }
+import ./mover { Mover }
+import ./parts { Part, Spot, along, facing_of, is_pusher, point_in, spot_of }
 import ./report { Jam }
 import ./space { Direction }
-
-// A cell, counted from a structure's corner.
-pub type Spot = [u8; 3]
 
 // A set of a structure's pushers. Bit 0 is the first in order of position.
 pub type PusherSet = u64
@@ -20,7 +19,7 @@ pub type Verdict =
   | nothing
   // Alone, it would move its load. So would the pusher with this number, which may be itself, and
   // the two always fare alike.
-  | movable(u8)
+  | movable(Direction, u8)
   | pushes(Direction, u16)
   | overloaded
   | pushes_itself
@@ -30,29 +29,24 @@ pub type Verdict =
 
 pub data Note { pusher: Spot, verdict: Verdict }
 
-// A Movement, counted from a structure's corner.
-pub data Tile { cells: Mask, corner: Spot, direction: Direction }
-
 // The bricks of the first 32 cells along each axis are found without hashing.
 const nearby_bricks = 8
 
 // Bricks are kept for the next structure, until there are this many.
 const max_kept_bricks = 4096
 
-// Stands for a direction, for a block that doesn't move.
-const stays: u8 = 6
-
 pub type Workbench {
   grid: Grid,
   attempts: Attempts,
   nearby: List<BrickId>,
-  // The brick of each block that's laid out, and the way that it moves.
-  homes: List<BrickId>,
-  headings: List<u8>,
-  mounts: List<(Spot, Mounted)>,
+  // For each block that's laid out, 64 times its brick plus its cell.
+  homes: List<u32>,
+  // The bricks that have blocks, and the blocks that are pushers.
+  used: List<BrickId>,
+  pushers: List<u32>,
   // The index of each pusher's attempt, or of each attempt's first pusher.
   indexes: List<Size>,
-  moved: List<Part>,
+  pub mover: Mover,
 }
 
 pub fn Workbench.new() -> Workbench {
@@ -61,121 +55,169 @@ pub fn Workbench.new() -> Workbench {
     attempts: Attempts.new(),
     nearby: List.filled(nearby_bricks.pow(3), void),
     homes: [],
-    headings: [],
-    mounts: [],
+    used: [],
+    pushers: [],
     indexes: [],
-    moved: [],
+    mover: Mover.new(),
   }
 }
 
-// Appends a note for each pusher, of what it would do if it fired alone.
-pub fn Workbench.survey(edit self, all: [Part], strengths: [Count], edit notes: List<Note>) {
+// Appends a note for each pusher, of what it would do if it fired alone. For each that's movable,
+// it also appends the load, as words with a bit for each part.
+pub fn Workbench.survey(
+  edit self,
+  all: [Part],
+  strengths: [Count],
+  edit notes: List<Note>,
+  edit loads: List<u64>,
+) {
   if strengths.is_empty() { return }
-  @lay_out(all, strengths)
-  for rank, (pusher, mounted) in @mounts {
-    verdict: Verdict = match @attempts.fire(edit @grid, mounted) {
+  @lay_out(all)
+  for rank, strength in strengths {
+    part = all[@pushers[rank]]
+    verdict: Verdict = match @fire(all, rank, strength) {
       :nothing => :nothing
       :stuck(jam) => verdict_of(jam)
       :attempt(index) => {
         if index == @indexes.size { @indexes.push(rank) }
-        :movable(u8(@indexes[index]))
+        @add_load(@attempts.list[index], edit loads)
+        :movable(facing_of(part), u8(@indexes[index]))
       }
     }
 
-    notes.push(Note { pusher, verdict })
+    notes.push(Note { pusher: spot_of(point_in(part)), verdict })
   }
 
   @tidy()
 }
 
-// Fires some movable pushers together. Appends a note for each, and the tiles that move.
-pub fn Workbench.fire(
+// Fires some movable pushers together. Given a note of each one's push, it corrects those that lose
+// a conflict, and returns the rest.
+pub fn Workbench.find_winners(
   edit self,
   all: [Part],
   strengths: [Count],
   due: PusherSet,
-  edit notes: List<Note>,
-  edit tiles: List<Tile>,
-) {
-  @lay_out(all, strengths)
-  masks.each_cell(due, rank => {
-    :attempt(index) = @attempts.fire(edit @grid, @mounts[rank].1) else panic("it's movable")
+  edit notes: [Note],
+) -> PusherSet {
+  @lay_out(all)
+  each_cell(due, rank => {
+    :attempt(index) = @fire(all, rank, strengths[rank]) else panic("it's movable")
     @indexes.push(index)
   })
 
   @attempts.settle(@grid.bricks)
-  var next = 0, directions: u64 = 0
-  masks.each_cell(due, rank => {
-    attempt = @attempts.list[@indexes[next]]
-    next += 1
-    verdict: Verdict = if attempt.jam is some(jam) {
-      verdict_of(jam)
-    } else {
-      directions |= only(Int(attempt.direction))
-      :pushes(attempt.direction, u16(attempt.load))
+  var winners = due, next = 0
+  each_cell(due, rank => {
+    if @attempts.list[@indexes[next]].jam is some(jam) {
+      notes[next].verdict = verdict_of(jam)
+      winners &= ~only(rank)
     }
 
-    notes.push(Note { pusher: @mounts[rank].0, verdict })
-  })
-
-  @headings.clear()
-  @headings.grow_to(all.size, stays)
-  masks.each_cell(directions, way => {
-    @find_moved(all, Direction.all[way])
-    cover(@moved, Direction.all[way], edit tiles)
+    next += 1
   })
 
   @tidy()
+  winners
 }
 
-// Lists the blocks as the last `fire` left them, counted from one cell below the old corner on each
-// axis.
-pub fn Workbench.rebuild(edit self, all: [Part], edit after: List<Part>) {
-  after.clear()
-  var directions: u64 = 0
-  for index, part in all {
-    directions |= only(@headings[index])
-    if @headings[index] == stays { after.push(carried(part, stays)) }
-  }
-
-  masks.each_cell(directions & ~only(stays), way => {
-    @moved.clear()
-    for index, part in all {
-      if @headings[index] == way { @moved.push(carried(part, u8(way))) }
-    }
-
-    parts.merge(edit after, @moved)
+inline fn Workbench.fire(edit self, all: [Part], rank: Size, strength: Count) -> Outcome {
+  index = @pushers[rank]
+  pusher = Pusher { facing: facing_of(all[index]), strength }
+  @attempts.fire(edit @grid, Mounted {
+    pusher,
+    brick: @homes[index] >> 6,
+    cell: @homes[index] & 63,
   })
 }
 
-// If the last `fire` changed the order of the pushers, this lists their old numbers in the new one.
-pub fn Workbench.new_order(edit self, all: [Part]) -> List<u8>? {
-  @moved.clear()
-  for index, part in all {
-    if is_pusher(part) { @moved.push(carried(part, @headings[index])) }
-  }
-
-  if @moved.is_sorted() { return none }
-  @moved.sorted_indexes((a, b) => a < b).map(rank => u8(rank))
-}
-
-fn Workbench.lay_out(edit self, all: [Part], strengths: [Count]) {
-  @homes.clear()
-  @mounts.clear()
-  for part in all {
-    brick = @brick_for(part)
-    cell = cell_in(part)
-    @grid.bricks[brick].matter.add(lone_blocks[parts.kind_of(part)].map(mask => mask << cell))
-    @homes.push(brick)
-    if is_pusher(part) {
-      pusher = Pusher { facing: facing_of(part), strength: strengths[@mounts.size] }
-      @mounts.push((spot_of(point_in(part)), Mounted { pusher, brick, cell }))
+fn Workbench.add_load(edit self, attempt: Attempt, edit loads: List<u64>) {
+  edit bricks = @grid.bricks
+  pieces = @attempts.pieces[attempt.start..attempt.end]
+  for piece in pieces { bricks[piece.brick].reached |= piece.cells }
+  for homes in @homes.chunks(64) {
+    var word: u64 = 0
+    for home in reverse homes {
+      word = (word <<% 1) | ((bricks[home >> 6].reached >> (home & 63)) & 1)
     }
+
+    loads.push(word)
+  }
+
+  for piece in pieces { bricks[piece.brick].reached = 0 }
+}
+
+fn Workbench.lay_out(edit self, all: [Part]) {
+  @find_homes(all)
+  @used.grow_to(all.size + 1, void)
+  @pushers.grow_to(all.size + 1, 0)
+  (brick_count, pusher_count) = fill(edit @grid.bricks, all, @homes, edit @used, edit @pushers)
+  @used.truncate(brick_count)
+  for id in @used { @grid.bricks[id].matter.spread_grips() }
+  for index in @pushers[..pusher_count] {
+    home = @homes[index]
+    @grid.bricks[home >> 6].matter.free_face(home & 63, facing_of(all[index]))
   }
 }
+
+// Puts blocks in empty bricks, and lists those bricks and the pushers. Returns how many of each.
+// It's written without branches, since they couldn't be predicted.
+fn fill(
+  edit bricks: [Brick],
+  all: [Part],
+  homes: [u32],
+  edit used: [BrickId],
+  edit pushers: [u32],
+) -> (Size, Size) {
+  require homes.size == all.size, all.size < 1 << 32
+
+  var brick_count: Size = 0, pusher_count: Size = 0
+  for index, part in all {
+    home = homes[index]
+    edit matter = bricks[home >> 6].matter
+    used[brick_count] = home >> 6
+    brick_count += Int(matter.solid == 0)
+    matter.put_roughly(home & 63, parts.is_sticky(part), not parts.is_slippery(part))
+    pushers[pusher_count] = u32(index)
+    pusher_count += Int(is_pusher(part))
+  }
+
+  (brick_count, pusher_count)
+}
+
+fn Workbench.find_homes(edit self, all: [Part]) {
+  @homes.grow_to(all.size, 0)
+  @homes.truncate(all.size)
+  if find_nearby_homes(all, @nearby, edit @homes) { return }
+  for index, part in all {
+    corner = by_axis(axis => along(part, axis) & ~3)
+    brick = @grid.find_or_add_brick(position_at(corner))
+    if part & far_bits == 0 { @nearby[nearby_index(part)] = brick }
+    @homes[index] = 64 * brick + parts.cell_in(part)
+  }
+}
+
+// Returns false if any block isn't in a nearby brick that has been used before.
+fn find_nearby_homes(all: [Part], nearby: [BrickId], edit homes: [u32]) -> Bool {
+  require homes.size == all.size
+
+  for index, part in all {
+    brick = nearby[nearby_index(part)]
+    if (part & far_bits != 0) | (brick == void) { return false }
+    homes[index] = 64 * brick + parts.cell_in(part)
+  }
+
+  true
+}
+
+// The bits of a part that are set if it isn't in a nearby brick.
+const far_bits: Part = 0xe0e0_e000
+
+// This product gathers three bits of each coordinate.
+inline fn nearby_index(part: Part) -> u32 { ((part & 0x1c1c_1c00) *% 0x0000_2108) >> 23 }
 
 fn Workbench.tidy(edit self) {
-  for brick in @homes { @grid.bricks[brick].matter = Matter {} }
+  for brick in @used { @grid.bricks[brick].matter = Matter {} }
   @attempts.clear()
   @indexes.clear()
   if @grid.bricks.size > max_kept_bricks {
@@ -183,79 +225,6 @@ fn Workbench.tidy(edit self) {
     @nearby.fill(void)
   }
 }
-
-inline fn Workbench.brick_for(edit self, part: Part) -> BrickId {
-  [x, y, z] = by_axis(axis => along(part, axis) >> 2)
-  if x | y | z >= nearby_bricks {
-    return @grid.find_or_add_brick(position_at([4 * x, 4 * y, 4 * z]))
-  }
-
-  index = (x * nearby_bricks + y) * nearby_bricks + z
-  if @nearby[index] == void {
-    @nearby[index] = @grid.find_or_add_brick(position_at([4 * x, 4 * y, 4 * z]))
-  }
-
-  @nearby[index]
-}
-
-// Sets the heading of each block that moves in one direction, and lists those blocks in `moved`.
-fn Workbench.find_moved(edit self, all: [Part], direction: Direction) {
-  for attempt in @attempts.list {
-    if attempt.direction != direction or attempt.jam is not none { continue }
-    for piece in @attempts.pieces[attempt.start..attempt.end] {
-      @grid.bricks[piece.brick].reached |= piece.cells
-    }
-  }
-
-  @moved.clear()
-  for index, part in all {
-    if has(@grid.bricks[@homes[index]].reached, cell_in(part)) {
-      @headings[index] = u8(Int(direction))
-      @moved.push(part)
-    }
-  }
-
-  for piece in @attempts.pieces { @grid.bricks[piece.brick].reached = 0 }
-}
-
-// Covers some blocks with tiles. These start at the blocks' own corner, so that few are needed.
-fn cover(moved: [Part], direction: Direction, edit tiles: List<Tile>) {
-  low = parts.bounds_of(moved).low
-  start = tiles.size
-  for part in moved {
-    inside = u32(part - parts.offset(low))
-    corner = spot_of(by_axis(axis => low[axis] + (along(inside, axis) & ~3)))
-    if edit tiles[start..].last_where(tile => tile.corner == corner) is some(tile) {
-      tile.cells |= only(cell_in(inside))
-    } else {
-      tiles.push(Tile { cells: only(cell_in(inside)), corner, direction })
-    }
-  }
-}
-
-// For each kind of part, a brick that has one in its first cell.
-const lone_blocks: List<Matter> = List.filled_by(9, kind => lone_block(u32(kind)))
-
-fn lone_block(part: Part) -> Matter {
-  var matter = Matter {}
-  matter.put(0, parts.bare_block(part))
-  matter
-}
-
-// For each heading, what to add to a part to move it and to lower its corner by one cell.
-const carries: List<Int> = Direction.all.map(way => parts.offset([
-  1 + way.dx,
-  1 + way.dy,
-  1 + way.dz,
-])) + [parts.offset([1, 1, 1])]
-
-inline fn carried(part: Part, heading: u8) -> Part { u32(part + carries[heading]) }
-
-inline fn cell_in(part: Part) -> Cell {
-  16 * (along(part, 0) & 3) + 4 * (along(part, 1) & 3) + (along(part, 2) & 3)
-}
-
-inline fn spot_of(at: Point) -> Spot { [u8(at[0]), u8(at[1]), u8(at[2])] }
 
 fn verdict_of(jam: Jam) -> Verdict {
   match jam {
