@@ -31,6 +31,6 @@ pub data Timer { delay: Count, period: Period }
 // Counts one tick, and says whether the pusher fires in it.
 pub inline fn Timer.advance(edit self) -> Bool {
   is_due = @delay == 0
-  @delay = (if is_due { @period } else { @delay }) - 1
+  @delay = @delay + @period * Int(is_due) - 1
   is_due
 }

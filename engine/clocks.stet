@@ -53,8 +53,11 @@ pub inline fn lanes_in_both(a: [u8; row_size], b: [u8; row_size]) -> u64 {
 
 // All the timers of one structure.
 pub trait Timekeeper: Copy + Equal + Owned {
-  // Counts one tick, and returns the pushers that are due. Bits past the last pusher mean nothing.
-  advance(edit self) -> PusherSet
+  // The pushers that fire in the next tick. Bits past the last pusher mean nothing.
+  due(self) -> PusherSet
+
+  // Counts one tick.
+  advance(edit self)
   timer(self, rank: Size) -> Timer
   reorder(edit self, order: [u8])
 }
@@ -62,7 +65,13 @@ pub trait Timekeeper: Copy + Equal + Owned {
 pub data LongClock { timers: List<Timer> }
 
 pub LongClock is Timekeeper {
-  fn advance(edit self) -> PusherSet { advance_each(edit @timers) }
+  fn due(self) -> PusherSet {
+    var due: PusherSet = 0
+    for timer in reverse @timers { due = (due <<% 1) | u64(timer.delay == 0) }
+    due
+  }
+
+  fn advance(edit self) { _ = advance_each(edit @timers) }
   fn timer(self, rank: Size) -> Timer { @timers[rank] }
   fn reorder(edit self, order: [u8]) { atlas.reorder(edit @timers, order) }
 }
@@ -90,14 +99,16 @@ pub inline fn ShortClock.of(count: Size, timer_at: fn(Size) -> Timer) -> ShortCl
   clock
 }
 
-pub ShortClock is Timekeeper {
-  fn advance(edit self) -> PusherSet {
-    // Subtracting a delay from 128 leaves the top bit set only if the delay is 0.
-    due = (high_bits -% @delays) & high_bits
-    @delays = (@delays | (@periods & (due -% (due >> 7)))) -% low_bits
+// Subtracting a byte from 128 leaves its top bit set only if it was 0.
+inline fn zeros_in(bytes: u64) -> u64 { (high_bits -% bytes) & high_bits }
 
-    // This product gathers the eight top bits in its top byte.
-    (due *% 0x0002_0408_1020_4081) >> 56
+pub ShortClock is Timekeeper {
+  // This product gathers the eight top bits in its top byte.
+  fn due(self) -> PusherSet { (zeros_in(@delays) *% 0x0002_0408_1020_4081) >> 56 }
+
+  fn advance(edit self) {
+    zeros = zeros_in(@delays)
+    @delays = (@delays | (@periods & (zeros -% (zeros >> 7)))) -% low_bits
   }
 
   fn timer(self, rank: Size) -> Timer {

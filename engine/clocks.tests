@@ -22,7 +22,9 @@ test "so do those of a short clock, in any order" (settings: [(Delay, Period); 8
   var short = ShortClock.of(long.timers.size, rank => long.timer(rank))
   order = List.filled_by(long.timers.size, rank => u8((rank + 3) % long.timers.size))
   for _ in 0..150 {
-    expect short.advance() % (u64(1) << order.size) == long.advance()
+    expect short.due() % (u64(1) << order.size) == long.due()
+    short.advance()
+    long.advance()
     short.reorder(order)
     long.reorder(order)
     expect short == ShortClock.of(order.size, rank => long.timer(rank))

@@ -131,6 +131,10 @@ pub fn Cluster.select(self, is_wanted: fn(Size) -> Bool) -> Cluster {
   chosen
 }
 
+pub fn Cluster.find_gap(self, thickness: Int) -> parts.Gap? {
+  parts.find_gap(@parts, by_axis(axis => @bounds.width(axis)), thickness)
+}
+
 // Returns what's below a gap, and what's above it.
 pub fn Cluster.cut(self, gap: parts.Gap) -> (Cluster, Cluster) {
   (

@@ -8,11 +8,13 @@ import ./bounds { Bounds, Point, by_axis }
 import ./clocks { LongClock, Timekeeper }
 import ./clusters { Cluster }
 import ./fates { Crawl, Cycle, Fate }
-import ./parts
 import ./workbench { PusherSet, Workbench }
 
 // Past this, remembering a structure's shapes costs more memory than it's likely to save time.
 const max_remembered_parts = 1 << 18
+
+// How long to follow each side of a structure that has come apart. It's only a shortcut.
+const max_course = 1024
 
 // A structure that's running by itself.
 data Run<C: Timekeeper> {
@@ -31,7 +33,7 @@ data Search<C: Timekeeper> {
   mark: Run<C>,
 }
 
-type Progress = found(Fate) | lacks(ShapeId, PusherSet)
+type Progress = found(Fate) | lacks(PusherSet)
 
 // Returns none if the structure outgrows a cluster, or keeps finding new shapes.
 pub fn forecast<C: Timekeeper>(known: Atlas, shape: ShapeId, clock: C, max_ticks: Count) -> Fate? {
@@ -41,7 +43,14 @@ pub fn forecast<C: Timekeeper>(known: Atlas, shape: ShapeId, clock: C, max_ticks
   // The atlas is shared, so the steps that it lacks are worked out in a new one.
   var own = Atlas {}, bench = Workbench.new()
   own_shape = own.intern(known.parts_of(shape), known.strengths_of(shape), edit bench)
-  explore(edit own, edit bench, own_shape, clock, max_ticks)
+  explore(
+    edit own,
+    edit bench,
+    own_shape,
+    clock,
+    max_ticks,
+    (edit atlas, edit spare_bench, run) => drifts_apart(edit atlas, edit spare_bench, run),
+  )
 }
 
 fn explore<C: Timekeeper>(
@@ -50,18 +59,70 @@ fn explore<C: Timekeeper>(
   shape: ShapeId,
   clock: C,
   max_ticks: Count,
+  on_parting: fn(edit Atlas, edit Workbench, Run<C>) -> Bool,
 ) -> Fate? {
-  var search = Search.new(shape, clock)
+  var search = Search.new(shape, clock), has_parted = false
   loop {
-    (id, due) = match search.resume(known, max_ticks) {
+    due = match search.resume(known, max_ticks) {
       :found(fate) => return fate
-      :lacks(id, due) => (id, due)
+      :lacks(due) => due
     }
 
+    id = search.run.shape
     is_too_wide = known.shapes[id].bounds_at([0; 3]).longest_side() > clusters.max_width
     if is_too_wide or known.parts.size > max_remembered_parts { return none }
+    if not known.shapes[id].is_whole and not has_parted {
+      has_parted = true
+      if on_parting(edit known, edit bench, search.run) { return :unknown }
+    }
+
     _ = known.add_step(id, due, edit bench)
   }
+}
+
+// Whether a structure that has a gap through it is sure to spread for ever, so that it never
+// repeats. That's so if each side repeats by itself, without coming near the other, and at least
+// one of them is heading away. Following it would find a new shape at each move.
+fn drifts_apart<C: Timekeeper>(edit known: Atlas, edit bench: Workbench, run: Run<C>) -> Bool {
+  timers = List.filled_by(known.shapes[run.shape].pusher_count, rank => run.clock.timer(rank))
+  whole = known.cluster_of(run.shape, [0; 3], timers)
+  gap = whole.find_gap(parting_gap) else return false
+  (below, above) = whole.cut(gap)
+  (low_reach, low_drift) = course_of(edit known, edit bench, below) else return false
+  (high_reach, high_drift) = course_of(edit known, edit bench, above) else return false
+  axis = gap.axis
+  low_reach.high[axis] + 2 < high_reach.low[axis]
+    and low_drift[axis] <= 0 <= high_drift[axis]
+    and low_drift != high_drift
+}
+
+// If a structure comes to rest or repeats, returns a box that holds it until then, and how far it
+// goes in each period from then on.
+fn course_of(edit known: Atlas, edit bench: Workbench, cluster: Cluster) -> (Bounds, Point)? {
+  shape = known.intern(cluster.parts, cluster.strengths, edit bench)
+  clock = LongClock { timers: cluster.timers }
+  (tick_count, drift) = match try explore(
+    edit known,
+    edit bench,
+    shape,
+    clock,
+    max_course,
+    (_, _, _) => false,
+  ) {
+    :rests(after) => (after, [0; 3])
+    :cycles(Cycle { after, period }) => (after + period, [0; 3])
+    :crawls(Crawl { after, period, dx, dy, dz }) => (after + period, [dx, dy, dz])
+    :unknown => return none
+  }
+
+  var run = Run { shape, clock }, reach = cluster.bounds
+  for _ in 0..tick_count {
+    run.retrace(known)
+    corner = by_axis(axis => cluster.bounds.low[axis] + run.travel[axis])
+    reach = reach.joined(known.shapes[run.shape].bounds_at(corner))
+  }
+
+  (reach, drift)
 }
 
 inline fn Search.new(shape: ShapeId, clock: C) -> Search<C> {
@@ -80,7 +141,7 @@ inline fn Search.resume(edit self, known: Atlas, max_ticks: Count) -> Progress {
     }
 
     if @run.now == max_ticks { return :found(look_back(@start, @run, known)) }
-    if @run.advance(known) is some(due) { return :lacks(@run.shape, due) }
+    if @run.advance(known) is some(due) { return :lacks(due) }
     if @run.is_like(@start) { return :found(fate_between(@start, @run)) }
     if @run.is_like(@mark) {
       return :found(first_repeat(@start, @run.now - @mark.now, known))
@@ -126,20 +187,21 @@ inline fn Run.is_like(self, other: Run<C>) -> Bool {
 
 // Runs one tick. If the atlas lacks its step, this changes nothing and says which pushers were due.
 inline fn Run.advance(edit self, known: Atlas) -> PusherSet? {
-  var clock = @clock
-  fired = clock.advance() & known.shapes[@shape].movable
-  if fired != 0 {
+  fired = @clock.due() & known.shapes[@shape].movable
+  if fired == 0 {
+    @clock.advance()
+  } else {
     due = known.leaders_of(@shape, fired)
     id = known.find_step(@shape, due)
     if id == unknown_step { return due }
     step = known.steps[id]
-    if step.reorders_pushers { clock.reorder(known.orders[id]) }
+    @clock.advance()
+    if step.reorders_pushers { @clock.reorder(known.orders[id]) }
     if step.tile_count > 0 { @last_move = @now + 1 }
     @shape = step.next.shape
     @travel = by_axis(axis => @travel[axis] + step.shift[axis])
   }
 
-  @clock = clock
   @now += 1
   none
 }

@@ -14,7 +14,6 @@ import ./clusters { Cluster }
 import ./grid { Grid, Occupied }
 import ./groups
 import ./islands { Errands, Islands }
-import ./parts
 import ./report { Report }
 import ./space { Position }
 import ./territories { IslandId, Territories }
@@ -287,8 +286,7 @@ fn Realm.prune_atlas(edit self) {
 // Makes some loose blocks into islands, or adds them to whatever they're near.
 fn Realm.settle(edit self, take cluster: Cluster) {
   var whole = cluster
-  if parts.find_gap(whole.parts, by_axis(axis => whole.bounds.width(axis)), parting_gap)
-      is some(gap) {
+  if whole.find_gap(parting_gap) is some(gap) {
     (below, above) = whole.cut(gap)
     @settle(below)
     return @settle(above)

@@ -1,6 +1,6 @@
 // A contraption that's taken from a world is kept in a form of its own. These compare it with a
 // bare Grid of the same blocks, which other tests compare with the plain model.
-import pushers { Count, Direction, Position, Pusher, World }
+import pushers { Count, Direction, Placed, Position, Pusher, World }
 import random
 import ../engine/fates
 import ../engine/groups
@@ -69,6 +69,29 @@ test "the edge of the world can stop a contraption, however long it's given" {
 test "a crawler that leaves a block behind is followed for as long as it's asked" {
   world = World.of(crawler() + shifted(drawn(["o"]), -1, 0, 0))
   expect_plain_contraptions(world, 1, each(5, 400))
+}
+
+test "one that leaves a block behind may still be stopped by a part of itself" {
+  // The rail keeps the anchor in the crawler's group, and the crawler runs off the end of it.
+  rail = List.filled_by(12, x => Placed { at: Position(x - 6, 2, 0), block: :slippery })
+  stop = shifted(drawn(["A"]), each(6, 7), 0, 0)
+  expect_plain_contraptions(World.of(crawler() + rail + stop), 1, 60)
+}
+
+test "two crawlers that part come to no fate, unless they keep in step" {
+  legend = [
+    ('a', Pusher { facing: :east, period: each(1, 2, 5) }),
+    ('b', Pusher { facing: :east, delay: 14 }),
+  ]
+  behind = shifted(drawn([each("aa.#", "bb.#", "ab.#"), "#..#", "####"], legend), -5, 0, 0)
+  expect_plain_contraptions(World.of(crawler() + behind), 1, 70)
+  expect_plain_contraptions(World.of(shifted(crawler(), 0, 0, 4) + shifted(behind, 5, 0, 0)), 1, 70)
+}
+
+test "a fast crawler that starts late catches up with a slow one, and isn't thought to have gone" {
+  slow = drawn(["aa.#", "#..#", "####"], [('a', Pusher { facing: :east, period: 3 })])
+  late = drawn(["aa.#", "#..#", "####"], [('a', Pusher { facing: :east, delay: 30 })])
+  expect_plain_contraptions(World.of(slow + shifted(late, -5, 0, 0)), 1, 200)
 }
 
 test "a contraption can be read, edited, run and divided like any world" (seed: u64) {
