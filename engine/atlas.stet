@@ -87,6 +87,10 @@ pub fn slack_between(inner: Bounds, outer: Bounds) -> Slack {
 
 const in_pieces: Slack = 0xc0 << 48
 
+const no_shape: ShapeId = u32.max_value()
+
+data Slot { hash: u32 = 0, shape: ShapeId = no_shape }
+
 // Each list holds a run of items for each shape or step.
 pub data Atlas {
   shapes: List<Shape> = [],
@@ -102,8 +106,8 @@ pub data Atlas {
   wide_links: Map<(ShapeId, PusherSet), StepId> = Map(),
   // For each step that reorders pushers, their old numbers in the new order.
   orders: Map<StepId, List<u8>> = Map(),
-  // A shape whose hash is taken uses the next number that's free.
-  by_hash: Map<u32, ShapeId> = Map(),
+  // An open hash table, whose size is a power of two and which is at most half full.
+  by_hash: List<Slot> = [Slot {}, Slot {}],
 }
 
 pub inline fn Atlas.parts_of(self, id: ShapeId) -> [Part] { parts_in(@parts, @shapes[id]) }
@@ -179,10 +183,11 @@ pub fn Atlas.cluster_of(self, id: ShapeId, corner: Point, take timers: List<Time
 // Returns the id of a shape, which is added if it's new. It has to start at 0 on each axis.
 pub fn Atlas.intern(edit self, all: [Part], strengths: [Count], edit bench: Workbench) -> ShapeId {
   hash = hash_of(all, strengths)
-  var key = hash
-  while @by_hash.get(key) is some(id) {
-    if @parts_of(id) == all and @strengths_of(id) == strengths { return id }
-    key = key +% 1
+  var index = hash & (@by_hash.size - 1)
+  while @by_hash[index].shape != no_shape {
+    Slot { hash: other, shape: id } = @by_hash[index]
+    if other == hash and @parts_of(id) == all and @strengths_of(id) == strengths { return id }
+    index = (index + 1) & (@by_hash.size - 1)
   }
 
   (first_note, first_load) = (@notes.size, @loads.size)
@@ -211,7 +216,9 @@ pub fn Atlas.intern(edit self, all: [Part], strengths: [Count], edit bench: Work
       and parts.find_gap(all, widths, parting_gap) is none,
   }
 
-  @add_shape(shape, all, strengths)
+  id = @add_shape(shape, all, strengths)
+  @index_shapes(id)
+  id
 }
 
 fn Atlas.add_shape(edit self, shape: Shape, all: [Part], strengths: [Count]) -> ShapeId {
@@ -226,9 +233,23 @@ fn Atlas.add_shape(edit self, shape: Shape, all: [Part], strengths: [Count]) -> 
   @parts.extend(all)
   @strengths.extend(strengths)
   @links.grow_by(shape.link_count(), unknown_step)
-  var key = shape.hash
-  while @by_hash.get_or_insert(key, id) != id { key = key +% 1 }
   id
+}
+
+// Adds to the hash table the shapes from `first` on.
+fn Atlas.index_shapes(edit self, first: Size) {
+  var start = first
+  if 2 * @shapes.size > @by_hash.size {
+    @by_hash = List.filled(2 << (@shapes.size - 1).bit_width(), Slot {})
+    start = 0
+  }
+
+  for id in start..@shapes.size {
+    hash = @shapes[id].hash
+    var index = hash & (@by_hash.size - 1)
+    while @by_hash[index].shape != no_shape { index = (index + 1) & (@by_hash.size - 1) }
+    @by_hash[index] = Slot { hash, shape: u32(id) }
+  }
 }
 
 // Replaces each pusher with the first that always fares as it does, so that a bank of pushers needs
@@ -254,6 +275,16 @@ pub inline fn Atlas.find_step(self, id: ShapeId, due: PusherSet) -> StepId {
   } else {
     @wide_links.get((id, due)) else unknown_step
   }
+}
+
+// Starts to fetch what `add_step` will read.
+pub inline fn Atlas.prefetch(self, id: ShapeId) {
+  shape = @shapes[id]
+  @parts.prefetch(shape.first_part)
+  @parts.prefetch(Int(shape.first_part) + shape.part_count - 1)
+  @strengths.prefetch(shape.first_strength)
+  @notes.prefetch(shape.first_note)
+  @loads.prefetch(shape.first_load)
 }
 
 // Works out a step that isn't known yet. The shape has to fit in a cluster.
@@ -352,15 +383,24 @@ pub type Excerpt {
   old_ids: List<ShapeId>,
 }
 
-const not_copied: ShapeId = u32.max_value()
-
+// The new atlas gets as much room as the old has used. What it doesn't fill is never touched, and
+// so costs no memory.
 pub fn Excerpt.new(source: Atlas) -> Excerpt {
-  Excerpt { copied: Atlas {}, new_ids: List.filled(source.shapes.size, not_copied), old_ids: [] }
+  var copied = Atlas {}
+  copied.shapes.reserve(source.shapes.size)
+  copied.steps.reserve(source.steps.size)
+  copied.parts.reserve(source.parts.size)
+  copied.strengths.reserve(source.strengths.size)
+  copied.notes.reserve(source.notes.size)
+  copied.loads.reserve(source.loads.size)
+  copied.tiles.reserve(source.tiles.size)
+  copied.links.reserve(source.links.size)
+  Excerpt { copied, new_ids: List.filled(source.shapes.size, no_shape), old_ids: [] }
 }
 
 // Returns the shape's id in the new atlas.
 pub inline fn Excerpt.add(edit self, source: Atlas, id: ShapeId) -> ShapeId {
-  if @new_ids[id] == not_copied { @copy_shape(source, id) }
+  if @new_ids[id] == no_shape { @copy_shape(source, id) }
   @new_ids[id]
 }
 
@@ -392,6 +432,7 @@ pub fn Excerpt.finish(take self, source: Atlas) -> Atlas {
     next += 1
   }
 
+  excerpt.copied.index_shapes(0)
   take excerpt.copied
 }
 

@@ -72,7 +72,7 @@ fn Census.add_realm(edit self, from: Realm, gap: u8) {
   } else {
     var loose = copy from.mainland
     from.sketch.each_block(each => loose.put(each))
-    _ = from.territories.survey(from.sketch.bounds.grown(1), edit near_sketch)
+    from.territories.survey(from.sketch.bounds.grown(1), edit near_sketch)
     for id in near_sketch { from.cluster_of(id).each_block(each => loose.put(each)) }
     @add_grid(loose, gap)
   }

@@ -155,9 +155,12 @@ pub fn Realm.tick(edit self) -> Report {
     @islands.reorder_timers(id, @atlas.orders[step])
   }
 
+  for (id, _) in @errands.unfinished { @atlas.prefetch(@islands.list[id].shape) }
   while @errands.unfinished.pop() is some((id, fired)) { @finish_tick(id, fired, edit report) }
 
   // The strays all leave first, so that every territory that's left does hold its island.
+  for id in @errands.strays { @territories.prefetch(@territories.of(id)) }
+  for id in @errands.strays { @territories.prefetch(@territory_wanted_by(id)) }
   for id in @errands.strays { @territories.release(id) }
   for movement in report.movements[..mainland_moves] {
     @make_way(Bounds.of_mask(movement.corner, movement.cells).grown(1))
@@ -221,40 +224,35 @@ fn Realm.mark_mainland(edit self) {
   @territories.forget_mainland()
   for brick in @mainland.bricks {
     if brick.matter.solid == 0 { continue }
-    @territories.add_mainland(
-      Bounds.of_mask(brick.corner, brick.matter.solid).grown(1),
-      edit @nearby,
-    )
+    @territories.add_mainland(Bounds.of_mask(brick.corner, brick.matter.solid).grown(1))
   }
 }
 
-// Finds a new territory for a stray, which reaches a long way in the direction that it left by.
-fn Realm.rehome(edit self, id: IslandId) {
+// A stray asks for a territory that reaches a long way in the direction that it left by.
+fn Realm.territory_wanted_by(self, id: IslandId) -> Bounds {
   core = @core_of(id)
-  last = @territories.of(id)
-  wanted = Bounds {
-    low: by_axis(axis => {
-      if core.low[axis] < last.low[axis] {
-        core.low[axis] - look_ahead
-      } else {
-        max(
-          last.low[axis],
-          core.low[axis] - if core.high[axis] > last.high[axis] { 1 } else { look_ahead },
-        )
-      }
-    }),
-    high: by_axis(axis => {
-      if core.high[axis] > last.high[axis] {
-        core.high[axis] + look_ahead
-      } else {
-        min(
-          last.high[axis],
-          core.high[axis] + if core.low[axis] < last.low[axis] { 1 } else { look_ahead },
-        )
-      }
-    }),
+  var wanted = @territories.of(id)
+  for axis in 0..3 {
+    (low, high) = (core.low[axis], core.high[axis])
+    (is_below, is_above) = (low < wanted.low[axis], high > wanted.high[axis])
+    wanted.low[axis] = if is_below {
+      low - look_ahead
+    } else {
+      max(wanted.low[axis], low - if is_above { 1 } else { look_ahead })
+    }
+
+    wanted.high[axis] = if is_above {
+      high + look_ahead
+    } else {
+      min(wanted.high[axis], high + if is_below { 1 } else { look_ahead })
+    }
   }
 
+  wanted
+}
+
+fn Realm.rehome(edit self, id: IslandId) {
+  (core, wanted) = (@core_of(id), @territory_wanted_by(id))
   if @atlas.shapes[@islands.list[id].shape].is_whole
       and @islands.misses[id] <= max_misses
       and @find_site(core, wanted) is :free(territory) {
@@ -326,7 +324,8 @@ type Site = free(Bounds) | beside(IslandId) | unfit
 fn Realm.find_site(edit self, core: Bounds, wanted: Bounds) -> Site {
   if not inland.holds(wanted) { return :unfit }
   var site = wanted
-  if @territories.survey(wanted, edit @nearby) {
+  @territories.survey(wanted, edit @nearby)
+  if @territories.may_have_mainland(wanted) {
     if @mainland.has_block_in(core.grown(1)) { return :unfit }
     if @mainland.has_block_in(wanted.grown(1)) { site = core }
   }
@@ -353,7 +352,8 @@ fn Realm.add_to_mainland(edit self, cluster: Cluster) {
 // too close joins the mainland. That can't crowd any other, since it's still inside its territory.
 fn Realm.make_way(edit self, bounds: Bounds) {
   needed = bounds.grown(1)
-  @territories.add_mainland(needed, edit @nearby)
+  @territories.add_mainland(needed)
+  @territories.survey(needed, edit @nearby)
   if @nearby.is_empty() { return }
   for id in @nearby.take() {
     if not @core_of(id).overlaps(needed) {

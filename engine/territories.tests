@@ -14,19 +14,22 @@ test "a survey finds what comparing every territory does" (areas: List<(Area, Bo
     if is_kept and area.bounds().overlaps(query.bounds()) { expected.push(u32(id)) }
   }
 
-  expect not territories.survey(query.bounds(), edit found) and found.sorted() == expected
+  territories.survey(query.bounds(), edit found)
+  expect not territories.may_have_mainland(query.bounds()) and found.sorted() == expected
   center = Bounds.of_cell(by_axis(axis => query.at[axis]))
   expect (territories.owner_of(center.low) is not none)
     == expected.any(id => territories.of(id).holds(center))
 }
 
-test "the mainland is remembered until it's forgotten, and empty sectors aren't" (area: Area) {
-  var territories = Territories.new(), found = List<IslandId>()
+test "the mainland is remembered until it's forgotten, and released territories aren't" (
+  area: Area,
+) {
+  var territories = Territories.new()
   territories.assign(3, area.bounds())
-  territories.add_mainland(area.bounds(), edit found)
-  expect found == [3]
+  territories.add_mainland(area.bounds())
   territories.release(3)
-  expect territories.survey(area.bounds(), edit found)
+  expect territories.may_have_mainland(Bounds.of_cell(area.bounds().high))
   territories.forget_mainland()
-  expect territories.sectors.is_empty()
+  expect not territories.may_have_mainland(area.bounds())
+  expect territories.buckets.all(bucket => bucket.is_empty())
 }
