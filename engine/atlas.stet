@@ -47,6 +47,8 @@ pub data Shape {
   part_count: u16,
   pusher_count: u8,
   widths: [u8; 3],
+  // Some of its pushers share a leader. See `leaders_of`.
+  has_teams: Bool,
   // It fits in a cluster, and has no parting gap.
   is_whole: Bool,
 }
@@ -192,11 +194,14 @@ pub fn Atlas.intern(edit self, all: [Part], strengths: [Count], edit bench: Work
 
   (first_note, first_load) = (@notes.size, @loads.size)
   bench.survey(all, strengths, edit @notes, edit @loads)
-  var stuck: PusherSet = 0, movable: PusherSet = 0
+  var stuck: PusherSet = 0, movable: PusherSet = 0, has_teams = false
   for rank, note in @notes[first_note..] {
     match note.verdict {
       :nothing => {}
-      :movable(_, _) => movable |= only(rank)
+      :movable(_, leader) => {
+        movable |= only(rank)
+        has_teams = has_teams or leader != rank
+      }
       else => stuck |= only(rank)
     }
   }
@@ -209,6 +214,7 @@ pub fn Atlas.intern(edit self, all: [Part], strengths: [Count], edit bench: Work
     stuck,
     movable,
     hash,
+    has_teams: has_teams and strengths.size > max_linked_pushers,
     part_count: u16(all.size),
     pusher_count: u8(strengths.size),
     widths: [u8(widths[0]), u8(widths[1]), u8(widths[2])],
@@ -255,14 +261,14 @@ fn Atlas.index_shapes(edit self, first: Size) {
 // Replaces each pusher with the first that always fares as it does, so that a bank of pushers needs
 // one step and not one for each subset. A table has room for every subset, so it does without.
 pub inline fn Atlas.leaders_of(self, id: ShapeId, due: PusherSet) -> PusherSet {
-  if @shapes[id].pusher_count <= max_linked_pushers { return due }
+  if not @shapes[id].has_teams { return due }
   var leaders: PusherSet = 0
   each_cell(due, rank => { leaders |= only(@leader_of(id, rank)) })
   leaders
 }
 
 pub inline fn Atlas.leader_of(self, id: ShapeId, rank: Int) -> u8 {
-  if @shapes[id].pusher_count <= max_linked_pushers { return u8(rank) }
+  if not @shapes[id].has_teams { return u8(rank) }
   :movable(_, leader) = @notes[@shapes[id].first_note + rank].verdict else panic("it's movable")
   leader
 }

@@ -2,8 +2,8 @@
 import ./blocks { Pusher }
 import ./conflicts { Attempt, Referee }
 import ./grid { Brick, BrickId, Grid, Mounted }
-import ./loads { Piece, grow_glued_part, grow_load }
-import ./masks { Mask, only, step_across, step_within }
+import ./loads { Piece, front_of, grow_glued_part, grow_load }
+import ./masks { Mask, only, step_across }
 import ./report { Jam }
 import ./space { Direction }
 
@@ -38,7 +38,12 @@ pub fn Attempts.clear(edit self) {
 
 // Says what a pusher would do if it were alone. If it would move its load, that's the index of its
 // attempt.
-pub fn Attempts.fire(edit self, edit grid: Grid, from: Mounted) -> Outcome {
+pub inline fn Attempts.fire(edit self, edit grid: Grid, from: Mounted) -> Outcome {
+  (brick, front) = front_of(grid.bricks, from)
+  if grid.bricks[brick].matter.solid & front == 0 { :nothing } else { @push(edit grid, from) }
+}
+
+fn Attempts.push(edit self, edit grid: Grid, from: Mounted) -> Outcome {
   Pusher { facing: direction, strength, .. } = from.pusher
   if strength >= large_load and @find_same_load(edit grid.bricks, from) is some(index) {
     other = @list[index]
@@ -74,11 +79,7 @@ pub fn Attempts.settle(edit self, bricks: [Brick]) { @referee.settle(bricks, @pi
 // of them.
 fn Attempts.find_same_load(edit self, edit bricks: [Brick], from: Mounted) -> Size? {
   push = from.pusher.facing
-  within = step_within(only(from.cell), push)
-  brick = if within != 0 { from.brick } else { bricks[from.brick].neighbor(push) }
-  front = within | step_across(only(from.cell), push)
-  if bricks[brick].matter.solid & front == 0 { return none }
-
+  (brick, front) = front_of(bricks, from)
   edit large = try @large_loads.get((try @hints.get(brick))[Int(push)])
   attempt = @list[large.attempt]
   if attempt.direction != push { return none }

@@ -334,13 +334,18 @@ pub fn Islands.take_step(
 ) {
   edit island = @list[id]
   step = known.steps[step_id]
-  each_cell(fired, rank => {
-    earlier_leaders = leaders & (only(known.leader_of(island.shape, rank)) - 1)
-    report_push(edit report, island.corner, Note {
-      pusher: known.notes[island.first_note + rank].pusher,
-      verdict: known.notes[step.first_note + earlier_leaders.count_ones()].verdict,
+  notes = known.notes[step.first_note..Int(step.first_note) + step.note_count]
+  if fired == leaders {
+    for note in notes { report_push(edit report, island.corner, note) }
+  } else {
+    each_cell(fired, rank => {
+      earlier_leaders = leaders & (only(known.leader_of(island.shape, rank)) - 1)
+      report_push(edit report, island.corner, Note {
+        pusher: known.notes[island.first_note + rank].pusher,
+        verdict: notes[earlier_leaders.count_ones()].verdict,
+      })
     })
-  })
+  }
 
   report_moves(edit report, island.corner, step, known)
   move(edit island, step)

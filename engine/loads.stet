@@ -37,13 +37,8 @@ inline fn grow(
 ) -> Load {
   push = from.pusher.facing
   start = pieces.size
-  reach(edit bricks, from.brick, step_within(only(from.cell), push), edit pieces)
-  reach(
-    edit bricks,
-    bricks[from.brick].neighbor(push),
-    step_across(only(from.cell), push),
-    edit pieces,
-  )
+  (first, front) = front_of(bricks, from)
+  reach(edit bricks, first, front, edit pieces)
   if pieces.size == start { return :nothing }
 
   // The pieces double as the queue. Each starts as the cells by which the load entered a brick.
@@ -64,13 +59,21 @@ inline fn grow(
     size += moving.count_ones()
     anchor = least(anchor, bricks[id].corner, cells & anchors)
     has_own_pusher = has_own_pusher or cells & own_pusher != 0
+
+    // Few sides lead anywhere, and which can't be predicted, so all six are worked out first.
+    var dragged = [Mask(0); 6], open_sides: u64 = 0
     for side in Direction.all {
-      if step_across(moving, side) == 0 { continue }
-      neighbor = bricks[id].neighbor(side)
-      dragged =
-        matter.dragged_across(moving, side, shoves and side == push, bricks[neighbor].matter)
-      reach(edit bricks, neighbor, dragged, edit pieces)
+      beyond = bricks[bricks[id].neighbor(side)]
+      found = matter.dragged_across(moving, side, shoves & (side == push), beyond.matter)
+        & ~beyond.reached
+      dragged[Int(side)] = found
+      open_sides |= u64(found != 0) << Int(side)
     }
+
+    masks.each_cell(
+      open_sides,
+      side => reach(edit bricks, bricks[id].neighbors[side], dragged[side], edit pieces),
+    )
   }
 
   for piece in pieces[start..] { bricks[piece.brick].reached = 0 }
@@ -89,6 +92,14 @@ inline fn grow(
   :stuck(jam)
 }
 
+// Returns the cell that a pusher faces, and its brick.
+pub inline fn front_of(bricks: [Brick], from: Mounted) -> (BrickId, Mask) {
+  push = from.pusher.facing
+  across = step_across(only(from.cell), push)
+  choices = [from.brick, bricks[from.brick].neighbor(push)]
+  (choices[Int(across != 0)], step_within(only(from.cell), push) | across)
+}
+
 // Queues the blocks in the given cells, unless the load has them already.
 inline fn reach(edit bricks: [Brick], id: BrickId, cells: Mask, edit pieces: List<Piece>) {
   edit brick = bricks[id]
@@ -102,7 +113,7 @@ inline fn reach(edit bricks: [Brick], id: BrickId, cells: Mask, edit pieces: Lis
 inline fn flood(matter: Matter, seeds: Mask, fixed: Mask, push: Direction, shoves: Bool) -> Mask {
   var dragging = [Mask(0); 6]
   for side in Direction.all {
-    dragging[Int(side)] = matter.dragging(side, shoves and side == push) & ~fixed
+    dragging[Int(side)] = matter.dragging(side, shoves & (side == push)) & ~fixed
   }
 
   var cells = seeds

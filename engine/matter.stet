@@ -82,7 +82,7 @@ pub inline fn Matter.dragging(self, side: Direction, is_ahead: Bool) -> Mask {
   }
 
   back = side.opposite()
-  in_the_way = if is_ahead { step_within(@solid, back) } else { 0 }
+  in_the_way = step_within(@solid, back) & all_if(is_ahead)
   in_the_way
     | (@sticky & step_within(@gripping(back), back))
     | (@gripping(side) & step_within(@sticky, back))
@@ -101,11 +101,13 @@ pub inline fn Matter.dragged_across(
       == (is_on_face(cell, side) and has(cells, cell) and drags(self, cell, side, is_ahead, next))
   }
 
-  in_the_way = if is_ahead { step_across(cells, side) & next.solid } else { 0 }
+  in_the_way = step_across(cells, side) & next.solid & all_if(is_ahead)
   in_the_way
     | (step_across(cells & @sticky, side) & next.gripping(side.opposite()))
     | (step_across(cells & @gripping(side), side) & next.sticky)
 }
+
+inline fn all_if(condition: Bool) -> Mask { u64(0) -% u64(condition) }
 
 // The rule of dragging, a cell at a time. `next` is the brick that the cell's neighbor is in.
 spec fn drags(here: Matter, cell: Cell, side: Direction, is_ahead: Bool, next: Matter) -> Bool {

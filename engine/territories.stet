@@ -1,5 +1,6 @@
 // Records the box of space that each island has to itself, and finds the boxes near a place.
 import ./bounds { Bounds, Point, ShortPoint, by_axis, narrow, widen }
+import ./masks
 
 pub type IslandId = u32
 
@@ -9,6 +10,8 @@ const sector_width = 1 << sector_shift
 
 // The number of buckets is doubled when they hold more entries than this, on average.
 const entries_per_bucket = 8
+
+const mainland_words = 1024
 
 data Plot { low: ShortPoint = [0; 3], high: ShortPoint = [0; 3] }
 
@@ -26,12 +29,13 @@ pub type Territories {
   // Sectors that have the same hash share a bucket, since each find is checked against its plot.
   buckets: List<List<Entry>>,
   entry_count: Size,
-  // The sectors in which a cell may be in or next to a block of the mainland.
-  mainland: Set<ShortPoint>,
+  // A bit for each hash of a sector, which is set if any of its cells may be in or next to a block
+  // of the mainland. It's empty if none is.
+  mainland: List<u64>,
 }
 
 pub fn Territories.new() -> Territories {
-  Territories { plots: [], buckets: [[]], entry_count: 0, mainland: Set() }
+  Territories { plots: [], buckets: [[]], entry_count: 0, mainland: [] }
 }
 
 // After a release, this is still the last territory that the island had.
@@ -119,29 +123,35 @@ pub fn Territories.survey(self, bounds: Bounds, edit found: List<IslandId>) {
   })
 }
 
-pub fn Territories.add_mainland(edit self, bounds: Bounds) {
-  bounds.each_cube(sector_shift, sector => { @mainland.add(narrow(sector)) })
+pub inline fn Territories.add_mainland(edit self, bounds: Bounds) {
+  if @mainland.is_empty() { @mainland.grow_to(mainland_words, 0) }
+  bounds.each_cube(sector_shift, sector => {
+    bit = hash_of(sector, 64 * mainland_words)
+    @mainland[bit >> 6] |= masks.only(bit & 63)
+  })
 }
 
 pub fn Territories.may_have_mainland(self, bounds: Bounds) -> Bool {
+  if @mainland.is_empty() { return false }
   var is_found = false
-  if not @mainland.is_empty() {
-    bounds.each_cube(sector_shift, sector => {
-      is_found = is_found or @mainland.has(narrow(sector))
-    })
-  }
+  bounds.each_cube(sector_shift, sector => {
+    bit = hash_of(sector, 64 * mainland_words)
+    is_found = is_found or masks.has(@mainland[bit >> 6], bit & 63)
+  })
 
   is_found
 }
 
 pub fn Territories.forget_mainland(edit self) { @mainland.clear() }
 
-// The factors are arbitrary odd numbers.
-inline fn Territories.bucket_of(self, sector: Point) -> Size {
+inline fn Territories.bucket_of(self, sector: Point) -> Size { hash_of(sector, @buckets.size) }
+
+// Returns a number below `count`. The factors are arbitrary odd numbers.
+inline fn hash_of(sector: Point, count: Size) -> Size {
   hash = u64.wrap(sector[0]) *% 0x9e37_79b9_7f4a_7c15
     +% u64.wrap(sector[1]) *% 0xc2b2_ae3d_27d4_eb4f
     +% u64.wrap(sector[2]) *% 0x1656_67b1_9e37_79f9
-  Int(hash.mul_high(u64(@buckets.size)))
+  Int(hash.mul_high(u64(count)))
 }
 
 inline fn footprint_of(bounds: Bounds, sector: Point) -> Footprint {
