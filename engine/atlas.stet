@@ -27,19 +27,17 @@ pub const parting_gap = 4
 // What a tick needs to know about a shape, if that has a table of links.
 pub data Entry {
   shape: ShapeId = 0,
-  // Each pusher has a note of what it would do alone.
-  first_note: u32 = 0,
+  first_pusher: u32 = 0,
   first_link: u32 = 0,
   stuck: u8 = 0,
   movable: u8 = 0,
 }
 
 pub data Shape {
-  first_part: u32 = 0,
-  first_strength: u32 = 0,
-  first_note: u32,
-  first_link: u32 = 0,
+  first_part: u32,
+  first_pusher: u32,
   first_load: u32,
+  first_link: u32,
   // The pushers that would jam even if they were alone, and those that would move something.
   stuck: PusherSet,
   movable: PusherSet,
@@ -51,6 +49,7 @@ pub data Shape {
   has_teams: Bool,
   // It fits in a cluster, and has no parting gap.
   is_whole: Bool,
+  has_steps: Bool = false,
 }
 
 // What happens when some of a shape's movable pushers fire together.
@@ -73,8 +72,6 @@ pub data Step {
 // 127. A step that leaves a shape in pieces fails that test too, through the next byte.
 pub type Slack = u64
 
-pub const max_slack = 127
-
 pub inline fn is_spent(slack: Slack) -> Bool { slack & 0x0080_8080_8080_8080 != 0 }
 
 pub fn slack_between(inner: Bounds, outer: Bounds) -> Slack {
@@ -93,17 +90,19 @@ const no_shape: ShapeId = u32.max_value()
 
 data Slot { hash: u32 = 0, shape: ShapeId = no_shape }
 
-// Each list holds a run of items for each shape or step.
+// Most of these lists hold a run of items for each shape or step, in the order of their ids.
 pub data Atlas {
   shapes: List<Shape> = [],
-  steps: List<Step> = [Step {}],
   parts: List<Part> = [],
+  // These two have an item for each pusher. Its stance is what it would do alone.
   strengths: List<Count> = [],
-  notes: List<Note> = [],
+  stances: List<Note> = [],
   // Each movable pusher's load, as words with a bit for each part.
   loads: List<u64> = [],
-  tiles: List<Tile> = [],
   links: List<StepId> = [],
+  steps: List<Step> = [Step {}],
+  notes: List<Note> = [],
+  tiles: List<Tile> = [],
   // The links of the shapes that have too many pushers for a table.
   wide_links: Map<(ShapeId, PusherSet), StepId> = Map(),
   // For each step that reorders pushers, their old numbers in the new order.
@@ -119,9 +118,9 @@ pub inline fn Atlas.strengths_of(self, id: ShapeId) -> [Count] {
 }
 
 pub inline fn Atlas.entry_of(self, id: ShapeId) -> Entry {
-  Shape { first_note, first_link, stuck, movable, pusher_count, .. } = @shapes[id]
-  if pusher_count > max_linked_pushers { return Entry { shape: id, first_note } }
-  Entry { shape: id, first_note, first_link, stuck: u8(stuck), movable: u8(movable) }
+  Shape { first_pusher, first_link, stuck, movable, pusher_count, .. } = @shapes[id]
+  if pusher_count > max_linked_pushers { return Entry { shape: id, first_pusher } }
+  Entry { shape: id, first_pusher, first_link, stuck: u8(stuck), movable: u8(movable) }
 }
 
 pub inline fn Shape.bounds_at(self, corner: Point) -> Bounds {
@@ -152,7 +151,7 @@ pub fn Atlas.likeness(self, id: ShapeId) -> u32 {
   shape = @shapes[id]
   var first_jam = 0
   if shape.stuck != 0 {
-    first_jam = match @notes[shape.first_note + shape.stuck.trailing_zeros()].verdict {
+    first_jam = match @stances[shape.first_pusher + shape.stuck.trailing_zeros()].verdict {
       :overloaded => 1
       :pushes_itself => 2
       else => 3
@@ -160,17 +159,6 @@ pub fn Atlas.likeness(self, id: ShapeId) -> u32 {
   }
 
   u32((Int(shape.movable == 0) * 4 + first_jam) * 64 + min(shape.part_count, 63))
-}
-
-// Whether a shape could move, and has no steps yet.
-pub fn Atlas.is_untried(self, id: ShapeId) -> Bool {
-  shape = @shapes[id]
-  if shape.movable == 0 { return false }
-  if shape.pusher_count > max_linked_pushers {
-    return @find_step(id, @leaders_of(id, shape.movable)) == unknown_step
-  }
-
-  @links[shape.first_link..shape.first_link + shape.link_count()].all(step => step == unknown_step)
 }
 
 pub fn Atlas.cluster_of(self, id: ShapeId, corner: Point, take timers: List<Timer>) -> Cluster {
@@ -192,10 +180,10 @@ pub fn Atlas.intern(edit self, all: [Part], strengths: [Count], edit bench: Work
     index = (index + 1) & (@by_hash.size - 1)
   }
 
-  (first_note, first_load) = (@notes.size, @loads.size)
-  bench.survey(all, strengths, edit @notes, edit @loads)
+  (first_pusher, first_load) = (@stances.size, @loads.size)
+  bench.survey(all, strengths, edit @stances, edit @loads)
   var stuck: PusherSet = 0, movable: PusherSet = 0, has_teams = false
-  for rank, note in @notes[first_note..] {
+  for rank, note in @stances[first_pusher..] {
     match note.verdict {
       :nothing => {}
       :movable(_, leader) => {
@@ -209,8 +197,10 @@ pub fn Atlas.intern(edit self, all: [Part], strengths: [Count], edit bench: Work
   extent = parts.bounds_of(all)
   widths = by_axis(axis => extent.width(axis))
   shape = Shape {
-    first_note: u32(first_note),
+    first_part: u32(@parts.size),
+    first_pusher: u32(first_pusher),
     first_load: u32(first_load),
+    first_link: u32(@links.size),
     stuck,
     movable,
     hash,
@@ -222,39 +212,23 @@ pub fn Atlas.intern(edit self, all: [Part], strengths: [Count], edit bench: Work
       and parts.find_gap(all, widths, parting_gap) is none,
   }
 
-  id = @add_shape(shape, all, strengths)
-  @index_shapes(id)
-  id
-}
-
-fn Atlas.add_shape(edit self, shape: Shape, all: [Part], strengths: [Count]) -> ShapeId {
   id = u32(@shapes.size)
-  @shapes.push(Shape {
-    ..shape,
-    first_part: u32(@parts.size),
-    first_strength: u32(@strengths.size),
-    first_link: u32(@links.size),
-  })
-
+  @shapes.push(shape)
   @parts.extend(all)
   @strengths.extend(strengths)
   @links.grow_by(shape.link_count(), unknown_step)
+  @by_hash[index] = Slot { hash, shape: id }
+  if 2 * @shapes.size > @by_hash.size { @index_all_shapes() }
   id
 }
 
-// Adds to the hash table the shapes from `first` on.
-fn Atlas.index_shapes(edit self, first: Size) {
-  var start = first
-  if 2 * @shapes.size > @by_hash.size {
-    @by_hash = List.filled(2 << (@shapes.size - 1).bit_width(), Slot {})
-    start = 0
-  }
-
-  for id in start..@shapes.size {
-    hash = @shapes[id].hash
-    var index = hash & (@by_hash.size - 1)
+pub fn Atlas.index_all_shapes(edit self) {
+  @by_hash.fill(Slot {})
+  @by_hash.grow_to(2 << @shapes.size.bit_width(), Slot {})
+  for id, shape in @shapes {
+    var index = shape.hash & (@by_hash.size - 1)
     while @by_hash[index].shape != no_shape { index = (index + 1) & (@by_hash.size - 1) }
-    @by_hash[index] = Slot { hash, shape: u32(id) }
+    @by_hash[index] = Slot { hash: shape.hash, shape: u32(id) }
   }
 }
 
@@ -269,7 +243,7 @@ pub inline fn Atlas.leaders_of(self, id: ShapeId, due: PusherSet) -> PusherSet {
 
 pub inline fn Atlas.leader_of(self, id: ShapeId, rank: Int) -> u8 {
   if not @shapes[id].has_teams { return u8(rank) }
-  :movable(_, leader) = @notes[@shapes[id].first_note + rank].verdict else panic("it's movable")
+  :movable(_, leader) = @stances[@shapes[id].first_pusher + rank].verdict else panic("it's movable")
   leader
 }
 
@@ -288,8 +262,8 @@ pub inline fn Atlas.prefetch(self, id: ShapeId) {
   shape = @shapes[id]
   @parts.prefetch(shape.first_part)
   @parts.prefetch(Int(shape.first_part) + shape.part_count - 1)
-  @strengths.prefetch(shape.first_strength)
-  @notes.prefetch(shape.first_note)
+  @strengths.prefetch(shape.first_pusher)
+  @stances.prefetch(shape.first_pusher)
   @loads.prefetch(shape.first_load)
 }
 
@@ -302,7 +276,7 @@ pub fn Atlas.add_step(edit self, id: ShapeId, due: PusherSet, edit bench: Workbe
     direction = @direction_of(shape, rank)
     directions |= only(Int(direction))
     load = @load_of(shape, rank).sum(word => word.count_ones())
-    pusher = @notes[shape.first_note + rank].pusher
+    pusher = @stances[shape.first_pusher + rank].pusher
     @notes.push(Note { pusher, verdict: :pushes(direction, u16(load)) })
   })
 
@@ -355,7 +329,7 @@ pub fn Atlas.add_step(edit self, id: ShapeId, due: PusherSet, edit bench: Workbe
 }
 
 inline fn Atlas.direction_of(self, shape: Shape, rank: Int) -> Direction {
-  :movable(direction, _) = @notes[shape.first_note + rank].verdict else panic("it's movable")
+  :movable(direction, _) = @stances[shape.first_pusher + rank].verdict else panic("it's movable")
   direction
 }
 
@@ -364,11 +338,12 @@ inline fn Atlas.load_of(self, shape: Shape, rank: Cell) -> [u64] {
   @loads[start..start + shape.load_size()]
 }
 
-inline fn Shape.load_size(self) -> Size { (@part_count + 63) / 64 }
+pub inline fn Shape.load_size(self) -> Size { (@part_count + 63) / 64 }
 
 fn Atlas.add_link(edit self, id: ShapeId, due: PusherSet, step: Step) -> StepId {
   step_id = u32(@steps.size)
   @steps.push(step)
+  @shapes[id].has_steps = true
   if @shapes[id].pusher_count <= max_linked_pushers {
     @links[@shapes[id].first_link + Int(due)] = step_id
   } else {
@@ -381,104 +356,13 @@ fn Atlas.add_link(edit self, id: ShapeId, due: PusherSet, step: Step) -> StepId 
 // Roughly how much memory it holds, in parts.
 pub inline fn Atlas.weight(self) -> Size { @parts.size + 40 * (@shapes.size + @steps.size) }
 
-// Copies some of an atlas's shapes, and all that their known steps lead to, into a new atlas.
-pub type Excerpt {
-  copied: Atlas,
-  // For each shape of the source, its new id, if it has one.
-  new_ids: List<ShapeId>,
-  old_ids: List<ShapeId>,
-}
-
-// The new atlas gets as much room as the old has used. What it doesn't fill is never touched, and
-// so costs no memory.
-pub fn Excerpt.new(source: Atlas) -> Excerpt {
-  var copied = Atlas {}
-  copied.shapes.reserve(source.shapes.size)
-  copied.steps.reserve(source.steps.size)
-  copied.parts.reserve(source.parts.size)
-  copied.strengths.reserve(source.strengths.size)
-  copied.notes.reserve(source.notes.size)
-  copied.loads.reserve(source.loads.size)
-  copied.tiles.reserve(source.tiles.size)
-  copied.links.reserve(source.links.size)
-  Excerpt { copied, new_ids: List.filled(source.shapes.size, no_shape), old_ids: [] }
-}
-
-// Returns the shape's id in the new atlas.
-pub inline fn Excerpt.add(edit self, source: Atlas, id: ShapeId) -> ShapeId {
-  if @new_ids[id] == no_shape { @copy_shape(source, id) }
-  @new_ids[id]
-}
-
-pub inline fn Excerpt.add_entry(edit self, source: Atlas, id: ShapeId) -> Entry {
-  new_id = @add(source, id)
-  @copied.entry_of(new_id)
-}
-
-pub fn Excerpt.finish(take self, source: Atlas) -> Atlas {
-  var excerpt = self, wide_links = source.wide_links.map(((id, due), step) => (id, due, step))
-  wide_links.sort_by_int(link => link.0)
-
-  // The list of shapes grows as their steps are followed.
-  var next = 0
-  while next < excerpt.old_ids.size {
-    id = excerpt.old_ids[next]
-    shape = source.shapes[id]
-    for due, step in source.links[shape.first_link..shape.first_link + shape.link_count()] {
-      if step != unknown_step { excerpt.copy_step(source, u32(next), u64(due), step) }
-    }
-
-    if shape.pusher_count > max_linked_pushers {
-      for (owner, due, step) in wide_links[wide_links.partition_point(link => link.0 < id)..] {
-        if owner != id { break }
-        excerpt.copy_step(source, u32(next), due, step)
-      }
-    }
-
-    next += 1
-  }
-
-  excerpt.copied.index_shapes(0)
-  take excerpt.copied
-}
-
-fn Excerpt.copy_shape(edit self, source: Atlas, id: ShapeId) {
-  shape = source.shapes[id]
-  (first_note, first_load) = (@copied.notes.size, @copied.loads.size)
-  load_words = shape.movable.count_ones() * shape.load_size()
-  @copied.loads.extend(source.loads[shape.first_load..shape.first_load + load_words])
-  @copied.notes.extend(source.notes[shape.first_note..shape.first_note + shape.pusher_count])
-  @new_ids[id] = @copied.add_shape(
-    Shape { ..shape, first_note: u32(first_note), first_load: u32(first_load) },
-    source.parts_of(id),
-    source.strengths_of(id),
-  )
-  @old_ids.push(id)
-}
-
-fn Excerpt.copy_step(edit self, source: Atlas, from: ShapeId, due: PusherSet, id: StepId) {
-  step = source.steps[id]
-  next = @add(source, step.next.shape)
-  edit copied = @copied
-  new_id = copied.add_link(from, due, Step {
-    ..step,
-    next: copied.entry_of(next),
-    first_note: u32(copied.notes.size),
-    first_tile: u32(copied.tiles.size),
-  })
-
-  copied.notes.extend(source.notes[step.first_note..step.first_note + step.note_count])
-  copied.tiles.extend(source.tiles[step.first_tile..step.first_tile + step.tile_count])
-  if step.reorders_pushers { copied.orders[new_id] = source.orders[id] }
-}
-
 // Puts something that each pusher has into the order that a step leaves the pushers in.
 pub fn reorder<T: Plain>(edit items: [T], order: [u8]) {
   before = copy items
   for rank, old_rank in order { items[rank] = before[old_rank] }
 }
 
-fn Shape.link_count(self) -> Size {
+pub fn Shape.link_count(self) -> Size {
   if @movable == 0 or @pusher_count > max_linked_pushers { 0 } else { Int(@movable) + 1 }
 }
 
@@ -491,7 +375,7 @@ inline fn parts_in(all: [Part], shape: Shape) -> [Part] {
 inline fn strengths_in(all: [Count], shape: Shape) -> [Count] {
   from all
 
-  all[shape.first_strength..shape.first_strength + shape.pusher_count]
+  all[shape.first_pusher..shape.first_pusher + shape.pusher_count]
 }
 
 // The factor is 2^64 over the golden ratio.

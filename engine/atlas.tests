@@ -55,9 +55,8 @@ test "a crawler has two shapes, wherever it is" {
 test "a shape whose hash is taken is still told apart" {
   var atlas = Atlas {}, bench = Workbench.new()
   first = atlas.intern([0], [], edit bench)
-  atlas.by_hash.fill(Slot {})
   atlas.shapes[first].hash = hash_of([1], [])
-  atlas.index_shapes(0)
+  atlas.index_all_shapes()
   second = atlas.intern([1], [], edit bench)
   expect second != first and atlas.intern([1], [], edit bench) == second
 }

@@ -1,18 +1,19 @@
 // Divides a realm into contraptions, each of which becomes a specimen if it's small enough.
-import ./atlas { Atlas, Excerpt, ShapeId, unknown_step }
-import ./bounds { Point, ShortPoint, by_axis, narrow, point_of, widen }
+import ./atlas { Atlas, ShapeId }
+import ./bounds { Bounds, Point, ShortPoint, by_axis, narrow, point_of, widen }
 import ./clocks { Timers }
 import ./clusters { Cluster }
 import ./grid { Grid }
 import ./groups
-import ./masks { each_cell, only }
+import ./masks { only }
 import ./parts
 import ./realm { Realm }
+import ./selections { Selection }
 import ./specimens { Specimen }
 import ./territories { IslandId }
 import ./workbench { PusherSet, Workbench }
 
-// Islands are at least this many cells apart, so with a gap that's less, each is divided by itself.
+// At least this many cells lie between islands, so with a smaller gap each is divided by itself.
 const island_spacing = 2
 
 // A shape that has never run has this many steps worked out, for all its specimens to share.
@@ -21,51 +22,97 @@ const rehearsed_steps = 12
 // What a World holds.
 pub type Contents = specimen(Specimen) | realm(Box<Realm>)
 
-// A specimen that's waiting for the atlas to be finished.
-type Find = small(ShapeId, ShortPoint, Timers) | large(Box<Realm>)
+// A contraption that has been found, by the position of its first block.
+data Find { first: ShortPoint, source: Source }
 
-// One contraption of a shape.
-data Share { shape: ShapeId, offset: Point, pushers: PusherSet }
+// Either an island and an index into `shares`, or an index into `others`.
+type Source = island(IslandId, u32) | other(u32)
+
+// One contraption of a shape, and which of the shape's pushers it has.
+data Share { shape: ShapeId, offset: ShortPoint, pushers: PusherSet }
+
+// A contraption that wasn't taken from an island.
+type Other = small(ShapeId, ShortPoint, Timers) | large(Box<Realm>)
 
 type Census {
-  known: Atlas,
+  known: Atlas = Atlas {},
   bench: Workbench = Workbench.new(),
   finds: List<Find> = [],
-  // The position of each find's first block.
-  firsts: List<ShortPoint> = [],
+  shares: List<Share> = [],
+  others: List<Other?> = [],
 }
 
 // Wraps each contraption, in order of their first blocks.
 pub fn contraptions_of<T>(from: Realm, gap: u8, wrap: fn(take Contents) -> T) -> List<T> {
-  var census = Census { known: Atlas {} }
+  var census = Census {}
   if gap >= island_spacing {
     census.add_grid(from.to_grid(), gap)
   } else {
     census.add_realm(from, gap)
   }
 
-  var order = List.filled_by(census.firsts.size, index => u32(index))
-  for axis in reverse 0..3 { order.sort_by_int(index => census.firsts[index][axis]) }
+  sort_finds(edit census.finds)
   known = Frozen.of(take census.known)
-  order.map(
-    index => wrap(
-      match replace(edit census.finds[index], :small(0, [0; 3], :short(clocks.ShortClock {}))) {
+  census.finds.map(find => {
+    contents: Contents = match find.source {
+      :island(id, index) => {
+        Share { shape, offset, pushers } = census.shares[index]
+        corner = narrow(by_axis(axis => from.islands.list[id].corner.point()[axis] + offset[axis]))
+        :specimen(Specimen { known, shape, corner, timers: from.islands.copy_timers(id, pushers) })
+      }
+      :other(index) => match census.others[index].take() else panic("each is found once") {
         :small(shape, corner, timers) => :specimen(Specimen { known, shape, corner, timers })
         :large(whole) => :realm(whole)
       }
-    )
-  )
+    }
+
+    wrap(contents)
+  })
+}
+
+// In a world that's less than 2^21 cells across, a whole position fits in one key.
+fn sort_finds(edit finds: [Find]) {
+  if finds.is_empty() { return }
+  var extent = Bounds.of_cell(widen(finds[0].first))
+  for find in finds { extent = extent.joined(Bounds.of_cell(widen(find.first))) }
+  if extent.longest_side() >= 1 << 21 {
+    return finds.sort_by(find => (find.first[0], find.first[1], find.first[2]))
+  }
+
+  finds.sort_by_int(find => {
+    [x, y, z] = by_axis(axis => find.first[axis] - extent.low[axis])
+    (x * extent.width(1) + y) * extent.width(2) + z
+  })
 }
 
 fn Census.add_realm(edit self, from: Realm, gap: u8) {
-  var excerpt = Excerpt.new(from.atlas), new_ids = List.filled(from.islands.list.size, u32(0))
+  selection = Selection.of(from.atlas, from.islands.shapes_in_use(from.atlas))
+  @known = selection.excerpt(from.atlas)
+
+  // For each shape that has been divided, the range of its shares.
+  var ranges = List.filled(@known.shapes.size, (u32(0), u32(0)))
+  near_sketch = @add_loose_blocks(from, gap)
   from.islands.each_id(id => {
-    new_ids[id] = excerpt.add(from.atlas, from.islands.list[id].shape)
+    if near_sketch.has(id) { return }
+    island = from.islands.list[id]
+    shape = selection.new_id(island.shape)
+    if ranges[shape].1 == 0 {
+      start = @shares.size
+      @divide(from, id, shape, gap)
+      ranges[shape] = (u32(start), u32(@shares.size))
+    }
+
+    for index in ranges[shape].0..ranges[shape].1 {
+      share = @shares[index]
+      corner = by_axis(axis => island.corner.point()[axis] + share.offset[axis])
+      @add_find(share.shape, corner, :island(id, u32(index)))
+    }
   })
+}
 
-  @known = excerpt.finish(from.atlas)
-
-  // The sketch may touch anything, so it's divided along with the mainland and the islands near it.
+// The sketch may touch anything, so it's divided along with the mainland and the islands near it.
+// This returns those islands.
+fn Census.add_loose_blocks(edit self, from: Realm, gap: u8) -> List<IslandId> {
   var near_sketch = List<IslandId>()
   if from.sketch.is_empty() {
     @add_grid(from.mainland, gap)
@@ -77,70 +124,54 @@ fn Census.add_realm(edit self, from: Realm, gap: u8) {
     @add_grid(loose, gap)
   }
 
-  var shares = List<Share>(), ranges = List.filled(@known.shapes.size, (u32(0), u32(0)))
-  from.islands.each_id(id => {
-    if near_sketch.has(id) { return }
-    island = from.islands.list[id]
-    if ranges[new_ids[id]].1 == 0 {
-      start = shares.size
-      @divide(from, id, new_ids[id], gap, edit shares)
-      ranges[new_ids[id]] = (u32(start), u32(shares.size))
-    }
-
-    (start, end) = ranges[new_ids[id]]
-    for share in shares[start..end] {
-      corner = by_axis(axis => island.corner.point()[axis] + share.offset[axis])
-      @add_small(share.shape, corner, from.islands.copy_timers(id, share.pushers))
-    }
-  })
+  near_sketch
 }
 
-// Appends the contraptions of an island's shape.
-fn Census.divide(
-  edit self,
-  from: Realm,
-  id: IslandId,
-  shape: ShapeId,
-  gap: u8,
-  edit shares: List<Share>,
-) {
-  all = from.atlas.parts_of(from.islands.list[id].shape)
-  (count, labels) = groups.label_parts(all, gap) else {
+// Adds the shares of an island's shape, which has the given id in the new atlas.
+fn Census.divide(edit self, from: Realm, id: IslandId, shape: ShapeId, gap: u8) {
+  (count, labels) = groups.label_parts(@known.parts_of(shape), gap) else {
     @rehearse(shape)
-    pushers = @known.shapes[shape].all_pushers()
-    return shares.push(Share { shape, offset: [0; 3], pushers })
+    return @shares.push(Share {
+      shape,
+      offset: [0; 3],
+      pushers: @known.shapes[shape].all_pushers(),
+    })
   }
 
   whole = from.cluster_of(id)
+  var pushers = List.filled(count, PusherSet(0)), rank = 0
+  for index, part in whole.parts {
+    if not parts.is_pusher(part) { continue }
+    pushers[labels[index]] |= only(rank)
+    rank += 1
+  }
+
   for label in 0..count {
     group = whole.select(index => labels[index] == label)
-    var pushers: PusherSet = 0, rank = 0
-    for index, part in all {
-      if not parts.is_pusher(part) { continue }
-      if labels[index] == label { pushers |= only(rank) }
-      rank += 1
-    }
-
-    offset = by_axis(axis => group.bounds.low[axis] - whole.bounds.low[axis])
-    shares.push(Share { shape: @intern(group), offset, pushers })
+    offset = narrow(by_axis(axis => group.bounds.low[axis] - whole.bounds.low[axis]))
+    @shares.push(Share { shape: @intern(group), offset, pushers: pushers[label] })
   }
 }
 
 fn Census.add_grid(edit self, from: Grid, gap: u8) {
   for group in groups.groups_of(from, gap) {
-    if Cluster.of(group) is some(cluster) {
-      @add_small(@intern(cluster), cluster.bounds.low, Timers.of(cluster.timers))
+    @finds.push(Find { first: narrow(point_of(group[0].at)), source: :other(u32(@others.size)) })
+    other: Other = if Cluster.of(group) is some(cluster) {
+      :small(@intern(cluster), narrow(cluster.bounds.low), Timers.of(cluster.timers))
     } else {
-      @firsts.push(narrow(point_of(group[0].at)))
-      @finds.push(:large(Box.of(Realm.of_mainland(group))))
+      :large(Box.of(Realm.of_mainland(group)))
     }
+
+    @others.push(other)
   }
 }
 
-inline fn Census.add_small(edit self, shape: ShapeId, corner: Point, take timers: Timers) {
+inline fn Census.add_find(edit self, shape: ShapeId, corner: Point, source: Source) {
   first = @known.parts_of(shape)[0]
-  @firsts.push(narrow(by_axis(axis => corner[axis] + parts.along(first, axis))))
-  @finds.push(:small(shape, narrow(corner), timers))
+  @finds.push(Find {
+    first: narrow(by_axis(axis => corner[axis] + parts.along(first, axis))),
+    source,
+  })
 }
 
 fn Census.intern(edit self, cluster: Cluster) -> ShapeId {
@@ -152,10 +183,10 @@ fn Census.intern(edit self, cluster: Cluster) -> ShapeId {
 // If a shape has no steps yet, this adds the first few that it could take with any timers. A
 // specimen can't add to the shared atlas, so otherwise each would work them out again.
 fn Census.rehearse(edit self, start: ShapeId) {
-  if not @known.is_untried(start) { return }
+  if @known.shapes[start].has_steps or @known.shapes[start].movable == 0 { return }
   var waiting: List<ShapeId> = [start], budget = rehearsed_steps
   while waiting.pop() is some(shape) {
-    if not @known.is_untried(shape) { continue }
+    if @known.shapes[shape].has_steps { continue }
     leaders = @known.leaders_of(shape, @known.shapes[shape].movable)
 
     // This visits each subset that isn't empty.
@@ -163,12 +194,9 @@ fn Census.rehearse(edit self, start: ShapeId) {
     while due != 0 {
       if budget == 0 { return }
       budget -= 1
-      if @known.find_step(shape, due) == unknown_step {
-        step = @known.add_step(shape, due, edit @bench)
-        next = @known.steps[step].next.shape
-        if @known.shapes[next].is_whole { waiting.push(next) }
-      }
-
+      step = @known.add_step(shape, due, edit @bench)
+      next = @known.steps[step].next.shape
+      if @known.shapes[next].is_whole { waiting.push(next) }
       due = (due - 1) & leaders
     }
   }

@@ -24,7 +24,7 @@ pub data Island {
   corner: Corner = Corner {},
   shape: ShapeId = 0,
   // These two are copied from its shape.
-  first_note: u32 = 0,
+  first_pusher: u32 = 0,
   first_link: u32 = 0,
   // How far it is from the sides of its territory.
   slack: Slack = 0,
@@ -177,6 +177,13 @@ pub inline fn Islands.change_shapes(edit self, change: fn(ShapeId) -> Entry) {
   }
 }
 
+// Says for each shape whether any island has it.
+pub fn Islands.shapes_in_use(self, known: Atlas) -> List<Bool> {
+  var is_used = List.filled(known.shapes.size, false)
+  @each_id(id => { is_used[@list[id].shape] = true })
+  is_used
+}
+
 pub inline fn Islands.each_id(self, visit: fn(IslandId)) {
   for index, bank in @banks {
     each_cell(bank.used, lane => visit(u32(index * row_size + lane)))
@@ -224,7 +231,7 @@ pub fn Islands.run(edit self, known: Atlas, edit report: Report, edit errands: E
   errands.jams.clear()
   errands.firings.clear()
   find_firings(@banks, edit @rows, @list, known, edit errands)
-  report_jams(errands.jams, @list, known.notes, edit report.jams)
+  report_jams(errands.jams, @list, known.stances, edit report.jams)
   report_steps(errands.firings, @list, known, edit report)
   take_steps(edit @banks, edit @list, known.steps, edit errands)
   for id, edit timers in @long_timers {
@@ -233,7 +240,7 @@ pub fn Islands.run(edit self, known: Atlas, edit report: Report, edit errands: E
     island = @list[id]
     shape = known.shapes[island.shape]
     each_cell(due & shape.stuck, rank => {
-      report.jams.push(jam_at(island.corner, known.notes[shape.first_note + rank]))
+      report.jams.push(jam_at(island.corner, known.stances[shape.first_pusher + rank]))
     })
 
     if due & shape.movable != 0 { errands.unfinished.push((id, due & shape.movable)) }
@@ -262,8 +269,8 @@ simd fn find_firings(
       if jammed == 0 { break }
       for lane in 0..row_size { stuck[lane] &= due[lane] }
       each_cell(jammed, lane => {
-        note = Int(members[lane].first_note) + stuck[lane].trailing_zeros()
-        known.notes.prefetch(note)
+        note = Int(members[lane].first_pusher) + stuck[lane].trailing_zeros()
+        known.stances.prefetch(note)
         errands.jams.push((first_id | u32(lane), u32(note)))
       })
 
@@ -341,7 +348,7 @@ pub fn Islands.take_step(
     each_cell(fired, rank => {
       earlier_leaders = leaders & (only(known.leader_of(island.shape, rank)) - 1)
       report_push(edit report, island.corner, Note {
-        pusher: known.notes[island.first_note + rank].pusher,
+        pusher: known.stances[island.first_pusher + rank].pusher,
         verdict: notes[earlier_leaders.count_ones()].verdict,
       })
     })
@@ -355,7 +362,7 @@ pub fn Islands.take_step(
 
 inline fn enter(edit island: Island, edit bank: Bank, lane: Lane, entry: Entry) {
   island.shape = entry.shape
-  island.first_note = entry.first_note
+  island.first_pusher = entry.first_pusher
   island.first_link = entry.first_link
   bank.stuck[lane] = entry.stuck
   bank.movable[lane] = entry.movable

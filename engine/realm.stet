@@ -7,7 +7,7 @@
 // Blocks can only affect each other if they touch, or would both enter one cell. So each island has
 // a territory, which holds its blocks and every cell next to them. Between ticks, no territory
 // overlaps another, or has a cell that's in or next to a block of the mainland.
-import ./atlas { Atlas, Excerpt, is_spent, parting_gap, slack_between, unknown_step }
+import ./atlas { Atlas, is_spent, parting_gap, slack_between, unknown_step }
 import ./blocks { Block, Placed }
 import ./bounds { Bounds, by_axis, point_of }
 import ./clusters { Cluster }
@@ -15,6 +15,7 @@ import ./grid { Grid, Occupied }
 import ./groups
 import ./islands { Errands, Islands }
 import ./report { Report }
+import ./selections { Selection }
 import ./space { Position }
 import ./territories { IslandId, Territories }
 import ./ticks { Workspace }
@@ -27,7 +28,7 @@ const look_ahead = 64
 const inland = Bounds { low: [-(1 << 31); 3], high: [(1 << 31) - 1; 3] }.grown(-256)
 
 // The atlas is pruned when it has grown by this much more than it weighed after the last pruning.
-const atlas_allowance = 1 << 18
+const atlas_allowance = 1 << 17
 
 // An island with more misses than this joins the mainland. They're halved at each cooling period.
 const max_misses = 200
@@ -270,14 +271,14 @@ inline fn Realm.finish_sketch(edit self) {
 }
 
 inline fn Realm.tidy_atlas(edit self) {
-  if @atlas.weight() > 2 * @pruned_weight + atlas_allowance { @prune_atlas() }
+  if @atlas.weight() > @pruned_weight + @pruned_weight / 2 + atlas_allowance { @prune_atlas() }
 }
 
 // Forgets the shapes that no island has, or is known to be heading for.
 fn Realm.prune_atlas(edit self) {
-  var excerpt = Excerpt.new(@atlas)
-  @islands.change_shapes(shape => excerpt.add_entry(@atlas, shape))
-  @atlas = excerpt.finish(@atlas)
+  selection = Selection.of(@atlas, @islands.shapes_in_use(@atlas))
+  selection.prune(edit @atlas)
+  @islands.change_shapes(shape => @atlas.entry_of(selection.new_id(shape)))
   @pruned_weight = @atlas.weight()
 }
 
