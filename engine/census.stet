@@ -92,6 +92,7 @@ fn Census.add_realm(edit self, from: Realm, gap: u8) {
   // For each shape that has been divided, the range of its shares.
   var ranges = List.filled(@known.shapes.size, (u32(0), u32(0)))
   near_sketch = @add_loose_blocks(from, gap)
+  @finds.reserve(from.islands.list.size * 5 / 4)
   from.islands.each_id(id => {
     if near_sketch.has(id) { return }
     island = from.islands.list[id]

@@ -7,6 +7,8 @@
 // Blocks can only affect each other if they touch, or would both enter one cell. So each island has
 // a territory, which holds its blocks and every cell next to them. Between ticks, no territory
 // overlaps another, or has a cell that's in or next to a block of the mainland.
+part zoning
+
 import ./atlas { Atlas, is_spent, parting_gap, slack_between, unknown_step }
 import ./blocks { Block, Placed }
 import ./bounds { Bounds, by_axis, point_of }
@@ -21,16 +23,12 @@ import ./territories { IslandId, Territories }
 import ./ticks { Workspace }
 import ./workbench { PusherSet, Workbench }
 
-// An island that leaves its territory asks for this many more cells in that direction.
-const look_ahead = 64
-
-// No territory goes outside this, so an island's pushes never meet the edge of the world.
-const inland = Bounds { low: [-(1 << 31); 3], high: [(1 << 31) - 1; 3] }.grown(-256)
-
-// The atlas is pruned when it has grown by this much more than it weighed after the last pruning.
+// The atlas is pruned when it has grown by half since the last time, and by this much more.
 const atlas_allowance = 1 << 17
 
-// An island with more misses than this joins the mainland. They're halved at each cooling period.
+// A miss is a shape or step that had to be worked out, which costs several times as much as running
+// it in a Grid. An island with more than this joins the mainland. They're halved after each
+// `cooling_period` of ticks.
 const max_misses = 200
 const cooling_period = 256
 
@@ -156,7 +154,6 @@ pub fn Realm.tick(edit self) -> Report {
     @islands.reorder_timers(id, @atlas.orders[step])
   }
 
-  for (id, _) in @errands.unfinished { @atlas.prefetch(@islands.list[id].shape) }
   while @errands.unfinished.pop() is some((id, fired)) { @finish_tick(id, fired, edit report) }
 
   // The strays all leave first, so that every territory that's left does hold its island.
@@ -202,67 +199,6 @@ inline fn Realm.cool(edit self) {
   for edit misses in @islands.misses { misses /= 2 }
 }
 
-// Gives each small group of the mainland another try at being an island.
-fn Realm.free_islands(edit self) {
-  @mainland_work = 0
-  var freed = List<Cluster>()
-  for group in groups.groups_of(@mainland, 1, clusters.max_blocks) {
-    freed.push(Cluster.of(group) else continue)
-    for each in group { _ = @mainland.remove(each.at) }
-  }
-
-  if @mainland.block_count == 0 {
-    @mainland = Grid {}
-    @workspace = Workspace {}
-  }
-
-  @mark_mainland()
-  for cluster in take freed { @settle(cluster) }
-}
-
-// The marks are only ever added to between calls of this, so a crawler leaves a trail of them.
-fn Realm.mark_mainland(edit self) {
-  @territories.forget_mainland()
-  for brick in @mainland.bricks {
-    if brick.matter.solid == 0 { continue }
-    @territories.add_mainland(Bounds.of_mask(brick.corner, brick.matter.solid).grown(1))
-  }
-}
-
-// A stray asks for a territory that reaches a long way in the direction that it left by.
-fn Realm.territory_wanted_by(self, id: IslandId) -> Bounds {
-  core = @core_of(id)
-  var wanted = @territories.of(id)
-  for axis in 0..3 {
-    (low, high) = (core.low[axis], core.high[axis])
-    (is_below, is_above) = (low < wanted.low[axis], high > wanted.high[axis])
-    wanted.low[axis] = if is_below {
-      low - look_ahead
-    } else {
-      max(wanted.low[axis], low - if is_above { 1 } else { look_ahead })
-    }
-
-    wanted.high[axis] = if is_above {
-      high + look_ahead
-    } else {
-      min(wanted.high[axis], high + if is_below { 1 } else { look_ahead })
-    }
-  }
-
-  wanted
-}
-
-fn Realm.rehome(edit self, id: IslandId) {
-  (core, wanted) = (@core_of(id), @territory_wanted_by(id))
-  if @atlas.shapes[@islands.list[id].shape].is_whole
-      and @islands.misses[id] <= max_misses
-      and @find_site(core, wanted) is :free(territory) {
-    @assign(id, territory)
-  } else {
-    @settle(@take_island(id))
-  }
-}
-
 inline fn Realm.finish_sketch(edit self) {
   if @sketch.is_empty() { return }
   @sketch.tighten()
@@ -271,7 +207,9 @@ inline fn Realm.finish_sketch(edit self) {
 }
 
 inline fn Realm.tidy_atlas(edit self) {
-  if @atlas.weight() > @pruned_weight + @pruned_weight / 2 + atlas_allowance { @prune_atlas() }
+  // Pruning visits every island too, so a world that has more of them waits longer.
+  allowance = @pruned_weight / 2 + atlas_allowance + @islands.list.size
+  if @atlas.weight() > @pruned_weight + allowance { @prune_atlas() }
 }
 
 // Forgets the shapes that no island has, or is known to be heading for.
@@ -282,117 +220,7 @@ fn Realm.prune_atlas(edit self) {
   @pruned_weight = @atlas.weight()
 }
 
-// Makes some loose blocks into islands, or adds them to whatever they're near.
-fn Realm.settle(edit self, take cluster: Cluster) {
-  var whole = cluster
-  if whole.find_gap(parting_gap) is some(gap) {
-    (below, above) = whole.cut(gap)
-    @settle(below)
-    return @settle(above)
-  }
-
-  while whole.misses <= max_misses
-      and clusters.fits(whole.bounds, whole.parts.size, whole.timers.size) {
-    core = whole.bounds.grown(1)
-    match @find_site(core, core.grown(1)) {
-      :free(territory) => {
-        shape = @atlas.intern(whole.parts, whole.strengths, edit @bench)
-        id = @islands.add(@atlas.entry_of(shape), whole.bounds.low, take whole.timers)
-        @islands.misses[id] = u8(whole.misses + 1)
-        return @assign(id, territory)
-      }
-      :beside(id) => {
-        @territories.release(id)
-        neighbor = @take_island(id)
-        if not whole.can_absorb(neighbor) {
-          @add_to_mainland(neighbor)
-          break
-        }
-
-        whole.absorb(neighbor)
-      }
-      :unfit => break
-    }
-  }
-
-  @add_to_mainland(whole)
-}
-
-type Site = free(Bounds) | beside(IslandId) | unfit
-
-// Finds as much of the wanted box as is free, which has to include the core. Other islands give up
-// any part of the core that they aren't using.
-fn Realm.find_site(edit self, core: Bounds, wanted: Bounds) -> Site {
-  if not inland.holds(wanted) { return :unfit }
-  var site = wanted
-  @territories.survey(wanted, edit @nearby)
-  if @territories.may_have_mainland(wanted) {
-    if @mainland.has_block_in(core.grown(1)) { return :unfit }
-    if @mainland.has_block_in(wanted.grown(1)) { site = core }
-  }
-
-  for index in 0..@nearby.size {
-    id = @nearby[index]
-    if @territories.of(id).overlaps(core) {
-      if @core_of(id).overlaps(core) { return :beside(id) }
-      @shrink(id, core)
-    }
-
-    site = site.clear_of(@territories.of(id), core)
-  }
-
-  :free(site)
-}
-
-fn Realm.add_to_mainland(edit self, cluster: Cluster) {
-  cluster.each_block(each => @mainland.put(each))
-  @make_way(cluster.bounds)
-}
-
-// Clears the territories away from a box that has blocks of the mainland in it. An island that's
-// too close joins the mainland. That can't crowd any other, since it's still inside its territory.
-fn Realm.make_way(edit self, bounds: Bounds) {
-  needed = bounds.grown(1)
-  @territories.add_mainland(needed)
-  @territories.survey(needed, edit @nearby)
-  if @nearby.is_empty() { return }
-  for id in @nearby.take() {
-    if not @core_of(id).overlaps(needed) {
-      @shrink(id, needed)
-      continue
-    }
-
-    @territories.release(id)
-    @add_to_mainland(@take_island(id))
-  }
-}
-
-fn Realm.shrink(edit self, id: IslandId, obstacle: Bounds) {
-  @territories.release(id)
-  @assign(id, @territories.of(id).clear_of(obstacle, @core_of(id)))
-}
-
-fn Realm.assign(edit self, id: IslandId, territory: Bounds) {
-  @territories.assign(id, territory)
-  @islands.list[id].slack = slack_between(@core_of(id), territory)
-}
-
-// The island must have released its territory.
-fn Realm.take_island(edit self, id: IslandId) -> Cluster {
-  cluster = Cluster { ..@cluster_of(id), misses: @islands.misses[id] }
-  @islands.remove(id)
-  cluster
-}
-
 pub fn Realm.cluster_of(self, id: IslandId) -> Cluster {
   island = @islands.list[id]
   @atlas.cluster_of(island.shape, island.corner.point(), @islands.timers_of(id, @atlas))
 }
-
-inline fn Realm.bounds_of(self, id: IslandId) -> Bounds {
-  island = @islands.list[id]
-  @atlas.shapes[island.shape].bounds_at(island.corner.point())
-}
-
-// The least territory that an island could have.
-pub inline fn Realm.core_of(self, id: IslandId) -> Bounds { @bounds_of(id).grown(1) }

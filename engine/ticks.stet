@@ -25,13 +25,13 @@ pub data Workspace {
 pub fn run(edit grid: Grid, edit work: Workspace) -> Report {
   var report = Report {}
   for index in 0..grid.pushers.size {
-    edit timer = grid.pushers[index].pusher
-    if timer.delay > 0 {
-      timer.delay -= 1
+    edit waiting = grid.pushers[index].pusher
+    if waiting.delay > 0 {
+      waiting.delay -= 1
       continue
     }
 
-    timer.delay = timer.period - 1
+    waiting.delay = waiting.period - 1
     mounted = grid.pushers[index]
     pusher = position_of(grid.bricks[mounted.brick].corner, mounted.cell)
     match work.attempts.fire(edit grid, mounted) {
