@@ -136,3 +136,45 @@ test "regrouping a crowd of islands changes nothing" (seed: u64) {
   realm.expect_sound_territories()
   expect realm.to_grid().blocks() == plain.blocks()
 }
+
+fn strong(facing: Direction) -> Block { :pusher(Pusher { facing, strength: Int.max_value() }) }
+
+// A sticky box that's passed back and forth along x, by so many pushers on its west side.
+fn shuttled_box(length: Int, height: Int, depth: Int, pusher_count: Int) -> List<Placed> {
+  box = List.filled_by(length * height * depth, i => Placed {
+    at: Position(i / (height * depth), i / depth % height, i % depth),
+    block: :sticky,
+  })
+
+  bank = List.filled_by(pusher_count, i => Placed {
+    at: Position(-1, i / depth, i % depth),
+    block: :pusher(Pusher {
+      facing: :east,
+      period: 2 + i % 3,
+      delay: i % 5,
+      strength: 5000 + i % 2,
+    }),
+  })
+
+  box + bank + [Placed { at: Position(length + 1, 0, 0), block: strong(:west) }]
+}
+
+test "a structure is an island up to each limit, and runs the same beyond it" {
+  set_time_limit(120s)
+  extra = each(0, 1)
+  scene = each(
+    shuttled_box(clusters.max_width - 3 + extra, 1, 1, 1),
+    shuttled_box(2, 8, 8, clusters.max_pushers - 1 + extra),
+    shuttled_box(89, 2, 23, 1 + extra),
+  )
+
+  realm = expect_same_as_grid(scene, 8, 0, 0)
+  expect realm.mainland.block_count == extra * scene.size
+}
+
+test "an island that grows too wide joins the mainland, and keeps going" {
+  rail =
+    List.filled_by(clusters.max_width - 1, x => Placed { at: Position(x, 1, 0), block: :slippery })
+  realm = expect_same_as_grid(rail + shifted(crawler(), clusters.max_width - 6, 0, 0), 20, 0, 0)
+  expect realm.mainland.block_count == rail.size + crawler().size
+}

@@ -1,5 +1,6 @@
 // A contraption that's taken from a world is kept in a form of its own. These compare it with a
 // bare Grid of the same blocks, which other tests compare with the plain model.
+import parallel
 import pushers { Count, Direction, Placed, Position, Pusher, World }
 import random
 import ../engine/fates
@@ -113,4 +114,19 @@ test "one that's too large for a specimen still meets what's placed beside it" {
   var taken = copy World.of(beam).contraptions()[0]
   taken.place(Position(201, 0, 0), :anchor)
   expect taken.tick().jams.map(each => each.reason) == [:anchored(Position(201, 0, 0))]
+}
+
+test "contraptions are in order, however far apart they are" {
+  far = each(1 << 20, (1 << 21) - 1, 1 << 21, 1 << 30)
+  corners =
+    List.filled_by(8, i => shifted(drawn(["o"]), far * (i % 2), far * (i / 4), -far * (i / 2 % 2)))
+  expect_plain_contraptions(World.of(corners.flatten()), 1, 1)
+}
+
+test "contraptions can be asked their fates on several threads, and outlive changes to their world" {
+  var world = World.of(random_town(1))
+  found = world.contraptions()
+  expected = found.map(each => (each.blocks(), each.fate(50)))
+  for _ in 0..50 { _ = world.tick() }
+  expect parallel.map(found, each => (each.blocks(), each.fate(50))) == expected
 }
