@@ -1,6 +1,7 @@
+import random
 import ./blocks { Placed }
 import ../tests/model { cells_of, plain_tick }
-import ../tests/scenes { crawler, random_platform, random_scene, shifted }
+import ../tests/scenes { crawler, drawn, random_platform, random_scene, shifted }
 
 fn Atlas.shape_of(edit self, cluster: Cluster, edit bench: Workbench) -> ShapeId {
   @intern(cluster.parts, cluster.strengths, edit bench)
@@ -37,6 +38,18 @@ fn expect_steps_match_model(scene: [Placed]) {
 test "a step leads to the shape that the plain model reaches" (seed: u64) {
   expect_steps_match_model(random_scene(seed))
   expect_steps_match_model(random_platform(seed))
+}
+
+test "so it does in a shape that sprawls over many bricks" (seed: u64) {
+  var rng = random.new(seed), scene = List<Placed>()
+  reach = [3, 3, 12][rng.below(3)]
+  for _ in 0..12 {
+    [x, y, z] = by_axis(_ => 8 * rng.below(reach + 1) + 4 * rng.below(2))
+    machine = shifted(drawn([">#.<"]), x, y, z)
+    if not scene.any(each => each.at == machine[0].at) { scene.append(machine) }
+  }
+
+  expect_steps_match_model(scene)
 }
 
 test "a crawler has two shapes, wherever it is" {

@@ -213,8 +213,10 @@ fn find_nearby_homes(all: [Part], nearby: [BrickId], edit homes: [u32]) -> Bool 
 // The bits of a part that are set if it isn't in a nearby brick.
 const far_bits: Part = 0xe0e0_e000
 
-// This product gathers three bits of each coordinate.
-inline fn nearby_index(part: Part) -> u32 { ((part & 0x1c1c_1c00) *% 0x0000_2108) >> 23 }
+// This takes bits 2 to 4 of each coordinate.
+inline fn nearby_index(part: Part) -> u32 {
+  ((part >> 20) & 0x1c0) | ((part >> 15) & 0x38) | ((part >> 10) & 7)
+}
 
 fn Workbench.tidy(edit self) {
   for brick in @used { @grid.bricks[brick].matter = Matter {} }

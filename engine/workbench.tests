@@ -15,3 +15,8 @@ test "a workbench gives the same answers after it has dropped its bricks" {
 
   expect max_kept_bricks / 2 < most_bricks <= max_kept_bricks
 }
+
+test "each nearby brick has an index of its own" {
+  corners = List.filled_by(512, i => part_of([i / 64 * 4, i / 8 % 8 * 4, i % 8 * 4], :anchor))
+  expect corners.map(nearby_index) == List.filled_by(512, i => u32(i))
+}
