@@ -81,8 +81,8 @@ fn explore<C: Timekeeper>(
 }
 
 // Whether a structure that has a gap through it is sure to spread for ever, so that it never
-// repeats. That's so if each side repeats by itself, without coming near the other, and at least
-// one of them is heading away. Following it would find a new shape at each move.
+// repeats. That's so if each side repeats by itself, without coming near the other, and they head
+// different ways. Following it would find a new shape at each move.
 fn drifts_apart<C: Timekeeper>(edit known: Atlas, edit bench: Workbench, run: Run<C>) -> Bool {
   timers = List.filled_by(known.shapes[run.shape].pusher_count, rank => run.clock.timer(rank))
   whole = known.cluster_of(run.shape, [0; 3], timers)
@@ -91,9 +91,11 @@ fn drifts_apart<C: Timekeeper>(edit known: Atlas, edit bench: Workbench, run: Ru
   (low_reach, low_drift) = course_of(edit known, edit bench, below) else return false
   (high_reach, high_drift) = course_of(edit known, edit bench, above) else return false
   axis = gap.axis
-  low_reach.high[axis] + 2 < high_reach.low[axis]
-    and low_drift[axis] <= 0 <= high_drift[axis]
-    and low_drift != high_drift
+  stay_apart =
+    low_reach.high[axis] + 2 < high_reach.low[axis] and low_drift[axis] <= 0 <= high_drift[axis]
+
+  // The sides' periods may differ, so two drifts that differ in size may still be one speed.
+  stay_apart and by_axis(each => low_drift[each].sign()) != by_axis(each => high_drift[each].sign())
 }
 
 // If a structure comes to rest or repeats, returns a box that holds it until then, and how far it

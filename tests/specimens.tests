@@ -1,7 +1,7 @@
 // A contraption that's taken from a world is kept in a form of its own. These compare it with a
 // bare Grid of the same blocks, which other tests compare with the plain model.
 import parallel
-import pushers { Count, Direction, Placed, Position, Pusher, World }
+import pushers { Count, Crawl, Direction, Placed, Position, Pusher, World }
 import random
 import ../engine/fates
 import ../engine/groups
@@ -87,6 +87,13 @@ test "two crawlers that part come to no fate, unless they keep in step" {
   behind = shifted(drawn([each("aa.#", "bb.#", "ab.#"), "#..#", "####"], legend), -5, 0, 0)
   expect_plain_contraptions(World.of(crawler() + behind), 1, 70)
   expect_plain_contraptions(World.of(shifted(crawler(), 0, 0, 4) + shifted(behind, 5, 0, 0)), 1, 70)
+}
+
+test "two crawlers that go side by side at one speed keep in step, though their periods differ" {
+  laden = drawn([">>.#", "#..#", "####", "p"], [('p', Pusher { facing: :up, period: 3 })])
+  found = World.of(crawler() + shifted(laden, 0, 5, 0)).contraptions(4)
+  expect found.map(each => each.fate(20))
+    == [:crawls(Crawl { after: 0, period: 6, dx: 3, dy: 0, dz: 0 })]
 }
 
 test "a fast crawler that starts late catches up with a slow one, and isn't thought to have gone" {
