@@ -9,13 +9,22 @@ const inland = Bounds { low: [-(1 << 31); 3], high: [(1 << 31) - 1; 3] }.grown(-
 
 // Makes some loose blocks into islands, or adds them to whatever they're near.
 fn Realm.settle(edit self, take cluster: Cluster) {
-  var whole = cluster
-  if whole.find_gap(parting_gap) is some(gap) {
-    (below, above) = whole.cut(gap)
-    @settle(below)
-    return @settle(above)
+  var next = cluster, waiting = List<Cluster>()
+  loop {
+    if next.find_gap(parting_gap) is some(gap) {
+      (below, above) = next.cut(gap)
+      waiting.push(above)
+      next = below
+    } else {
+      @settle_whole(next)
+      next = waiting.pop() else return
+    }
   }
+}
 
+// The cluster has no parting gap, and joining it to a neighbor can't make one.
+fn Realm.settle_whole(edit self, take cluster: Cluster) {
+  var whole = cluster
   while whole.misses <= max_misses
       and clusters.fits(whole.bounds, whole.parts.size, whole.timers.size) {
     core = whole.bounds.grown(1)
@@ -88,7 +97,9 @@ fn Realm.make_way(edit self, bounds: Bounds) {
     }
 
     @territories.release(id)
-    @add_to_mainland(@take_island(id))
+    cluster = @take_island(id)
+    cluster.each_block(each => @mainland.put(each))
+    @territories.add_mainland(cluster.bounds.grown(1))
   }
 }
 
