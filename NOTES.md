@@ -7,6 +7,7 @@ SPEC.md is a brief, so these were decided here. The owner may want them otherwis
 - **Do pushers pull, or have an arm?** No. An arm would be a block that's created and lost.
 - **Do pushers that work together add their strength?** No. Each has to be able to move its whole load.
 - **What is one contraption, in a world of many?** Blocks that are near each other. It's judged as if it were alone.
+- **Must a load be grown again on every tick?** SPEC.md says that each tick grows it by masks. Every load is still found that way, but a small structure's is remembered and reused while it has a shape that has been seen before.
 
 ## Rules that must always hold
 1. A tick never creates a block, loses one or changes its kind.
@@ -16,6 +17,7 @@ SPEC.md is a brief, so these were decided here. The owner may want them otherwis
 5. What happens to each push doesn't depend on the order in which the blocks were added.
 6. The report tells the truth: its movements are exactly what changed, and each jam has its reason.
 7. A machine that's said to rest, cycle or crawl really does, if it's left alone.
+8. No answer depends on whether a block is on an island or the mainland, or on what has been remembered.
 
 ## Other rules
 - When several reasons for a jam apply, the first in README.md's table is given. When several cells would do, the one with the least x, then y, then z is given.
@@ -23,3 +25,4 @@ SPEC.md is a brief, so these were decided here. The owner may want them otherwis
 - A jammed pusher's timer runs on as usual, so it tries again a period later.
 - A pusher of strength 0 is allowed, and is overloaded by any block.
 - A contraption's fate is worked out where it stands, so the edge of the world can stop it. One that keeps jamming against the edge as it travels is `:unknown`.
+- A Movement's corner can be any cell, and not only a multiple of 4. How the moved blocks are divided among movements isn't fixed.
