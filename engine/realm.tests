@@ -178,3 +178,7 @@ test "an island that grows too wide joins the mainland, and keeps going" {
   realm = expect_same_as_grid(rail + shifted(crawler(), clusters.max_width - 6, 0, 0), 20, 0, 0)
   expect realm.mainland.block_count == rail.size + crawler().size
 }
+
+test "a town whose machines reach the same cell is still a scene that can be placed" {
+  _ = expect_same_as_grid(random_town(11165134660787074199), 30, 0, 0)
+}

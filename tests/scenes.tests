@@ -139,7 +139,11 @@ pub fn random_town(seed: u64) -> List<Placed> {
 
     corner = Position(site % 3 * spacing + rng.below(2), site / 9 * spacing, site / 3 % 3 * spacing)
     forward = Direction.all[rng.below(6)]
-    for each in design { scene.push(turned_to(each, corner, forward, edit rng)) }
+    for each in design {
+      // Two machines can reach the same cell, and the first keeps it.
+      placed = turned_to(each, corner, forward, edit rng)
+      if not scene.any(other => other.at == placed.at) { scene.push(placed) }
+    }
   }
 
   scene
