@@ -1,15 +1,34 @@
 // The harms in NOTES.md, checked on what a game would see. None of this runs the model's tick.
-import pushers { Direction, Jam, Placed, Position, Pusher, World }
+import pushers { Direction, Jam, Jammed, Placed, Position, Push, Pusher, World }
 import random
-import ./model { a_tick_later, are_glued, cells_of, next_to }
-import ./scenes { random_scene }
+import ./model { Cells, Outcome, a_tick_later, are_glued, cells_of, next_to }
+import ./scenes { random_convoy, random_platform, random_scene, random_town }
 import ./ticks { sorted_tick }
 
-const tick_count = 8
+// Each kind of scene runs for as long as things keep happening in it.
+table Setting | tick_count: Int {
+  tangle      | 8
+  platform    | 8
+  town        | 60
+  convoy      | 60
+}
+
+fn Setting.scene(self, seed: u64) -> List<Placed> {
+  match self {
+    :tangle => random_scene(seed)
+    :platform => random_platform(seed)
+    :town => random_town(seed)
+    :convoy => random_convoy(seed)
+  }
+}
+
+type Moves = Map<Position, Position>
 
 test "no block is made, lost, stacked or torn off, and no anchor moves" (seed: u64) {
-  var world = World.of(random_scene(seed))
-  for _ in 0..tick_count {
+  set_time_limit(120s)
+  setting = each(Setting.all)
+  var world = World.of(setting.scene(seed))
+  for _ in 0..setting.tick_count {
     before = cells_of(world.blocks())
     outcome = sorted_tick(edit world)
     moves = Map.of_pairs(outcome.moves)
@@ -24,25 +43,85 @@ test "no block is made, lost, stacked or torn off, and no anchor moves" (seed: u
       expect before.get(from) is some(block) and block is not :anchor
       heading = Direction.all.first_where(side => next_to(from, side) == to) else panic("it jumped")
       for neighbor in Direction.all.filter_map(side => next_to(from, side)) {
-        if are_glued(before, from, neighbor) {
+        if are_glued(before, from, neighbor) or (neighbor == to and before.has(to)) {
           expect moves.get(neighbor) == next_to(neighbor, heading)
         }
       }
     }
 
     expect moves.size <= outcome.pushes.sum(push => push.load)
-    for push in outcome.pushes {
-      expect before.get(push.pusher) is some(:pusher(pusher)) and push.load <= pusher.strength
-      expect next_to(push.pusher, push.direction) is some(front) and moves.has(front)
-    }
+    expect_each_firing_reported(before, outcome)
+    expect Set.of(outcome.pushes.flat_map(push => moved_by(push, before, moves))).size == moves.size
+    for jam in outcome.jams { expect_true_reason(jam, before) }
   }
 }
 
+fn expect_each_firing_reported(before: Cells, outcome: Outcome) {
+  fired = before.filter_map((at, block) => {
+    :pusher(pusher) = block else return none
+    if pusher.delay == 0 and before.has(try next_to(at, pusher.facing)) { at } else { none }
+  })
+
+  reported = outcome.pushes.map(push => push.pusher) + outcome.jams.map(jam => jam.pusher)
+  expect reported.sorted() == fired.sorted()
+}
+
+// Follows a push through the blocks that moved, and expects it to account for them truly.
+fn moved_by(push: Push, before: Cells, moves: Moves) -> List<Position> {
+  expect before.get(push.pusher) is some(:pusher(pusher))
+    and push.load <= pusher.strength
+    and push.direction == pusher.facing
+
+  var load: List<Position> = [next_to(push.pusher, push.direction) else panic("it has a front")]
+  var next = 0
+  while load.get(next) is some(at) {
+    next += 1
+    expect moves.get(at) == next_to(at, push.direction) and at != push.pusher
+    for side in Direction.all {
+      other = next_to(at, side) else continue
+      if are_glued(before, at, other) or (side == push.direction and before.has(other)) {
+        load.push_unique(other)
+      }
+    }
+  }
+
+  expect load.size == push.load
+  load
+}
+
+fn expect_true_reason(jam: Jammed, before: Cells) {
+  :pusher(pusher) = before[jam.pusher] else panic("only a pusher jams")
+  match jam.reason {
+    :overloaded => { expect before.size > pusher.strength + 1 }
+    :anchored(at) => { expect before.get(at) == :anchor }
+    :overpowered(_) => {
+      expect has_rival(before, pusher, other => other > pusher.strength)
+    }
+    :deadlocked(_) => {
+      expect has_rival(before, pusher, other => other == pusher.strength)
+    }
+    :pushes_itself => {
+      sides = Direction.all.filter(side => side != pusher.facing)
+      expect sides.any(side => next_to(jam.pusher, side) is some(at) and before.has(at))
+    }
+    :edge_of_world => panic("these scenes are far from it")
+  }
+}
+
+fn has_rival(cells: Cells, pusher: Pusher, is_strong_enough: fn(Int) -> Bool) -> Bool {
+  cells.any((_, block) => {
+    :pusher(other) = block else return false
+    other.delay == 0 and other.facing != pusher.facing and is_strong_enough(other.strength)
+  })
+}
+
 test "the order in which blocks were added makes no difference" (seed: u64, order: u64) {
-  var scene = random_scene(seed), rng = random.new(order), first = World.of(scene)
+  set_time_limit(120s)
+  setting = each(Setting.all)
+  var scene = setting.scene(seed), rng = random.new(order), first = World.of(scene)
   rng.shuffle(edit scene)
   var second = World.of(scene)
-  for _ in 0..tick_count {
+  for _ in 0..setting.tick_count {
     expect sorted_tick(edit first) == sorted_tick(edit second)
     expect first.blocks() == second.blocks()
   }
@@ -58,17 +137,21 @@ fn turned(placed: Placed) -> Placed {
 }
 
 test "no direction is favored" (seed: u64) {
-  scene = random_scene(seed)
+  set_time_limit(120s)
+  setting = each(Setting.all)
+  scene = setting.scene(seed)
   var first = World.of(scene), second = World.of(scene.map(turned))
-  for _ in 0..tick_count {
+  for _ in 0..setting.tick_count {
     expect first.tick().jams.size == second.tick().jams.size
     expect cells_of(first.blocks().map(turned)) == cells_of(second.blocks())
   }
 }
 
 test "a world that's rebuilt from its blocks carries on as the original does" (seed: u64) {
-  var world = World.of(random_scene(seed))
-  for _ in 0..tick_count {
+  set_time_limit(120s)
+  setting = each(Setting.all)
+  var world = World.of(setting.scene(seed))
+  for _ in 0..setting.tick_count {
     var rebuilt = World.of(world.blocks())
     expect sorted_tick(edit rebuilt) == sorted_tick(edit world)
     expect rebuilt.blocks() == world.blocks()
@@ -91,7 +174,7 @@ test "the random scenes have large and shared loads, and every jam but the world
   var seen = Map<Text, Int>()
   for seed in 0..100 {
     var world = World.of(random_scene(u64(seed)))
-    for _ in 0..tick_count {
+    for _ in 0..Setting.tangle.tick_count {
       outcome = sorted_tick(edit world)
       for jam in outcome.jams { seen.increment(kind_of(jam.reason)) }
       if outcome.pushes.any(push => push.load > 20) { seen.increment("large") }
@@ -100,4 +183,21 @@ test "the random scenes have large and shared loads, and every jam but the world
   }
 
   expect seen.size == 7 and seen.all((_, count) => count >= 10)
+}
+
+test "in the towns and convoys, machines often meet, and often part" {
+  var meetings = 0, partings = 0
+  for seed in 0..20 {
+    for setting in [Setting.town, :convoy] {
+      var world = World.of(setting.scene(u64(seed))), count = world.contraptions(3).size
+      for _ in 0..setting.tick_count {
+        _ = world.tick()
+        before = replace(edit count, world.contraptions(3).size)
+        meetings += Int(count < before)
+        partings += Int(count > before)
+      }
+    }
+  }
+
+  expect meetings >= 50 and partings >= 50
 }

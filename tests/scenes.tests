@@ -149,23 +149,72 @@ pub fn random_town(seed: u64) -> List<Placed> {
   scene
 }
 
-// Turns a block of a flat design so that east becomes `forward`, and gives a pusher a new timer.
-fn turned_to(placed: Placed, corner: Position, forward: Direction, edit rng: random.Rng) -> Placed {
+// Turns a block of a flat design so that east becomes `forward`.
+pub fn oriented(placed: Placed, corner: Position, forward: Direction) -> Placed {
   sideways = Direction.all[(Int(forward) + 4) % 6]
   at = corner.step(forward, placed.at.x)?.step(sideways, placed.at.z)
     else panic("far from the edge")
   :pusher(pusher) = placed.block else return Placed { ..placed, at }
   facing = if pusher.facing == :east { forward } else { forward.opposite() }
+  Placed { at, block: :pusher(Pusher { ..pusher, facing }) }
+}
+
+// The same, but it gives a pusher a new timer.
+fn turned_to(placed: Placed, corner: Position, forward: Direction, edit rng: random.Rng) -> Placed {
+  turned = oriented(placed, corner, forward)
+  :pusher(pusher) = turned.block else return turned
   period = if rng.below(30) == 0 { 126 + rng.below(4) } else { 1 + rng.below(4) }
   Placed {
-    at,
+    ..turned,
     block: :pusher(Pusher {
-      facing,
+      ..pusher,
       period,
       delay: rng.below(5),
       strength: 12 + rng.below(2) * 20,
     }),
   }
+}
+
+// Where two blocks are in one cell, this keeps the first.
+pub fn without_overlaps(scene: [Placed]) -> List<Placed> {
+  var taken = Set<Position>(), kept = List<Placed>()
+  for each in scene {
+    if not taken.has(each.at) { kept.push(each) }
+    taken.add(each.at)
+  }
+
+  kept
+}
+
+// A few machines in a row, just near enough to be one island or just too far. They often share a
+// heading or a speed, so some keep in step, some part, and some part and meet again. A passenger
+// that pushes nothing gives its machine a longer period at the same speed.
+pub fn random_convoy(seed: u64) -> List<Placed> {
+  var rng = random.new(seed), scene = List<Placed>(), corner = Position(0, 0, 0)
+  (heading, row) = (Direction.all[rng.below(6)], Direction.all[rng.below(6)])
+  usual_period = 1 + rng.below(2)
+  for _ in 0..2 + rng.below(2) {
+    period = if rng.below(3) == 0 { 1 + rng.below(4) } else { usual_period }
+    delay = [0, 0, 1, 2, 12, 25][rng.below(6)]
+    legend = [
+      ('a', Pusher { facing: :east, period, delay }),
+      ('b', Pusher { facing: :west, period, delay }),
+      ('p', Pusher { facing: :west, period: 1 + rng.below(5) }),
+    ]
+
+    design = match rng.below(8) {
+      0..=2 => drawn(["aa.#", "#..#", "####"], legend)
+      3..=5 => drawn(["aa.#", "#..#", "####", "p"], legend)
+      6 => drawn(["a#.b", ".#", ".p"], legend)
+      else => drawn(["ao"], legend)
+    }
+
+    forward = if rng.below(4) == 0 { Direction.all[rng.below(6)] } else { heading }
+    scene.append(design.map(each => oriented(each, corner, forward)))
+    corner = corner.step(row, 4 + rng.below(6)) else panic("far from the edge")
+  }
+
+  without_overlaps(scene)
 }
 
 pub fn grid_of(scene: [Placed]) -> Grid {
