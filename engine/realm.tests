@@ -2,7 +2,10 @@
 import random
 import ./blocks { Pusher }
 import ./space { Direction }
-import ../tests/scenes { crawler, drawn, grid_of, random_town, shifted }
+import ../tests/scenes {
+  crawler, drawn, grid_of, random_convoy, random_invasion, random_platform, random_sprawl,
+  random_town, shifted,
+}
 import ../tests/ticks as checks
 
 fn realm_of(scene: [Placed]) -> Realm {
@@ -29,6 +32,9 @@ fn Realm.expect_sound_territories(self) {
   @mainland.each_block(each => {
     around = Bounds.of_cell(point_of(each.at)).grown(1)
     expect ids.all(id => not @territories.of(id).overlaps(around))
+    for corner in [around.low, around.high] {
+      expect @territories.may_have_mainland(Bounds.of_cell(corner))
+    }
   })
 }
 
@@ -37,7 +43,7 @@ fn expect_same_as_grid(scene: [Placed], tick_count: Int, edit_count: Int, seed: 
   var realm = realm_of(scene), plain = grid_of(scene), work = Workspace {}, rng = random.new(seed)
   for now in 0..tick_count {
     expect checks.outcome_of(realm.tick()) == checks.outcome_of(ticks.run(edit plain, edit work))
-    if now % 16 == 0 { realm.expect_sound_territories() }
+    realm.expect_sound_territories()
     if now % 24 == 23 { realm.prune_atlas() }
     if now % 40 == 30 and tick_count < 1000 { realm.free_islands() }
     for _ in 0..edit_count {
@@ -71,6 +77,16 @@ test "so they are in any order of placing, and beside the mainland" (seed: u64, 
   var scene = random_town(seed), rng = random.new(seed)
   scene.append(long_beam().filter(each => not scene.any(other => other.at == each.at)))
   rng.shuffle(edit scene)
+  _ = expect_same_as_grid(scene, 60, edit_count % 3, seed)
+}
+
+test "and when they're long, part company or are run down by the mainland" (
+  seed: u64,
+  edit_count: u8,
+) {
+  set_time_limit(120s)
+  scene =
+    each(random_sprawl(seed), random_convoy(seed), random_invasion(seed), random_platform(seed))
   _ = expect_same_as_grid(scene, 60, edit_count % 3, seed)
 }
 

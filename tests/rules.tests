@@ -2,7 +2,9 @@
 import pushers { Direction, Jam, Jammed, Placed, Position, Push, Pusher, World }
 import random
 import ./model { Cells, Outcome, a_tick_later, are_glued, cells_of, next_to }
-import ./scenes { random_convoy, random_platform, random_scene, random_town }
+import ./scenes {
+  random_convoy, random_invasion, random_platform, random_scene, random_sprawl, random_town,
+}
 import ./ticks { sorted_tick }
 
 // Each kind of scene runs for as long as things keep happening in it.
@@ -11,6 +13,8 @@ table Setting | tick_count: Int {
   platform    | 8
   town        | 60
   convoy      | 60
+  sprawl      | 12
+  invasion    | 30
 }
 
 fn Setting.scene(self, seed: u64) -> List<Placed> {
@@ -19,6 +23,8 @@ fn Setting.scene(self, seed: u64) -> List<Placed> {
     :platform => random_platform(seed)
     :town => random_town(seed)
     :convoy => random_convoy(seed)
+    :sprawl => random_sprawl(seed)
+    :invasion => random_invasion(seed)
   }
 }
 
@@ -200,4 +206,13 @@ test "in the towns and convoys, machines often meet, and often part" {
   }
 
   expect meetings >= 50 and partings >= 50
+}
+
+test "in the sprawls, long loads often move" {
+  moved = List.filled_by(40, seed => {
+    var world = World.of(random_sprawl(u64(seed)))
+    List.filled_by(Setting.sprawl.tick_count, _ => world.tick().pushes).flatten()
+  })
+
+  expect moved.count(pushes => pushes.any(push => push.load > 32)) >= 10
 }

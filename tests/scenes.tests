@@ -2,7 +2,7 @@
 import random
 import ../engine/blocks { Block, Placed, Pusher }
 import ../engine/grid { Grid }
-import ../engine/space { Direction, Position }
+import ../engine/space { Coordinate, Direction, Position }
 
 // Fills part of a small box with blocks. The seed also picks the box and the mix of kinds, so that
 // some scenes are loose, and others are one tangle that spans many bricks.
@@ -152,8 +152,7 @@ pub fn random_town(seed: u64) -> List<Placed> {
 // Turns a block of a flat design so that east becomes `forward`.
 pub fn oriented(placed: Placed, corner: Position, forward: Direction) -> Placed {
   sideways = Direction.all[(Int(forward) + 4) % 6]
-  at = corner.step(forward, placed.at.x)?.step(sideways, placed.at.z)
-    else panic("far from the edge")
+  at = away(away(corner, forward, placed.at.x), sideways, placed.at.z)
   :pusher(pusher) = placed.block else return Placed { ..placed, at }
   facing = if pusher.facing == :east { forward } else { forward.opposite() }
   Placed { at, block: :pusher(Pusher { ..pusher, facing }) }
@@ -211,10 +210,61 @@ pub fn random_convoy(seed: u64) -> List<Placed> {
 
     forward = if rng.below(4) == 0 { Direction.all[rng.below(6)] } else { heading }
     scene.append(design.map(each => oriented(each, corner, forward)))
-    corner = corner.step(row, 4 + rng.below(6)) else panic("far from the edge")
+    corner = away(corner, row, 4 + rng.below(6))
   }
 
   without_overlaps(scene)
+}
+
+// Thin arms that wind a long way along every axis, with pushers that pass them to and fro, and
+// small machines beside them. The lengths straddle those at which the engine changes its method.
+pub fn random_sprawl(seed: u64) -> List<Placed> {
+  var rng = random.new(seed), scene = List<Placed>(), at = Position(0, 0, 0)
+  longest = [10, 24, 40, 70, 130][rng.below(5)]
+  push = Direction.all[rng.below(6)]
+  for arm in 0..2 + rng.below(3) {
+    way = Direction.all[rng.below(6)]
+    length = if arm == 0 { longest - rng.below(8) } else { 2 + rng.below(min(longest, 40)) }
+    for _ in 0..length {
+      at = away(at, way, 1)
+      scene.push(Placed { at, block: if rng.below(60) == 0 { :slippery } else { :sticky } })
+    }
+  }
+
+  arms = copy scene
+  for _ in 0..2 + rng.below(5) {
+    facing = if rng.below(5) == 0 { Direction.all[rng.below(6)] } else { push }
+    for (side, distance) in [(facing, 1), (facing.opposite(), 2)] {
+      pusher = Pusher { ..random_pusher(edit rng, side), strength: 500 + rng.below(2) }
+      target = arms[rng.below(arms.size)].at
+      scene.push(Placed { at: away(target, side, -distance), block: :pusher(pusher) })
+    }
+  }
+
+  for _ in 0..rng.below(4) {
+    site = away(arms[rng.below(arms.size)].at, Direction.all[rng.below(6)], 3 + rng.below(3))
+    forward = Direction.all[rng.below(6)]
+    design = if rng.below(2) == 0 { crawler() } else { drawn([">#.<"]) }
+    scene.append(design.map(each => turned_to(each, site, forward, edit rng)))
+  }
+
+  without_overlaps(scene)
+}
+
+// A town with a crawler coming at it that carries a beam. The beam is too long for an island, so
+// the mainland itself sweeps through the town.
+pub fn random_invasion(seed: u64) -> List<Placed> {
+  var rng = random.new(seed)
+  forward = Direction.all[rng.below(6)]
+  strong = [('S', Pusher { facing: :east, strength: 500 })]
+  beam = List.filled_by(130, z => Placed { at: Position(3, 0, 3 + z), block: :sticky })
+  design = shifted(drawn(["SS.#", "#..#", "####"], strong) + beam, -8 - rng.below(8), 0, -40)
+  start = Position(rng.below(12), rng.below(12), rng.below(12))
+  without_overlaps(design.map(each => oriented(each, start, forward)) + random_town(seed))
+}
+
+fn away(from: Position, way: Direction, distance: Coordinate) -> Position {
+  from.step(way, distance) else panic("far from the edge")
 }
 
 pub fn grid_of(scene: [Placed]) -> Grid {

@@ -2,7 +2,7 @@ import pushers { Coordinate, Placed, Position, Report, World }
 import random
 import ../engine/ticks { Workspace }
 import ./model { Outcome, cells_of, plain_tick }
-import ./scenes { grid_of, random_platform, random_scene, random_town, shifted }
+import ./scenes { grid_of, random_platform, random_scene, random_sprawl, random_town, shifted }
 
 pub fn sorted_tick(edit world: World) -> Outcome { outcome_of(world.tick()) }
 
@@ -37,6 +37,10 @@ test "it does when banks of pushers share a large load" (seed: u64) {
 
 test "it does when machines run into each other" (seed: u64) {
   expect_same_as_model(random_town(seed), 20)
+}
+
+test "it does in shapes that are long on any axis" (seed: u64) {
+  expect_same_as_model(random_sprawl(seed), 8)
 }
 
 // Returns what to add to some coordinates so that they touch an edge of the world.
