@@ -1,5 +1,5 @@
 import ./blocks { Placed }
-import ../tests/model { Cells, cells_of, plain_tick }
+import ../tests/model { plain_fate }
 import ../tests/scenes { crawler, drawn, grid_of, random_scene, shifted }
 
 fn fate_of(scene: [Placed], max_ticks: Count = 100) -> Fate {
@@ -56,41 +56,6 @@ test "a machine isn't called a crawler while the edge of the world affects it" {
   last = (1 << 31) - 1
   expect fate_of(shifted(crawler(), 0, 0, last - 2)) is :crawls(_)
   expect fate_of(shifted(scene, 0, 0, last - 2)) == :unknown
-}
-
-// Lists the blocks as seen from the first of them, and says where that is.
-fn plain_shape(cells: Cells) -> (List<(Int, Int, Int, Block)>, Position) {
-  order = cells.keys().sorted()
-  origin = order.first() else Position(0, 0, 0)
-  shape =
-    order.filter_map(at => (at.x - origin.x, at.y - origin.y, at.z - origin.z, try cells.get(at)))
-  (shape, origin)
-}
-
-// Keeps every state, and compares each with all those before it.
-fn plain_fate(scene: [Placed], max_ticks: Int) -> Fate {
-  var cells = cells_of(scene), last_move = 0
-  var history = List.filled(1, plain_shape(cells))
-  for now in 1..=max_ticks {
-    if not plain_tick(edit cells).moves.is_empty() { last_move = now }
-    (shape, to) = plain_shape(cells)
-    if history.find_where(each => each.0 == shape) is some(after) {
-      (period, from) = (now - after, history[after].1)
-      if last_move <= after { return :rests(last_move) }
-      if from == to { return :cycles(Cycle { after, period }) }
-      return :crawls(Crawl {
-        after,
-        period,
-        dx: to.x - from.x,
-        dy: to.y - from.y,
-        dz: to.z - from.z,
-      })
-    }
-
-    history.push((shape, to))
-  }
-
-  :unknown
 }
 
 fn expect_plain_fate(scene: [Placed]) {

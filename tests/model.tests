@@ -1,5 +1,6 @@
 // The rules, a block at a time, with no masks. It shares only plain types with the package.
 import ../engine/blocks { Block, Placed, Pusher }
+import ../engine/fates { Crawl, Cycle, Fate }
 import ../engine/report { Jam, Jammed, Push }
 import ../engine/space { Direction, Position }
 
@@ -113,4 +114,39 @@ pub fn a_tick_later(block: Block) -> Block {
     ..pusher,
     delay: if pusher.delay == 0 { pusher.period - 1 } else { pusher.delay - 1 },
   })
+}
+
+// Lists the blocks as seen from the first of them, and says where that is.
+fn plain_shape(cells: Cells) -> (List<(Int, Int, Int, Block)>, Position) {
+  order = cells.keys().sorted()
+  origin = order.first() else Position(0, 0, 0)
+  shape =
+    order.filter_map(at => (at.x - origin.x, at.y - origin.y, at.z - origin.z, try cells.get(at)))
+  (shape, origin)
+}
+
+// Keeps every state, and compares each with all those before it.
+pub fn plain_fate(scene: [Placed], max_ticks: Int) -> Fate {
+  var cells = cells_of(scene), last_move = 0
+  var history = List.filled(1, plain_shape(cells))
+  for now in 1..=max_ticks {
+    if not plain_tick(edit cells).moves.is_empty() { last_move = now }
+    (shape, to) = plain_shape(cells)
+    if history.find_where(each => each.0 == shape) is some(after) {
+      (period, from) = (now - after, history[after].1)
+      if last_move <= after { return :rests(last_move) }
+      if from == to { return :cycles(Cycle { after, period }) }
+      return :crawls(Crawl {
+        after,
+        period,
+        dx: to.x - from.x,
+        dy: to.y - from.y,
+        dz: to.z - from.z,
+      })
+    }
+
+    history.push((shape, to))
+  }
+
+  :unknown
 }

@@ -1,0 +1,67 @@
+// The fates that a game is told, for machines whose parts have different periods.
+import pushers { Count, Crawl, Cycle, Fate, Placed, World }
+import ./model { plain_fate }
+import ./scenes { random_convoy, random_sprawl, shifted }
+
+// It's wide enough that a convoy is one contraption.
+const gap = 9
+
+// Asking a contraption follows remembered steps, and asking a world runs a copy of it.
+fn expect_true_fates(scene: [Placed], max_ticks: Count) {
+  for contraption in World.of(scene).contraptions(gap) {
+    blocks = contraption.blocks()
+    fate = contraption.fate(max_ticks)
+    expect World.of(blocks).fate(max_ticks) == fate
+    expect_to_come_true(fate, blocks)
+
+    // Rest can be certain before any state repeats.
+    expected = plain_fate(blocks, max_ticks)
+    expect fate == expected or (expected is :unknown and fate is :rests(_))
+  }
+}
+
+fn expect_to_come_true(fate: Fate, blocks: [Placed]) {
+  (after, period, dx, dy, dz) = match fate {
+    :unknown => return
+    :rests(after) => return expect_rest(blocks, after)
+    :cycles(Cycle { after, period }) => (after, period, 0, 0, 0)
+    :crawls(Crawl { after, period, dx, dy, dz }) => (after, period, dx, dy, dz)
+  }
+
+  var world = World.of(blocks)
+  for _ in 0..after { _ = world.tick() }
+  for _ in 0..3 {
+    before = world.blocks()
+    for _ in 0..period { _ = world.tick() }
+    expect world.blocks() == shifted(before, dx, dy, dz)
+  }
+}
+
+fn expect_rest(blocks: [Placed], after: Count) {
+  var world = World.of(blocks), last_move = 0
+  for now in 1..=after + 300 {
+    if not world.tick().movements.is_empty() { last_move = now }
+  }
+
+  expect last_move == after
+}
+
+test "a convoy does what it's said to, and is only :unknown if it hasn't repeated" (seed: u64) {
+  set_time_limit(120s)
+
+  // Few convoys come near to fooling a search, so each run tries several.
+  for other in 0..6 { expect_true_fates(random_convoy(seed +% u64(other)), 90) }
+}
+
+test "so does a long shape" (seed: u64) {
+  set_time_limit(120s)
+  expect_true_fates(random_sprawl(seed), 30)
+}
+
+test "the convoys come to every fate, and some crawl with a long period" {
+  fates = List.filled_by(200, seed => World.of(random_convoy(u64(seed))).fate(90))
+  expect fates.count(fate => fate is :rests(_)) >= 3
+  expect fates.count(fate => fate is :cycles(_)) >= 3
+  expect fates.count(fate => fate is :unknown) >= 10
+  expect fates.count(fate => fate is :crawls(crawl) and crawl.period > 4) >= 10
+}
