@@ -28,8 +28,15 @@ pub data Placed { at: Position, block: Block }
 // The part of a pusher that changes by itself.
 pub data Timer { delay: Count, period: Period }
 
+// A timer counts down to 0, fires, and then sits out the rest of its period.
+pub spec fn Timer.a_tick_later(self) -> Timer {
+  Timer { ..self, delay: if @delay == 0 { @period - 1 } else { @delay - 1 } }
+}
+
 // Counts one tick, and says whether the pusher fires in it.
 pub inline fn Timer.advance(edit self) -> Bool {
+  claim result == (old @delay == 0) and self == (old self).a_tick_later()
+
   is_due = @delay == 0
   @delay = @delay + @period * Int(is_due) - 1
   is_due

@@ -26,15 +26,34 @@ pub inline fn Row.timer(self, lane: Lane) -> Timer {
 }
 
 pub inline fn Row.set(edit self, lane: Lane, timer: Timer) {
+  claim @delays[lane] == timer.delay and @periods[lane] == timer.period
+  claim every other in 0..row_size {
+    other == lane
+      or (@delays[other] == (old @delays)[other] and @periods[other] == (old @periods)[other])
+  }
+
   @delays[lane] = u8(timer.delay)
   @periods[lane] = u8(timer.period)
 }
 
 // Counts one tick. Returns, for each lane, a bit for each row whose timer is due.
 pub inline fn advance(edit rows: [Row]) -> [u8; row_size] {
+  claim every rank in 0..rows.size { is_advanced((old rows)[rank], rows[rank], row_size) }
+  claim every lane in 0..row_size { lists_due(old rows, rows.size, lane, result[lane]) }
+
   var due = [u8(0); row_size], bit: u8 = 1
-  for edit row in rows {
+  for rank, edit row in rows {
+    invariant bit == if rank < 8 { 1 << rank } else { 0 }
+    invariant every done in 0..rank { is_advanced((old rows)[done], rows[done], row_size) }
+    invariant every left in rank..rows.size { rows[left] == (old rows)[left] }
+    invariant every lane in 0..row_size { lists_due(old rows, rank, lane, due[lane]) }
+
     for lane in 0..row_size {
+      invariant is_advanced((old rows)[rank], row, lane)
+      invariant every other in 0..row_size {
+        lists_due(old rows, rank + Int(other < lane), other, due[other])
+      }
+
       delay = row.delays[lane]
       due[lane] |= if delay == 0 { bit } else { 0 }
       row.delays[lane] = (if delay == 0 { row.periods[lane] } else { delay }) -% 1
@@ -46,8 +65,29 @@ pub inline fn advance(edit rows: [Row]) -> [u8; row_size] {
   due
 }
 
+// The first so many lanes of a row have counted one tick, and the rest haven't.
+spec fn is_advanced(before: Row, after: Row, lane_count: Int) -> Bool {
+  after.periods == before.periods and every lane in 0..row_size {
+    if lane >= lane_count {
+      after.delays[lane] == before.delays[lane]
+    } else if before.periods[lane] >= 1 {
+      after.delays[lane] == before.timer(lane).a_tick_later().delay
+    } else {
+      true
+    }
+  }
+}
+
+spec fn lists_due(rows: [Row], row_count: Int, lane: Lane, due: u8) -> Bool {
+  every rank in 0..8 {
+    has_bit(due, rank) == (rank < row_count and rank < rows.size and rows[rank].delays[lane] == 0)
+  }
+}
+
 // Returns a bit for each lane in which two sets of pushers meet.
 pub inline fn lanes_in_both(a: [u8; row_size], b: [u8; row_size]) -> u64 {
+  claim every lane in 0..row_size { has_bit(result, lane) == (a[lane] & b[lane] != 0) }
+
   lanes.bitmask_x64(lane => a[lane] & b[lane] != 0)
 }
 
@@ -66,8 +106,19 @@ pub data LongClock { timers: List<Timer> }
 
 pub LongClock is Timekeeper {
   fn due(self) -> PusherSet {
+    claim every rank in 0..64 {
+      has_bit(result, rank) == (rank < @timers.size and @timers[rank].delay == 0)
+    }
+
     var due: PusherSet = 0
-    for timer in reverse @timers { due = (due <<% 1) | u64(timer.delay == 0) }
+    for done, timer in reverse @timers {
+      invariant every bit in 0..64 {
+        has_bit(due, bit) == (done + bit < @timers.size and @timers[done + bit].delay == 0)
+      }
+
+      due = (due <<% 1) | u64(timer.delay == 0)
+    }
+
     due
   }
 
@@ -77,8 +128,22 @@ pub LongClock is Timekeeper {
 }
 
 pub inline fn advance_each(edit timers: [Timer]) -> PusherSet {
+  claim every rank in 0..timers.size { timers[rank] == (old timers)[rank].a_tick_later() }
+  claim every rank in 0..64 {
+    has_bit(result, rank) == (rank < timers.size and (old timers)[rank].delay == 0)
+  }
+
   var due: PusherSet = 0
-  for rank in 0..timers.size { due |= u64(timers[rank].advance()) << rank }
+  for rank in 0..timers.size {
+    invariant every done in 0..rank { timers[done] == (old timers)[done].a_tick_later() }
+    invariant every left in rank..timers.size { timers[left] == (old timers)[left] }
+    invariant every other in 0..64 {
+      has_bit(due, other) == (other < rank and (old timers)[other].delay == 0)
+    }
+
+    due |= u64(timers[rank].advance()) << rank
+  }
+
   due
 }
 
@@ -88,15 +153,63 @@ const high_bits: u64 = 0x8080_8080_8080_8080
 // Short timers, with a byte of each word for each. The bytes that aren't used are always due.
 pub data ShortClock { delays: u64 = 0, periods: u64 = low_bits }
 
+spec fn byte_of(word: u64, rank: Int) -> Int {
+  require 0 <= rank < 8
+
+  Int((word >> (8 * rank)) & 0xff)
+}
+
+// Every byte has a short timer.
+spec fn ShortClock.is_valid(self) -> Bool {
+  every rank in 0..8 {
+    byte_of(@delays, rank) <= max_short_time and 1 <= byte_of(@periods, rank) <= max_short_time
+  }
+}
+
+spec fn ShortClock.timer_in(self, rank: Int) -> Timer {
+  require 0 <= rank < 8, @is_valid()
+
+  Timer { delay: byte_of(@delays, rank), period: byte_of(@periods, rank) }
+}
+
+spec fn is_short(timer: Timer) -> Bool {
+  timer.delay <= max_short_time and timer.period <= max_short_time
+}
+
 pub inline fn ShortClock.of(count: Size, timer_at: fn(Size) -> Timer) -> ShortClock {
   var clock = ShortClock {}
   for rank in 0..count {
-    timer = timer_at(rank)
-    clock.delays |= u64(timer.delay) << (8 * rank)
-    clock.periods += u64(timer.period - 1) << (8 * rank)
+    invariant if count <= 8
+        and (every each in 0..count { timer_at(each) returns timer and is_short(timer) }) {
+      clock.is_valid()
+        and (every each in 0..count { each >= rank or clock.timer_in(each) == timer_at(each) })
+        and (every each in rank..8 { clock.timer_in(each) == Timer { delay: 0, period: 1 } })
+    }
+
+    clock.set(rank, timer_at(rank))
   }
 
   clock
+}
+
+// The timer that it had there has to be an unused one.
+inline fn ShortClock.set(edit self, rank: Size, timer: Timer) {
+  claim if rank < 8
+      and is_short(timer)
+      and byte_of(old @delays, rank) == 0
+      and byte_of(old @periods, rank) == 1 {
+    every each in 0..8 {
+      byte_of(@delays, each)
+          == (if each == rank { timer.delay } else { byte_of(old @delays, each) })
+        and byte_of(@periods, each)
+          == (if each == rank { timer.period } else { byte_of(old @periods, each) })
+    }
+  } by {
+    cases rank
+  }
+
+  @delays |= u64(timer.delay) << (8 * rank)
+  @periods += u64(timer.period - 1) << (8 * rank)
 }
 
 // Subtracting a byte from 128 leaves its top bit set only if it was 0.
@@ -104,14 +217,41 @@ inline fn zeros_in(bytes: u64) -> u64 { (high_bits -% bytes) & high_bits }
 
 pub ShortClock is Timekeeper {
   // This product gathers the eight top bits in its top byte.
-  fn due(self) -> PusherSet { (zeros_in(@delays) *% 0x0002_0408_1020_4081) >> 56 }
+  fn due(self) -> PusherSet {
+    claim if @is_valid() {
+      every rank in 0..8 { has_bit(result, rank) == (byte_of(@delays, rank) == 0) }
+    }
+
+    (zeros_in(@delays) *% 0x0002_0408_1020_4081) >> 56
+  }
 
   fn advance(edit self) {
+    claim if (old self).is_valid() { @is_valid() }
+    claim @periods == old @periods
+    claim if (old self).is_valid() {
+      every rank in 0..8 {
+        byte_of(@delays, rank) == (old self).timer_in(rank).a_tick_later().delay
+      }
+    }
+
     zeros = zeros_in(@delays)
+    spec before = self
     @delays = (@delays | (@periods & (zeros -% (zeros >> 7)))) -% low_bits
+    prove if before.is_valid() {
+      every rank in 0..8 {
+        byte_of(@delays, rank) + 1
+          == if byte_of(before.delays, rank) == 0 {
+            byte_of(@periods, rank)
+          } else {
+            byte_of(before.delays, rank)
+          }
+      }
+    } by bits
   }
 
   fn timer(self, rank: Size) -> Timer {
+    claim if rank < 8 and @is_valid() { result == @timer_in(rank) }
+
     Timer { delay: u8.wrap(@delays >> (8 * rank)), period: u8.wrap(@periods >> (8 * rank)) }
   }
 
@@ -124,6 +264,13 @@ pub ShortClock is Timekeeper {
 pub type Timers = short(ShortClock) | long(Box<LongClock>)
 
 pub fn Timers.of(take timers: List<Timer>) -> Timers {
+  claim match result {
+    :short(clock) => timers.size <= 8
+      and clock.is_valid()
+      and every rank in 0..timers.size { clock.timer_in(rank) == timers[rank] }
+    :long(clock) => clock.timers == timers
+  }
+
   if are_short(timers) {
     return :short(ShortClock.of(timers.size, rank => timers[rank]))
   }
