@@ -74,6 +74,58 @@ pub type Slack = u64
 
 pub inline fn is_spent(slack: Slack) -> Bool { slack & 0x0080_8080_8080_8080 != 0 }
 
+// How many cells lie between one box and another around it, on the side with this number.
+spec fn room_on(side: Int, inner: Bounds, outer: Bounds) -> Int {
+  require 0 <= side < 6
+
+  axis = side / 2
+  if side % 2 == 0 {
+    outer.high[axis] - inner.high[axis]
+  } else {
+    inner.low[axis] - outer.low[axis]
+  }
+}
+
+pub spec fn has_room(inner: Bounds, outer: Bounds, least: Int, most: Int) -> Bool {
+  every side in 0..6 { least <= room_on(side, inner, outer) <= most }
+}
+
+// A step's change keeps an island's slack true, and it's spent as soon as the island crosses a side
+// of its territory, or is left in pieces. A step moves each side by at most one cell.
+pub proof fn slack_follows_a_step(before: Bounds, after: Bounds, territory: Bounds) {
+  require has_room(before, territory, 0, 127), has_room(after, before, -1, 1)
+
+  spec slack = slack_between(before, territory) +% slack_between(after, before)
+  claim slack == slack_between(after, territory)
+  claim is_spent(slack) == not has_room(after, territory, 0, 127)
+  claim is_spent(slack +% in_pieces)
+
+  spec rooms = [
+    room_on(0, after, territory),
+    room_on(1, after, territory),
+    room_on(2, after, territory),
+    room_on(3, after, territory),
+    room_on(4, after, territory),
+    room_on(5, after, territory),
+  ]
+  prove every side in 0..6 { -1 <= room_on(side, after, territory) <= 128 }
+  spent_bytes(rooms[0], rooms[1], rooms[2], rooms[3], rooms[4], rooms[5])
+}
+
+type Room = Int where -1 <= it <= 128
+
+proof fn spent_bytes(a: Room, b: Room, c: Room, d: Room, e: Room, f: Room) {
+  spec slack = u64.wrap(a + (b << 8) + (c << 16) + (d << 24) + (e << 32) + (f << 40))
+  claim is_spent(slack)
+    == not (0 <= a < 128
+      and 0 <= b < 128
+      and 0 <= c < 128
+      and 0 <= d < 128
+      and 0 <= e < 128
+      and 0 <= f < 128)
+  claim is_spent(slack +% in_pieces)
+}
+
 pub fn slack_between(inner: Bounds, outer: Bounds) -> Slack {
   var sum = 0
   for axis in 0..3 {
