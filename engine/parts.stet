@@ -27,7 +27,22 @@ const blocks_by_kind: [Block; 9] = [
   :pusher(Pusher { facing: :north }),
 ]
 
+pub spec fn fits_in_part(at: Point) -> Bool {
+  every axis in 0..3 { 0 <= at[axis] < 256 }
+}
+
+// Packing a block loses only a pusher's timer and strength.
 pub inline fn part_of(at: Point, block: Block) -> Part {
+  claim if fits_in_part(at) {
+    point_in(result) == at
+      and is_sticky(result) == (block is :sticky)
+      and is_slippery(result) == (block is :slippery)
+      and match block {
+        :pusher(pusher) => is_pusher(result) and facing_of(result) == pusher.facing
+        else => not is_pusher(result) and bare_block(result) == block
+      }
+  }
+
   kind = match block {
     :sticky => 0
     :slippery => 1
@@ -45,7 +60,11 @@ pub inline fn along(part: Part, axis: Int) -> Int { (part >> (24 - 8 * axis)) & 
 pub inline fn point_in(part: Part) -> Point { [along(part, 0), along(part, 1), along(part, 2)] }
 
 // Its cell in a brick. This product gathers two bits of each coordinate.
-pub inline fn cell_in(part: Part) -> u32 { ((part & 0x0303_0300) *% 0x0004_1040) >> 26 }
+pub inline fn cell_in(part: Part) -> u32 {
+  claim result == 16 * (along(part, 0) % 4) + 4 * (along(part, 1) % 4) + along(part, 2) % 4
+
+  ((part & 0x0303_0300) *% 0x0004_1040) >> 26
+}
 
 pub inline fn kind_of(part: Part) -> Int { part & 0xff }
 
@@ -62,24 +81,87 @@ pub inline fn facing_of(part: Part) -> Direction {
 // If it's a pusher, it has the default timer and strength.
 pub inline fn bare_block(part: Part) -> Block { blocks_by_kind[kind_of(part)] }
 
-pub inline fn same_cell(a: Part, b: Part) -> Bool { (a ^ b) >> 8 == 0 }
+pub inline fn same_cell(a: Part, b: Part) -> Bool {
+  claim result == (point_in(a) == point_in(b))
+
+  (a ^ b) >> 8 == 0
+}
+
+pub proof fn parts_sort_by_position(a: Part, b: Part) {
+  claim if not same_cell(a, b) {
+    (a < b) == ((along(a, 0), along(a, 1), along(a, 2)) < (along(b, 0), along(b, 1), along(b, 2)))
+  }
+}
+
+// No coordinate would leave its byte.
+pub spec fn can_move(part: Part, by: Point) -> Bool {
+  every axis in 0..3 { 0 <= along(part, axis) + by[axis] < 256 }
+}
+
+pub spec fn is_moved(before: Part, after: Part, by: Point) -> Bool {
+  kind_of(after) == kind_of(before)
+    and every axis in 0..3 { along(after, axis) == along(before, axis) + by[axis] }
+}
+
+pub proof fn offset_moves_a_part(part: Part, by: Point) {
+  require can_move(part, by)
+
+  claim 0 <= part + offset(by) < 1 << 32 and is_moved(part, u32(part + offset(by)), by)
+}
 
 pub fn shift(edit parts: [Part], by: Point) {
+  claim every index, part in old parts {
+    if can_move(part, by) { is_moved(part, parts[index], by) }
+  }
+
+  spec before = parts
   amount = offset(by)
-  if amount == 0 { return }
-  for edit part in parts { part = u32(part + amount) }
+  if amount != 0 {
+    for edit part in parts { part = u32(part + amount) }
+  }
+
+  prove every index, part in before {
+    if can_move(part, by) { is_moved(part, parts[index], by) }
+  } by {
+    offset_moves_a_part(part, by)
+  }
+}
+
+// The parts are in order, and no two are in one cell.
+pub spec fn is_structure(parts: [Part]) -> Bool {
+  every later in 0..parts.size {
+    every earlier in 0..later { parts[earlier] >> 8 < parts[later] >> 8 }
+  }
 }
 
 // Returns the index of the part in a cell, if there is one, or else where it would go.
 pub inline fn search(parts: [Part], at: Point) -> (Size, Bool) {
+  claim if is_structure(parts) and fits_in_part(at) {
+    every index, part in parts { (point_in(part) == at) == (result.1 and index == result.0) }
+  }
+
   least = u32(offset(at))
   index = parts.partition_point(part => part < least)
   (index, parts.get(index) is some(part) and same_cell(part, least))
 }
 
 pub simd fn bounds_of(parts: [Part]) -> Bounds {
+  claim every part in parts {
+    every axis in 1..3 { result.low[axis] <= along(part, axis) <= result.high[axis] }
+  }
+
+  claim if parts.is_sorted() {
+    every part in parts { result.low[0] <= along(part, 0) <= result.high[0] }
+  }
+
   var low_y = u32.max_value(), high_y: u32 = 0, low_z = u32.max_value(), high_z: u32 = 0
-  for part in parts {
+  for index, part in parts {
+    invariant every earlier in parts[..index] {
+      low_y <= earlier & 0xff_0000 <= high_y and low_z <= earlier & 0xff00 <= high_z
+    }
+
+    invariant high_y <= 0xff_0000 and high_z <= 0xff00
+
     (low_y, high_y) = (min(low_y, part & 0xff_0000), max(high_y, part & 0xff_0000))
     (low_z, high_z) = (min(low_z, part & 0xff00), max(high_z, part & 0xff00))
   }

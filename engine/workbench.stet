@@ -218,6 +218,15 @@ inline fn nearby_index(part: Part) -> u32 {
   ((part >> 20) & 0x1c0) | ((part >> 15) & 0x38) | ((part >> 10) & 7)
 }
 
+// Two nearby blocks have the same index just if they're in the same brick.
+pub proof fn nearby_bricks_are_told_apart(a: Part, b: Part) {
+  require a & far_bits == 0, b & far_bits == 0
+
+  claim nearby_index(a) < nearby_bricks.power(3)
+  claim (nearby_index(a) == nearby_index(b))
+    == every axis in 0..3 { along(a, axis) / 4 == along(b, axis) / 4 }
+}
+
 fn Workbench.tidy(edit self) {
   for brick in @used { @grid.bricks[brick].matter = Matter {} }
   @attempts.clear()
