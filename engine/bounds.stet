@@ -1,5 +1,5 @@
 // Boxes of cells, whose sides lie along the axes.
-import ./masks { Mask }
+import ./masks { Mask, has }
 import ./space { Position }
 
 // Unlike a Position, this can be indexed by axis, and may be outside the world.
@@ -26,6 +26,13 @@ pub inline fn Bounds.of_cell(at: Point) -> Bounds { Bounds { low: at, high: at }
 // The least box that holds some cells of a brick.
 pub fn Bounds.of_mask(corner: Position, cells: Mask) -> Bounds {
   require cells != 0
+  claim every cell in 0..64 {
+    if has(cells, cell) {
+      result.low[0] <= corner.x + cell / 16 <= result.high[0]
+        and result.low[1] <= corner.y + cell / 4 % 4 <= result.high[1]
+        and result.low[2] <= corner.z + cell % 4 <= result.high[2]
+    }
+  }
 
   halves = u32.wrap(cells | (cells >> 32))
   sheet = u16.wrap(halves | (halves >> 16))
@@ -67,13 +74,32 @@ pub inline fn Bounds.width(self, axis: Int) -> Int { @high[axis] - @low[axis] + 
 
 pub inline fn Bounds.longest_side(self) -> Int { max(@width(0), max(@width(1), @width(2))) }
 
+// It has at least one cell.
+pub spec fn Bounds.is_box(self) -> Bool {
+  every axis in 0..3 { @low[axis] <= @high[axis] }
+}
+
 // Cuts off the smallest slice that leaves this clear of an obstacle, and keeps all of `core`.
 pub fn Bounds.clear_of(self, obstacle: Bounds, core: Bounds) -> Bounds {
   require not core.overlaps(obstacle)
+  claim if @holds(core) and core.is_box() {
+    @holds(result) and result.holds(core) and not result.overlaps(obstacle)
+  }
 
   if not @overlaps(obstacle) { return self }
   var best = self, best_volume = 0
   for axis in 0..3 {
+    invariant if @holds(core) and core.is_box() {
+      @holds(best) and best.holds(core) and (best_volume == 0 or not best.overlaps(obstacle))
+    }
+
+    invariant best_volume >= 0
+    invariant if @holds(core) and core.is_box() and best_volume == 0 {
+      every done in 0..axis {
+        obstacle.low[done] <= core.high[done] and core.low[done] <= obstacle.high[done]
+      }
+    }
+
     var cut = self
     if obstacle.low[axis] > core.high[axis] {
       cut.high[axis] = obstacle.low[axis] - 1

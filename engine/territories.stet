@@ -155,16 +155,73 @@ inline fn hash_of(sector: Point, count: Size) -> Size {
 }
 
 inline fn footprint_of(bounds: Bounds, sector: Point) -> Footprint {
-  [x, y, z] = by_axis(axis => {
-    first = max(bounds.low[axis] - sector[axis] * sector_width, 0) >> 2
-    last = min(bounds.high[axis] - sector[axis] * sector_width, sector_width - 1) >> 2
-    (2 << last) - (1 << first)
-  })
-
+  [x, y, z] = by_axis(axis => eighths_of(bounds, sector, axis))
   u32(x + (y << 10) + (z << 20))
+}
+
+inline fn eighths_of(bounds: Bounds, sector: Point, axis: Int) -> Int {
+  first = max(bounds.low[axis] - sector[axis] * sector_width, 0) >> 2
+  last = min(bounds.high[axis] - sector[axis] * sector_width, sector_width - 1) >> 2
+  (2 << last) - (1 << first)
 }
 
 // Adding 255 to an axis's bits carries into the ninth if any is set.
 inline fn meet(a: Footprint, b: Footprint) -> Bool {
   ((a & b) +% 0x0ff3_fcff) & 0x1004_0100 == 0x1004_0100
+}
+
+// The quick test in a survey never misses two boxes that share a cell.
+pub proof fn footprints_meet(a: Bounds, b: Bounds, at: Point) {
+  require a.holds(Bounds.of_cell(at)), b.holds(Bounds.of_cell(at))
+  require is_near_the_world(a), is_near_the_world(b)
+
+  spec sector = [at[0] >> sector_shift, at[1] >> sector_shift, at[2] >> sector_shift]
+  claim meet(footprint_of(a, sector), footprint_of(b, sector))
+
+  eighths_meet(a, b, at, sector, 0)
+  eighths_meet(a, b, at, sector, 1)
+  eighths_meet(a, b, at, sector, 2)
+  fields_meet(
+    [u8(eighths_of(a, sector, 0)), u8(eighths_of(a, sector, 1)), u8(eighths_of(a, sector, 2))],
+    [u8(eighths_of(b, sector, 0)), u8(eighths_of(b, sector, 1)), u8(eighths_of(b, sector, 2))],
+  )
+}
+
+spec fn is_near_the_world(bounds: Bounds) -> Bool {
+  every axis in 0..3 {
+    -(1 << 32) <= bounds.low[axis] and bounds.high[axis] <= 1 << 32
+  }
+}
+
+proof fn eighths_meet(a: Bounds, b: Bounds, at: Point, sector: Point, axis: Int) {
+  require 0 <= axis < 3, sector[axis] == at[axis] >> sector_shift
+  require a.low[axis] <= at[axis] <= a.high[axis], b.low[axis] <= at[axis] <= b.high[axis]
+  require is_near_the_world(a), is_near_the_world(b)
+
+  spec (ours, theirs) = (eighths_of(a, sector, axis), eighths_of(b, sector, axis))
+  claim 0 <= ours < 256 and 0 <= theirs < 256 and u8(ours) & u8(theirs) != 0
+
+  spec start = sector[axis] * sector_width
+  runs_meet(
+    max(a.low[axis] - start, 0) >> 2,
+    min(a.high[axis] - start, sector_width - 1) >> 2,
+    max(b.low[axis] - start, 0) >> 2,
+    min(b.high[axis] - start, sector_width - 1) >> 2,
+  )
+}
+
+proof fn runs_meet(first: Int, last: Int, other_first: Int, other_last: Int) {
+  require 0 <= first <= last < 8, 0 <= other_first <= other_last < 8
+  require first <= other_last, other_first <= last
+
+  claim u8((2 << last) - (1 << first)) & u8((2 << other_last) - (1 << other_first)) != 0
+}
+
+proof fn fields_meet(a: [u8; 3], b: [u8; 3]) {
+  require every axis in 0..3 { a[axis] & b[axis] != 0 }
+
+  claim meet(
+    u32(Int(a[0]) + (Int(a[1]) << 10) + (Int(a[2]) << 20)),
+    u32(Int(b[0]) + (Int(b[1]) << 10) + (Int(b[2]) << 20)),
+  )
 }
