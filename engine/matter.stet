@@ -8,6 +8,36 @@ import ./space { Direction }
 // to tell the kinds apart, and keeps this to 64 bytes.
 pub data Matter { solid: Mask = 0, sticky: Mask = 0, grips: [Mask; 6] = [0; 6] }
 
+// What the masks say of a cell that has this block.
+pub spec fn Matter.shows(self, cell: Cell, block: Block) -> Bool {
+  has(@solid, cell)
+    and has(@sticky, cell) == (block is :sticky)
+    and every side: Direction { has(@grips[Int(side)], cell) == can_be_glued(block, side) }
+}
+
+// All eight masks say the same of this cell as another brick's do of one of theirs.
+pub spec fn Matter.matches(self, cell: Cell, other: Matter, other_cell: Cell) -> Bool {
+  has(@solid, cell) == has(other.solid, other_cell)
+    and has(@sticky, cell) == has(other.sticky, other_cell)
+    and every side in 0..6 {
+      has(@grips[side], cell) == has(other.grips[side], other_cell)
+    }
+}
+
+pub spec fn Matter.is_blank(self, cell: Cell) -> Bool {
+  not has(@solid, cell)
+    and not has(@sticky, cell)
+    and every side in 0..6 { not has(@grips[side], cell) }
+}
+
+// The masks are enough to tell the kinds apart.
+pub proof fn kinds_are_told_apart(matter: Matter, cell: Cell, block: Block) {
+  require matter.shows(cell, block)
+
+  claim has(matter.anchors(), cell) == (block is :anchor)
+  claim has(matter.pushers(), cell) == (block is :pusher(_))
+}
+
 pub inline fn Matter.gripping(self, side: Direction) -> Mask { @grips[Int(side)] }
 
 pub inline fn Matter.anchors(self) -> Mask { @gripping_all_round() & ~@sticky }
@@ -20,6 +50,8 @@ inline fn Matter.gripping_all_round(self) -> Mask {
 
 pub fn Matter.put(edit self, cell: Cell, block: Block) {
   require not has(@solid, cell)
+  claim if (old self).is_blank(cell) { @shows(cell, block) }
+  claim every other in 0..64 { other == cell or @matches(other, old self, other) }
 
   @solid |= only(cell)
   if block is :sticky { @sticky |= only(cell) }
@@ -115,6 +147,27 @@ spec fn drags(here: Matter, cell: Cell, side: Direction, is_ahead: Bool, next: M
   (is_ahead and has(next.solid, neighbor))
     or (has(here.sticky, cell) and has(next.grips[Int(side.opposite())], neighbor))
     or (has(next.sticky, neighbor) and has(here.grips[Int(side)], cell))
+}
+
+// That's README.md's rule of glue: a sticky block is glued to each block that it touches, apart
+// from a slippery one or a pusher's front, and glue holds both ways.
+pub proof fn dragging_follows_the_rules(
+  here: Matter,
+  cell: Cell,
+  block: Block,
+  side: Direction,
+  is_ahead: Bool,
+  next: Matter,
+  neighbor: Block,
+) {
+  require here.shows(cell, block), next.shows(beside(cell, side), neighbor)
+
+  spec is_glued = (block is :sticky or neighbor is :sticky)
+    and block is not :slippery
+    and neighbor is not :slippery
+    and not (block is :pusher(ours) and ours.facing == side)
+    and not (neighbor is :pusher(theirs) and theirs.facing == side.opposite())
+  claim drags(here, cell, side, is_ahead, next) == (is_ahead or is_glued)
 }
 
 // The number that a cell's neighbor has in its own brick.

@@ -1,11 +1,11 @@
 // Works out what a small structure's pushers do, by laying it out in bricks and firing them there.
 // The answers are counted from the structure's corner, so they hold wherever it stands.
 import ./attempts { Attempts, Outcome }
-import ./blocks { Count, Pusher }
-import ./bounds { by_axis, point_of, position_at }
+import ./blocks { Block, Count, Pusher }
+import ./bounds { Point, by_axis, point_of, position_at }
 import ./conflicts { Attempt }
 import ./grid { Brick, BrickId, Grid, Mounted, void }
-import ./masks { each_cell, only }
+import ./masks { each_cell, has, only }
 import ./matter { Matter }
 import ./mover { Mover }
 import ./parts { Part, Spot, along, facing_of, is_pusher, point_in, spot_of }
@@ -151,18 +151,107 @@ fn Workbench.lay_out(edit self, all: [Part]) {
   @find_homes(all)
   @used.grow_to(all.size + 1, void)
   @pushers.grow_to(all.size + 1, 0)
-  (brick_count, pusher_count) = fill(edit @grid.bricks, all, @homes, edit @used, edit @pushers)
-  @used.truncate(brick_count)
-  for id in @used { @grid.bricks[id].matter.spread_grips() }
-  for index in @pushers[..pusher_count] {
-    home = @homes[index]
-    @grid.bricks[home >> 6].matter.free_face(home & 63, facing_of(all[index]))
+  @used.truncate(fill(edit @grid.bricks, all, @homes, edit @used, edit @pushers))
+}
+
+// Puts blocks in empty bricks, and lists those bricks and the pushers. Returns how many bricks.
+inline fn fill(
+  edit bricks: [Brick],
+  all: [Part],
+  homes: [u32],
+  edit used: [BrickId],
+  edit pushers: [u32],
+) -> Size {
+  spec is_fresh = are_empty(old bricks) and are_apart(homes)
+  claim if is_fresh {
+    every index, part in all {
+      is_laid(bricks, homes[index], part, true, parts.is_pusher(part))
+    }
+  }
+
+  claim if is_fresh { is_blank_elsewhere(bricks, homes) }
+
+  (brick_count, pusher_count) = fill_roughly(edit bricks, all, homes, edit used, edit pushers)
+  spec rough = bricks
+  for done, id in used[..brick_count] {
+    invariant bricks.size == rough.size
+    invariant every other in 0..bricks.size {
+      bricks[other].matter.solid == rough[other].matter.solid
+        and bricks[other].matter.sticky == rough[other].matter.sticky
+        and bricks[other].matter.grips[0] == rough[other].matter.grips[0]
+        and every side in 1..6 {
+          bricks[other].matter.grips[side]
+            == rough[other].matter.grips[if is_listed(used, done, other) { 0 } else { side }]
+        }
+    }
+
+    bricks[id].matter.spread_grips()
+  }
+
+  for done, index in pushers[..pusher_count] {
+    invariant bricks.size == rough.size
+    invariant if is_fresh { is_blank_elsewhere(bricks, homes) }
+    invariant if is_fresh {
+      every other, part in all {
+        is_laid(bricks, homes[other], part, true, is_listed(pushers, done, other))
+      }
+    }
+
+    home = homes[index]
+    bricks[home >> 6].matter.free_face(home & 63, facing_of(all[index]))
+  }
+
+  brick_count
+}
+
+spec fn are_empty(bricks: [Brick]) -> Bool {
+  every brick in bricks { brick.matter == Matter {} }
+}
+
+spec fn is_listed(list: [u32], count: Int, item: Int) -> Bool {
+  any at in 0..min(count, list.size) { list[at] == item }
+}
+
+spec fn are_apart(homes: [u32]) -> Bool {
+  every later in 0..homes.size {
+    every earlier in 0..later { homes[earlier] != homes[later] }
   }
 }
 
-// Puts blocks in empty bricks, and lists those bricks and the pushers. Returns how many of each.
-// It's written without branches, since they couldn't be predicted.
-fn fill(
+// A part that `fill` has laid is just what `Matter.put` would have made of its block.
+pub proof fn both_fillings_agree(bricks: [Brick], home: u32, at: Point, block: Block) {
+  require parts.fits_in_part(at)
+  require is_laid(bricks, home, parts.part_of(at, block), true, block is :pusher(_))
+
+  claim bricks[home >> 6].matter.shows(home & 63, block)
+}
+
+// The masks have this part at this home. Its grips are on one side until they've been spread, and a
+// pusher has one on its front until that's been freed.
+spec fn is_laid(bricks: [Brick], home: u32, part: Part, is_spread: Bool, is_freed: Bool) -> Bool {
+  if home >> 6 >= bricks.size { return false }
+  matter = bricks[home >> 6].matter
+  has(matter.solid, home & 63)
+    and has(matter.sticky, home & 63) == parts.is_sticky(part)
+    and every side in 0..6 {
+      has(matter.grips[side], home & 63)
+        == (not parts.is_slippery(part)
+          and (is_spread or side == 0)
+          and not (is_freed and parts.kind_of(part) == 3 + side))
+    }
+}
+
+spec fn is_blank_elsewhere(bricks: [Brick], homes: [u32]) -> Bool {
+  every id, brick in bricks {
+    every cell in 0..64 {
+      brick.matter.is_blank(cell) or any home in homes { home >> 6 == id and home & 63 == cell }
+    }
+  }
+}
+
+// It returns how many bricks and pushers it listed, and has no branches, since they couldn't be
+// predicted.
+fn fill_roughly(
   edit bricks: [Brick],
   all: [Part],
   homes: [u32],
@@ -170,9 +259,39 @@ fn fill(
   edit pushers: [u32],
 ) -> (Size, Size) {
   require homes.size == all.size, all.size < 1 << 32
+  spec is_fresh = are_empty(old bricks) and are_apart(homes)
+  claim if is_fresh {
+    every index, part in all { is_laid(bricks, homes[index], part, false, false) }
+  }
+
+  claim if is_fresh { is_blank_elsewhere(bricks, homes) }
+  claim result.0 <= used.size and result.1 <= pushers.size
+  claim if is_fresh {
+    every id, brick in bricks { brick.matter.solid == 0 or is_listed(used, result.0, id) }
+  }
+
+  claim every at in 0..result.1 { pushers[at] < all.size and is_pusher(all[pushers[at]]) }
+  claim every index, part in all {
+    if is_pusher(part) { is_listed(pushers, result.1, index) }
+  }
 
   var brick_count: Size = 0, pusher_count: Size = 0
   for index, part in all {
+    invariant brick_count <= used.size and pusher_count <= pushers.size
+    invariant if is_fresh {
+      every done in 0..index { is_laid(bricks, homes[done], all[done], false, false) }
+    }
+
+    invariant if is_fresh { is_blank_elsewhere(bricks, homes[..index]) }
+    invariant if is_fresh {
+      every id, brick in bricks { brick.matter.solid == 0 or is_listed(used, brick_count, id) }
+    }
+
+    invariant every at in 0..pusher_count { pushers[at] < all.size and is_pusher(all[pushers[at]]) }
+    invariant every done in 0..index {
+      if is_pusher(all[done]) { is_listed(pushers, pusher_count, done) }
+    }
+
     home = homes[index]
     edit matter = bricks[home >> 6].matter
     used[brick_count] = home >> 6
