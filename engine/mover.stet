@@ -1,6 +1,8 @@
 // Moves the loads of a small structure, to find its next shape and the movements to report.
-import ./bounds { Bounds, by_axis }
-import ./masks { Mask, each_cell, only }
+part proofs/mover
+
+import ./bounds { Bounds, Point, by_axis }
+import ./masks { Mask, each_cell, has, only }
 import ./parts { Part, Spot, along, is_pusher, spot_of }
 import ./space { Direction }
 
@@ -65,6 +67,8 @@ pub fn Mover.new_order(self) -> List<u8>? {
 // Returns the new shape, and its bounds as counted from one cell below the old corner on each axis.
 // It panics if two blocks are in one cell.
 pub fn Mover.finish(edit self) -> (List<Part>, Bounds) {
+  claim result.0.size == (old @all).size
+
   if @all.size <= max_insertion_sort { sort_by_insertion(edit @all) } else { @all.sort() }
   for index in 1..@all.size {
     if parts.same_cell(@all[index - 1], @all[index]) { panic("two blocks are in one cell") }
@@ -79,10 +83,24 @@ pub fn Mover.finish(edit self) -> (List<Part>, Bounds) {
 pub inline fn Mover.recycle(edit self, take all: List<Part>) { @all = all }
 
 fn sort_by_insertion(edit all: [Part]) {
+  claim all.is_sorted() and is_permutation(all, old all)
+
   for index in 1..all.size {
+    invariant is_permutation(all, old all)
+    invariant every later in 0..min(index, all.size) {
+      every earlier in 0..later { all[earlier] <= all[later] }
+    }
+
     part = all[index]
     var at = index
     while at > 0 and all[at - 1] > part {
+      invariant is_permutation(all.with_item_at(at, part), old all)
+      invariant every later in 0..index + 1 {
+        every earlier in 0..later { earlier == at or later == at or all[earlier] <= all[later] }
+      }
+
+      invariant every later in at + 1..index + 1 { part <= all[later] }
+
       all[at] = all[at - 1]
       at -= 1
     }
@@ -93,25 +111,97 @@ fn sort_by_insertion(edit all: [Part]) {
 
 // The tiles start at the blocks' own corner, so that few are needed. The lattice is left empty.
 fn cover(moving: [Part], direction: Direction, edit lattice: List<Mask>, edit tiles: List<Tile>) {
+  spec is_ready = moving.is_sorted() and is_clear(old lattice)
+  spec first = (old tiles).size
+  claim (old tiles).is_prefix_of(tiles)
+    and every tile in tiles[first..] { tile.direction == direction }
+  claim if is_ready { is_clear(lattice) }
+
+  // Each block is in just one of the new tiles, and no other cell is in any.
+  claim if is_ready {
+    every at: Point {
+      tiles[first..].count(tile => tile.covers(at)) == Int(is_filled(moving, at))
+    }
+  }
+
   extent = parts.bounds_of(moving)
   corner = u32(parts.offset(extent.low))
   [length, height, depth] = by_axis(axis => (extent.width(axis) + 3) >> 2)
-  lattice.grow_to(length * height * depth, 0)
-  for part in moving {
-    [x, y, z] = by_axis(axis => along(part - corner, axis) >> 2)
-    lattice[(x * height + y) * depth + z] |= only(parts.cell_in(part - corner))
+  spec frame = Frame { low: extent.low, length, height, depth }
+  prove if is_ready {
+    every part in moving { frame.holds(parts.point_in(part)) }
   }
 
+  lattice.grow_to(length * height * depth, 0)
+  for done, part in moving {
+    invariant lattice.size >= length * height * depth
+    invariant if is_ready { frame.is_drawn(moving[..done], lattice) }
+
+    [x, y, z] = by_axis(axis => along(part - corner, axis) >> 2)
+    spec before = lattice
+    lattice[(x * height + y) * depth + z] |= only(parts.cell_in(part - corner))
+    proof if is_ready {
+      counted_from_corner(part, extent.low)
+      drawing_a_part(frame, moving[..done], part, before, lattice)
+      prove moving[..done + 1] == moving[..done] + [part]
+    }
+  }
+
+  spec drawn = lattice
   var index = 0
   for x in 0..length {
+    invariant index == x * height * depth
+    invariant are_added(old tiles, tiles, direction)
+    invariant if is_ready { frame.is_cut(moving, drawn, lattice, tiles[first..], index) }
+
     for y in 0..height {
+      invariant index == (x * height + y) * depth
+      invariant are_added(old tiles, tiles, direction)
+      invariant if is_ready { frame.is_cut(moving, drawn, lattice, tiles[first..], index) }
+
       for z in 0..depth {
+        invariant index == (x * height + y) * depth + z
+        invariant are_added(old tiles, tiles, direction)
+        invariant if is_ready { frame.is_cut(moving, drawn, lattice, tiles[first..], index) }
+
+        proof if is_ready { cutting_a_tile(frame, moving, drawn, x, y, z) }
         cells = replace(edit lattice[index], 0)
         index += 1
         if cells == 0 { continue }
         at = [extent.low[0] + 4 * x, extent.low[1] + 4 * y, extent.low[2] + 4 * z]
+        spec cut = tiles
         tiles.push(Tile { cells, corner: spot_of(at), direction })
+        prove tiles[first..] == cut[first..] + [tiles[cut.size]]
+        prove if is_ready {
+          every spot: Point {
+            tiles[cut.size].covers(spot)
+              == (is_filled(moving, spot) and frame.slot_of(spot) == index - 1)
+          }
+        }
       }
     }
   }
+
+  prove every at: Point {
+    if is_ready and is_filled(moving, at) { frame.slot_of(at) < index }
+  } by {
+    slot_is_inside(frame, at)
+  }
+}
+
+spec fn Tile.covers(self, at: Point) -> Bool {
+  mask_covers(@cells, Int(@corner[0]), Int(@corner[1]), Int(@corner[2]), at)
+}
+
+spec fn mask_covers(cells: Mask, left: Int, bottom: Int, back: Int, at: Point) -> Bool {
+  (x, y, z) = (at[0] - left, at[1] - bottom, at[2] - back)
+  0 <= x < 4 and 0 <= y < 4 and 0 <= z < 4 and has(cells, 16 * x + 4 * y + z)
+}
+
+spec fn is_filled(all: [Part], at: Point) -> Bool {
+  any part in all { parts.point_in(part) == at }
+}
+
+spec fn is_clear(lattice: [Mask]) -> Bool {
+  every cells in lattice { cells == 0 }
 }
