@@ -76,7 +76,13 @@ pub inline fn position_of(corner: Position, cell: Cell) -> Position {
 
 // Returns the lesser of a position, if there is one, and the least of a brick's given cells.
 pub inline fn least(so_far: Position?, corner: Position, cells: Mask) -> Position? {
+  claim (result is none) == (so_far is none and cells == 0)
+  claim if result is some(at) and result != so_far {
+    any cell in 0..64 { has(cells, cell) and is_at(corner, cell, at) }
+  }
+
   if cells == 0 { return so_far }
+  proof no_cells_is_zero(cells)
   first = position_of(corner, cells.trailing_zeros())
   if so_far is some(earlier) and earlier < first { earlier } else { first }
 }
@@ -92,4 +98,75 @@ pub proof fn step_keeps_count(mask: Mask, direction: Direction) {
 
 spec fn has_at(mask: Mask, x: Int, y: Int, z: Int) -> Bool {
   0 <= x < 4 and 0 <= y < 4 and 0 <= z < 4 and (mask >> (16 * x + 4 * y + z)) & 1 == 1
+}
+
+// The number that a cell's neighbor has in its own brick.
+pub spec fn beside(cell: Cell, side: Direction) -> Cell {
+  opaque
+
+  16 * ((cell / 16 + side.dx + 4) % 4)
+    + 4 * ((cell / 4 + side.dy + 4) % 4)
+    + (cell + side.dz + 4) % 4
+}
+
+pub spec fn is_on_face(cell: Cell, side: Direction) -> Bool {
+  opaque
+
+  not (0 <= cell / 16 + side.dx < 4
+    and 0 <= cell / 4 % 4 + side.dy < 4
+    and 0 <= cell % 4 + side.dz < 4)
+}
+
+pub spec fn is_subset(part: Mask, whole: Mask) -> Bool {
+  every cell in 0..64 {
+    if has(part, cell) { has(whole, cell) }
+  }
+}
+
+// The claims on stepping, as seen from the cell that takes the step.
+pub proof fn steps_lead_beside(mask: Mask, side: Direction) {
+  claim every cell in 0..64 {
+    has(step_within(mask, side), beside(cell, side))
+      == (has(mask, cell) and not is_on_face(cell, side))
+  } by {
+    cases side
+  }
+
+  claim every cell in 0..64 {
+    has(step_across(mask, side), beside(cell, side)) == (has(mask, cell) and is_on_face(cell, side))
+  } by {
+    cases side
+  }
+}
+
+pub proof fn steps_can_be_undone(cell: Cell, side: Direction) {
+  claim beside(beside(cell, side.opposite()), side) == cell by { cases side }
+  claim beside(beside(cell, side), side.opposite()) == cell by { cases side }
+  claim is_on_face(beside(cell, side), side.opposite()) == is_on_face(cell, side) by { cases side }
+}
+
+pub spec fn is_at(corner: Position, cell: Cell, at: Position) -> Bool {
+  at.x == corner.x + cell / 16 and at.y == corner.y + cell / 4 % 4 and at.z == corner.z + cell % 4
+}
+
+pub proof fn one_cell_steps(cell: Cell, side: Direction) {
+  spec next = only(beside(cell, side))
+  claim step_within(only(cell), side) == if is_on_face(cell, side) { 0 } else { next } by {
+    cases side
+  }
+
+  claim step_across(only(cell), side) == if is_on_face(cell, side) { next } else { 0 } by {
+    cases side
+  }
+}
+
+pub proof fn no_cells_is_zero(mask: Mask) { claim mask == 0 or has(mask, mask.trailing_zeros()) }
+
+pub proof fn clearing_the_lowest(mask: Mask) {
+  require mask != 0
+
+  claim has(mask, mask.trailing_zeros())
+  claim every cell in 0..64 {
+    has(mask & (mask - 1), cell) == (has(mask, cell) and cell != mask.trailing_zeros())
+  }
 }

@@ -1,6 +1,6 @@
 // The blocks of one brick, as eight masks.
 import ./blocks { Block }
-import ./masks { Cell, Mask, has, only, step_across, step_within }
+import ./masks { Cell, Mask, beside, has, is_on_face, only, step_across, step_within }
 import ./space { Direction }
 
 // `grips` has, for each direction, the blocks whose face on that side can be glued. Sticky blocks
@@ -28,6 +28,11 @@ pub spec fn Matter.is_blank(self, cell: Cell) -> Bool {
   not has(@solid, cell)
     and not has(@sticky, cell)
     and every side in 0..6 { not has(@grips[side], cell) }
+}
+
+// No mask says anything of a cell that has no block.
+pub spec fn Matter.is_sound(self) -> Bool {
+  every cell in 0..64 { has(@solid, cell) or @is_blank(cell) }
 }
 
 // The masks are enough to tell the kinds apart.
@@ -142,7 +147,7 @@ pub inline fn Matter.dragged_across(
 inline fn all_if(condition: Bool) -> Mask { u64(0) -% u64(condition) }
 
 // The rule of dragging, a cell at a time. `next` is the brick that the cell's neighbor is in.
-spec fn drags(here: Matter, cell: Cell, side: Direction, is_ahead: Bool, next: Matter) -> Bool {
+pub spec fn drags(here: Matter, cell: Cell, side: Direction, is_ahead: Bool, next: Matter) -> Bool {
   neighbor = beside(cell, side)
   (is_ahead and has(next.solid, neighbor))
     or (has(here.sticky, cell) and has(next.grips[Int(side.opposite())], neighbor))
@@ -168,17 +173,4 @@ pub proof fn dragging_follows_the_rules(
     and not (block is :pusher(ours) and ours.facing == side)
     and not (neighbor is :pusher(theirs) and theirs.facing == side.opposite())
   claim drags(here, cell, side, is_ahead, next) == (is_ahead or is_glued)
-}
-
-// The number that a cell's neighbor has in its own brick.
-spec fn beside(cell: Cell, side: Direction) -> Cell {
-  16 * ((cell / 16 + side.dx + 4) % 4)
-    + 4 * ((cell / 4 + side.dy + 4) % 4)
-    + (cell + side.dz + 4) % 4
-}
-
-spec fn is_on_face(cell: Cell, side: Direction) -> Bool {
-  not (0 <= cell / 16 + side.dx < 4
-    and 0 <= cell / 4 % 4 + side.dy < 4
-    and 0 <= cell % 4 + side.dz < 4)
 }
