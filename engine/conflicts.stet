@@ -3,10 +3,12 @@
 // A push needs the cells that its load leaves and those that it enters. Two pushes conflict if they
 // need the same cell and go in different directions. Pushes in one direction never conflict, since
 // whatever is in a load's way is part of it.
+part conflict_rules, proofs/conflicts
+
 import ./blocks { Count }
 import ./grid { Brick, BrickId }
-import ./loads { Piece }
-import ./masks { Mask, least, step_across, step_within }
+import ./loads { Piece, holds }
+import ./masks { Cell, Mask, has, least, step_across, step_within }
 import ./report { Jam }
 import ./space { Direction, Position }
 
@@ -39,26 +41,76 @@ pub type Referee {
   claims: List<[Mask; 6]>,
 }
 
-pub fn Referee.new() -> Referee { Referee { demands: [], claims: [] } }
+pub fn Referee.new() -> Referee {
+  claim result.is_idle()
+
+  Referee { demands: [], claims: [] }
+}
 
 // Sets the jam of each attempt that meets a rival at least as strong as itself. All the claims of
 // one strength are made before any is judged, so the order of the attempts can't matter.
 pub fn Referee.settle(edit self, bricks: [Brick], pieces: [Piece], edit attempts: [Attempt]) {
+  spec is_ready = (old self).is_idle() and every attempt in old attempts { attempt.jam is none }
+  spec contest = Contest { bricks, pieces, attempts: old attempts }
+  claim differ_only_in_jams(attempts, old attempts)
+  claim if is_ready {
+    @is_idle() and every index, attempt in attempts { contest.is_fair(index, attempt.jam) }
+  }
+
   var crowded = @find_crowded(bricks.size, pieces, attempts)
   if crowded.is_empty() { return }
 
   @claims.grow_to(bricks.size, [0; 6])
+  spec unsorted = crowded
   crowded.sort_by_int(index => -attempts[index].strength)
+  prove every index in unsorted { crowded.has(index) }
+  prove if is_ready { contest.is_lineup(crowded) }
   var next = 0
   while next < crowded.size {
+    invariant 0 <= next <= crowded.size and differ_only_in_jams(attempts, old attempts)
+    invariant if is_ready { are_unused(@demands) and contest.is_break(crowded, next) }
+    invariant if is_ready { contest.are_staked(@claims, crowded[..next]) }
+    invariant if is_ready { contest.is_judged_up_to(attempts, crowded, next) }
+
     strength = attempts[crowded[next]].strength
     count = crowded[next..].partition_point(index => attempts[index].strength == strength)
-    @judge_equals(bricks, pieces, edit attempts, crowded[next..next + count])
+    prove if is_ready { contest.is_class(crowded, next, next + count) }
+    spec (claims, unjudged) = (@claims, attempts)
+    @judge_equals(
+      bricks,
+      pieces,
+      edit attempts,
+      crowded[next..next + count],
+      proof_only(old attempts),
+    )
+    proof if is_ready {
+      judging_a_class(contest, crowded, next, next + count, claims, @claims, unjudged, attempts)
+    }
+
     next += count
   }
 
-  for index in crowded {
-    each_need(pieces, attempts[index], (id, _) => { @claims[id] = [0; 6] })
+  proof if is_ready { all_are_judged(contest, crowded, attempts) }
+  for done, index in crowded {
+    invariant if is_ready {
+      are_unused(@demands) and contest.are_staked_at_most(@claims, crowded[done..])
+    }
+
+    prove if is_ready {
+      load_of(pieces, attempts[index]) == load_of(pieces, contest.attempts[index])
+    }
+
+    spec claims = @claims
+    wipe(edit @claims, pieces[attempts[index].start..attempts[index].end], [0; 6])
+    proof if is_ready { wiping_claims(contest, crowded, done, claims, @claims) }
+  }
+
+  prove every ways in @claims {
+    every way in 0..6 {
+      if is_ready { ways[way] == 0 }
+    }
+  } by {
+    masks.no_cells_is_zero(ways[way])
   }
 }
 
@@ -69,26 +121,107 @@ fn Referee.find_crowded(
   pieces: [Piece],
   attempts: [Attempt],
 ) -> List<Size> {
-  @demands.grow_to(brick_count, Demand {})
-  for attempt in attempts {
-    for piece in pieces[attempt.start..attempt.end] {
-      @demands[piece.brick].add(piece.cells, step_within(piece.cells, attempt.direction))
-      @demands[piece.ahead].add(0, step_across(piece.cells, attempt.direction))
+  claim @claims == old @claims
+  claim if are_unused(old @demands) { are_unused(@demands) }
+  claim every index in result { index < attempts.size }
+  claim every later in 0..result.size {
+    every earlier in 0..later { result[earlier] != result[later] }
+  }
+
+  claim every index, attempt in attempts {
+    every other in attempts {
+      if clash(pieces, attempt, other) { result.has(index) }
     }
+  }
+
+  @demands.grow_to(brick_count, Demand {})
+  for done, attempt in attempts {
+    invariant are_demanded(@demands, pieces, attempts[..done])
+    invariant if are_unused(old @demands) { are_used_at_most(@demands, pieces, attempts) }
+
+    spec demands = @demands
+    demand(edit @demands, pieces[attempt.start..attempt.end], attempt.direction)
+    proof one_more_demand(demands, @demands, pieces, attempts, done)
   }
 
   var crowded = List<Size>()
   for index, attempt in attempts {
-    var shared: Mask = 0
-    each_need(pieces, attempt, (id, cells) => { shared |= @demands[id].shared & cells })
-    if shared != 0 { crowded.push(index) }
+    invariant every earlier in crowded { earlier < index }
+    invariant every later in 0..crowded.size {
+      every earlier in 0..later { crowded[earlier] != crowded[later] }
+    }
+
+    invariant every earlier in 0..index {
+      every other in attempts {
+        if clash(pieces, attempts[earlier], other) { crowded.has(earlier) }
+      }
+    }
+
+    if is_crowded(@demands, pieces[attempt.start..attempt.end], attempt.direction) {
+      crowded.push(index)
+    }
   }
 
-  for attempt in attempts {
-    each_need(pieces, attempt, (id, _) => { @demands[id] = Demand {} })
+  for done, attempt in attempts {
+    invariant if are_unused(old @demands) { are_used_at_most(@demands, pieces, attempts[done..]) }
+
+    wipe(edit @demands, pieces[attempt.start..attempt.end], Demand {})
   }
 
   crowded
+}
+
+inline fn demand(edit demands: [Demand], load: [Piece], push: Direction) {
+  claim is_added(old demands, demands, load, push)
+
+  for done, piece in load {
+    invariant is_added(old demands, demands, load[..done], push)
+
+    spec before = demands
+    demands[piece.brick].add(piece.cells, step_within(piece.cells, push))
+    spec between = demands
+    demands[piece.ahead].add(0, step_across(piece.cells, push))
+    prove is_added(before, demands, [piece], push)
+    prove load[..done + 1] == load[..done] + [piece]
+  }
+}
+
+inline fn is_crowded(demands: [Demand], load: [Piece], push: Direction) -> Bool {
+  claim every id, each in demands {
+    every cell in 0..64 {
+      if has(each.shared, cell) and needs(load, push, id, cell) { result }
+    }
+  }
+
+  var shared: Mask = 0
+  for done, piece in load {
+    invariant every id, each in demands {
+      every cell in 0..64 {
+        if has(each.shared, cell) and needs(load[..done], push, id, cell) { has(shared, cell) }
+      }
+    }
+
+    shared |= demands[piece.brick].shared & needed_within(piece, push)
+    shared |= demands[piece.ahead].shared & step_across(piece.cells, push)
+  }
+
+  shared != 0
+}
+
+// Resets the entry of each brick that a load leaves or enters.
+inline fn wipe<T: Plain>(edit entries: [T], load: [Piece], blank: T) {
+  claim every id, entry in entries {
+    identical(entry, if touches(load, id) { blank } else { (old entries)[id] })
+  }
+
+  for done, piece in load {
+    invariant every id, entry in entries {
+      identical(entry, if touches(load[..done], id) { blank } else { (old entries)[id] })
+    }
+
+    entries[piece.brick] = blank
+    entries[piece.ahead] = blank
+  }
 }
 
 // Judges the attempts of one strength, when just the stronger ones have made their claims.
@@ -98,41 +231,113 @@ fn Referee.judge_equals(
   pieces: [Piece],
   edit attempts: [Attempt],
   equals: [Size],
+  entered: ProofOnly<List<Attempt>>,
 ) {
-  for index in equals {
+  spec contest = Contest { bricks, pieces, attempts: entered }
+  spec is_ready = differ_only_in_jams(old attempts, entered)
+    and every index in equals { index < entered.size and (old attempts)[index].jam is none }
+  claim @demands == old @demands and differ_only_in_jams(attempts, old attempts)
+  claim if is_ready { contest.are_added(old @claims, @claims, equals) }
+  claim every index, attempt in attempts { equals.has(index) or attempt == (old attempts)[index] }
+  claim if is_ready {
+    every index in equals {
+      contest.follows_claims(old @claims, @claims, index, attempts[index].jam)
+    }
+  }
+
+  for done, index in equals {
+    invariant differ_only_in_jams(attempts, old attempts)
+    invariant every other, attempt in attempts {
+      equals[..done].has(other) or attempt == (old attempts)[other]
+    }
+
+    invariant if is_ready {
+      every other in equals[..done] {
+        contest.is_overpowered_or_clear(@claims, other, attempts[other].jam)
+      }
+    }
+
+    prove if is_ready { load_of(pieces, attempts[index]) == contest.load(index) }
     at = @contested_cell(bricks, pieces, attempts[index]) else continue
     attempts[index].jam = :overpowered(at)
   }
 
-  for index in equals {
-    way = Int(attempts[index].direction)
-    each_need(pieces, attempts[index], (id, cells) => { @claims[id][way] |= cells })
+  for done, index in equals {
+    invariant if is_ready { contest.are_added(old @claims, @claims, equals[..done]) }
+
+    attempt = attempts[index]
+    prove if is_ready { load_of(pieces, attempt) == contest.load(index) }
+    stake(edit @claims, pieces[attempt.start..attempt.end], attempt.direction)
+    prove equals[..done + 1] == equals[..done] + [index]
   }
 
-  for index in equals {
+  for done, index in equals {
+    invariant differ_only_in_jams(attempts, old attempts)
+    invariant every other, attempt in attempts {
+      equals.has(other) or attempt == (old attempts)[other]
+    }
+
+    invariant if is_ready {
+      every other in equals {
+        if equals[..done].has(other) {
+          contest.follows_claims(old @claims, @claims, other, attempts[other].jam)
+        } else {
+          contest.is_overpowered_or_clear(old @claims, other, attempts[other].jam)
+        }
+      }
+    }
+
     if attempts[index].jam is not none { continue }
+    prove if is_ready { load_of(pieces, attempts[index]) == contest.load(index) }
     at = @contested_cell(bricks, pieces, attempts[index]) else continue
     attempts[index].jam = :deadlocked(at)
   }
 }
 
+inline fn stake(edit claims: [[Mask; 6]], load: [Piece], push: Direction) {
+  claim is_staked(old claims, claims, load, push)
+
+  for done, piece in load {
+    invariant is_staked(old claims, claims, load[..done], push)
+
+    spec before = claims
+    claims[piece.brick][Int(push)] |= needed_within(piece, push)
+    claims[piece.ahead][Int(push)] |= step_across(piece.cells, push)
+    prove is_staked(before, claims, [piece], push)
+    prove load[..done + 1] == load[..done] + [piece]
+  }
+}
+
 // Returns the least cell that the attempt needs and that's claimed for another direction.
 fn Referee.contested_cell(self, bricks: [Brick], pieces: [Piece], attempt: Attempt) -> Position? {
+  claim is_contested(bricks, @claims, load_of(pieces, attempt), attempt.direction, result)
+
   var found: Position? = none
-  each_need(pieces, attempt, (id, cells) => {
-    var rivals = @claims[id]
-    rivals[Int(attempt.direction)] = 0
-    contested = cells & (rivals[0] | rivals[1] | rivals[2] | rivals[3] | rivals[4] | rivals[5])
-    if contested != 0 { found = least(found, bricks[id].corner, contested) }
-  })
+  spec load = load_of(pieces, attempt)
+  push = attempt.direction
+  for done, piece in pieces[attempt.start..attempt.end] {
+    invariant found is none or is_contested(bricks, @claims, load, push, found)
+    invariant found is not none or is_contested(bricks, @claims, load[..done], push, none)
+
+    within = needed_within(piece, push) & rivals_of(@claims[piece.brick], push)
+    if within != 0 { found = least(found, bricks[piece.brick].corner, within) }
+    across = step_across(piece.cells, push) & rivals_of(@claims[piece.ahead], push)
+    if across != 0 { found = least(found, bricks[piece.ahead].corner, across) }
+  }
 
   found
 }
 
-// Visits the cells that an attempt needs, a mask at a time. A cell may come up more than once.
-inline fn each_need(pieces: [Piece], attempt: Attempt, visit: fn(BrickId, Mask)) {
-  for piece in pieces[attempt.start..attempt.end] {
-    visit(piece.brick, piece.cells | step_within(piece.cells, attempt.direction))
-    visit(piece.ahead, step_across(piece.cells, attempt.direction))
-  }
+// The cells of a brick that are claimed for any other direction.
+inline fn rivals_of(claims: [Mask; 6], push: Direction) -> Mask {
+  claim every cell in 0..64 { has(result, cell) == is_rivaled(claims, push, cell) }
+
+  var rivals = claims
+  rivals[Int(push)] = 0
+  rivals[0] | rivals[1] | rivals[2] | rivals[3] | rivals[4] | rivals[5]
+}
+
+// The cells that a piece leaves or enters in its own brick.
+inline fn needed_within(piece: Piece, push: Direction) -> Mask {
+  piece.cells | step_within(piece.cells, push)
 }
