@@ -1,7 +1,11 @@
 // Stores a sparse world, as bricks that are linked to their neighbors.
+part grid_rules, proofs/grid
+
 import ./blocks { Block, Placed, Pusher }
 import ./bounds { Bounds, by_axis, position_at }
-import ./masks { Cell, Mask, brick_width, cell_of, corner_of, each_cell, has, only, position_of }
+import ./masks {
+  Cell, Mask, brick_width, cell_of, corner_of, each_cell, has, is_on_face, only, position_of,
+}
 import ./matter { Matter }
 import ./space { Direction, Position }
 
@@ -50,6 +54,8 @@ Occupied is Shown {
 }
 
 pub inline fn Grid.get(self, at: Position) -> Block? {
+  claim @block_count == 0 or result == @block_at(at)
+
   if @block_count == 0 { none } else { @block_in(@find_brick(corner_of(at)), cell_of(at)) }
 }
 
@@ -73,11 +79,25 @@ pub fn Grid.has_block_in(self, bounds: Bounds) -> Bool {
 
 // Adds a block that's coming from another part of the same world.
 pub fn Grid.put(edit self, placed: Placed) {
+  claim if (old self).is_sound() { @is_sound() }
+
   @place(placed.at, placed.block) catch _ { panic("two blocks are in one cell") }
 }
 
 pub fn Grid.place(edit self, at: Position, block: Block) fails Occupied {
+  claim if (old self).is_sound() {
+    @is_sound() and fails == ((old self).block_at(at) is not none)
+  }
+
+  claim if (old self).is_sound() {
+    every other: Position {
+      @block_at(other) == if succeeds and other == at { block } else { (old self).block_at(other) }
+    }
+  }
+
   brick = @find_or_add_brick(corner_of(at))
+  spec before = self
+  proof if (old self).is_sound() { extending_keeps_blocks(old self, before) }
   cell = cell_of(at)
   if has(@bricks[brick].matter.solid, cell) { fail Occupied { at } }
 
@@ -88,10 +108,22 @@ pub fn Grid.place(edit self, at: Position, block: Block) fails Occupied {
     @pushers.push(Mounted { pusher, brick, cell })
   }
 
+  proof if (old self).is_sound() {
+    matter.kinds_are_told_apart(@bricks[brick].matter, cell, block)
+    placing_a_block(before, self, at, block)
+  }
+
   @sweep()
 }
 
 pub fn Grid.remove(edit self, at: Position) -> Block? {
+  claim if (old self).is_sound() { @is_sound() and result == (old self).block_at(at) }
+  claim if (old self).is_sound() {
+    every other: Position {
+      @block_at(other) == if other == at { none } else { (old self).block_at(other) }
+    }
+  }
+
   brick = @find_brick(corner_of(at))
   cell = cell_of(at)
   block = try @block_in(brick, cell)
@@ -104,6 +136,7 @@ pub fn Grid.remove(edit self, at: Position) -> Block? {
     if @pushers.get(index) is some(moved) { @pusher_indexes[moved.brick][moved.cell] = index }
   }
 
+  proof if (old self).is_sound() { removing_a_block(old self, self, at) }
   block
 }
 
@@ -126,6 +159,8 @@ pub fn Grid.placed_in(self, brick: BrickId, cell: Cell) -> Placed {
 }
 
 fn Grid.block_in(self, brick: BrickId, cell: Cell) -> Block? {
+  claim result == @block_of(brick, cell)
+
   matter = @bricks[brick].matter
   if not has(matter.solid, cell) { return none }
   if has(matter.sticky, cell) { return :sticky }
@@ -140,11 +175,26 @@ fn Grid.block_in(self, brick: BrickId, cell: Cell) -> Block? {
 pub fn Grid.find_brick(self, corner: Position) -> BrickId { @by_corner.get(corner) else void }
 
 pub fn Grid.find_or_add_brick(edit self, corner: Position) -> BrickId {
+  claim if (old self).is_linked() and corner_of(corner) == corner {
+    @is_linked() and @extends(old self) and @by_corner.get(corner) == result
+  }
+
   @by_corner.get(corner) else { @add_brick(corner) }
 }
 
 // Returns a brick's neighbor, which is added if it's missing, or none at the edge of the world.
 pub inline fn Grid.extend(edit self, brick: BrickId, side: Direction) -> BrickId? {
+  claim if (old self).is_linked() and is_live(old @bricks, brick) {
+    @is_linked()
+      and @extends(old self)
+      and if result is some(next) {
+        next != void and @bricks[brick].neighbor(side) == next
+      } else {
+        @bricks[brick].corner.step(side, brick_width) is none
+      }
+  }
+
+  proof if brick < @bricks.size { adjacency(@bricks[brick].corner, side) }
   neighbor = @bricks[brick].neighbor(side)
   if neighbor != void {
     neighbor
@@ -154,6 +204,12 @@ pub inline fn Grid.extend(edit self, brick: BrickId, side: Direction) -> BrickId
 }
 
 fn Grid.add_brick(edit self, corner: Position) -> BrickId {
+  spec is_ready =
+    (old self).is_linked() and corner_of(corner) == corner and not (old @by_corner).has(corner)
+  claim if is_ready {
+    @is_linked() and @extends(old self) and @by_corner.get(corner) == result
+  }
+
   id = @spare_bricks.pop() else {
     @bricks.push(Brick { corner })
     @pusher_indexes.push([0; 64])
@@ -163,29 +219,48 @@ fn Grid.add_brick(edit self, corner: Position) -> BrickId {
   @bricks[id] = Brick { corner }
   @sweep_debt += sweeps_per_new_brick
   @by_corner[corner] = id
-  for side in Direction.all {
+  for done, side in Direction.all {
+    invariant if is_ready { is_partly_linked(old self, @bricks, id, corner, done) }
+
+    proof adjacency(corner, side)
     neighbor = @find_brick(corner.step(side, brick_width) else continue)
     @bricks[id].neighbors[Int(side)] = neighbor
     if neighbor != void { @bricks[neighbor].neighbors[Int(side.opposite())] = id }
   }
 
+  proof if is_ready { linking_a_brick(old self, @bricks, id, corner) }
   id
 }
 
 // Frees some empty bricks, so that a crawler doesn't leave a trail of them. Freeing each as soon as
 // it emptied would have a machine that shuttles over a boundary rebuild one on every stroke.
 pub fn Grid.sweep(edit self) {
+  claim if (old self).is_sound() { @is_sound() and @has_same_blocks(old self) }
+
   for _ in 0..min(@sweep_debt, @bricks.size) {
+    invariant if (old self).is_sound() {
+      @is_linked() and (old self).extends(self) and @bricks.size == (old @bricks).size
+    }
+
     @sweep_position = if @sweep_position + 1 < @bricks.size { @sweep_position + 1 } else { 0 }
     id = u32(@sweep_position)
     if id != void and @bricks[id].matter.solid == 0 and not @bricks[id].is_spare { @free_brick(id) }
   }
 
   @sweep_debt = 0
+  proof if (old self).is_sound() { freeing_keeps_blocks(old self, self) }
 }
 
 fn Grid.free_brick(edit self, id: BrickId) {
-  for side in Direction.all {
+  spec is_ready =
+    (old self).is_linked() and is_live(old @bricks, id) and (old @bricks)[id].matter.solid == 0
+  claim if is_ready {
+    @is_linked() and (old self).extends(self) and @bricks.size == (old @bricks).size
+  }
+
+  for done, side in Direction.all {
+    invariant if is_ready { is_partly_unlinked(old @bricks, @bricks, id, done) }
+
     neighbor = @bricks[id].neighbor(side)
     @bricks[neighbor].neighbors[Int(side.opposite())] = void
   }
@@ -193,4 +268,14 @@ fn Grid.free_brick(edit self, id: BrickId) {
   _ = @by_corner.swap_remove(@bricks[id].corner)
   @bricks[id].is_spare = true
   @spare_bricks.push(id)
+  prove if is_ready {
+    every other, brick in old @bricks {
+      every side: Direction {
+        if is_live(@bricks, other) {
+          @bricks[other].neighbor(side)
+            == if brick.neighbor(side) == id { void } else { brick.neighbor(side) }
+        }
+      }
+    }
+  }
 }

@@ -5,20 +5,6 @@ pub spec fn holds(load: [Piece], id: Int, cell: Cell) -> Bool {
   any piece in load { piece.brick == id and has(piece.cells, cell) }
 }
 
-// The bricks are ready for a search.
-pub spec fn are_tidy(bricks: [Brick]) -> Bool {
-  every brick in bricks { brick.reached == 0 and brick.matter.is_sound() }
-}
-
-// The brick that a cell's neighbor is in.
-pub spec fn brick_beside(bricks: [Brick], id: Int, cell: Cell, side: Direction) -> Int {
-  if is_on_face(cell, side) and 0 <= id < bricks.size {
-    bricks[id].neighbors[Int(side)]
-  } else {
-    id
-  }
-}
-
 // The block on the given side of a cell has to go with it, since it's glued on or in the way.
 pub spec fn takes_along(
   bricks: [Brick],

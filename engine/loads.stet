@@ -1,7 +1,7 @@
 // Finds a pusher's load: the block in front of it, and all that's glued to the load or in its way.
 part load_rules, proofs/loads
 
-import ./grid { Brick, BrickId, Mounted, void }
+import ./grid { Brick, BrickId, Mounted, are_tidy, brick_beside, void }
 import ./masks {
   Cell, Mask, beside, has, is_on_face, is_subset, least, only, step_across, step_within,
 }

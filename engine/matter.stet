@@ -30,6 +30,17 @@ pub spec fn Matter.is_blank(self, cell: Cell) -> Bool {
     and every side in 0..6 { not has(@grips[side], cell) }
 }
 
+// The same, and so do the masks that are worked out from those.
+pub spec fn Matter.is_like(self, cell: Cell, other: Matter, other_cell: Cell) -> Bool {
+  @matches(cell, other, other_cell)
+    and has(@anchors(), cell) == has(other.anchors(), other_cell)
+    and has(@pushers(), cell) == has(other.pushers(), other_cell)
+}
+
+pub proof fn matching_cells_are_alike(matter: Matter, cell: Cell, other: Matter, other_cell: Cell) {
+  claim if matter.matches(cell, other, other_cell) { matter.is_like(cell, other, other_cell) }
+}
+
 // No mask says anything of a cell that has no block.
 pub spec fn Matter.is_sound(self) -> Bool {
   every cell in 0..64 { has(@solid, cell) or @is_blank(cell) }
@@ -83,6 +94,10 @@ pub inline fn Matter.free_face(edit self, cell: Cell, side: Direction) {
 }
 
 pub inline fn Matter.clear(edit self, cells: Mask) {
+  claim every cell in 0..64 {
+    if has(cells, cell) { @is_blank(cell) } else { @matches(cell, old self, cell) }
+  }
+
   @solid &= ~cells
   @sticky &= ~cells
   for side in 0..6 { @grips[side] &= ~cells }
