@@ -170,3 +170,7 @@ pub proof fn clearing_the_lowest(mask: Mask) {
     has(mask & (mask - 1), cell) == (has(mask, cell) and cell != mask.trailing_zeros())
   }
 }
+
+pub proof fn meeting_one_cell(cell: Cell) {
+  claim every mask: Mask { (mask & only(cell) != 0) == has(mask, cell) }
+}
