@@ -57,7 +57,7 @@ pub spec fn Grid.is_linked(self) -> Bool {
 }
 
 pub spec fn Grid.is_indexed(self) -> Bool {
-  @bricks.size > 0
+  0 < @bricks.size <= 1 << 32
     and @pusher_indexes.size == @bricks.size
     and (every id, brick in @bricks {
       if is_live(@bricks, id) {

@@ -244,9 +244,7 @@ inline fn reach_beyond(
       }
     }
 
-    side = open_sides.trailing_zeros()
-    proof masks.clearing_the_lowest(open_sides)
-    open_sides &= open_sides - 1
+    side = masks.take_first(edit open_sides)
     prove if is_ready {
       job.is_dragged(id, moving, Direction.all[side], (old pieces)[start..], dragged[side])
     }

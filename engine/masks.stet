@@ -65,6 +65,17 @@ pub inline fn each_cell(mask: Mask, visit: fn(Cell)) {
   }
 }
 
+// Removes the least cell of a mask, and returns it.
+pub inline fn take_first(edit mask: Mask) -> Cell {
+  require mask != 0
+  claim has(old mask, result)
+  claim every cell in 0..64 { has(mask, cell) == (has(old mask, cell) and cell != result) }
+
+  first = mask.trailing_zeros()
+  mask &= mask - 1
+  first
+}
+
 // Returns the least position in the brick that has the given one.
 pub inline fn corner_of(at: Position) -> Position { Position(at.x & ~3, at.y & ~3, at.z & ~3) }
 
@@ -162,15 +173,16 @@ pub proof fn one_cell_steps(cell: Cell, side: Direction) {
 
 pub proof fn no_cells_is_zero(mask: Mask) { claim mask == 0 or has(mask, mask.trailing_zeros()) }
 
-pub proof fn clearing_the_lowest(mask: Mask) {
-  require mask != 0
-
-  claim has(mask, mask.trailing_zeros())
-  claim every cell in 0..64 {
-    has(mask & (mask - 1), cell) == (has(mask, cell) and cell != mask.trailing_zeros())
-  }
-}
-
 pub proof fn meeting_one_cell(cell: Cell) {
   claim every mask: Mask { (mask & only(cell) != 0) == has(mask, cell) }
+}
+
+pub proof fn every_step_can_be_undone(side: Direction) {
+  claim every cell in 0..64 {
+    beside(beside(cell, side.opposite()), side) == cell
+      and beside(beside(cell, side), side.opposite()) == cell
+      and is_on_face(beside(cell, side), side.opposite()) == is_on_face(cell, side)
+  } by {
+    steps_can_be_undone(cell, side)
+  }
 }

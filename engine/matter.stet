@@ -41,6 +41,17 @@ pub proof fn matching_cells_are_alike(matter: Matter, cell: Cell, other: Matter,
   claim if matter.matches(cell, other, other_cell) { matter.is_like(cell, other, other_cell) }
 }
 
+pub proof fn matching_is_transitive(
+  a: Matter,
+  in_a: Cell,
+  b: Matter,
+  in_b: Cell,
+  c: Matter,
+  in_c: Cell,
+) {
+  claim if a.matches(in_a, b, in_b) and b.matches(in_b, c, in_c) { a.matches(in_a, c, in_c) }
+}
+
 // No mask says anything of a cell that has no block.
 pub spec fn Matter.is_sound(self) -> Bool {
   every cell in 0..64 { has(@solid, cell) or @is_blank(cell) }
@@ -104,7 +115,7 @@ pub inline fn Matter.clear(edit self, cells: Mask) {
 }
 
 // Applies one operation to all eight masks.
-pub inline fn Matter.map(self, change: fn(Mask) -> Mask) -> Matter {
+inline fn Matter.map(self, change: fn(Mask) -> Mask) -> Matter {
   var grips = @grips
   for side in 0..6 { grips[side] = change(grips[side]) }
   Matter { solid: change(@solid), sticky: change(@sticky), grips }
@@ -112,10 +123,70 @@ pub inline fn Matter.map(self, change: fn(Mask) -> Mask) -> Matter {
 
 pub inline fn Matter.add(edit self, incoming: Matter) {
   require @solid & incoming.solid == 0
+  claim every cell in 0..64 {
+    if incoming.is_blank(cell) { @matches(cell, old self, cell) }
+  }
+
+  claim every cell in 0..64 {
+    if (old self).is_blank(cell) { @matches(cell, incoming, cell) }
+  }
 
   @solid |= incoming.solid
   @sticky |= incoming.sticky
   for side in 0..6 { @grips[side] |= incoming.grips[side] }
+}
+
+// Returns the blocks in some of the cells.
+pub inline fn Matter.masked(self, cells: Mask) -> Matter {
+  claim every cell in 0..64 {
+    if has(cells, cell) { result.matches(cell, self, cell) } else { result.is_blank(cell) }
+  }
+
+  @map(mask => mask & cells)
+}
+
+// Moves each block one step, and returns those that are still in this brick.
+pub inline fn Matter.stepped_within(self, side: Direction) -> Matter {
+  claim every cell in 0..64 {
+    if is_on_face(cell, side) {
+      result.is_blank(beside(cell, side))
+    } else {
+      result.matches(beside(cell, side), self, cell)
+    }
+  }
+
+  prove every mask: Mask {
+    every cell in 0..64 {
+      has(step_within(mask, side), beside(cell, side))
+        == (has(mask, cell) and not is_on_face(cell, side))
+    }
+  } by {
+    masks.steps_lead_beside(mask, side)
+  }
+
+  @map(mask => step_within(mask, side))
+}
+
+// The same, but it returns those that enter the next brick.
+pub inline fn Matter.stepped_across(self, side: Direction) -> Matter {
+  claim every cell in 0..64 {
+    if is_on_face(cell, side) {
+      result.matches(beside(cell, side), self, cell)
+    } else {
+      result.is_blank(beside(cell, side))
+    }
+  }
+
+  prove every mask: Mask {
+    every cell in 0..64 {
+      has(step_across(mask, side), beside(cell, side))
+        == (has(mask, cell) and is_on_face(cell, side))
+    }
+  } by {
+    masks.steps_lead_beside(mask, side)
+  }
+
+  @map(mask => step_across(mask, side))
 }
 
 fn can_be_glued(block: Block, side: Direction) -> Bool {
