@@ -81,7 +81,9 @@ pub spec fn has_room(bricks: [Brick], load: [Piece], push: Direction) -> Bool {
 pub spec fn Attempts.is_made_by(self, bricks: [Brick], index: Int, from: Mounted) -> Bool {
   attempt = @list.get(index) else return false
   front = Job { bricks, from }.front()
-  attempt.direction == from.pusher.facing
+  0 <= front.0 < bricks.size
+    and has(bricks[front.0].matter.solid, front.1)
+    and attempt.direction == from.pusher.facing
     and attempt.strength == from.pusher.strength
     and attempt.start <= attempt.end <= @pieces.size
     and holds(load_of(@pieces, attempt), front.0, front.1)
@@ -237,6 +239,15 @@ fn Attempts.find_same_load(edit self, edit bricks: [Brick], from: Mounted) -> Si
   proof masks.meeting_one_cell(Job { bricks: old bricks, from }.front().1)
   proof masks.meeting_one_cell(from.cell)
   if not covers(@pieces[start..end], brick, front) { return none }
+  spec cell = beside(from.cell, push)
+  prove if is_ready {
+    can_go(bricks, @pieces, attempt) and holds(load_of(@pieces, attempt), brick, cell)
+  }
+
+  prove if is_ready {
+    is_live(bricks, brick) and has(bricks[brick].matter.solid, cell)
+  }
+
   if covers(@pieces[attempt.start..attempt.end], from.brick, only(from.cell)) { return none }
   index
 }

@@ -33,6 +33,25 @@ pub spec fn Timer.a_tick_later(self) -> Timer {
   Timer { ..self, delay: if @delay == 0 { @period - 1 } else { @delay - 1 } }
 }
 
+pub spec fn Pusher.a_tick_later(self) -> Pusher {
+  Pusher { ..self, delay: Timer { delay: @delay, period: @period }.a_tick_later().delay }
+}
+
+// A tick changes nothing about a block but a pusher's timer.
+pub spec fn a_tick_later(block: Block?) -> Block? {
+  if block is some(:pusher(pusher)) { :pusher(pusher.a_tick_later()) } else { block }
+}
+
+// A sticky block is glued to each block that it touches, apart from a slippery one or a pusher's
+// front, and glue holds both ways. The neighbor is on the given side of the block.
+pub spec fn are_glued(block: Block, side: Direction, neighbor: Block) -> Bool {
+  (block is :sticky or neighbor is :sticky)
+    and block is not :slippery
+    and neighbor is not :slippery
+    and not (block is :pusher(ours) and ours.facing == side)
+    and not (neighbor is :pusher(theirs) and theirs.facing == side.opposite())
+}
+
 // Counts one tick, and says whether the pusher fires in it.
 pub inline fn Timer.advance(edit self) -> Bool {
   claim result == (old @delay == 0) and self == (old self).a_tick_later()

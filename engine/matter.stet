@@ -1,5 +1,5 @@
 // The blocks of one brick, as eight masks.
-import ./blocks { Block }
+import ./blocks { Block, are_glued }
 import ./masks { Cell, Mask, beside, has, is_on_face, only, step_across, step_within }
 import ./space { Direction }
 
@@ -240,8 +240,6 @@ pub spec fn drags(here: Matter, cell: Cell, side: Direction, is_ahead: Bool, nex
     or (has(next.sticky, neighbor) and has(here.grips[Int(side)], cell))
 }
 
-// That's README.md's rule of glue: a sticky block is glued to each block that it touches, apart
-// from a slippery one or a pusher's front, and glue holds both ways.
 pub proof fn dragging_follows_the_rules(
   here: Matter,
   cell: Cell,
@@ -253,10 +251,5 @@ pub proof fn dragging_follows_the_rules(
 ) {
   require here.shows(cell, block), next.shows(beside(cell, side), neighbor)
 
-  spec is_glued = (block is :sticky or neighbor is :sticky)
-    and block is not :slippery
-    and neighbor is not :slippery
-    and not (block is :pusher(ours) and ours.facing == side)
-    and not (neighbor is :pusher(theirs) and theirs.facing == side.opposite())
-  claim drags(here, cell, side, is_ahead, next) == (is_ahead or is_glued)
+  claim drags(here, cell, side, is_ahead, next) == (is_ahead or are_glued(block, side, neighbor))
 }
