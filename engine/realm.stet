@@ -54,6 +54,8 @@ pub type Realm {
   // The sizes of the last report's lists.
   last_sizes: (Size, Size, Size),
 }
+  // This is all that `ticks.run` needs in order to keep the rules.
+  claim @mainland.is_sound() and @workspace.is_idle()
 
 pub fn Realm.new() -> Realm {
   Realm {
