@@ -2,12 +2,12 @@
 part proofs/attempts
 
 import ./blocks { Pusher }
-import ./conflicts { Attempt, Contest, Referee, differ_only_in_jams, load_of }
+import ./conflicts { Attempt, Contest, Referee, clash, differ_only_in_jams, enters, load_of }
 import ./grid { Brick, BrickId, Grid, Mounted, are_tidy, brick_beside, is_live, void }
 import ./loads { Job, Piece, front_of, grow_glued_part, grow_load, holds, takes_along }
 import ./masks { Cell, Mask, beside, has, is_on_face, only, step_across }
 import ./report { Jam }
-import ./space { Direction }
+import ./space { Direction, Position }
 
 // A load with fewer blocks is quicker to grow again than to look up.
 const large_load = 64
@@ -190,11 +190,30 @@ fn Attempts.push(edit self, edit grid: Grid, from: Mounted) -> Outcome {
 pub fn Attempts.settle(edit self, bricks: [Brick]) {
   spec contest = Contest { bricks, pieces: old @pieces, attempts: old @list }
   claim @pieces == old @pieces and differ_only_in_jams(@list, old @list)
+
+  // Who wins is decided by which attempts there are, and so not by their order.
+  claim if (old self).are_sound(bricks) {
+    every index, own in old @list {
+      (@list[index].jam is none) == every rival in old @list {
+        rival.strength < own.strength or not clash(@pieces, own, rival)
+      }
+    }
+  }
+
   claim if (old self).are_sound(bricks) {
     @has_idle_referee() and every index, attempt in @list { contest.is_fair(index, attempt.jam) }
   }
 
   @referee.settle(bricks, @pieces, edit @list)
+  prove every a in old @list {
+    every b in old @list {
+      every at: Position {
+        if (old self).are_sound(bricks) and contest.compete_at(a, b, at) { clash(@pieces, a, b) }
+      }
+    }
+  } by {
+    rivals_clash(contest, a, b, at)
+  }
 }
 
 // Looks for an attempt that has this pusher's load. Glue holds both ways, so two pushers that face

@@ -177,3 +177,38 @@ proof fn making_room(before: Grid, after: Grid, grown: [Piece], load: [Piece], p
 
   prove is_part_of(grown, load)
 }
+
+// A block in a cell that a load enters is in its way, and so is part of it.
+proof fn entered_blocks_are_held(bricks: [Brick], load: [Piece], push: Direction) {
+  require is_loose(bricks, load, push), has_room(bricks, load, push)
+
+  claim every id, brick in bricks {
+    every cell in 0..64 {
+      if enters(load, push, id, cell) and has(brick.matter.solid, cell) { holds(load, id, cell) }
+    }
+  } by {
+    spec from = beside(cell, push.opposite())
+    masks.steps_can_be_undone(cell, push)
+    prove every piece in load {
+      if (piece.brick == id and has(masks.step_within(piece.cells, push), cell))
+          or (piece.ahead == id and has(step_across(piece.cells, push), cell)) {
+        holds(load, id, cell)
+      }
+    } by {
+      masks.steps_lead_beside(piece.cells, push)
+      prove has(piece.cells, from) and brick_beside(bricks, piece.brick, from, push) == id
+      prove takes_along(bricks, piece.brick, from, push, true)
+    }
+  }
+}
+
+proof fn rivals_clash(contest: Contest, a: Attempt, b: Attempt, at: Position) {
+  require can_go(contest.bricks, contest.pieces, a),
+    can_go(contest.bricks, contest.pieces, b),
+    contest.compete_at(a, b, at)
+
+  claim clash(contest.pieces, a, b)
+
+  entered_blocks_are_held(contest.bricks, load_of(contest.pieces, a), a.direction)
+  entered_blocks_are_held(contest.bricks, load_of(contest.pieces, b), b.direction)
+}
