@@ -90,6 +90,13 @@ pub spec fn has_room(inner: Bounds, outer: Bounds, least: Int, most: Int) -> Boo
   every side in 0..6 { least <= room_on(side, inner, outer) <= most }
 }
 
+// Whether a Slack can say how far one box is inside another.
+pub inline fn slack_fits(inner: Bounds, outer: Bounds) -> Bool {
+  claim result == has_room(inner, outer, 0, 127)
+
+  outer.holds(inner) and inner.grown(127).holds(outer)
+}
+
 // A step's change keeps an island's slack true, and it's spent as soon as the island crosses a side
 // of its territory, or is left in pieces. A step moves each side by at most one cell.
 pub proof fn slack_follows_a_step(before: Bounds, after: Bounds, territory: Bounds) {
@@ -375,9 +382,27 @@ pub fn Atlas.add_step(edit self, id: ShapeId, due: PusherSet, edit bench: Workbe
   step.next = @entry_of(next)
   step.tile_count = u16(@tiles.size - first_tile)
   step.shift = [i8(extent.low[0] - 1), i8(extent.low[1] - 1), i8(extent.low[2] - 1)]
-  step.slack_change = slack_between(extent, shape.bounds_at([1, 1, 1]))
-    +% (if @shapes[next].is_whole { 0 } else { in_pieces })
+  step.slack_change = slack_change_of(shape, step.shift, @shapes[next])
   @add_link(id, due, step)
+}
+
+// It panics if a side of the shape has moved by more than a cell, since a Slack could miss that.
+inline fn slack_change_of(shape: Shape, shift: [i8; 3], next: Shape) -> Slack {
+  claim is_slack_change(result, shape, shift, next)
+
+  (before, after) = (shape.bounds_at([0; 3]), next.bounds_at(by_axis(axis => shift[axis])))
+  if not before.grown(1).holds(after) or not after.grown(1).holds(before) {
+    panic("a block moved by more than a cell")
+  }
+
+  slack_between(after, before) +% (if next.is_whole { 0 } else { in_pieces })
+}
+
+// It's what `slack_follows_a_step` asks for, when one shape becomes another and its corner shifts.
+spec fn is_slack_change(change: Slack, shape: Shape, shift: [i8; 3], next: Shape) -> Bool {
+  (before, after) = (shape.bounds_at([0; 3]), next.bounds_at([shift[0], shift[1], shift[2]]))
+  has_room(after, before, -1, 1)
+    and change == slack_between(after, before) +% (if next.is_whole { 0 } else { in_pieces })
 }
 
 inline fn Atlas.direction_of(self, shape: Shape, rank: Int) -> Direction {

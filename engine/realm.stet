@@ -9,7 +9,7 @@
 // overlaps another, or has a cell that's in or next to a block of the mainland.
 part zoning
 
-import ./atlas { Atlas, is_spent, parting_gap, slack_between, unknown_step }
+import ./atlas { Atlas, is_spent, parting_gap, slack_between, slack_fits, unknown_step }
 import ./blocks { Block, Placed }
 import ./bounds { Bounds, by_axis, point_of }
 import ./clusters { Cluster }

@@ -198,3 +198,12 @@ test "an island that grows too wide joins the mainland, and keeps going" {
 test "a town whose machines reach the same cell is still a scene that can be placed" {
   _ = expect_same_as_grid(random_town(11165134660787074199), 30, 0, 0)
 }
+
+test "space isn't vacant if it's in a territory, or next to the mainland" {
+  var realm = realm_of(long_beam() + drawn(["o"]))
+  _ = realm.tick()
+  [x, y, z] = realm.territories.of(realm.ids()[0]).high
+  cells = [[x, y, z], [x + 1, y, z], [41, 6, 11], [41, 7, 11]]
+  expect cells.map(at => realm.is_vacant(Bounds.of_cell(at), realm.ids()))
+    == [false, true, false, true]
+}

@@ -163,6 +163,11 @@ inline fn report_moves(edit report: Report, corner: Corner, step: Step, known: A
 }
 
 inline fn move(edit island: Island, step: Step) {
+  claim island.slack == old island.slack +% step.slack_change
+  claim every axis in 0..3 {
+    island.corner.point()[axis] == (old island).corner.point()[axis] + step.shift[axis]
+  }
+
   island.corner = Corner.of(by_axis(axis => island.corner.point()[axis] + step.shift[axis]))
   island.slack = island.slack +% step.slack_change
 }

@@ -75,7 +75,16 @@ fn Realm.find_site(edit self, core: Bounds, wanted: Bounds) -> Site {
     site = site.clear_of(@territories.of(id), core)
   }
 
+  // An island's blocks aren't checked as they move, so this is what keeps them from any others.
+  if not wanted.holds(site) or not @is_vacant(site, @nearby) { panic("the site is in use") }
   :free(site)
+}
+
+// Whether a box is clear of some islands' territories, and of the cells in and next to the
+// mainland's blocks.
+inline fn Realm.is_vacant(self, bounds: Bounds, neighbors: [IslandId]) -> Bool {
+  neighbors.all(id => not @territories.of(id).overlaps(bounds))
+    and not (@territories.may_have_mainland(bounds) and @mainland.has_block_in(bounds.grown(1)))
 }
 
 fn Realm.add_to_mainland(edit self, cluster: Cluster) {
@@ -109,8 +118,10 @@ fn Realm.shrink(edit self, id: IslandId, obstacle: Bounds) {
 }
 
 fn Realm.assign(edit self, id: IslandId, territory: Bounds) {
+  core = @core_of(id)
+  if not slack_fits(core, territory) { panic("an island doesn't fit its territory") }
   @territories.assign(id, territory)
-  @islands.list[id].slack = slack_between(@core_of(id), territory)
+  @islands.list[id].slack = slack_between(core, territory)
 }
 
 // The island must have released its territory.
