@@ -68,7 +68,7 @@ pub inline fn each_cell(mask: Mask, visit: fn(Cell)) {
 // Removes the least cell of a mask, and returns it.
 pub inline fn take_first(edit mask: Mask) -> Cell {
   require mask != 0
-  claim has(old mask, result)
+  claim has(old mask, result) and every cell in 0..result { not has(old mask, cell) }
   claim every cell in 0..64 { has(mask, cell) == (has(old mask, cell) and cell != result) }
 
   first = mask.trailing_zeros()

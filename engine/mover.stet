@@ -2,7 +2,7 @@
 part proofs/mover
 
 import ./bounds { Bounds, Point, by_axis }
-import ./masks { Mask, each_cell, has, only }
+import ./masks { Mask, has, only }
 import ./parts { Part, Spot, along, is_pusher, spot_of }
 import ./space { Direction }
 
@@ -39,17 +39,106 @@ pub inline fn Mover.pick(edit self, load: [u64]) {
 
 // Moves the parts that were picked by one cell, and appends tiles that cover where they were.
 pub fn Mover.move_picked(edit self, direction: Direction, edit tiles: List<Tile>) {
+  spec is_ready = (old self).can_move_picked()
+  claim if is_ready {
+    (old self).is_moved_into(@all, direction, @all.size) and is_clear(@lattice)
+  }
+
+  claim (old tiles).is_prefix_of(tiles)
+    and every tile in tiles[(old tiles).size..] { tile.direction == direction }
+
+  // Each block that moves is in just one of the new tiles, and no other cell is in any.
+  claim if is_ready {
+    every at: Point {
+      tiles[(old tiles).size..].count(tile => tile.covers(at))
+        == Int((old self).has_picked(at, @all.size))
+    }
+  }
+
   amount = parts.offset([direction.dx, direction.dy, direction.dz])
   @moving.clear()
   for index in 0..@all.size.ceil_div(64) {
-    each_cell(replace(edit @picked[index], 0), bit => {
-      edit part = @all[64 * index + bit]
+    invariant @all.size == (old @all).size
+      and @lattice == old @lattice
+      and @picked.size == (old @picked).size
+    invariant every later in index..@picked.size { @picked[later] == (old @picked)[later] }
+    invariant if is_ready {
+      (old self).is_moved_into(@all, direction, 64 * index)
+        and (old self).is_listed_in(@moving, 64 * index)
+    }
+
+    var word = replace(edit @picked[index], 0)
+    spec var done = 64 * index
+    while word != 0 {
+      invariant @all.size == (old @all).size and 64 * index <= done <= 64 * index + 64
+      invariant every bit in 0..64 {
+        has(word, bit) == (64 * index + bit >= done and (old self).is_picked(64 * index + bit))
+      }
+
+      invariant if is_ready {
+        (old self).is_moved_into(@all, direction, done) and (old self).is_listed_in(@moving, done)
+      }
+
+      at = 64 * index + masks.take_first(edit word)
+      prove every skipped in done..at { not (old self).is_picked(skipped) } by {
+        prove skipped == 64 * index + (skipped - 64 * index) and not has(word, skipped - 64 * index)
+      }
+
+      spec listed = @moving
+      edit part = @all[at]
+      proof if is_ready {
+        parts.offset_moves_a_part(part, [direction.dx, direction.dy, direction.dz])
+        parts.offset_moves_a_part(part, [-1, -1, -1])
+      }
+
       @moving.push(u32(part - lift))
       part = u32(part + amount)
-    })
+      proof if is_ready { listing_a_part(old self, listed, done, at) }
+      spec done = at + 1
+    }
+
+    prove every skipped in done..64 * index + 64 { not (old self).is_picked(skipped) } by {
+      prove not has(word, skipped - 64 * index)
+    }
   }
 
   if not @moving.is_empty() { cover(@moving, direction, edit @lattice, edit tiles) }
+}
+
+spec fn Mover.is_picked(self, index: Int) -> Bool {
+  0 <= index < 64 * @picked.size and has(@picked[index / 64], index % 64)
+}
+
+// The picked parts are in order and have room to move, as they do until they've been moved.
+spec fn Mover.can_move_picked(self) -> Bool {
+  is_clear(@lattice) and every index, part in @all {
+    if @is_picked(index) {
+      (every axis in 0..3 { 1 <= along(part, axis) < 255 })
+        and every earlier in 0..index { not @is_picked(earlier) or @all[earlier] <= part }
+    }
+  }
+}
+
+// The picked parts among the first so many have moved by one cell, and no others have.
+spec fn Mover.is_moved_into(self, after: [Part], way: Direction, count: Int) -> Bool {
+  after.size == @all.size and every index, part in @all {
+    if index < count and @is_picked(index) {
+      parts.is_moved(part, after[index], [way.dx, way.dy, way.dz])
+    } else {
+      after[index] == part
+    }
+  }
+}
+
+// One of the first so many parts is picked, and was in this cell before it was raised.
+spec fn Mover.has_picked(self, at: Point, count: Int) -> Bool {
+  any index, part in @all {
+    index < count
+      and @is_picked(index)
+      and along(part, 0) - 1 == at[0]
+      and along(part, 1) - 1 == at[1]
+      and along(part, 2) - 1 == at[2]
+  }
 }
 
 // If the moves changed the order of the pushers, this lists their old numbers in the new one.
@@ -68,12 +157,16 @@ pub fn Mover.new_order(self) -> List<u8>? {
 // It panics if two blocks are in one cell.
 pub fn Mover.finish(edit self) -> (List<Part>, Bounds) {
   claim result.0.size == (old @all).size
+  claim every index, part in (old @all).sorted() {
+    parts.is_moved(part, result.0[index], [-result.1.low[0], -result.1.low[1], -result.1.low[2]])
+  }
 
   if @all.size <= max_insertion_sort { sort_by_insertion(edit @all) } else { @all.sort() }
   for index in 1..@all.size {
     if parts.same_cell(@all[index - 1], @all[index]) { panic("two blocks are in one cell") }
   }
 
+  prove @all == (old @all).sorted()
   extent = parts.bounds_of(@all)
   parts.shift(edit @all, by_axis(axis => -extent.low[axis]))
   (@all.take(), extent)

@@ -174,17 +174,56 @@ pub simd fn bounds_of(parts: [Part]) -> Bounds {
 
 // Adds more parts, in their places. It panics if two would be in one cell.
 pub fn merge(edit parts: List<Part>, more: [Part]) {
+  claim is_permutation(parts, old parts + more)
+  claim if is_structure(old parts) and is_structure(more) { is_structure(parts) }
+
   var left = parts.size
   parts.grow_by(more.size, 0)
   for index, part in reverse more {
+    invariant is_merged(old parts, more, parts, left, index)
+
     while left > 0 and parts[left - 1] > part | 0xff {
+      invariant is_merged(old parts, more, parts, left, index + 1)
+
+      spec before = parts
       parts[left + index] = parts[left - 1]
       left -= 1
+      prove parts[left + index + 1..] == [(old parts)[left]] + before[left + index + 2..]
+      prove (old parts)[left..] == [(old parts)[left]] + (old parts)[left + 1..]
     }
 
     if left > 0 and same_cell(parts[left - 1], part) { panic("two blocks are in one cell") }
+    spec unplaced = parts
     parts[left + index] = part
+    prove parts[left + index..] == [part] + unplaced[left + index + 1..]
+    prove more[index..] == [part] + more[index + 1..]
   }
+
+  prove parts == (old parts)[..left] + parts[left..]
+  prove old parts == (old parts)[..left] + (old parts)[left..]
+}
+
+// The end of `all` has the parts of both lists, apart from the first so many of each.
+spec fn is_merged(
+  ours: [Part],
+  theirs: [Part],
+  all: [Part],
+  our_count: Int,
+  their_count: Int,
+) -> Bool {
+  start = our_count + their_count
+  0 <= our_count <= ours.size
+    and 0 <= their_count <= theirs.size
+    and all.size == ours.size + theirs.size
+    and all[..our_count] == ours[..our_count]
+    and is_permutation(all[start..], ours[our_count..] + theirs[their_count..])
+    and if is_structure(ours) and is_structure(theirs) {
+      every later in start..all.size {
+        (every earlier in start..later { all[earlier] >> 8 < all[later] >> 8 })
+          and (every earlier in 0..our_count { ours[earlier] >> 8 < all[later] >> 8 })
+          and every earlier in 0..their_count { theirs[earlier] >> 8 < all[later] >> 8 }
+      }
+    }
 }
 
 // An empty slab that runs right through a structure, and ends just below `above` on its axis.

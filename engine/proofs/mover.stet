@@ -118,3 +118,27 @@ proof fn cutting_a_tile(frame: Frame, all: [Part], drawn: [Mask], x: Int, y: Int
     }
   }
 }
+
+// The list has the picked parts among the first so many, lowered again and in order.
+spec fn Mover.is_listed_in(self, moving: [Part], count: Int) -> Bool {
+  (every later in 0..moving.size {
+    every earlier in 0..later { moving[earlier] <= moving[later] }
+  })
+    and (every at: Point { is_filled(moving, at) == @has_picked(at, count) })
+    and every part in moving {
+      every index, later in @all {
+        index < count or not @is_picked(index) or part + lift <= later
+      }
+    }
+}
+
+proof fn listing_a_part(mover: Mover, listed: [Part], done: Int, at: Int) {
+  require mover.can_move_picked(),
+    mover.is_listed_in(listed, done),
+    0 <= done <= at < mover.all.size
+  require mover.is_picked(at), every skipped in done..at { not mover.is_picked(skipped) }
+
+  claim mover.all[at] >= lift and mover.is_listed_in(listed + [u32(mover.all[at] - lift)], at + 1)
+
+  parts.offset_moves_a_part(mover.all[at], [-1, -1, -1])
+}
