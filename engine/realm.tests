@@ -4,7 +4,7 @@ import ./blocks { Pusher }
 import ./space { Direction }
 import ../tests/scenes {
   crawler, drawn, grid_of, random_convoy, random_invasion, random_platform, random_sprawl,
-  random_town, shifted,
+  random_thicket, random_town, shifted,
 }
 import ../tests/ticks as checks
 
@@ -88,6 +88,11 @@ test "and when they're long, part company or are run down by the mainland" (
   scene =
     each(random_sprawl(seed), random_convoy(seed), random_invasion(seed), random_platform(seed))
   _ = expect_same_as_grid(scene, 60, edit_count % 3, seed)
+}
+
+test "and when they fill many bricks along every axis" (seed: u64) {
+  set_time_limit(120s)
+  _ = expect_same_as_grid(random_thicket(seed), 8, 0, seed)
 }
 
 test "and as they crawl to the edge of the world" {

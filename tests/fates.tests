@@ -1,7 +1,7 @@
 // The fates that a game is told, for machines whose parts have different periods.
-import pushers { Count, Crawl, Cycle, Fate, Placed, World }
+import pushers { Count, Crawl, Cycle, Direction, Fate, Placed, Position, World }
 import ./model { plain_fate }
-import ./scenes { random_convoy, random_sprawl, shifted }
+import ./scenes { crawler, oriented, random_ambush, random_convoy, random_sprawl, shifted }
 
 // It's wide enough that a convoy is one contraption.
 const gap = 9
@@ -53,6 +53,10 @@ test "a convoy does what it's said to, and is only :unknown if it hasn't repeate
   for other in 0..6 { expect_true_fates(random_convoy(seed +% u64(other)), 90) }
 }
 
+test "so does a crawler that would have left, if it weren't caught from across a gap" (seed: u64) {
+  expect_true_fates(random_ambush(seed), 40)
+}
+
 test "so does a long shape" (seed: u64) {
   set_time_limit(120s)
   expect_true_fates(random_sprawl(seed), 30)
@@ -64,4 +68,22 @@ test "the convoys come to every fate, and some crawl with a long period" {
   expect fates.count(fate => fate is :cycles(_)) >= 3
   expect fates.count(fate => fate is :unknown) >= 10
   expect fates.count(fate => fate is :crawls(crawl) and crawl.period > 4) >= 10
+}
+
+test "some ambushes catch their crawlers, and some miss" {
+  fates = List.filled_by(40, seed => World.of(random_ambush(u64(seed))).fate(40))
+  expect 5 <= fates.count(fate => fate is :unknown) <= 35
+}
+
+test "each of the world's six edges stops a crawler before it can repeat" {
+  way = each(Direction.all)
+  [x, y, z] = [way.dx, way.dy, way.dz].map(n => if n < 0 {
+    3 - (1 << 31)
+  } else {
+    n * ((1 << 31) - 4)
+  }) else panic("three")
+
+  scene = crawler().map(each => oriented(each, Position(x, y, z), way))
+  expect World.of(scene).contraptions().map(each => each.fate(10)) == [:rests(1)]
+  expect_true_fates(scene, 10)
 }

@@ -154,7 +154,13 @@ pub fn oriented(placed: Placed, corner: Position, forward: Direction) -> Placed 
   sideways = Direction.all[(Int(forward) + 4) % 6]
   at = away(away(corner, forward, placed.at.x), sideways, placed.at.z)
   :pusher(pusher) = placed.block else return Placed { ..placed, at }
-  facing = if pusher.facing == :east { forward } else { forward.opposite() }
+  facing = match pusher.facing {
+    :east => forward
+    :west => forward.opposite()
+    :south => sideways
+    else => panic("no design has such a pusher")
+  }
+
   Placed { at, block: :pusher(Pusher { ..pusher, facing }) }
 }
 
@@ -261,6 +267,41 @@ pub fn random_invasion(seed: u64) -> List<Placed> {
   design = shifted(drawn(["SS.#", "#..#", "####"], strong) + beam, -8 - rng.below(8), 0, -40)
   start = Position(rng.below(12), rng.below(12), rng.below(12))
   without_overlaps(design.map(each => oriented(each, start, forward)) + random_town(seed))
+}
+
+// A spine with ribs and twigs, which has a block in every brick of a large box. Pushers pass it to
+// and fro, apart from what lies beyond a slippery joint.
+pub fn random_thicket(seed: u64) -> List<Placed> {
+  var rng = random.new(seed), scene = List<Placed>()
+  [length, height, depth] =
+    List.filled_by(3, _ => [2, 14, 22, 29, 34][rng.below(5)]) else panic("three")
+  for i in 0..length * height * depth {
+    (x, y, z) = (i / (height * depth), i / depth % height, i % depth)
+    if (y, z) != (0, 0) and (x % 4 != 0 or (z != 0 and y % 4 != 0)) { continue }
+    scene.push(Placed {
+      at: Position(x, y, z),
+      block: if rng.below(200) == 0 { :slippery } else { :sticky },
+    })
+  }
+
+  for (x, facing) in [(-1, Direction.east), (length + 1, Direction.west)] {
+    pusher = Pusher { ..random_pusher(edit rng, facing), strength: 5000 }
+    scene.push(Placed { at: Position(x, 0, 0), block: :pusher(pusher) })
+  }
+
+  scene
+}
+
+// A row of pushers that telescopes across a gap, at a crawler that's about to leave. The crawler
+// has no strength to spare, so it's caught if the sticky tip gets there first.
+pub fn random_ambush(seed: u64) -> List<Placed> {
+  var rng = random.new(seed)
+  reach = 3 + rng.below(5)
+  trap = drawn([">".repeat(reach) + "#", "", ["", ">o.<"][rng.below(2)]])
+  legend = [('a', Pusher { facing: :south, delay: rng.below(16), strength: 8 })]
+  prey = shifted(drawn(["a##", "a.#", "..#", "###"], legend), reach + 5 + rng.below(2), 0, -3)
+  forward = Direction.all[rng.below(6)]
+  (trap + prey).map(each => oriented(each, Position(0, 0, 0), forward))
 }
 
 fn away(from: Position, way: Direction, distance: Coordinate) -> Position {
