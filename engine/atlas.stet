@@ -115,7 +115,6 @@ pub proof fn slack_follows_a_step(before: Bounds, after: Bounds, territory: Boun
     room_on(4, after, territory),
     room_on(5, after, territory),
   ]
-  prove every side in 0..6 { -1 <= room_on(side, after, territory) <= 128 }
   spent_bytes(rooms[0], rooms[1], rooms[2], rooms[3], rooms[4], rooms[5])
 }
 

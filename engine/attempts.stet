@@ -139,17 +139,13 @@ fn Attempts.push(edit self, edit grid: Grid, from: Mounted) -> Outcome {
     other = @list[index]
     if other.load > strength { return :stuck(:overloaded) }
     if other.strength == strength { return :attempt(index) }
-    spec before = self
     @list.push(Attempt { ..other, strength })
-    prove load_of(@pieces, Attempt { ..other, strength }) == load_of(@pieces, other)
-    proof if is_ready { adding_attempts(before, self, grid.bricks) }
     return :attempt(@list.size - 1)
   }
 
   start = @pieces.size
   spec before = self
   answer = grow_load(edit grid.bricks, from, edit @pieces)
-  proof if is_ready { adding_attempts(before, self, grid.bricks) }
   load = match answer {
     :nothing => return :nothing
     :stuck(reason) => return :stuck(reason)
@@ -255,8 +251,6 @@ fn Attempts.find_same_load(edit self, edit bricks: [Brick], from: Mounted) -> Si
   index = large.attempt
   prove if is_ready { load_of(@pieces, attempt) == load_of(old @pieces, attempt) }
   proof if is_ready { adding_attempts(old self, self, bricks) }
-  proof masks.meeting_one_cell(Job { bricks: old bricks, from }.front().1)
-  proof masks.meeting_one_cell(from.cell)
   if not covers(@pieces[start..end], brick, front) { return none }
   spec cell = beside(from.cell, push)
   prove if is_ready {
@@ -283,7 +277,6 @@ fn make_room(edit grid: Grid, edit pieces: [Piece], push: Direction) -> Bool {
   claim if is_ready and result { has_room(grid.bricks, pieces, push) }
 
   for done, edit piece in pieces {
-    invariant differ_only_ahead(pieces, old pieces)
     invariant if is_ready {
       grid.is_linked() and grid.extends(old grid) and has_room(grid.bricks, pieces[..done], push)
     }

@@ -52,7 +52,6 @@ pub inline fn move_winners(
 
     if attempt.jam is not none { continue }
     for at, piece in pieces[attempt.start..attempt.end] {
-      invariant if is_ready { is_lifted(old grid, grid, hold, movements) }
       invariant if is_ready {
         is_of_winners(hold.cargo, pieces, attempts)
           and has_winners(hold.cargo, pieces, attempts[..done])
@@ -87,8 +86,6 @@ pub inline fn move_winners(
   spec landed = grid
   proof if is_ready { all_are_put_down(trip, lifted, landed) }
   for done, (index, direction) in hold.riders {
-    invariant if is_ready { trip.is_remounted(landed, grid, hold.riders, done) }
-
     spec before = grid
     remount(edit grid, index, direction)
     proof if is_ready { remounting(trip, landed, before, grid, hold.riders, done) }
@@ -128,7 +125,6 @@ fn lift(
 
   var pushers = matter.pushers()
   while pushers != 0 {
-    invariant hold.cargo == trip.cargo
     invariant masks.is_subset(pushers, matter.pushers())
     invariant if is_ready { trip.lists_riders(hold.riders, piece.brick, pushers) }
 
@@ -143,7 +139,6 @@ fn put_down(edit bricks: [Brick], cargo: Cargo) {
   Cargo { matter, brick, direction } = cargo
   proof masks.steps_lead_beside(matter.solid, direction)
   proof masks.every_step_can_be_undone(direction)
-  proof masks.no_cells_is_zero(step_across(matter.solid, direction))
   bricks[brick].matter.add(matter.stepped_within(direction))
   if step_across(matter.solid, direction) != 0 {
     ahead = bricks[brick].neighbor(direction)

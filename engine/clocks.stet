@@ -44,9 +44,7 @@ pub inline fn advance(edit rows: [Row]) -> [u8; row_size] {
   var due = [u8(0); row_size], bit: u8 = 1
   for rank, edit row in rows {
     invariant bit == if rank < 8 { 1 << rank } else { 0 }
-    invariant every done in 0..rank { is_advanced((old rows)[done], rows[done], row_size) }
     invariant every left in rank..rows.size { rows[left] == (old rows)[left] }
-    invariant every lane in 0..row_size { lists_due(old rows, rank, lane, due[lane]) }
 
     for lane in 0..row_size {
       invariant is_advanced((old rows)[rank], row, lane)
@@ -134,15 +132,7 @@ pub inline fn advance_each(edit timers: [Timer]) -> PusherSet {
   }
 
   var due: PusherSet = 0
-  for rank in 0..timers.size {
-    invariant every done in 0..rank { timers[done] == (old timers)[done].a_tick_later() }
-    invariant every left in rank..timers.size { timers[left] == (old timers)[left] }
-    invariant every other in 0..64 {
-      has_bit(due, other) == (other < rank and (old timers)[other].delay == 0)
-    }
-
-    due |= u64(timers[rank].advance()) << rank
-  }
+  for rank in 0..timers.size { due |= u64(timers[rank].advance()) << rank }
 
   due
 }

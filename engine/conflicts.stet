@@ -61,9 +61,7 @@ pub fn Referee.settle(edit self, bricks: [Brick], pieces: [Piece], edit attempts
   if crowded.is_empty() { return }
 
   @claims.grow_to(bricks.size, [0; 6])
-  spec unsorted = crowded
   crowded.sort_by_int(index => -attempts[index].strength)
-  prove every index in unsorted { crowded.has(index) }
   prove if is_ready { contest.is_lineup(crowded) }
   var next = 0
   while next < crowded.size {
@@ -90,27 +88,12 @@ pub fn Referee.settle(edit self, bricks: [Brick], pieces: [Piece], edit attempts
     next += count
   }
 
-  proof if is_ready { all_are_judged(contest, crowded, attempts) }
   for done, index in crowded {
     invariant if is_ready {
       are_unused(@demands) and contest.are_staked_at_most(@claims, crowded[done..])
     }
 
-    prove if is_ready {
-      load_of(pieces, attempts[index]) == load_of(pieces, contest.attempts[index])
-    }
-
-    spec claims = @claims
     wipe(edit @claims, pieces[attempts[index].start..attempts[index].end], [0; 6])
-    proof if is_ready { wiping_claims(contest, crowded, done, claims, @claims) }
-  }
-
-  prove every ways in @claims {
-    every way in 0..6 {
-      if is_ready { ways[way] == 0 }
-    }
-  } by {
-    masks.no_cells_is_zero(ways[way])
   }
 }
 
@@ -136,7 +119,6 @@ fn Referee.find_crowded(
 
   @demands.grow_to(brick_count, Demand {})
   for done, attempt in attempts {
-    invariant are_demanded(@demands, pieces, attempts[..done])
     invariant if are_unused(old @demands) { are_used_at_most(@demands, pieces, attempts) }
 
     spec demands = @demands
@@ -147,9 +129,6 @@ fn Referee.find_crowded(
   var crowded = List<Size>()
   for index, attempt in attempts {
     invariant every earlier in crowded { earlier < index }
-    invariant every later in 0..crowded.size {
-      every earlier in 0..later { crowded[earlier] != crowded[later] }
-    }
 
     invariant every earlier in 0..index {
       every other in attempts {
@@ -214,11 +193,7 @@ inline fn wipe<T: Plain>(edit entries: [T], load: [Piece], blank: T) {
     identical(entry, if touches(load, id) { blank } else { (old entries)[id] })
   }
 
-  for done, piece in load {
-    invariant every id, entry in entries {
-      identical(entry, if touches(load[..done], id) { blank } else { (old entries)[id] })
-    }
-
+  for piece in load {
     entries[piece.brick] = blank
     entries[piece.ahead] = blank
   }
@@ -246,7 +221,6 @@ fn Referee.judge_equals(
   }
 
   for done, index in equals {
-    invariant differ_only_in_jams(attempts, old attempts)
     invariant every other, attempt in attempts {
       equals[..done].has(other) or attempt == (old attempts)[other]
     }
@@ -257,7 +231,6 @@ fn Referee.judge_equals(
       }
     }
 
-    prove if is_ready { load_of(pieces, attempts[index]) == contest.load(index) }
     at = @contested_cell(bricks, pieces, attempts[index]) else continue
     attempts[index].jam = :overpowered(at)
   }
@@ -266,17 +239,10 @@ fn Referee.judge_equals(
     invariant if is_ready { contest.are_added(old @claims, @claims, equals[..done]) }
 
     attempt = attempts[index]
-    prove if is_ready { load_of(pieces, attempt) == contest.load(index) }
     stake(edit @claims, pieces[attempt.start..attempt.end], attempt.direction)
-    prove equals[..done + 1] == equals[..done] + [index]
   }
 
   for done, index in equals {
-    invariant differ_only_in_jams(attempts, old attempts)
-    invariant every other, attempt in attempts {
-      equals.has(other) or attempt == (old attempts)[other]
-    }
-
     invariant if is_ready {
       every other in equals {
         if equals[..done].has(other) {
@@ -288,7 +254,6 @@ fn Referee.judge_equals(
     }
 
     if attempts[index].jam is not none { continue }
-    prove if is_ready { load_of(pieces, attempts[index]) == contest.load(index) }
     at = @contested_cell(bricks, pieces, attempts[index]) else continue
     attempts[index].jam = :deadlocked(at)
   }
@@ -300,11 +265,8 @@ inline fn stake(edit claims: [[Mask; 6]], load: [Piece], push: Direction) {
   for done, piece in load {
     invariant is_staked(old claims, claims, load[..done], push)
 
-    spec before = claims
     claims[piece.brick][Int(push)] |= needed_within(piece, push)
     claims[piece.ahead][Int(push)] |= step_across(piece.cells, push)
-    prove is_staked(before, claims, [piece], push)
-    prove load[..done + 1] == load[..done] + [piece]
   }
 }
 

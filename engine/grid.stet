@@ -108,10 +108,7 @@ pub fn Grid.place(edit self, at: Position, block: Block) fails Occupied {
     @pushers.push(Mounted { pusher, brick, cell })
   }
 
-  proof if (old self).is_sound() {
-    matter.kinds_are_told_apart(@bricks[brick].matter, cell, block)
-    placing_a_block(before, self, at, block)
-  }
+  proof if (old self).is_sound() { placing_a_block(before, self, at, block) }
 
   @sweep()
 }
@@ -194,7 +191,6 @@ pub inline fn Grid.extend(edit self, brick: BrickId, side: Direction) -> BrickId
       }
   }
 
-  proof if brick < @bricks.size { adjacency(@bricks[brick].corner, side) }
   neighbor = @bricks[brick].neighbor(side)
   if neighbor != void {
     neighbor

@@ -65,7 +65,6 @@ inline fn grow(
   start = pieces.size
   (first, front) = front_of(bricks, from)
   proof front_is_needed(job)
-  prove if is_ready { job.is_marked(bricks, pieces[start..]) }
   reach(edit bricks, first, front, edit pieces, proof_only(Context { job, start }))
   if pieces.size == start { return :nothing }
 
@@ -216,7 +215,6 @@ inline fn reach_beyond(
   // Few sides lead anywhere, and which can't be predicted, so all six are worked out first.
   var dragged = [Mask(0); 6], open_sides: u64 = 0
   for done, side in Direction.all {
-    invariant every way in 0..64 { has(open_sides, way) == (way < done and dragged[way] != 0) }
     invariant every way: Direction {
       if is_ready and Int(way) < done {
         job.is_dragged(id, moving, way, pieces[start..], dragged[Int(way)])
@@ -235,8 +233,6 @@ inline fn reach_beyond(
   }
 
   while open_sides != 0 {
-    invariant every way in 6..64 { not has(open_sides, way) }
-    invariant (old pieces).is_prefix_of(pieces)
     invariant if is_ready { context.fits(bricks, pieces) }
     invariant every way: Direction {
       if is_ready and not has(open_sides, Int(way)) {
@@ -245,10 +241,6 @@ inline fn reach_beyond(
     }
 
     side = masks.take_first(edit open_sides)
-    prove if is_ready {
-      job.is_dragged(id, moving, Direction.all[side], (old pieces)[start..], dragged[side])
-    }
-
     reach(edit bricks, bricks[id].neighbors[side], dragged[side], edit pieces, context)
   }
 
@@ -274,20 +266,11 @@ inline fn reach(
     context.fits(bricks, pieces) and job.has_all(pieces[start..], id, cells)
   }
 
-  spec queued = pieces
   edit brick = bricks[id]
   fresh = cells & brick.matter.solid & ~brick.reached
-  prove every cell in 0..64 {
-    has(fresh, cell)
-      == (has(cells, cell) and has(brick.matter.solid, cell) and not has(brick.reached, cell))
-  }
-
   if fresh == 0 { return }
   brick.reached |= fresh
   pieces.push(Piece { brick: id, cells: fresh })
-  prove if is_ready {
-    pieces[start..] == queued[start..] + [Piece { brick: id, cells: fresh }]
-  }
 }
 
 // Grows a set as far as it goes inside one brick. It takes in fixed blocks, but not what's beyond.
@@ -300,12 +283,7 @@ inline fn flood(matter: Matter, seeds: Mask, fixed: Mask, push: Direction, shove
   }
 
   var dragging = [Mask(0); 6]
-  for done, side in Direction.all {
-    invariant every way: Direction {
-      Int(way) >= done
-        or dragging[Int(way)] == matter.dragging(way, shoves & (way == push)) & ~fixed
-    }
-
+  for side in Direction.all {
     dragging[Int(side)] = matter.dragging(side, shoves & (side == push)) & ~fixed
   }
 
@@ -317,20 +295,10 @@ inline fn flood(matter: Matter, seeds: Mask, fixed: Mask, push: Direction, shove
 
   var cells = seeds
   loop {
-    invariant is_subset(seeds, cells)
-    invariant every other: Mask {
-      if is_subset(seeds, other) and is_stable(other, dragging) { is_subset(cells, other) }
-    }
-
     var grown = cells
     for done, side in Direction.all {
-      invariant is_subset(cells, grown)
       invariant every way: Direction {
         Int(way) >= done or is_subset(step_within(cells & dragging[Int(way)], way), grown)
-      }
-
-      invariant every other: Mask {
-        if is_subset(cells, other) and is_stable(other, dragging) { is_subset(grown, other) }
       }
 
       prove every other: Mask {

@@ -93,7 +93,6 @@ pub inline fn least(so_far: Position?, corner: Position, cells: Mask) -> Positio
   }
 
   if cells == 0 { return so_far }
-  proof no_cells_is_zero(cells)
   first = position_of(corner, cells.trailing_zeros())
   if so_far is some(earlier) and earlier < first { earlier } else { first }
 }
@@ -139,21 +138,17 @@ pub proof fn steps_lead_beside(mask: Mask, side: Direction) {
   claim every cell in 0..64 {
     has(step_within(mask, side), beside(cell, side))
       == (has(mask, cell) and not is_on_face(cell, side))
-  } by {
-    cases side
   }
 
   claim every cell in 0..64 {
     has(step_across(mask, side), beside(cell, side)) == (has(mask, cell) and is_on_face(cell, side))
-  } by {
-    cases side
   }
 }
 
 pub proof fn steps_can_be_undone(cell: Cell, side: Direction) {
-  claim beside(beside(cell, side.opposite()), side) == cell by { cases side }
-  claim beside(beside(cell, side), side.opposite()) == cell by { cases side }
-  claim is_on_face(beside(cell, side), side.opposite()) == is_on_face(cell, side) by { cases side }
+  claim beside(beside(cell, side.opposite()), side) == cell
+  claim beside(beside(cell, side), side.opposite()) == cell
+  claim is_on_face(beside(cell, side), side.opposite()) == is_on_face(cell, side)
 }
 
 pub spec fn is_at(corner: Position, cell: Cell, at: Position) -> Bool {
@@ -162,13 +157,9 @@ pub spec fn is_at(corner: Position, cell: Cell, at: Position) -> Bool {
 
 pub proof fn one_cell_steps(cell: Cell, side: Direction) {
   spec next = only(beside(cell, side))
-  claim step_within(only(cell), side) == if is_on_face(cell, side) { 0 } else { next } by {
-    cases side
-  }
+  claim step_within(only(cell), side) == if is_on_face(cell, side) { 0 } else { next }
 
-  claim step_across(only(cell), side) == if is_on_face(cell, side) { next } else { 0 } by {
-    cases side
-  }
+  claim step_across(only(cell), side) == if is_on_face(cell, side) { next } else { 0 }
 }
 
 pub proof fn no_cells_is_zero(mask: Mask) { claim mask == 0 or has(mask, mask.trailing_zeros()) }
@@ -182,7 +173,5 @@ pub proof fn every_step_can_be_undone(side: Direction) {
     beside(beside(cell, side.opposite()), side) == cell
       and beside(beside(cell, side), side.opposite()) == cell
       and is_on_face(beside(cell, side), side.opposite()) == is_on_face(cell, side)
-  } by {
-    steps_can_be_undone(cell, side)
   }
 }

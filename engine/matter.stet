@@ -160,8 +160,6 @@ pub inline fn Matter.stepped_within(self, side: Direction) -> Matter {
       has(step_within(mask, side), beside(cell, side))
         == (has(mask, cell) and not is_on_face(cell, side))
     }
-  } by {
-    masks.steps_lead_beside(mask, side)
   }
 
   @map(mask => step_within(mask, side))

@@ -58,10 +58,6 @@ pub fn Mover.move_picked(edit self, direction: Direction, edit tiles: List<Tile>
   amount = parts.offset([direction.dx, direction.dy, direction.dz])
   @moving.clear()
   for index in 0..@all.size.ceil_div(64) {
-    invariant @all.size == (old @all).size
-      and @lattice == old @lattice
-      and @picked.size == (old @picked).size
-    invariant every later in index..@picked.size { @picked[later] == (old @picked)[later] }
     invariant if is_ready {
       (old self).is_moved_into(@all, direction, 64 * index)
         and (old self).is_listed_in(@moving, 64 * index)
@@ -80,25 +76,17 @@ pub fn Mover.move_picked(edit self, direction: Direction, edit tiles: List<Tile>
       }
 
       at = 64 * index + masks.take_first(edit word)
-      prove every skipped in done..at { not (old self).is_picked(skipped) } by {
-        prove skipped == 64 * index + (skipped - 64 * index) and not has(word, skipped - 64 * index)
-      }
 
       spec listed = @moving
       edit part = @all[at]
       proof if is_ready {
         parts.offset_moves_a_part(part, [direction.dx, direction.dy, direction.dz])
-        parts.offset_moves_a_part(part, [-1, -1, -1])
       }
 
       @moving.push(u32(part - lift))
       part = u32(part + amount)
       proof if is_ready { listing_a_part(old self, listed, done, at) }
       spec done = at + 1
-    }
-
-    prove every skipped in done..64 * index + 64 { not (old self).is_picked(skipped) } by {
-      prove not has(word, skipped - 64 * index)
     }
   }
 
@@ -179,7 +167,6 @@ fn sort_by_insertion(edit all: [Part]) {
   claim all.is_sorted() and is_permutation(all, old all)
 
   for index in 1..all.size {
-    invariant is_permutation(all, old all)
     invariant every later in 0..min(index, all.size) {
       every earlier in 0..later { all[earlier] <= all[later] }
     }
@@ -188,11 +175,6 @@ fn sort_by_insertion(edit all: [Part]) {
     var at = index
     while at > 0 and all[at - 1] > part {
       invariant is_permutation(all.with_item_at(at, part), old all)
-      invariant every later in 0..index + 1 {
-        every earlier in 0..later { earlier == at or later == at or all[earlier] <= all[later] }
-      }
-
-      invariant every later in at + 1..index + 1 { part <= all[later] }
 
       all[at] = all[at - 1]
       at -= 1
@@ -236,7 +218,6 @@ fn cover(moving: [Part], direction: Direction, edit lattice: List<Mask>, edit ti
     proof if is_ready {
       counted_from_corner(part, extent.low)
       drawing_a_part(frame, moving[..done], part, before, lattice)
-      prove moving[..done + 1] == moving[..done] + [part]
     }
   }
 
@@ -244,17 +225,10 @@ fn cover(moving: [Part], direction: Direction, edit lattice: List<Mask>, edit ti
   var index = 0
   for x in 0..length {
     invariant index == x * height * depth
-    invariant are_added(old tiles, tiles, direction)
-    invariant if is_ready { frame.is_cut(moving, drawn, lattice, tiles[first..], index) }
 
     for y in 0..height {
-      invariant index == (x * height + y) * depth
-      invariant are_added(old tiles, tiles, direction)
-      invariant if is_ready { frame.is_cut(moving, drawn, lattice, tiles[first..], index) }
-
       for z in 0..depth {
         invariant index == (x * height + y) * depth + z
-        invariant are_added(old tiles, tiles, direction)
         invariant if is_ready { frame.is_cut(moving, drawn, lattice, tiles[first..], index) }
 
         proof if is_ready { cutting_a_tile(frame, moving, drawn, x, y, z) }

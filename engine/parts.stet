@@ -114,16 +114,9 @@ pub fn shift(edit parts: [Part], by: Point) {
     if can_move(part, by) { is_moved(part, parts[index], by) }
   }
 
-  spec before = parts
   amount = offset(by)
   if amount != 0 {
     for edit part in parts { part = u32(part + amount) }
-  }
-
-  prove every index, part in before {
-    if can_move(part, by) { is_moved(part, parts[index], by) }
-  } by {
-    offset_moves_a_part(part, by)
   }
 }
 
@@ -180,8 +173,6 @@ pub fn merge(edit parts: List<Part>, more: [Part]) {
   var left = parts.size
   parts.grow_by(more.size, 0)
   for index, part in reverse more {
-    invariant is_merged(old parts, more, parts, left, index)
-
     while left > 0 and parts[left - 1] > part | 0xff {
       invariant is_merged(old parts, more, parts, left, index + 1)
 
@@ -198,9 +189,6 @@ pub fn merge(edit parts: List<Part>, more: [Part]) {
     prove parts[left + index..] == [part] + unplaced[left + index + 1..]
     prove more[index..] == [part] + more[index + 1..]
   }
-
-  prove parts == (old parts)[..left] + parts[left..]
-  prove old parts == (old parts)[..left] + (old parts)[left..]
 }
 
 // The end of `all` has the parts of both lists, apart from the first so many of each.

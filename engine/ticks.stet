@@ -35,7 +35,6 @@ pub fn run(edit grid: Grid, edit work: Workspace) -> Report {
   proof if is_ready { settling(fired, entered, work.attempts) }
 
   for (pusher, index) in work.firings {
-    invariant report.movements.is_empty()
     invariant if is_ready {
       every push in report.pushes { has_won(old grid, work.attempts, push) }
     }

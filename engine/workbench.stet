@@ -174,7 +174,6 @@ inline fn fill(
   (brick_count, pusher_count) = fill_roughly(edit bricks, all, homes, edit used, edit pushers)
   spec rough = bricks
   for done, id in used[..brick_count] {
-    invariant bricks.size == rough.size
     invariant every other in 0..bricks.size {
       bricks[other].matter.solid == rough[other].matter.solid
         and bricks[other].matter.sticky == rough[other].matter.sticky
@@ -189,8 +188,6 @@ inline fn fill(
   }
 
   for done, index in pushers[..pusher_count] {
-    invariant bricks.size == rough.size
-    invariant if is_fresh { is_blank_elsewhere(bricks, homes) }
     invariant if is_fresh {
       every other, part in all {
         is_laid(bricks, homes[other], part, true, is_listed(pushers, done, other))
@@ -277,20 +274,11 @@ fn fill_roughly(
 
   var brick_count: Size = 0, pusher_count: Size = 0
   for index, part in all {
-    invariant brick_count <= used.size and pusher_count <= pushers.size
     invariant if is_fresh {
       every done in 0..index { is_laid(bricks, homes[done], all[done], false, false) }
     }
 
     invariant if is_fresh { is_blank_elsewhere(bricks, homes[..index]) }
-    invariant if is_fresh {
-      every id, brick in bricks { brick.matter.solid == 0 or is_listed(used, brick_count, id) }
-    }
-
-    invariant every at in 0..pusher_count { pushers[at] < all.size and is_pusher(all[pushers[at]]) }
-    invariant every done in 0..index {
-      if is_pusher(all[done]) { is_listed(pushers, pusher_count, done) }
-    }
 
     home = homes[index]
     edit matter = bricks[home >> 6].matter

@@ -39,16 +39,6 @@ proof fn adding_attempts(before: Attempts, after: Attempts, bricks: [Brick]) {
   }
 
   claim after.are_sound(bricks)
-
-  prove every attempt in before.list {
-    load_of(after.pieces, attempt) == load_of(before.pieces, attempt)
-  }
-
-  prove every large in before.large_loads { after.is_shareable(bricks, large) } by {
-    if large.glued is some((start, end)) {
-      prove after.pieces[start..end] == before.pieces[start..end]
-    }
-  }
 }
 
 proof fn glued_parts_are_included(
@@ -72,8 +62,6 @@ proof fn glued_parts_are_included(
     every cell in 0..64 {
       if job.needs(id, cell) { holds(load, id, cell) }
     }
-  } by {
-    unfold job.needs(id, cell)
   }
 }
 
@@ -197,7 +185,6 @@ proof fn entered_blocks_are_held(bricks: [Brick], load: [Piece], push: Direction
     } by {
       masks.steps_lead_beside(piece.cells, push)
       prove has(piece.cells, from) and brick_beside(bricks, piece.brick, from, push) == id
-      prove takes_along(bricks, piece.brick, from, push, true)
     }
   }
 }

@@ -116,8 +116,6 @@ proof fn lifting_cargo(
   claim every cell in 0..64 {
     has(cargo.matter.pushers(), cell)
       == (has(cargo.matter.solid, cell) and has(start.matter_of(id).pushers(), cell))
-  } by {
-    matter.matching_cells_are_alike(cargo.matter, cell, start.matter_of(id), cell)
   }
 
   masks.no_cells_is_zero(cargo.matter.solid)
@@ -159,8 +157,6 @@ proof fn lifting_a_piece(
       if is_carried(before, id, cell) { is_carried(after, id, cell) }
     }
   }
-
-  prove can_go(start.bricks, pieces, attempts[done])
 }
 
 spec fn is_won(pieces: [Piece], attempts: [Attempt], id: Int, cell: Cell, way: Direction) -> Bool {
@@ -182,18 +178,6 @@ pub proof fn cargo_is_what_won(trip: Trip, pieces: [Piece], attempts: [Attempt])
   }
 
   claim every id: BrickId {
-    every cell in 0..64 {
-      every way: Direction {
-        every other: Direction {
-          if is_won(pieces, attempts, id, cell, way) and is_won(pieces, attempts, id, cell, other) {
-            way == other
-          }
-        }
-      }
-    }
-  }
-
-  prove every id: BrickId {
     every cell in 0..64 {
       every way: Direction {
         every other: Direction {
@@ -234,7 +218,6 @@ pub proof fn step_back(start: Grid, id: Int, cell: Cell, way: Direction) {
     and beside(beside(cell, way), way.opposite()) == cell
 
   masks.steps_can_be_undone(cell, way)
-  grid.adjacency(start.bricks[id].corner, way)
 }
 
 proof fn winners_dont_meet(
@@ -258,7 +241,6 @@ proof fn winners_dont_meet(
   }
 
   winner_enters(start.bricks, pieces, a, id, cell)
-  winner_enters(start.bricks, pieces, b, other, other_cell)
   step_back(start, id, cell, a.direction)
   step_back(start, other, other_cell, b.direction)
 }
@@ -296,8 +278,6 @@ proof fn one_is_routed(
   } by {
     winner_enters(bricks, pieces, attempt, id, cell)
   }
-
-  step_back(trip.start, id, cell, way)
 }
 
 proof fn two_are_routed(
@@ -321,7 +301,6 @@ proof fn two_are_routed(
 
   if is_carried(trip.cargo, id, cell) and is_carried(trip.cargo, other, other_cell) {
     prove any a in attempts { brings(bricks, pieces, a, id, cell, to, to_cell) }
-    prove any b in attempts { brings(bricks, pieces, b, other, other_cell, to, to_cell) }
     prove every a in attempts {
       every b in attempts {
         if brings(bricks, pieces, a, id, cell, to, to_cell)
@@ -368,10 +347,6 @@ proof fn the_way_is_cleared(
 
   claim if is_carried(trip.cargo, id, cell) and trip.is_solid(to, to_cell) {
     is_carried(trip.cargo, to, to_cell)
-  }
-
-  prove if is_carried(trip.cargo, id, cell) {
-    any a in attempts { brings(trip.start.bricks, pieces, a, id, cell, to, to_cell) }
   }
 
   prove every a in attempts {
@@ -428,8 +403,6 @@ proof fn winners_are_routed(trip: Trip, pieces: [Piece], attempts: [Attempt]) {
     } by {
       two_are_routed(trip, pieces, attempts, id, cell, other, other_cell, to, to_cell)
     }
-
-    unfold trip.sends_only(id, cell, to, to_cell)
   }
 }
 
@@ -446,9 +419,6 @@ pub proof fn one_source(
 
   claim if trip.sends(id, cell, to, to_cell) and trip.sends(other, other_cell, to, to_cell) {
     id == other and cell == other_cell
-  } by {
-    prove trip.sends_only(id, cell, to, to_cell)
-    unfold trip.sends_only(id, cell, to, to_cell)
   }
 }
 
@@ -507,7 +477,6 @@ proof fn landing_is_sending(trip: Trip, at: Int, to: Int, to_cell: Cell) {
   }
 
   masks.steps_can_be_undone(to_cell, each.direction)
-  prove if has(each.matter.solid, cell) { carries(trip.cargo, each.brick, cell, each.direction) }
 }
 
 // Where one piece of cargo lands, no other does, and no block has stayed.
@@ -559,14 +528,12 @@ proof fn cargo_has_room(trip: Trip, lifted: Grid, now: Grid, done: Int) {
   spec cargo = trip.cargo[done]
   claim is_vacant(now.bricks, cargo)
 
-  grid.adjacency(trip.start.bricks[cargo.brick].corner, cargo.direction)
   prove every cell in 0..64 {
     if has(cargo.matter.solid, cell) {
       now.bricks.get(brick_beside(now.bricks, cargo.brick, cell, cargo.direction)) is some(to)
         and to.matter.is_blank(beside(cell, cargo.direction))
     }
   } by {
-    masks.steps_can_be_undone(cell, cargo.direction)
     landing_is_alone(
       trip,
       lifted,
@@ -649,19 +616,7 @@ proof fn one_is_put_down(
       }
     } by {
       masks.steps_can_be_undone(cell, each.direction)
-      prove carries(trip.cargo, id, cell, each.direction)
-      prove lands_on(trip.start.bricks, each, to, to_cell)
-      prove trip.cargo[..trip.cargo.size] == trip.cargo
       prove landed.bricks[to].matter.matches(to_cell, each.matter, cell)
-      prove each.matter.matches(cell, trip.start.matter_of(id), cell)
-      matter.matching_is_transitive(
-        landed.bricks[to].matter,
-        to_cell,
-        each.matter,
-        cell,
-        trip.start.matter_of(id),
-        cell,
-      )
     }
   } else {
     prove every at, each in trip.cargo { not lands_on(trip.start.bricks, each, to, to_cell) } by {
@@ -852,10 +807,6 @@ proof fn arriving(trip: Trip, landed: Grid, end: Grid, riders: [(u32, Direction)
 
   prove every id, brick in end.bricks {
     every cell in 0..64 { brick.matter.is_blank(cell) or trip.has_arrival(id, cell) }
-  }
-
-  prove every id, brick in end.bricks { is_live(end.bricks, id) or brick.matter.solid == 0 } by {
-    masks.no_cells_is_zero(brick.matter.solid)
   }
 
   prove end.is_indexed()

@@ -166,23 +166,6 @@ spec fn Contest.are_staked_at_most(self, claims: [[Mask; 6]], indexes: [Size]) -
   }
 }
 
-proof fn wiping_claims(
-  contest: Contest,
-  crowded: [Size],
-  done: Int,
-  before: [[Mask; 6]],
-  after: [[Mask; 6]],
-) {
-  require 0 <= done < crowded.size,
-    contest.are_staked_at_most(before, crowded[done..]),
-    after.size == before.size
-  require every id, ways in after {
-    ways == if touches(contest.load(crowded[done]), id) { [0; 6] } else { before[id] }
-  }
-
-  claim contest.are_staked_at_most(after, crowded[done + 1..])
-}
-
 spec fn Contest.contested(self, claims: [[Mask; 6]], index: Int, found: Position?) -> Bool {
   0 <= index < @attempts.size
     and is_contested(@bricks, claims, @load(index), @attempts[index].direction, found)
@@ -247,31 +230,6 @@ spec fn Contest.is_judged_up_to(self, judged: [Attempt], crowded: [Size], count:
   }
 }
 
-// If no claim stands in an attempt's way, it clashes with none of those that made them.
-proof fn uncontested(contest: Contest, claims: [[Mask; 6]], staked: [Size], index: Int) {
-  require contest.are_staked(claims, staked), contest.contested(claims, index, none)
-
-  claim every other in staked {
-    other >= contest.attempts.size
-      or not clash(contest.pieces, contest.attempts[index], contest.attempts[other])
-  }
-}
-
-proof fn contested_by(
-  contest: Contest,
-  claims: [[Mask; 6]],
-  staked: [Size],
-  index: Int,
-  at: Position,
-) {
-  require contest.are_staked(claims, staked), contest.contested(claims, index, at)
-
-  claim any other in staked {
-    other < contest.attempts.size
-      and contest.compete_at(contest.attempts[index], contest.attempts[other], at)
-  }
-}
-
 proof fn newly_contested_by(
   contest: Contest,
   before: [[Mask; 6]],
@@ -302,13 +260,6 @@ proof fn no_clash_up_to(
   claim every other, rival in contest.attempts {
     if clash(contest.pieces, contest.attempts[index], rival) { crowded[count..].has(other) }
   }
-
-  uncontested(contest, claims, crowded[..count], index)
-  prove every rival in contest.attempts {
-    if clash(contest.pieces, contest.attempts[index], rival) {
-      clash(contest.pieces, rival, contest.attempts[index])
-    }
-  }
 }
 
 proof fn judging_one(
@@ -329,9 +280,6 @@ proof fn judging_one(
   claim contest.is_fair(crowded[at], jam)
 
   if jam is none { no_clash_up_to(contest, crowded, end, after, crowded[at]) }
-  if jam is some(:overpowered(cell)) {
-    contested_by(contest, before, crowded[..start], crowded[at], cell)
-  }
 
   if jam is some(:deadlocked(cell)) {
     no_clash_up_to(contest, crowded, start, before, crowded[at])
@@ -365,17 +313,8 @@ proof fn judging_a_class(
 
   claim contest.are_staked(after, crowded[..end]) and contest.is_judged_up_to(judged, crowded, end)
 
-  prove crowded[..end] == crowded[..start] + crowded[start..end]
   prove contest.are_staked(after, crowded[..end])
   prove every at in start..end { contest.is_fair(crowded[at], judged[crowded[at]].jam) } by {
     judging_one(contest, crowded, start, end, before, after, at, judged[crowded[at]].jam)
   }
-}
-
-proof fn all_are_judged(contest: Contest, crowded: [Size], judged: [Attempt]) {
-  require contest.is_lineup(crowded),
-    contest.is_judged_up_to(judged, crowded, crowded.size),
-    judged.size == contest.attempts.size
-
-  claim every index, attempt in judged { contest.is_fair(index, attempt.jam) }
 }

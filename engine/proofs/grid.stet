@@ -4,22 +4,16 @@ part of grid
 pub proof fn adjacency(corner: Position, side: Direction) {
   claim every next: Position {
     are_adjacent(corner, side, next) == (corner.step(side, brick_width) == next)
-  } by {
-    cases side
   }
 
   claim every next: Position {
     are_adjacent(corner, side, next) == are_adjacent(next, side.opposite(), corner)
-  } by {
-    cases side
   }
 
   claim every next: Position {
     if are_adjacent(corner, side, next) {
       next != corner and (corner_of(corner) != corner or corner_of(next) == next)
     }
-  } by {
-    cases side
   }
 }
 
@@ -164,12 +158,6 @@ proof fn others_are_unchanged(before: Grid, after: Grid, id: Int, cell: Cell) {
         or brick.matter.is_like(each, before.bricks[other].matter, each)
     }
   }
-
-  prove every each in 0..64 {
-    each == cell or after.bricks[id].matter.is_like(each, before.bricks[id].matter, each)
-  } by {
-    matter.matching_cells_are_alike(after.bricks[id].matter, each, before.bricks[id].matter, each)
-  }
 }
 
 proof fn one_cell_differs(before: Grid, after: Grid, at: Position) {
@@ -223,11 +211,6 @@ proof fn placing_a_block(before: Grid, after: Grid, at: Position, block: Block) 
   others_are_unchanged(before, after, id, cell)
   matter.kinds_are_told_apart(after.bricks[id].matter, cell, block)
   prove after.block_of(id, cell) == block
-  prove every other in 0..before.bricks.size {
-    every each in 0..64 {
-      (other == id and each == cell) or after.block_of(other, each) == before.block_of(other, each)
-    }
-  }
 
   one_cell_differs(before, after, at)
   prove after.is_linked()

@@ -49,13 +49,6 @@ proof fn settled_by_masks(
     }
   } by {
     step_is_subset(cells & dragging[Int(side)], side, cells)
-    prove every cell in 0..64 {
-      has(cells & dragging[Int(side)], cell)
-        == (has(cells, cell)
-          and not has(fixed, cell)
-          and not is_on_face(cell, side)
-          and drags(matter, cell, side, shoves and side == push, matter))
-    }
   }
 }
 
@@ -64,7 +57,6 @@ proof fn stable_sets_hold_steps(cells: Mask, other: Mask, dragging: [Mask; 6], s
     is_subset(step_within(cells & dragging[Int(side)], side), other)
   }
 
-  step_is_subset(cells & dragging[Int(side)], side, other)
   step_is_subset(other & dragging[Int(side)], side, other)
 }
 
@@ -228,11 +220,9 @@ proof fn floods_are_needed(job: Job, id: Int, entry: Mask, fixed: Mask, flooded:
 
   spec (matter, push) = (job.bricks[id].matter, job.from.pusher.facing)
   prove is_settled(matter, matter.solid, fixed, push, job.shoves)
-  prove is_subset(flooded, matter.solid)
   prove every load: List<Piece> {
     if job.is_whole(load) { is_subset(flooded, cells_in(load, id)) }
   } by {
-    prove is_subset(entry, cells_in(load, id))
     whole_loads_are_settled(job, load, id, fixed)
   }
 }
@@ -328,6 +318,4 @@ proof fn too_heavy(job: Job, load: [Piece], count: Int) {
     job.weight(load[..count]) > job.from.pusher.strength
 
   claim job.is_stuck(:overloaded)
-
-  prove job.is_lean(load[..count])
 }

@@ -49,11 +49,6 @@ spec fn Frame.is_cut(
     }
 }
 
-spec fn are_added(before: [Tile], after: [Tile], direction: Direction) -> Bool {
-  before.is_prefix_of(after)
-    and every at in before.size..after.size { after[at].direction == direction }
-}
-
 proof fn counted_from_corner(part: Part, low: Point) {
   require every axis in 0..3 { 0 <= low[axis] <= along(part, axis) }
 
@@ -78,24 +73,6 @@ proof fn slot_is_inside(frame: Frame, at: Point) {
   }
 }
 
-proof fn slots_differ(frame: Frame, x: Int, y: Int, z: Int, at: Point) {
-  require 0 <= x, 0 <= y < frame.height, 0 <= z < frame.depth, frame.holds(at)
-
-  spec (a, b, c) =
-    ((at[0] - frame.low[0]) / 4, (at[1] - frame.low[1]) / 4, (at[2] - frame.low[2]) / 4)
-  claim (frame.slot_of(at) == frame.slot(x, y, z)) == (a == x and b == y and c == z)
-
-  digits_differ(x * frame.height + y, z, a * frame.height + b, c, frame.depth)
-  digits_differ(x, y, a, b, frame.height)
-}
-
-proof fn digits_differ(high: Int, low: Int, other_high: Int, other_low: Int, base: Int) {
-  require 0 <= low < base, 0 <= other_low < base
-
-  claim (high * base + low == other_high * base + other_low)
-    == (high == other_high and low == other_low)
-}
-
 proof fn cutting_a_tile(frame: Frame, all: [Part], drawn: [Mask], x: Int, y: Int, z: Int) {
   spec slot = frame.slot(x, y, z)
 
@@ -106,15 +83,12 @@ proof fn cutting_a_tile(frame: Frame, all: [Part], drawn: [Mask], x: Int, y: Int
     mask_covers(drawn[slot], frame.low[0] + 4 * x, frame.low[1] + 4 * y, frame.low[2] + 4 * z, at)
       == (is_filled(all, at) and frame.slot_of(at) == slot)
   } by {
-    if frame.holds(at) { slots_differ(frame, x, y, z, at) }
     prove every part in all {
       if frame.slot_of(parts.point_in(part)) == slot {
         (along(part, 0) - frame.low[0]) / 4 == x
           and (along(part, 1) - frame.low[1]) / 4 == y
           and (along(part, 2) - frame.low[2]) / 4 == z
       }
-    } by {
-      slots_differ(frame, x, y, z, parts.point_in(part))
     }
   }
 }

@@ -6,11 +6,7 @@ import ../matter
 spec fn brick_of(world: Grid, at: Position) -> grid.BrickId { world.find_brick(corner_of(at)) }
 
 proof fn stepping_a_position(at: Position, side: Direction) {
-  claim if at.step(side) is some(to) { cell_of(to) == beside(cell_of(at), side) } by {
-    cases side
-    cell_coordinates(at)
-    if at.step(side) is some(to) { cell_coordinates(to) }
-  }
+  claim if at.step(side) is some(to) { cell_of(to) == beside(cell_of(at), side) }
 
   claim if at.step(side) is some(to) {
     if is_on_face(cell_of(at), side) {
@@ -18,25 +14,12 @@ proof fn stepping_a_position(at: Position, side: Direction) {
     } else {
       corner_of(to) == corner_of(at)
     }
-  } by {
-    cases side
-    cell_coordinates(at)
-    if at.step(side) is some(to) { cell_coordinates(to) }
   }
 
   claim if at.step(side) is none {
     is_on_face(cell_of(at), side)
       and every next: Position { not are_adjacent(corner_of(at), side, next) }
-  } by {
-    cases side
-    cell_coordinates(at)
   }
-}
-
-proof fn cell_coordinates(at: Position) {
-  spec cell = cell_of(at)
-  claim masks.is_at(corner_of(at), cell, at)
-  claim corner_of(at).x % 4 == 0 and corner_of(at).y % 4 == 0 and corner_of(at).z % 4 == 0
 }
 
 proof fn stepping_in_a_grid(world: Grid, at: Position, side: Direction) {
@@ -50,7 +33,6 @@ proof fn stepping_in_a_grid(world: Grid, at: Position, side: Direction) {
   }
 
   stepping_a_position(at, side)
-  grid.adjacency(corner_of(at), side)
 }
 
 proof fn position_in_brick(corner: Position, cell: Cell) {
@@ -66,9 +48,6 @@ proof fn listing(movement: Movement, at: Position) {
 
   claim lists(movement, at)
     == (corner_of(at) == movement.corner and has(movement.cells, cell_of(at)))
-
-  cell_coordinates(at)
-  cell_coordinates(movement.corner)
 }
 
 // The first so many timers have counted a tick.
@@ -171,10 +150,6 @@ proof fn settling(world: Grid, entered: Attempts, judged: Attempts) {
 
   claim carrying.winners_agree(world.bricks, judged.pieces, judged.list)
 
-  prove every index, attempt in judged.list {
-    attempt.jam is not none or attempt == entered.list[index]
-  }
-
   prove every a in entered.list {
     every b in entered.list {
       if clash(entered.pieces, a, b) { clash(entered.pieces, b, a) }
@@ -209,9 +184,6 @@ proof fn winning(
     direction: judged.list[index].direction,
     load: judged.list[index].load,
   })
-
-  prove judged.list[index] == entered.list[index]
-  prove has_fired(before, judged, at, index)
 }
 
 // A tick, with the grid as it was once the pushers had fired, and once the loads had moved.
@@ -265,9 +237,6 @@ proof fn same_site(world: Grid, at: Position, other: Position) {
       and cell_of(at) == cell_of(other) {
     at == other
   }
-
-  masks.position_is_kept(at)
-  masks.position_is_kept(other)
 }
 
 proof fn taking_is_sending(scene: Scene, from: Position, to: Position) {
@@ -307,7 +276,6 @@ proof fn one_has_a_place(scene: Scene, from: Position) {
   claim any to: Position { scene.tick.takes(from, to) }
 
   moving_is_carrying(scene, from)
-  prove scene.tick.is_listed(from) or scene.tick.takes(from, from)
   prove every way: Direction {
     if scene.tick.moves(from, way) { from.step(way) is some(to) and scene.tick.takes(from, to) }
   } by {
@@ -322,7 +290,6 @@ proof fn one_has_a_source(scene: Scene, to: Position) {
 
   claim any from: Position { scene.tick.takes(from, to) }
 
-  moving_is_carrying(scene, to)
   prove scene.trip.has_arrival(scene.brick(to), cell_of(to))
   prove every id: grid.BrickId {
     every cell in 0..64 {
@@ -353,7 +320,6 @@ proof fn two_are_apart(scene: Scene, from: Position, other: Position, to: Positi
     scene.brick(to),
     cell_of(to),
   )
-  same_site(scene.trip.start, from, other)
 }
 
 proof fn anchor_stays(scene: Scene, at: Position) {
