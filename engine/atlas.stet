@@ -398,10 +398,38 @@ inline fn slack_change_of(shape: Shape, shift: [i8; 3], next: Shape) -> Slack {
 }
 
 // It's what `slack_follows_a_step` asks for, when one shape becomes another and its corner shifts.
-spec fn is_slack_change(change: Slack, shape: Shape, shift: [i8; 3], next: Shape) -> Bool {
+pub spec fn is_slack_change(change: Slack, shape: Shape, shift: [i8; 3], next: Shape) -> Bool {
   (before, after) = (shape.bounds_at([0; 3]), next.bounds_at([shift[0], shift[1], shift[2]]))
   has_room(after, before, -1, 1)
     and change == slack_between(after, before) +% (if next.is_whole { 0 } else { in_pieces })
+}
+
+// Wherever an island stands, such a change spends its slack unless the next shape is whole, and is
+// still in its territory along with the cells around it.
+pub proof fn unspent_slack_is_true(
+  change: Slack,
+  shape: Shape,
+  shift: [i8; 3],
+  next: Shape,
+  corner: [i32; 3],
+  territory: Bounds,
+) {
+  spec before = shape.bounds_at([corner[0], corner[1], corner[2]]).grown(1)
+  spec after = next.bounds_at([
+    Int(corner[0]) + shift[0],
+    Int(corner[1]) + shift[1],
+    Int(corner[2]) + shift[2],
+  ]).grown(1)
+
+  require is_slack_change(change, shape, shift, next), has_room(before, territory, 0, 127)
+
+  spec slack = slack_between(before, territory) +% change
+  claim is_spent(slack) == not (next.is_whole and has_room(after, territory, 0, 127))
+  claim is_spent(slack) or slack == slack_between(after, territory)
+
+  prove slack_between(after, before)
+    == slack_between(next.bounds_at([shift[0], shift[1], shift[2]]), shape.bounds_at([0; 3]))
+  slack_follows_a_step(before, after, territory)
 }
 
 inline fn Atlas.direction_of(self, shape: Shape, rank: Int) -> Direction {
