@@ -1,4 +1,4 @@
-// Plays the game that TICKET.md describes, and prints where the time went. The checksums don't
+// Plays a game of 20,000 mixed contraptions, and prints where the time went. The checksums don't
 // depend on the order of a report's lists, so two builds can be compared by them.
 import pushers { Block, Direction, Fate, Jam, Placed, Position, Pusher, Report, World }
 import random

@@ -1,5 +1,5 @@
 #!/bin/sh
-# Plays the ticket's whole game in a built program. The checksums are those that the first engine
+# Plays the benchmark's game in a built program. The checksums are those that the first engine
 # gave, which ran every block in one Grid.
 set -eu
 stet build bench/game.stet -o tmp/game-test >/dev/null
