@@ -44,7 +44,6 @@ pub inline fn advance(edit rows: [Row]) -> [u8; row_size] {
   var due = [u8(0); row_size], bit: u8 = 1
   for rank, edit row in rows {
     invariant bit == if rank < 8 { 1 << rank } else { 0 }
-    invariant every left in rank..rows.size { rows[left] == (old rows)[left] }
 
     for lane in 0..row_size {
       invariant is_advanced((old rows)[rank], row, lane)

@@ -239,12 +239,6 @@ fn cover(moving: [Part], direction: Direction, edit lattice: List<Mask>, edit ti
         spec cut = tiles
         tiles.push(Tile { cells, corner: spot_of(at), direction })
         prove tiles[first..] == cut[first..] + [tiles[cut.size]]
-        prove if is_ready {
-          every spot: Point {
-            tiles[cut.size].covers(spot)
-              == (is_filled(moving, spot) and frame.slot_of(spot) == index - 1)
-          }
-        }
       }
     }
   }

@@ -180,7 +180,6 @@ pub fn merge(edit parts: List<Part>, more: [Part]) {
       parts[left + index] = parts[left - 1]
       left -= 1
       prove parts[left + index + 1..] == [(old parts)[left]] + before[left + index + 2..]
-      prove (old parts)[left..] == [(old parts)[left]] + (old parts)[left + 1..]
     }
 
     if left > 0 and same_cell(parts[left - 1], part) { panic("two blocks are in one cell") }

@@ -353,8 +353,6 @@ proof fn the_way_is_cleared(
     if brings(trip.start.bricks, pieces, a, id, cell, to, to_cell) and trip.is_solid(to, to_cell) {
       holds(load_of(pieces, a), to, to_cell)
     }
-  } by {
-    prove takes_along(trip.start.bricks, id, cell, a.direction, true)
   }
 }
 

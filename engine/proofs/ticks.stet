@@ -149,12 +149,6 @@ proof fn settling(world: Grid, entered: Attempts, judged: Attempts) {
   }
 
   claim carrying.winners_agree(world.bricks, judged.pieces, judged.list)
-
-  prove every a in entered.list {
-    every b in entered.list {
-      if clash(entered.pieces, a, b) { clash(entered.pieces, b, a) }
-    }
-  }
 }
 
 spec fn has_won(before: Grid, all: Attempts, push: Push) -> Bool {
