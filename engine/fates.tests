@@ -51,11 +51,20 @@ test "a crawler that leaves a block behind never repeats" {
   expect fate_of(crawler() + shifted(drawn(["o"]), -1, 0, 0)) == :unknown
 }
 
-test "a machine isn't called a crawler while the edge of the world affects it" {
-  scene = drawn([">>.#", "#..#v", "####o"])
+test "a crawler that slides along the edge of the world is one, even if it jams against it" {
+  scene = each(crawler(), drawn([">>.#", "#..#v", "####o"]))
   last = (1 << 31) - 1
-  expect fate_of(shifted(crawler(), 0, 0, last - 2)) is :crawls(_)
-  expect fate_of(shifted(scene, 0, 0, last - 2)) == :unknown
+  expect fate_of(shifted(scene, 0, 0, last - 2))
+    == :crawls(Crawl { after: 0, period: 2, dx: 1, dy: 0, dz: 0 })
+}
+
+test "a quick start that a crawler owes to the edge isn't taken for its pace" {
+  scene = drawn([">>.#", "#b.#", "#..#", "####"], [('b', Pusher { facing: :west, period: 2 })])
+  at_edge = shifted(scene, -(1 << 31), 0, 0)
+
+  // The plain search knows nothing of the edge, so the first stroke fools it.
+  expect plain_fate(at_edge, 2) == :crawls(Crawl { after: 0, period: 2, dx: 1, dy: 0, dz: 0 })
+  expect fate_of(at_edge) == :crawls(Crawl { after: 1, period: 4, dx: 1, dy: 0, dz: 0 })
 }
 
 fn expect_plain_fate(scene: [Placed]) {
