@@ -1,7 +1,9 @@
 // The fates that a game is told, for machines whose parts have different periods.
 import pushers { Count, Crawl, Cycle, Direction, Fate, Placed, Position, World }
-import ./model { plain_fate }
-import ./scenes { crawler, oriented, random_ambush, random_convoy, random_sprawl, shifted }
+import ./model { lasting_fate, plain_fate }
+import ./scenes {
+  crawler, oriented, random_ambush, random_convoy, random_edge_runner, random_sprawl, shifted,
+}
 
 // It's wide enough that a convoy is one contraption.
 const gap = 9
@@ -86,4 +88,32 @@ test "each of the world's six edges stops a crawler before it can repeat" {
   scene = crawler().map(each => oriented(each, Position(x, y, z), way))
   expect World.of(scene).contraptions().map(each => each.fate(10)) == [:rests(1)]
   expect_true_fates(scene, 10)
+}
+
+test "beside any edge, a machine's fate is the first repeat that lasts" (seed: u64) {
+  set_time_limit(120s)
+  for other in 0..4 {
+    scene = random_edge_runner(seed +% u64(other))
+    expected = lasting_fate(scene, 20)
+    world = World.of(scene)
+    for fate in [world.fate(20), world.contraptions(gap)[0].fate(20)] {
+      expect fate == expected or (expected is :unknown and fate is :rests(_))
+      expect_to_come_true(fate, scene)
+    }
+  }
+}
+
+test "some of those crawl as they jam against the edge, and some repeat only once" {
+  var sliders = 0, false_starts = 0
+  for seed in 0..200 {
+    scene = random_edge_runner(u64(seed))
+    fate = lasting_fate(scene, 20)
+    false_starts += Int(fate != plain_fate(scene, 20))
+
+    var world = World.of(scene)
+    late_jams = List.filled_by(24, _ => world.tick().jams).last_items(4).flatten()
+    sliders += Int(fate is :crawls(_) and late_jams.any(jam => jam.reason is :edge_of_world))
+  }
+
+  expect sliders >= 20 and false_starts >= 3
 }

@@ -116,8 +116,10 @@ pub fn a_tick_later(block: Block) -> Block {
   })
 }
 
+type Shape = List<(Int, Int, Int, Block)>
+
 // Lists the blocks as seen from the first of them, and says where that is.
-fn plain_shape(cells: Cells) -> (List<(Int, Int, Int, Block)>, Position) {
+fn plain_shape(cells: Cells) -> (Shape, Position) {
   order = cells.keys().sorted()
   origin = order.first() else Position(0, 0, 0)
   shape =
@@ -149,4 +151,38 @@ pub fn plain_fate(scene: [Placed], max_ticks: Int) -> Fate {
   }
 
   :unknown
+}
+
+// The same, but a repeat only counts if it's seen to go on, to several times max_ticks. That's the
+// truth beside the edge of the world, which can make a state come round just once.
+pub fn lasting_fate(scene: [Placed], max_ticks: Int) -> Fate {
+  var cells = cells_of(scene), last_move = 0
+  var history = List.filled(1, plain_shape(cells))
+  for now in 1..=4 * max_ticks {
+    if not plain_tick(edit cells).moves.is_empty() { last_move = now }
+    history.push(plain_shape(cells))
+  }
+
+  for now in 1..=max_ticks {
+    for after in 0..now {
+      period = now - after
+      (dx, dy, dz) = travel(history, after, period) else continue
+      if any at in after..history.size - period { travel(history, at, period) != (dx, dy, dz) } {
+        continue
+      }
+
+      if last_move <= after { return :rests(last_move) }
+      if (dx, dy, dz) == (0, 0, 0) { return :cycles(Cycle { after, period }) }
+      return :crawls(Crawl { after, period, dx, dy, dz })
+    }
+  }
+
+  :unknown
+}
+
+// How far a machine went in some ticks, if it ended them as it began.
+fn travel(history: [(Shape, Position)], start: Int, tick_count: Int) -> (Int, Int, Int)? {
+  ((before, from), (after, to)) = (history[start], history[start + tick_count])
+  if before != after { return none }
+  (to.x - from.x, to.y - from.y, to.z - from.z)
 }

@@ -158,6 +158,7 @@ pub fn oriented(placed: Placed, corner: Position, forward: Direction) -> Placed 
     :east => forward
     :west => forward.opposite()
     :south => sideways
+    :north => sideways.opposite()
     else => panic("no design has such a pusher")
   }
 
@@ -302,6 +303,43 @@ pub fn random_ambush(seed: u64) -> List<Placed> {
   prey = shifted(drawn(["a##", "a.#", "..#", "###"], legend), reach + 5 + rng.below(2), 0, -3)
   forward = Direction.all[rng.below(6)]
   (trap + prey).map(each => oriented(each, Position(0, 0, 0), forward))
+}
+
+// A crawler that sets off with its back or a side against the edge of the world, or both. It may
+// carry pushers that push toward those edges, which the edge jams while it's there.
+pub fn random_edge_runner(seed: u64) -> List<Placed> {
+  var rng = random.new(seed)
+  legend = [('b', Direction.west), ('n', Direction.north), ('s', Direction.south)].map(
+    ((symbol, facing)) => (symbol, Pusher {
+      facing,
+      period: 1 + rng.below(4),
+      delay: rng.below(3),
+      strength: 30,
+    }),
+  ) + [('a', Pusher { facing: :east, strength: 30 })]
+
+  design = match rng.below(4) {
+    0 => drawn(["aa.#", "#b.#", "#..#", "####"], legend)
+    1 => drawn(["aa.#", "#..#s", "####o"], legend)
+    2 => drawn(["aa.#o", "#..#n", "####"], legend)
+    else => drawn(["aa.#o", "#b.#n", "#..#s", "####o"], legend)
+  }
+
+  forward = Direction.all[rng.below(6)]
+  sideways = Direction.all[(Int(forward) + 4) % 6]
+  var scene = design.map(each => oriented(each, Position(0, 0, 0), forward))
+  for side in [forward.opposite(), [sideways, sideways.opposite()][rng.below(2)]] {
+    if rng.below(5) != 0 { scene = against_edge(scene, side) }
+  }
+
+  scene
+}
+
+fn against_edge(scene: [Placed], side: Direction) -> List<Placed> {
+  edge = if side.dx + side.dy + side.dz > 0 { (1 << 31) - 1 } else { 1 << 31 }
+  lead = scene.map(each => each.at.x * side.dx + each.at.y * side.dy + each.at.z * side.dz).max()
+  distance = edge - (lead else panic("it has blocks"))
+  shifted(scene, distance * side.dx, distance * side.dy, distance * side.dz)
 }
 
 fn away(from: Position, way: Direction, distance: Coordinate) -> Position {
