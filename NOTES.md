@@ -16,7 +16,7 @@ SPEC.md is a brief, so these were decided here. The owner may want them otherwis
 4. A push moves everything that's attached to its load or in the way of it, or it moves nothing. It never moves more than the pusher's limit.
 5. What happens to each push doesn't depend on the order in which the blocks were added.
 6. The report tells the truth: its movements are exactly what changed, and each jam has its reason.
-7. A machine that's said to rest, cycle or crawl really does, if it's left alone.
+7. A machine that's said to rest, cycle or crawl really does, if it's left alone. A crawl lasts until the edge of the world that it's heading for.
 8. No answer depends on whether a block is on an island or the mainland, or on what has been remembered.
 
 ## Other rules
@@ -24,5 +24,5 @@ SPEC.md is a brief, so these were decided here. The owner may want them otherwis
 - Anchors and the pusher itself don't count toward a load, and nor does what lies beyond them.
 - A jammed pusher's timer runs on as usual, so it tries again a period later.
 - A pusher of strength 0 is allowed, and is overloaded by any block.
-- A contraption's fate is worked out where it stands, so the edge of the world can stop it. One that keeps jamming against the edge as it travels is `:unknown`.
+- A contraption's fate is worked out where it stands, so the edge of the world can stop it. One that slides along an edge crawls, even if it keeps jamming against it.
 - A Movement's corner can be any cell, and not only a multiple of 4. How the moved blocks are divided among movements isn't fixed.

@@ -18,7 +18,8 @@ pub type Fate =
 // are the least for which that's true.
 pub data Cycle { after: Count, period: Period }
 
-// The same, except that each period takes the whole machine this far.
+// The same, except that each period takes the whole machine this far. That lasts until it comes to
+// the edge of the world that it's heading for.
 pub data Crawl { after: Count, period: Period, dx: Int, dy: Int, dz: Int }
 
 // Only a fingerprint of each state is kept. It just proposes a repeat, which is then confirmed by
@@ -32,12 +33,13 @@ pub fn find_fate(start: Grid, max_ticks: Count, fingerprint: fn(Grid) -> u64) ->
 
     edit look_alikes = seen.get_or_insert(fingerprint(grid), [])
     for after in look_alikes {
-      (dx, dy, dz) = shift_between(replay(start, after, edit work), grid) else continue
+      earlier = replay(start, after, edit work)
+      (dx, dy, dz) = shift_between(earlier, grid) else continue
       if last_move <= after { return :rests(last_move) }
       if (dx, dy, dz) == (0, 0, 0) { return :cycles(Cycle { after, period: now - after }) }
 
       // The edge doesn't travel with a machine, so a stretch in which it mattered may not recur.
-      if last_edge_jam <= after {
+      if last_edge_jam <= after or keep_in_step(earlier, grid, now - after, edit work) {
         return :crawls(Crawl { after, period: now - after, dx, dy, dz })
       }
     }
@@ -72,6 +74,21 @@ fn replay(start: Grid, tick_count: Count, edit work: Workspace) -> Grid {
   var grid = copy start
   for _ in 0..tick_count { _ = ticks.run(edit grid, edit work) }
   grid
+}
+
+// Whether a state, and the same one a period later, stay alike for one more period. Then they
+// always will, since by then the machine is clear of any edge that it's leaving, and an edge that
+// it slides along treats each period alike.
+fn keep_in_step(earlier: Grid, later: Grid, period: Count, edit work: Workspace) -> Bool {
+  shift = shift_between(earlier, later)
+  var behind = copy earlier, ahead = copy later
+  for _ in 0..period {
+    _ = ticks.run(edit behind, edit work)
+    _ = ticks.run(edit ahead, edit work)
+    if shift_between(behind, ahead) != shift { return false }
+  }
+
+  true
 }
 
 // Returns how far the second state is from the first, if that's the only difference between them.

@@ -67,6 +67,19 @@ test "a quick start that a crawler owes to the edge isn't taken for its pace" {
   expect fate_of(at_edge) == :crawls(Crawl { after: 1, period: 4, dx: 1, dy: 0, dz: 0 })
 }
 
+test "a push that the edge stops, and that would have jammed anyway, adds no lead-in" {
+  legend = [
+    ('a', Pusher { facing: :east, strength: 30 }),
+    ('b', Pusher { facing: :west, period: 3, delay: 1, strength: 30 }),
+    ('n', Pusher { facing: :north, period: 4, delay: 1, strength: 30 }),
+    ('s', Pusher { facing: :south, period: 4, delay: 1, strength: 30 }),
+  ]
+
+  scene = drawn(["aa.#o", "#b.#n", "#..#s", "####o"], legend)
+  expect fate_of(shifted(scene, -(1 << 31), 0, (1 << 31) - 4), 12)
+    == :crawls(Crawl { after: 0, period: 12, dx: 3, dy: 0, dz: 0 })
+}
+
 fn expect_plain_fate(scene: [Placed]) {
   expected = plain_fate(scene, 60)
   found = fate_of(scene, 60)

@@ -310,12 +310,10 @@ pub fn random_ambush(seed: u64) -> List<Placed> {
 pub fn random_edge_runner(seed: u64) -> List<Placed> {
   var rng = random.new(seed)
   legend = [('b', Direction.west), ('n', Direction.north), ('s', Direction.south)].map(
-    ((symbol, facing)) => (symbol, Pusher {
-      facing,
-      period: 1 + rng.below(4),
-      delay: rng.below(3),
-      strength: 30,
-    }),
+    ((symbol, facing)) => (
+      symbol,
+      Pusher { facing, period: 1 + rng.below(4), delay: rng.below(3), strength: 30 },
+    )
   ) + [('a', Pusher { facing: :east, strength: 30 })]
 
   design = match rng.below(4) {
