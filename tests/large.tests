@@ -42,3 +42,29 @@ test "a large cube moves whole, or not at all if it's one block too heavy" {
   _ = world.remove(Position(7, -1, 9))
   expect world.blocks() == shifted(cube, 0, Int(strength == 27_000), 0)
 }
+
+// Lone blocks that fill a box, each far enough from the others to be an island.
+fn field(count: Size, spacing: Int) -> List<Placed> {
+  List.filled_by(count.pow(3), i => {
+    [x, y, z] = [i % count, i / count % count, i / (count * count)].map(n => (n + 1) * spacing)
+      else panic("three")
+    Placed { at: Position(x, y, z), block: :anchor }
+  })
+}
+
+// Three edges of a box, which meet at the origin. Each block is next to an earlier one.
+fn frame(length: Size) -> List<Placed> {
+  arms =
+    List.filled_by(length, i => [(i + 1, 0, 0), (0, i + 1, 0), (0, 0, i + 1)].map(cell => cell))
+  ([(0, 0, 0)] + arms.flatten()).map(((x, y, z)) => Placed {
+    at: Position(x, y, z),
+    block: :sticky,
+  })
+}
+
+test "a frame that's built round thousands of lone blocks doesn't stall the next tick" {
+  (inside, around) = (field(24, 5), frame(125))
+  var world = World.of(inside + around)
+  _ = world.tick()
+  expect world.blocks() == (inside + around).sorted_by(each => each.at)
+}
