@@ -1,5 +1,6 @@
 // Worlds that are too large for the model, but whose outcome is easy to say.
 import pushers { Placed, Position, Pusher, World }
+import random
 import ./scenes { crawler, drawn, shifted }
 
 fn copies(design: [Placed], count: Size) -> List<Placed> {
@@ -67,4 +68,29 @@ test "a frame that's built round thousands of lone blocks doesn't stall the next
   var world = World.of(inside + around)
   _ = world.tick()
   expect world.blocks() == (inside + around).sorted_by(each => each.at)
+}
+
+// Work that grows with the square of the crowd runs out of steps here.
+test "each call copes with the densest crowd of islands that fits inside a structure" {
+  var inside = field(41, 3), rng = random.new(1)
+  rng.shuffle(edit inside)
+
+  // The first can be an island, and the second can't.
+  around = frame(each(125, 130))
+  all = (inside + around).sorted_by(placed => placed.at)
+  var world = World.of(inside + around)
+  match each("divide", "tick", "place", "remove") {
+    "divide" => { expect world.contraptions().size == inside.size + 1 }
+    "tick" => { expect world.tick().movements.is_empty() }
+    "place" => {
+      world.place(Position(-50, 0, 0), :sticky)
+      expect world.remove(Position(-50, 0, 0)) == :sticky
+    }
+    else => {
+      expect world.remove(inside[0].at) == :anchor
+      world.place(inside[0].at, :anchor)
+    }
+  }
+
+  expect world.blocks() == all
 }
