@@ -113,7 +113,7 @@ fn Census.add_realm(edit self, from: Realm, gap: u8) {
 
 // The sketch may touch anything, so it's divided along with the mainland and the islands near it.
 // This returns those islands.
-fn Census.add_loose_blocks(edit self, from: Realm, gap: u8) -> List<IslandId> {
+fn Census.add_loose_blocks(edit self, from: Realm, gap: u8) -> Set<IslandId> {
   var near_sketch = List<IslandId>()
   if from.sketch.is_empty() {
     @add_grid(from.mainland, gap)
@@ -125,7 +125,7 @@ fn Census.add_loose_blocks(edit self, from: Realm, gap: u8) -> List<IslandId> {
     @add_grid(loose, gap)
   }
 
-  near_sketch
+  Set.of(near_sketch)
 }
 
 // Adds the shares of an island's shape, which has the given id in the new atlas.

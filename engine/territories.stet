@@ -109,7 +109,7 @@ pub inline fn Territories.prefetch(self, bounds: Bounds) {
   bounds.each_cube(sector_shift, sector => @buckets[@bucket_of(sector)].prefetch(0))
 }
 
-// Lists the islands whose territories overlap a box.
+// Lists the islands whose territories overlap a box, in order.
 pub fn Territories.survey(self, bounds: Bounds, edit found: List<IslandId>) {
   found.clear()
   if @entry_count == 0 { return }
@@ -117,10 +117,14 @@ pub fn Territories.survey(self, bounds: Bounds, edit found: List<IslandId>) {
     footprint = footprint_of(bounds, sector)
     for entry in @buckets[@bucket_of(sector)] {
       if meet(entry.footprint, footprint) and @of(entry.id).overlaps(bounds) {
-        found.push_unique(entry.id)
+        found.push(entry.id)
       }
     }
   })
+
+  // A territory is met once in each sector, and a large box can have thousands.
+  found.sort()
+  found.dedup()
 }
 
 pub inline fn Territories.add_mainland(edit self, bounds: Bounds) {

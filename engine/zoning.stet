@@ -35,16 +35,7 @@ fn Realm.settle_whole(edit self, take cluster: Cluster) {
         @islands.misses[id] = u8(whole.misses + 1)
         return @assign(id, territory)
       }
-      :beside(id) => {
-        @territories.release(id)
-        neighbor = @take_island(id)
-        if not whole.can_absorb(neighbor) {
-          @add_to_mainland(neighbor)
-          break
-        }
-
-        whole.absorb(neighbor)
-      }
+      :crowded => if not @absorb_neighbors(edit whole) { break }
       :unfit => break
     }
   }
@@ -52,7 +43,26 @@ fn Realm.settle_whole(edit self, take cluster: Cluster) {
   @add_to_mainland(whole)
 }
 
-type Site = free(Bounds) | beside(IslandId) | unfit
+// Joins a cluster to each island that's too close to it. It stops and returns false at one that
+// doesn't fit, which goes to the mainland.
+fn Realm.absorb_neighbors(edit self, edit whole: Cluster) -> Bool {
+  core = whole.bounds.grown(1)
+  @territories.survey(core, edit @nearby)
+  for id in @nearby.filter(id => @core_of(id).overlaps(core)) {
+    @territories.release(id)
+    neighbor = @take_island(id)
+    if not whole.can_absorb(neighbor) {
+      @add_to_mainland(neighbor)
+      return false
+    }
+
+    whole.absorb(neighbor)
+  }
+
+  true
+}
+
+type Site = free(Bounds) | crowded | unfit
 
 // Finds as much of the wanted box as is free, which has to include the core. Other islands give up
 // any part of the core that they aren't using.
@@ -68,7 +78,7 @@ fn Realm.find_site(edit self, core: Bounds, wanted: Bounds) -> Site {
   for index in 0..@nearby.size {
     id = @nearby[index]
     if @territories.of(id).overlaps(core) {
-      if @core_of(id).overlaps(core) { return :beside(id) }
+      if @core_of(id).overlaps(core) { return :crowded }
       @shrink(id, core)
     }
 
