@@ -3,8 +3,8 @@ import random
 import ./blocks { Pusher }
 import ./space { Direction }
 import ../tests/scenes {
-  crawler, drawn, grid_of, random_convoy, random_invasion, random_platform, random_sprawl,
-  random_thicket, random_town, shifted,
+  banked_comb, crawler, drawn, grid_of, random_convoy, random_invasion, random_platform,
+  random_sprawl, random_thicket, random_town, shifted,
 }
 import ../tests/ticks as checks
 
@@ -211,4 +211,21 @@ test "space isn't vacant if it's in a territory, or next to the mainland" {
   cells = [[x, y, z], [x + 1, y, z], [41, 6, 11], [41, 7, 11]]
   expect cells.map(at => realm.is_vacant(Bounds.of_cell(at), realm.ids()))
     == [false, true, false, true]
+}
+
+// About how many bytes its lists hold. This doesn't trust `weight`.
+fn bytes_in(known: Atlas) -> Size {
+  4 * (known.parts.size + known.links.size)
+    + 8 * (known.strengths.size + known.loads.size + known.stances.size + known.notes.size)
+    + 16 * (known.tiles.size + known.wide_links.size)
+    + 40 * (known.shapes.size + known.steps.size)
+}
+
+// However long a world runs, this is what it may remember.
+fn Realm.expect_small_atlas(self) { expect bytes_in(@atlas) <= 2_000_000 + 500 * @block_count }
+
+test "a large shuttle with a bank of slow pushers doesn't use ever more memory" {
+  var realm = realm_of(banked_comb(50))
+  for _ in 0..20_000 { _ = realm.tick() }
+  realm.expect_small_atlas()
 }

@@ -293,6 +293,25 @@ pub fn random_thicket(seed: u64) -> List<Placed> {
   scene
 }
 
+// A comb that has a block in every brick of a large box, and a bank of pushers that differ in
+// strength and period. It only has two shapes, but some new set of pushers is always firing.
+pub fn banked_comb(least_period: Int) -> List<Placed> {
+  var scene = List<Placed>()
+  for i in 0..29 * 64 * 25 {
+    (x, y, z) = (i / (64 * 25), i / 25 % 64, i % 25)
+    if (y, z) != (0, 0) and (x % 4 != 0 or (z != 0 and y % 4 != 0)) { continue }
+    scene.push(Placed { at: Position(x, y, z), block: :sticky })
+  }
+
+  for y in 0..60 {
+    pusher = Pusher { facing: :east, period: least_period + y, delay: y, strength: 5000 + y }
+    scene.push(Placed { at: Position(-1, y, 0), block: :pusher(pusher) })
+  }
+
+  back = Pusher { facing: :west, strength: 5000 }
+  scene + [Placed { at: Position(30, 0, 0), block: :pusher(back) }]
+}
+
 // A row of pushers that telescopes across a gap, at a crawler that's about to leave. The crawler
 // has no strength to spare, so it's caught if the sticky tip gets there first.
 pub fn random_ambush(seed: u64) -> List<Placed> {
