@@ -4,7 +4,7 @@ import ./blocks { Pusher }
 import ./space { Direction }
 import ../tests/scenes {
   banked_comb, crawler, drawn, grid_of, random_convoy, random_invasion, random_platform,
-  random_sprawl, random_thicket, random_town, shifted,
+  random_racks, random_sprawl, random_thicket, random_town, shifted,
 }
 import ../tests/ticks as checks
 
@@ -228,4 +228,31 @@ test "a large shuttle with a bank of slow pushers doesn't use ever more memory" 
   var realm = realm_of(banked_comb(50))
   for _ in 0..20_000 { _ = realm.tick() }
   realm.expect_small_atlas()
+}
+
+test "memory stays in proportion to the blocks, and forgetting changes no answer" {
+  set_time_limit(120s)
+  scene = each(
+    random_racks(1, 500, 4),
+    random_racks(2, 80, 6),
+    random_racks(3, 60, 7) + shifted(crawler(), 0, -9, 0),
+    banked_comb(70),
+  )
+
+  var realm = realm_of(scene), plain = grid_of(scene), work = Workspace {}
+  for _ in 0..3000 {
+    expect checks.outcome_of(realm.tick()) == checks.outcome_of(ticks.run(edit plain, edit work))
+    realm.expect_small_atlas()
+  }
+
+  realm.expect_sound_territories()
+  expect realm.to_grid().blocks() == plain.blocks() and realm.mainland.block_count == 0
+}
+
+test "pruning keeps every step of a machine that repeats, however many pushers it has" {
+  var realm = realm_of(drawn(List.filled(each(1, 4, 5), ">#.<")))
+  for _ in 0..4 { _ = realm.tick() }
+  step_count = realm.atlas.steps.size
+  realm.prune_atlas()
+  expect step_count == 3 and realm.atlas.steps.size == step_count
 }

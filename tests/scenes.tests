@@ -312,6 +312,23 @@ pub fn banked_comb(least_period: Int) -> List<Placed> {
   scene + [Placed { at: Position(30, 0, 0), block: :pusher(back) }]
 }
 
+// Racks of shuttles that are near enough to be one island. No two racks are alike, and each keeps
+// finding new states, though slowly enough to stay an island.
+pub fn random_racks(seed: u64, rack_count: Size, shuttle_count: Size) -> List<Placed> {
+  var rng = random.new(seed), scene = List<Placed>()
+  for i in 0..rack_count * shuttle_count {
+    rack = i / shuttle_count
+    legend = [('a', Direction.east), ('b', Direction.west)].map(((symbol, facing)) => {
+      period = shuttle_count * 3 + rng.below(shuttle_count * 3)
+      (symbol, Pusher { facing, period, delay: rng.below(period), strength: 1 + rack })
+    })
+
+    scene.append(shifted(drawn(["ao.b"], legend), 0, 10 * rack, 2 * (i % shuttle_count)))
+  }
+
+  scene
+}
+
 // A row of pushers that telescopes across a gap, at a crawler that's about to leave. The crawler
 // has no strength to spare, so it's caught if the sticky tip gets there first.
 pub fn random_ambush(seed: u64) -> List<Placed> {
