@@ -458,7 +458,14 @@ fn Atlas.add_link(edit self, id: ShapeId, due: PusherSet, step: Step) -> StepId 
 }
 
 // Roughly how much memory it holds, in parts.
-pub inline fn Atlas.weight(self) -> Size { @parts.size + 40 * (@shapes.size + @steps.size) }
+pub inline fn Atlas.weight(self) -> Size {
+  @parts.size
+    + @links.size
+    + 2 * (@strengths.size + @loads.size)
+    + 3 * (@stances.size + @notes.size)
+    + 4 * @tiles.size
+    + 20 * (@shapes.size + @steps.size)
+}
 
 // Puts something that each pusher has into the order that a step leaves the pushers in.
 pub fn reorder<T: Plain>(edit items: [T], order: [u8]) {

@@ -13,6 +13,9 @@ import ./workbench { PusherSet, Workbench }
 // Past this, remembering a structure's shapes costs more memory than it's likely to save time.
 const max_remembered_parts = 1 << 18
 
+// A few shapes can still have any number of steps. This stops them at about 64 MB.
+const max_remembered_weight = 1 << 24
+
 // How long to follow each side of a structure that has come apart. It's only a shortcut.
 const max_course = 1024
 
@@ -35,7 +38,7 @@ data Search<C: Timekeeper> {
 
 type Progress = found(Fate) | lacks(PusherSet)
 
-// Returns none if the structure outgrows a cluster, or keeps finding new shapes.
+// Returns none if the structure outgrows a cluster, or keeps finding new shapes or steps.
 pub fn forecast<C: Timekeeper>(known: Atlas, shape: ShapeId, clock: C, max_ticks: Count) -> Fate? {
   var search = Search.new(shape, clock)
   if search.resume(known, max_ticks) is :found(fate) { return fate }
@@ -70,7 +73,8 @@ fn explore<C: Timekeeper>(
 
     id = search.run.shape
     is_too_wide = known.shapes[id].bounds_at([0; 3]).longest_side() > clusters.max_width
-    if is_too_wide or known.parts.size > max_remembered_parts { return none }
+    is_full = known.parts.size > max_remembered_parts or known.weight() > max_remembered_weight
+    if is_too_wide or is_full { return none }
     if not known.shapes[id].is_whole and not has_parted {
       has_parted = true
       if on_parting(edit known, edit bench, search.run) { return :unknown }

@@ -6,5 +6,5 @@ test "a search stops remembering once its steps are too many, even if its shapes
   shape = known.intern(cluster.parts, cluster.strengths, edit bench)
   clock = LongClock { timers: cluster.timers }
   expect forecast(known, shape, clock, 100) == :unknown
-  expect forecast(known, shape, clock, 10_000) is none
+  expect forecast(known, shape, clock, 200_000) is none
 }

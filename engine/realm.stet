@@ -26,6 +26,10 @@ import ./workbench { PusherSet, Workbench }
 // The atlas is pruned when it has grown by half since the last time, and by this much more.
 const atlas_allowance = 1 << 17
 
+// If pruning leaves more than the allowance, and this much for each block, the steps are forgotten
+// too. The islands' present shapes always weigh less than that.
+const max_weight_per_block = 64
+
 // A miss is a shape or step that had to be worked out, which costs several times as much as running
 // it in a Grid. An island with more than this joins the mainland. They're halved after each
 // `cooling_period` of ticks.
@@ -219,7 +223,18 @@ fn Realm.prune_atlas(edit self) {
   selection = Selection.of(@atlas, @islands.shapes_in_use(@atlas))
   selection.prune(edit @atlas)
   @islands.change_shapes(shape => @atlas.entry_of(selection.new_id(shape)))
+  if @atlas.weight() > atlas_allowance + max_weight_per_block * @block_count { @forget_steps() }
   @pruned_weight = @atlas.weight()
+}
+
+// A machine that keeps coming back to its shapes could reach all its old steps, so pruning would
+// keep one for every set of its pushers that has ever fired together.
+fn Realm.forget_steps(edit self) {
+  before = replace(edit @atlas, Atlas {})
+  @islands.change_shapes(shape => {
+    id = @atlas.intern(before.parts_of(shape), before.strengths_of(shape), edit @bench)
+    @atlas.entry_of(id)
+  })
 }
 
 pub fn Realm.cluster_of(self, id: IslandId) -> Cluster {

@@ -246,7 +246,10 @@ test "memory stays in proportion to the blocks, and forgetting changes no answer
   }
 
   realm.expect_sound_territories()
-  expect realm.to_grid().blocks() == plain.blocks() and realm.mainland.block_count == 0
+  expect realm.to_grid().blocks() == plain.blocks()
+
+  // A few may have too much to learn again, but the test is idle unless most stay islands.
+  expect realm.mainland.block_count < scene.size / 10
 }
 
 test "pruning keeps every step of a machine that repeats, however many pushers it has" {
