@@ -90,6 +90,11 @@ pub spec fn Attempts.is_made_by(self, bricks: [Brick], index: Int, from: Mounted
     and not holds(load_of(@pieces, attempt), from.brick, from.cell)
 }
 
+pub spec fn faces_nothing(bricks: [Brick], from: Mounted) -> Bool {
+  job = Job { bricks, from }
+  not job.is_solid(job.front().0, job.front().1)
+}
+
 pub fn Attempts.new() -> Attempts {
   claim result.is_idle()
 
@@ -118,6 +123,7 @@ pub inline fn Attempts.fire(edit self, edit grid: Grid, from: Mounted) -> Outcom
   }
 
   claim if is_ready and result is :attempt(index) { @is_made_by(old grid.bricks, index, from) }
+  claim if is_ready and result is :nothing { faces_nothing(old grid.bricks, from) }
 
   (brick, front) = front_of(grid.bricks, from)
   if grid.bricks[brick].matter.solid & front == 0 { :nothing } else { @push(edit grid, from) }
@@ -133,6 +139,7 @@ fn Attempts.push(edit self, edit grid: Grid, from: Mounted) -> Outcome {
   }
 
   claim if is_ready and result is :attempt(index) { @is_made_by(old grid.bricks, index, from) }
+  claim if is_ready and result is :nothing { faces_nothing(old grid.bricks, from) }
 
   Pusher { facing: direction, strength, .. } = from.pusher
   if strength >= large_load and @find_same_load(edit grid.bricks, from) is some(index) {

@@ -79,7 +79,12 @@ pub fn Grid.has_block_in(self, bounds: Bounds) -> Bool {
 
 // Adds a block that's coming from another part of the same world.
 pub fn Grid.put(edit self, placed: Placed) {
-  claim if (old self).is_sound() { @is_sound() }
+  claim if (old self).is_sound() { @is_sound() and (old self).block_at(placed.at) is none }
+  claim if (old self).is_sound() {
+    every other: Position {
+      @block_at(other) == if other == placed.at { placed.block } else { (old self).block_at(other) }
+    }
+  }
 
   @place(placed.at, placed.block) catch _ { panic("two blocks are in one cell") }
 }
