@@ -20,7 +20,7 @@ SPEC.md is a brief, so these were decided here. The owner may want them otherwis
 6. The report tells the truth: its movements are exactly what changed, and each jam has its reason.
 7. A machine that's said to rest, cycle or crawl really does, if it's left alone. A crawl lasts until the edge of the world that it's heading for.
 8. No answer depends on whether a block is on an island or the mainland, or on what has been remembered.
-9. What a world remembers is limited by how many blocks it has, and not by how long it has run.
+9. What a world remembers is limited by the most blocks that it has had, and not by how long it has run.
 
 ## Other rules
 - When several reasons for a jam apply, the first in README.md's table is given. When several cells would do, the one with the least x, then y, then z is given.
