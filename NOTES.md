@@ -1,15 +1,7 @@
 # Notes
 
 ## Open questions
-SPEC.md is a brief, so these were decided here. The owner may want them otherwise.
-- **Who wins a conflict?** The stronger pusher does, and a tie jams both. A push that loses still stops its weaker rivals, so no outcome depends on a chain of other outcomes.
-- **Does a sticky block hold on to an anchor?** Yes, so an anchor pins whatever is glued to it.
-- **Do pushers pull, or have an arm?** No. An arm would be a block that's created and lost.
-- **Do pushers that work together add their strength?** No. Each has to be able to move its whole load.
-- **What is one contraption, in a world of many?** Blocks that are near each other. It's judged as if it were alone.
-- **Must a load be grown again on every tick?** SPEC.md says that each tick grows it by masks. Every load is still found that way, but a small structure's is remembered and reused while it has a shape that has been seen before.
-- **Does a machine that sheds a block crawl?** No, it's `:unknown`, since its whole state never repeats. Once the parts are further apart than `gap`, `contraptions` gives each its own fate. The alternative is a fate that names the part that travels.
-- **Must a frame be enough at any strength, and any `gap`?** No. Strength has no limit, and README.md gives the cases that take seconds. The alternatives are to limit both, or to share jammed loads and index wide gaps.
+None.
 
 ## Rules that must always hold
 1. A tick never creates a block, loses one or changes its kind.
@@ -18,11 +10,31 @@ SPEC.md is a brief, so these were decided here. The owner may want them otherwis
 4. A push moves everything that's attached to its load or in the way of it, or it moves nothing. It never moves more than the pusher's limit.
 5. What happens to each push doesn't depend on the order in which the blocks were added.
 6. The report tells the truth: its movements are exactly what changed, and each jam has its reason.
-7. A machine that's said to rest, cycle or crawl really does, if it's left alone. A crawl lasts until the edge of the world that it's heading for.
+7. A world that's said to rest, cycle or crawl really does, if it's left alone. A crawl lasts until the edge of the world that it's heading for.
 8. No answer depends on whether a block is on an island or the mainland, or on what has been remembered.
 9. What a world remembers is limited by the most blocks that it has had, and not by how long it has run.
+10. For the ticks watched, a machine that's run alone makes exactly the pushes, jams and moves that its pushers make in the whole world.
+11. No block but an anchor is in two machines, and a longer watch never splits a machine.
+12. A world's machines don't depend on the order in which its blocks were added, and asking for them changes nothing.
+13. The time that it takes to find machines may grow with the ticks watched, but the memory may not.
 
 ## Other rules
+The owner has settled these:
+- The stronger pusher wins a conflict, and a tie jams both. A push that loses still stops its weaker rivals, so no outcome depends on a chain of other outcomes.
+- A sticky block holds on to an anchor, so an anchor pins whatever is glued to it.
+- Pushers don't pull, and have no arm.
+- Pushers that work together don't add their strength. Each has to be able to move its whole load.
+- A contraption is blocks that are near each other. It's judged as if it were alone.
+- A load needn't be grown again on every tick. Every load is found by masks, but a small structure's is remembered and reused while it has a shape that has been seen before.
+- A machine that sheds a block is `:unknown`, since its whole state never repeats.
+- Strength has no limit, and `gap` has none but its type's, even where that takes longer than a frame.
+
+Machines:
+- A pusher that fires during the watch is tied to its whole load, as if it had no limit, whether it goes ahead or jams. Two pushers whose pushes conflict are tied. Nothing else makes a tie, and a tie follows its block for the whole watch.
+- A machine is a pusher and all that's tied to it. Anchors tie nothing together. Those that its pushers faced, or that their loads were glued to or would have run into, are its stops, whichever jam was reported.
+- Machines are in order of their first block that isn't an anchor, and hold their blocks and stops as they are when the world is asked.
+
+The rest:
 - When several reasons for a jam apply, the first in README.md's table is given. When several cells would do, the one with the least x, then y, then z is given.
 - Anchors and the pusher itself don't count toward a load, and nor does what lies beyond them.
 - A jammed pusher's timer runs on as usual, so it tries again a period later.
