@@ -6,6 +6,7 @@ import ./engine/blocks
 import ./engine/census { Contents }
 import ./engine/fates
 import ./engine/grid
+import ./engine/machines { machines_of }
 import ./engine/realm { Realm }
 import ./engine/report
 import ./engine/space
@@ -102,6 +103,39 @@ pub fn World.contraptions(self, gap: u8 = 1) -> List<World> {
     )
   }
 }
+
+// Divides the world by which blocks would work together in the next `watch` ticks, if it weren't
+// edited. A pusher that fires is tied to its whole load, even if it jams, and to each pusher that
+// it conflicts with. A machine is a pusher and all that's tied to it. For those ticks, it does the
+// same alone as it does here, but later it may meet something that its fate knows nothing of.
+pub fn World.machines(self, watch: Count) -> Machines {
+  start = match @contents {
+    :realm(whole) => whole.to_grid()
+    :specimen(specimen) => specimen.to_grid()
+  }
+
+  found = machines_of(start, watch)
+  var indexes = Map<Position, Size>()
+  for index, machine in found {
+    for each in machine.blocks {
+      if each.block is not :anchor { indexes[each.at] = index }
+    }
+  }
+
+  Machines { worlds: census.wrap_machines(found, contents => World { contents }), indexes }
+}
+
+// A world's machines, as they stood when it was asked.
+pub type Machines {
+  // A copy of each, with the anchors that stop it. They're in order of their first blocks that
+  // aren't anchors.
+  pub worlds: List<World>,
+  indexes: Map<Position, Size>,
+}
+
+// Says which of `worlds` has the block that was in a cell. It's none for an empty cell, for scenery
+// and for an anchor.
+pub fn Machines.index_at(self, at: Position) -> Size? { @indexes.get(at) }
 
 // A specimen can't change, so it becomes a realm when it's first edited or run.
 inline fn World.realm(edit self) -> edit Realm {

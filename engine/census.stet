@@ -1,10 +1,13 @@
-// Divides a realm into contraptions, each of which becomes a specimen if it's small enough.
+// Divides a realm into contraptions, each of which becomes a specimen if it's small enough. So does
+// each of a list of machines.
 import ./atlas { Atlas, ShapeId }
+import ./blocks { Placed }
 import ./bounds { Bounds, Point, ShortPoint, by_axis, narrow, point_of, widen }
 import ./clocks { Timers }
 import ./clusters { Cluster }
 import ./grid { Grid }
 import ./groups
+import ./machines { Machine }
 import ./masks { only }
 import ./parts
 import ./realm { Realm }
@@ -60,14 +63,28 @@ pub fn contraptions_of<T>(from: Realm, gap: u8, wrap: fn(take Contents) -> T) ->
         corner = narrow(by_axis(axis => from.islands.list[id].corner.point()[axis] + offset[axis]))
         :specimen(Specimen { known, shape, corner, timers: from.islands.copy_timers(id, pushers) })
       }
-      :other(index) => match census.others[index].take() else panic("each is found once") {
-        :small(shape, corner, timers) => :specimen(Specimen { known, shape, corner, timers })
-        :large(whole) => :realm(whole)
-      }
+      :other(index) =>
+        contents_of(census.others[index].take() else panic("each is found once"), known)
     }
 
     wrap(contents)
   })
+}
+
+// Wraps each machine, in the order that they're given.
+pub fn wrap_machines<T>(machines: [Machine], wrap: fn(take Contents) -> T) -> List<T> {
+  var census = Census {}, wrapped = List<T>()
+  others = machines.map(machine => census.other_of(machine.blocks))
+  known = Frozen.of(take census.known)
+  for other in take others { wrapped.push(wrap(contents_of(other, known))) }
+  wrapped
+}
+
+inline fn contents_of(take other: Other, known: Frozen<Atlas>) -> Contents {
+  match take other {
+    :small(shape, corner, timers) => :specimen(Specimen { known, shape, corner, timers })
+    :large(whole) => :realm(whole)
+  }
 }
 
 // In a world that's less than 2^21 cells across, a whole position fits in one key.
@@ -157,13 +174,16 @@ fn Census.divide(edit self, from: Realm, id: IslandId, shape: ShapeId, gap: u8) 
 fn Census.add_grid(edit self, from: Grid, gap: u8) {
   for group in groups.groups_of(from, gap) {
     @finds.push(Find { first: narrow(point_of(group[0].at)), source: :other(u32(@others.size)) })
-    other: Other = if Cluster.of(group) is some(cluster) {
-      :small(@intern(cluster), narrow(cluster.bounds.low), Timers.of(cluster.timers))
-    } else {
-      :large(Box.of(Realm.of_mainland(group)))
-    }
-
+    other = @other_of(group)
     @others.push(other)
+  }
+}
+
+fn Census.other_of(edit self, group: [Placed]) -> Other {
+  if Cluster.of(group) is some(cluster) {
+    :small(@intern(cluster), narrow(cluster.bounds.low), Timers.of(cluster.timers))
+  } else {
+    :large(Box.of(Realm.of_mainland(group)))
   }
 }
 

@@ -274,7 +274,13 @@ inline fn reach(
 }
 
 // Grows a set as far as it goes inside one brick. It takes in fixed blocks, but not what's beyond.
-inline fn flood(matter: Matter, seeds: Mask, fixed: Mask, push: Direction, shoves: Bool) -> Mask {
+pub inline fn flood(
+  matter: Matter,
+  seeds: Mask,
+  fixed: Mask,
+  push: Direction,
+  shoves: Bool,
+) -> Mask {
   claim is_subset(seeds, result) and is_settled(matter, result, fixed, push, shoves)
   claim every other: Mask {
     if is_subset(seeds, other) and is_settled(matter, other, fixed, push, shoves) {

@@ -23,6 +23,12 @@ pub fn Specimen.to_cluster(self) -> Cluster {
   @known.cluster_of(@shape, widen(@corner), timers)
 }
 
+pub fn Specimen.to_grid(self) -> Grid {
+  var plain = Grid {}
+  @to_cluster().each_block(each => plain.put(each))
+  plain
+}
+
 pub fn Specimen.fate(self, max_ticks: Count) -> Fate {
   // A block moves one cell in a tick at most, so the edge of the world can't matter for this long.
   bounds = @known.shapes[@shape].bounds_at(widen(@corner))
@@ -37,7 +43,5 @@ pub fn Specimen.fate(self, max_ticks: Count) -> Fate {
   }
 
   if found is some(fate) and (horizon == max_ticks or fate is not :unknown) { return fate }
-  var plain = Grid {}
-  @to_cluster().each_block(each => plain.put(each))
-  fates.find_fate(plain, max_ticks, fates.fingerprint_of)
+  fates.find_fate(@to_grid(), max_ticks, fates.fingerprint_of)
 }
