@@ -4,9 +4,10 @@
 part tracing
 
 import ./blocks { Count, Placed }
+import ./conflicts { Attempt }
 import ./grid { BrickId, Grid, Mounted }
 import ./loads { flood, front_of }
-import ./masks { Mask, each_cell, has, only, position_of }
+import ./masks { Mask, each_cell, has, only, position_of, step_across, step_within }
 import ./space { Direction, Position }
 import ./tags { Slot, Tags }
 import ./ticks { Workspace }
@@ -53,8 +54,45 @@ fn Watch.tick(edit self) {
     @web.clear()
   }
 
+  @tie_rivals(due)
   _ = ticks.run(edit @grid, edit @work)
   @tags.follow(@grid, @work.hold.cargo)
+}
+
+// Pushes that would move the same block are tied by their loads. That leaves those that would fill
+// the same empty cell, which are tied by the blocks that would enter it.
+fn Watch.tie_rivals(edit self, due: [Mounted]) {
+  for brick, ways in @cells_entered(due) {
+    var wanted: Mask = 0, contested: Mask = 0
+    for cells in ways {
+      contested |= wanted & cells
+      wanted |= cells
+    }
+
+    each_cell(contested & ~@grid.bricks[brick].matter.solid, cell => {
+      at = position_of(@grid.bricks[brick].corner, cell)
+      rivals = Direction.all.filter(push => has(ways[Int(push)], cell)).map(push => {
+        @tags.at(Slot.of(@grid, at.step(push, -1) else panic("a block comes from there")))
+      })
+
+      for rival in rivals { @ties.tie(rivals[0], rival) }
+    })
+  }
+}
+
+// For each direction, the cells of each brick that are entered by a push that could move alone.
+fn Watch.cells_entered(edit self, due: [Mounted]) -> Map<BrickId, [Mask; 6]> {
+  for from in due { _ = @work.attempts.fire(edit @grid, from) }
+  var entered = Map<BrickId, [Mask; 6]>()
+  for Attempt { direction: push, start, end, .. } in @work.attempts.list {
+    for piece in @work.attempts.pieces[start..end] {
+      entered.get_or_insert(piece.brick, [0; 6])[Int(push)] |= step_within(piece.cells, push)
+      entered.get_or_insert(piece.ahead, [0; 6])[Int(push)] |= step_across(piece.cells, push)
+    }
+  }
+
+  @work.attempts.clear()
+  entered
 }
 
 fn Watch.machines(self, start: Grid) -> List<Machine> {

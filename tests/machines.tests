@@ -67,6 +67,26 @@ test "two machines may have one stop" {
   expect fates_of(found) == [:rests(0), :rests(0)]
 }
 
+test "pushers that deadlock are one machine, which deadlocks alone too" {
+  scene = drawn([">o.o<"])
+  var found = expect_machines(World.of(scene), 4, [scene])
+  expect found.worlds[0].tick().jams.map(each => each.reason)
+    == List.filled(2, :deadlocked(Position(2, 0, 0)))
+}
+
+test "the winner of a conflict is tied to each loser" {
+  scene = drawn(["..v", "..o", "", "..o", "..^"])
+    + drawn(["", "", "So"], [('S', Pusher { facing: :east, strength: 20 })])
+
+  _ = expect_machines(World.of(scene), 1, [scene])
+}
+
+test "a push that couldn't move alone, or isn't due, is nobody's rival" {
+  other = each(Pusher { facing: :east, strength: 0 }, Pusher { facing: :east, delay: 1 })
+  own = if other.delay == 0 { "Wo" } else { "W" }
+  expect_drawn(["Wo.o<"], 1, [[own], ["...o<"]], [('W', other)])
+}
+
 test "an overloaded pusher is tied to its whole load, and not to what only touches it" {
   row = drawn(["W" + "o".repeat(20)], [('W', Pusher { facing: :east, strength: 2 })])
   world = World.of(row + one(5, 0, 1, :slippery) + one(0, -1, 0, :sticky))
