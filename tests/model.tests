@@ -186,3 +186,77 @@ fn travel(history: [(Shape, Position)], start: Int, tick_count: Int) -> (Int, In
   if before != after { return none }
   (to.x - from.x, to.y - from.y, to.z - from.z)
 }
+
+// The anchors that a pusher faces, or that its load is glued to or would run into.
+fn plain_stops(cells: Cells, at: Position, pusher: Pusher, load: Set<Position>) -> List<Position> {
+  ahead = (load.keys() + [at]).filter_map(each => next_to(each, pusher.facing))
+  glued = load.keys().flat_map(each => {
+    Direction.all.filter_map(side => next_to(each, side)).filter(it => are_glued(cells, each, it))
+  })
+
+  (ahead + glued).filter(each => cells.get(each) == :anchor)
+}
+
+// Lists each machine's blocks and stops, for each watch from 0 up to the longest. Every pusher's
+// load is found afresh on every tick. A block is known by the cell that it started in.
+pub fn plain_machines(scene: [Placed], longest: Int) -> List<List<List<Placed>>> {
+  var cells = cells_of(scene), names = Map.of(scene, each => (each.at, each.at))
+  var ties = Map<Position, Set<Position>>(), stops = Map<Position, Set<Position>>()
+  var answers = List.filled(1, tied_groups(cells, ties, stops))
+  for _ in 0..longest {
+    var candidates = List<Candidate>(), pairs = List<(Position, Position)>()
+    for at, block in cells {
+      :pusher(pusher) = block else continue
+      if pusher.delay > 0 { continue }
+      (from, jam) = plain_load(cells, at, pusher)
+      for each in from { pairs.push((at, each)) }
+      stops.get_or_insert(names[at], Set()).extend(plain_stops(cells, at, pusher, from))
+      to = Set.of(from.keys().filter_map(each => next_to(each, pusher.facing)))
+      if jam is none and to.size == from.size {
+        candidates.push(Candidate { at, pusher, from, to })
+      }
+    }
+
+    for index, a in candidates {
+      for b in candidates[..index] {
+        if not clashes(a, b).is_empty() { pairs.push((a.at, b.at)) }
+      }
+    }
+
+    for (a, b) in pairs {
+      ties.get_or_insert(names[a], Set()).add(names[b])
+      ties.get_or_insert(names[b], Set()).add(names[a])
+    }
+
+    moves = Map.of_pairs(plain_tick(edit cells).moves)
+    names = Map.of_pairs(names.map((at, name) => (moves.get(at) else at, name)))
+    answers.push(tied_groups(cells_of(scene), ties, stops))
+  }
+
+  answers
+}
+
+fn tied_groups(
+  cells: Cells,
+  ties: Map<Position, Set<Position>>,
+  stops: Map<Position, Set<Position>>,
+) -> List<List<Placed>> {
+  var groups = List<List<Position>>(), seen = Set<Position>()
+  for at, block in cells {
+    if block is not :pusher(_) { continue }
+    var group = List<Position>(), waiting: List<Position> = [at]
+    while waiting.pop() is some(here) {
+      if seen.has(here) { continue }
+      seen.add(here)
+      group.push(here)
+      if ties.get(here) is some(others) { waiting.append(others.keys()) }
+    }
+
+    if not group.is_empty() { groups.push(group.sorted()) }
+  }
+
+  groups.sorted().map(group => {
+    anchors = group.filter_map(at => stops.get(at)?.keys()).flatten()
+    Set.of(group + anchors).keys().sorted().map(at => Placed { at, block: cells[at] })
+  })
+}

@@ -385,3 +385,53 @@ pub fn grid_of(scene: [Placed]) -> Grid {
   for each in scene { grid.put(each) }
   grid
 }
+
+// A thin sheet that's crowded with pushers, most of which face one way. Many are in their own loads
+// or each other's, and are all that holds on what's beyond them.
+pub fn random_knot(seed: u64) -> List<Placed> {
+  var rng = random.new(seed), scene = List<Placed>()
+  (width, depth, percent_full) = (3 + rng.below(8), 2 + rng.below(7), 55 + rng.below(35))
+  for i in 0..width * depth {
+    if rng.below(100) >= percent_full { continue }
+    block: Block = match rng.below(40) {
+      0 => :anchor
+      1..=4 => :slippery
+      5..=6 => :pusher(random_pusher(edit rng, :south))
+      7..=17 => :pusher(Pusher { facing: :east, delay: [0, 0, 0, 1, 9][rng.below(5)] })
+      else => :sticky
+    }
+
+    scene.push(Placed { at: Position(i % width, 0, i / width), block })
+  }
+
+  (corner, forward) = (Position(rng.below(4), 0, rng.below(4)), Direction.all[rng.below(6)])
+  rng.shuffle(edit scene)
+  scene.map(each => oriented(each, corner, forward))
+}
+
+// Pushers and loose blocks with room between them, so that pushes often want the same empty cell.
+pub fn random_yard(seed: u64) -> List<Placed> {
+  var rng = random.new(seed), scene = List<Placed>()
+  for _ in 0..4 + rng.below(20) {
+    target = Position(rng.below(2) * 5 - 1, 0, rng.below(3) * 3)
+    facing = Direction.all[rng.below(6)]
+    cargo: Block = [Block.slippery, :slippery, :slippery, :sticky, :anchor][rng.below(5)]
+    scene.push(Placed { at: away(target, facing, -1), block: cargo })
+    pusher = Pusher { ..random_pusher(edit rng, facing), delay: rng.below(4) / 3 }
+    scene.push(Placed { at: away(target, facing, -2), block: :pusher(pusher) })
+  }
+
+  without_overlaps(scene)
+}
+
+// A scene in a corner of the world, touching its three edges.
+pub fn cornered(scene: [Placed], is_high: [Bool; 3]) -> List<Placed> {
+  var moved = copy scene
+  for axis in 0..3 {
+    if not moved.is_empty() {
+      moved = against_edge(moved, Direction.all[2 * axis + Int(not is_high[axis])])
+    }
+  }
+
+  moved
+}
