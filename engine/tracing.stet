@@ -12,6 +12,19 @@ data Lump {
   end: Size,
   // The last pusher whose load reached it.
   visitor: BlockId? = none,
+  // Where that pusher's search put it in the web's `unfinished`.
+  rank: Size = 0,
+  // All that it leads to has been in a load, so no other pusher need go this way.
+  is_finished: Bool = false,
+}
+
+// A lump on the path of a depth-first search, with the range of links that's left to follow.
+data Visit {
+  next: Size,
+  end: Size,
+  rank: Size,
+  // The least rank of an unfinished lump that it's known to lead to, or -1 for the pusher itself.
+  least_rank: Int,
 }
 
 // The lumps that have been reached by this tick's loads in one direction.
@@ -23,8 +36,10 @@ type Web {
   // so clearing the web needn't touch this.
   serials: List<Int>,
   first_serial: Int = 0,
+  // The lumps that the present search has reached and not finished.
+  unfinished: List<Size> = [],
   // The rest is only kept so that its memory is used again.
-  waiting: List<Slot> = [],
+  path: List<Visit> = [],
   seeds: List<Slot> = [],
 }
 
@@ -32,28 +47,63 @@ fn Web.new(block_count: Size) -> Web { Web { serials: List.filled(block_count, -
 
 inline fn Web.lump_of(self, id: BlockId) -> Size? { Size.of(@serials[id] - @first_serial) }
 
+inline fn Web.visitor_of(self, id: BlockId) -> BlockId? { @lumps[try @lump_of(id)].visitor }
+
+inline fn Web.finish_from(edit self, rank: Size) {
+  for index in @unfinished[rank..] { @lumps[index].is_finished = true }
+  @unfinished.truncate(rank)
+}
+
 fn Web.clear(edit self) {
   @first_serial += @lumps.size
   @lumps.clear()
   @links.clear()
 }
 
+// Nothing beyond a pusher is in its own load, but it may be in another's. So a lump that leads back
+// to the pusher is left for others to search again. Tarjan's algorithm finishes all the rest.
 fn Watch.tie_load(edit self, from: Mounted) {
   pusher = @id_of(from)
   (brick, front) = front_of(@grid.bricks, from)
   start = @web.links.size
   @meet(pusher, brick, front & @grid.bricks[brick].matter.solid)
-  @web.waiting.extend(@web.links[start..])
-  while @web.waiting.pop() is some(slot) {
-    // Nothing beyond the pusher itself is in its load.
+  var visit = Visit { next: start, end: @web.links.size, rank: 0, least_rank: 0 }
+  loop {
+    if visit.next == visit.end {
+      if visit.least_rank == visit.rank { @web.finish_from(visit.rank) }
+      parent = @web.path.pop() else break
+      visit = Visit { ..parent, least_rank: min(parent.least_rank, visit.least_rank) }
+      continue
+    }
+
+    slot = @web.links[visit.next]
+    visit.next += 1
     id = @tags.at(slot)
-    if id == pusher { continue }
+    if id == pusher {
+      visit.least_rank = -1
+      continue
+    }
+
     index = @web.lump_of(id) else { @add_lump(slot, from.pusher.facing) }
     edit lump = @web.lumps[index]
-    if lump.visitor == pusher { continue }
-    lump.visitor = pusher
-    @web.waiting.extend(@web.links[lump.start..lump.end])
+    if lump.is_finished { continue }
+    if lump.visitor == pusher {
+      visit.least_rank = min(visit.least_rank, lump.rank)
+      continue
+    }
+
+    (lump.visitor, lump.rank) = (pusher, @web.unfinished.size)
+    @web.unfinished.push(index)
+    @web.path.push(visit)
+    visit = Visit { next: lump.start, end: lump.end, rank: lump.rank, least_rank: lump.rank }
   }
+
+  // If two pushers are in each other's loads, then each has searched beyond the other.
+  if @web.visitor_of(pusher) is some(other) and @web.visitor_of(other) == pusher {
+    @web.finish_from(0)
+  }
+
+  @web.unfinished.clear()
 }
 
 // Finds the lump of a block that's in a load, and ties it together and to all that it takes along.

@@ -94,3 +94,16 @@ test "each call copes with the densest crowd of islands that fits inside a struc
 
   expect world.blocks() == all
 }
+
+// Work that grows with the pushers times the cargo runs out of time here.
+test "pushers share the tracing of a load, even if each is part of its own" {
+  wall = List.filled_by(80_000, i => Placed { at: Position(0, i / 400, i % 400), block: :sticky })
+  cargo = wall.map(placed => Placed { at: Position { ..placed.at, x: 1 }, block: :slippery })
+
+  // The second is glued to the wall, and the third only to the block that it faces.
+  mount = drawn(each([">"], [">", "#"], [">#o", "##"])[..])
+  length = 1 + (mount.map(placed => placed.at.x).max() else 0)
+  bank = List.filled_by(10_000, i => shifted(mount, -length, i / 100 * 2, i % 100 * 4)).flatten()
+  all = (wall + cargo + bank).sorted_by(placed => placed.at)
+  expect World.of(all).machines(32).worlds.map(machine => machine.blocks()) == [all]
+}

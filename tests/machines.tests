@@ -113,6 +113,13 @@ test "nothing beyond a pusher is in its own load, though it's in another's" {
   expect_drawn([".#", ".>#", ">##"], 1, [[".#", ".>#", ">##"]])
 }
 
+// The middle pusher is in the first one's load, but stands in its own way to the first.
+test "what's beyond a chain of pushers that push themselves is only tied by one from outside" {
+  expect_drawn([".#", ".>#", ".##", "..>#", "..##"], 1, [["", ".>#", ".##", "..>#", "..##"]])
+  scene = drawn([".#", ".>#", ".##", "..>#", "..##", "...#", "..>#"])
+  _ = expect_machines(World.of(scene), 1, [scene])
+}
+
 test "machines are in order of their first blocks that aren't anchors" {
   expect_drawn([".>", "Aoo<"], 1, [[".>"], ["", "Aoo<"]])
   expect_drawn(["Aoo<", ".>"], 1, [["Aoo<"], ["", ".>"]])
