@@ -33,15 +33,14 @@ type Watch {
 
 // Returns the machines in order of their first blocks.
 pub fn machines_of(start: Grid, tick_count: Count) -> List<Machine> {
-  var watch = Watch {
-    grid: start,
-    tags: Tags.of(start),
-    ties: Ties.new(start.block_count),
-    web: Web.new(start.block_count),
-  }
-
+  var watch = Watch.new(start)
   for _ in 0..tick_count { watch.tick() }
   watch.machines(start)
+}
+
+fn Watch.new(start: Grid) -> Watch {
+  count = start.block_count
+  Watch { grid: start, tags: Tags.of(start), ties: Ties.new(count), web: Web.new(count) }
 }
 
 fn Watch.tick(edit self) {
