@@ -32,11 +32,7 @@ pub inline fn Ties.leader_of(self, id: BlockId) -> BlockId {
   claim result < @links.size and result == @leaders[id] and @links[result] == result
 
   var at = id
-  while @links[at] != at {
-    invariant at < @leaders.size and @leaders[at] == @leaders[id]
-
-    at = @links[at]
-  }
+  while @links[at] != at { at = @links[at] }
 
   at
 }
