@@ -17,6 +17,8 @@ None.
 11. No block but an anchor is in two machines, and a longer watch never splits a machine.
 12. A world's machines don't depend on the order in which its blocks were added, and asking for them changes nothing.
 13. The time that it takes to find machines may grow with the ticks watched, but the memory may not.
+14. A pusher that's given N shots fires on just the first N ticks on which it's due, wherever it's carried.
+15. Saving a world at any tick and restoring it changes nothing about what happens next.
 
 ## Other rules
 The owner has settled these:
@@ -33,6 +35,13 @@ Machines:
 - A pusher that fires during the watch is tied to its whole load, as if it had no limit, whether it goes ahead or jams. Two pushers whose pushes conflict are tied. Nothing else makes a tie, and a tie follows its block for the whole watch.
 - A machine is a pusher and all that's tied to it. Anchors tie nothing together. Those that its pushers faced, or that their loads were glued to or would have run into, are its stops, whichever jam was reported.
 - Machines are in order of their first block that isn't an anchor, and hold their blocks and stops as they are when the world is asked.
+
+Shots:
+- A pusher has any number of shots from 0 up, or by default no limit. Each firing uses one, whether it goes ahead, jams or faces an empty cell.
+- With none left it's spent, and doesn't fire. It's still glued and carried, and its timer runs on. Reading, listing or removing a pusher gives the shots that it has left.
+- Shots are part of the state that has to repeat, so nothing cycles or crawls until each of its pushers that has a limit is spent. A spent pusher's timer still counts toward the period.
+- A world is known to rest once each pusher that isn't spent has tried and failed by itself. That doesn't wait for a spent pusher's timer, or for a jammed pusher's shots to run out.
+- A spent pusher makes no ties and has no stops. It's a machine by itself, unless it's in another's load.
 
 The rest:
 - When several reasons for a jam apply, the first in README.md's table is given. When several cells would do, the one with the least x, then y, then z is given.
