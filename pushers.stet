@@ -63,7 +63,8 @@ pub fn World.block_count(self) -> Size {
   }
 }
 
-// Returns every block, in order of position. This is the world's whole state, timers included.
+// Returns every block, in order of position. This is the world's whole state, with each pusher's
+// timer and the shots that it has left.
 pub fn World.blocks(self) -> List<Placed> {
   var found = List<Placed>()
   found.reserve(@block_count())
@@ -76,7 +77,8 @@ pub fn World.blocks(self) -> List<Placed> {
   found
 }
 
-// Fires every pusher that's due, all at once, and moves the loads that can move by one cell.
+// Fires every pusher that's due and isn't spent, all at once, and moves the loads that can move by
+// one cell.
 pub fn World.tick(edit self) -> Report { @realm().tick() }
 
 // Says what all of this world's blocks will do if they're left alone, by running a copy for up to

@@ -1,5 +1,6 @@
 import random
 import ./blocks { Placed }
+import ./clocks { LongClock }
 import ../tests/model { cells_of, plain_tick }
 import ../tests/scenes { crawler, drawn, random_platform, random_scene, shifted }
 
@@ -13,10 +14,9 @@ fn expect_steps_match_model(scene: [Placed]) {
   var atlas = Atlas {}, bench = Workbench.new(), cells = cells_of(scene)
   for _ in 0..6 {
     id = atlas.shape_of(cluster, edit bench)
-    var due: PusherSet = 0
-    for rank in 0..cluster.timers.size {
-      if cluster.timers[rank].advance() { due |= only(rank) }
-    }
+    var clock = LongClock.of(cluster.timers)
+    due = clock.fire()
+    cluster.timers = List.filled_by(cluster.timers.size, rank => clock.timer(rank))
 
     leaders = atlas.leaders_of(id, due & atlas.shapes[id].movable)
     if leaders != 0 {

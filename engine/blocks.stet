@@ -21,23 +21,31 @@ pub data Pusher {
   delay: Count = 0,
   // The most blocks that it can move. In a conflict, the stronger pusher wins.
   strength: Count = 12,
+  // How many more times it can fire, or none if there's no limit. This counts down as it fires. At
+  // 0 it's spent, and doesn't fire, though its timer runs on.
+  shots: Count? = none,
 }
 
 pub data Placed { at: Position, block: Block }
 
 // The part of a pusher that changes by itself.
-pub data Timer { delay: Count, period: Period }
+pub data Timer { delay: Count, period: Period, shots: Count? = none }
 
-// A timer counts down to 0, fires, and then sits out the rest of its period.
+// Its pusher is due in the next tick, and isn't spent.
+pub spec fn Timer.fires(self) -> Bool { @delay == 0 and @shots != 0 }
+
+// A timer counts down to 0, uses a shot if it has one, and then sits out the rest of its period.
 pub spec fn Timer.a_tick_later(self) -> Timer {
-  Timer { ..self, delay: if @delay == 0 { @period - 1 } else { @delay - 1 } }
+  if @delay > 0 { return Timer { ..self, delay: @delay - 1 } }
+  Timer { ..self, delay: @period - 1, shots: if @shots is some(n) { max(n - 1, 0) } else { none } }
 }
 
 pub spec fn Pusher.a_tick_later(self) -> Pusher {
-  Pusher { ..self, delay: Timer { delay: @delay, period: @period }.a_tick_later().delay }
+  later = Timer { delay: @delay, period: @period, shots: @shots }.a_tick_later()
+  Pusher { ..self, delay: later.delay, shots: later.shots }
 }
 
-// A tick changes nothing about a block but a pusher's timer.
+// A tick changes nothing about a block but a pusher's timer and shots.
 pub spec fn a_tick_later(block: Block?) -> Block? {
   if block is some(:pusher(pusher)) { :pusher(pusher.a_tick_later()) } else { block }
 }
@@ -52,11 +60,10 @@ pub spec fn are_glued(block: Block, side: Direction, neighbor: Block) -> Bool {
     and not (neighbor is :pusher(theirs) and theirs.facing == side.opposite())
 }
 
-// Counts one tick, and says whether the pusher fires in it.
-pub inline fn Timer.advance(edit self) -> Bool {
-  claim result == (old @delay == 0) and self == (old self).a_tick_later()
-
-  is_due = @delay == 0
-  @delay = @delay + @period * Int(is_due) - 1
-  is_due
+// Uses a shot of a pusher that's due. Returns false if it's spent.
+pub inline fn use_shot(edit shots: Count?) -> Bool {
+  left = shots else return true
+  if left == 0 { return false }
+  shots = left - 1
+  true
 }

@@ -1,7 +1,8 @@
 // Runs the timers of many islands side by side, with a byte for each timer.
 import masks as lanes
 import ./atlas { max_linked_pushers }
-import ./blocks { Timer }
+import ./blocks { Count, Period, Timer, use_shot }
+import ./masks { only }
 import ./workbench { PusherSet }
 
 // A row has one timer from each of this many islands.
@@ -13,10 +14,11 @@ pub type Lane = Int where 0 <= it < row_size
 // subtraction.
 const max_short_time = 127
 
-// Whether these can be kept in rows, or in a ShortClock.
+// Whether these can be kept in rows, or in a ShortClock. Neither has room for a number of shots.
 pub fn are_short(timers: [Timer]) -> Bool {
-  timers.size <= max_linked_pushers
-    and timers.all(timer => timer.delay <= max_short_time and timer.period <= max_short_time)
+  timers.size <= max_linked_pushers and timers.all(timer => {
+    timer.delay <= max_short_time and timer.period <= max_short_time and timer.shots is none
+  })
 }
 
 pub data Row { delays: [u8; row_size] = [0; row_size], periods: [u8; row_size] = [1; row_size] }
@@ -99,41 +101,96 @@ pub trait Timekeeper: Copy + Equal + Owned {
   reorder(edit self, order: [u8])
 }
 
-pub data LongClock { timers: List<Timer> }
+// A timer without its shots.
+data Countdown { delay: Count, period: Period }
+
+// Any timers. The shots are kept apart, so that the countdowns can run as vectors.
+pub type LongClock {
+  countdowns: List<Countdown>,
+  // It's empty if no pusher has a limit.
+  shots: List<Count?>,
+}
+
+pub fn LongClock.of(timers: [Timer]) -> LongClock {
+  claim result.countdowns.size == timers.size
+  claim every rank, timer in timers { result.timer_in(rank) == timer }
+
+  has_limit = timers.any(timer => timer.shots is not none)
+  LongClock {
+    countdowns: timers.map(timer => Countdown { delay: timer.delay, period: timer.period }),
+    shots: if has_limit { timers.map(timer => timer.shots) } else { [] },
+  }
+}
+
+spec fn LongClock.timer_in(self, rank: Int) -> Timer {
+  require 0 <= rank < @countdowns.size
+
+  Countdown { delay, period } = @countdowns[rank]
+  Timer { delay, period, shots: if rank < @shots.size { @shots[rank] } else { none } }
+}
+
+spec fn LongClock.fires(self, rank: Int) -> Bool {
+  0 <= rank < @countdowns.size and @timer_in(rank).fires()
+}
 
 pub LongClock is Timekeeper {
   fn due(self) -> PusherSet {
-    claim every rank in 0..64 {
-      has_bit(result, rank) == (rank < @timers.size and @timers[rank].delay == 0)
-    }
+    claim every rank in 0..64 { has_bit(result, rank) == @fires(rank) }
 
     var due: PusherSet = 0
-    for done, timer in reverse @timers {
+    for done, countdown in reverse @countdowns {
       invariant every bit in 0..64 {
-        has_bit(due, bit) == (done + bit < @timers.size and @timers[done + bit].delay == 0)
+        has_bit(due, bit) == (done + bit < @countdowns.size and @countdowns[done + bit].delay == 0)
       }
 
-      due = (due <<% 1) | u64(timer.delay == 0)
+      due = (due <<% 1) | u64(countdown.delay == 0)
+    }
+
+    for rank, shots in @shots {
+      if shots == 0 { due &= ~only(rank) }
     }
 
     due
   }
 
-  fn advance(edit self) { _ = advance_each(edit @timers) }
-  fn timer(self, rank: Size) -> Timer { @timers[rank] }
-  fn reorder(edit self, order: [u8]) { atlas.reorder(edit @timers, order) }
-}
+  fn advance(edit self) { _ = @fire() }
 
-pub inline fn advance_each(edit timers: [Timer]) -> PusherSet {
-  claim every rank in 0..timers.size { timers[rank] == (old timers)[rank].a_tick_later() }
-  claim every rank in 0..64 {
-    has_bit(result, rank) == (rank < timers.size and (old timers)[rank].delay == 0)
+  fn timer(self, rank: Size) -> Timer {
+    claim rank < @countdowns.size and result == @timer_in(rank)
+
+    Countdown { delay, period } = @countdowns[rank]
+    Timer { delay, period, shots: if @shots.is_empty() { none } else { @shots[rank] } }
   }
 
+  fn reorder(edit self, order: [u8]) {
+    atlas.reorder(edit @countdowns, order)
+    if not @shots.is_empty() { atlas.reorder(edit @shots, order) }
+  }
+}
+
+// Counts one tick, and returns the pushers that fire in it.
+pub inline fn LongClock.fire(edit self) -> PusherSet {
+  claim @countdowns.size == (old @countdowns).size
+  claim every rank in 0..@countdowns.size {
+    @timer_in(rank) == (old self).timer_in(rank).a_tick_later()
+  }
+
+  claim every rank in 0..64 { has_bit(result, rank) == (old self).fires(rank) }
+
   var due: PusherSet = 0
-  for rank in 0..timers.size { due |= u64(timers[rank].advance()) << rank }
+  for rank in 0..@countdowns.size { due |= u64(@countdowns[rank].advance()) << rank }
+  for rank, edit shots in @shots {
+    if due & only(rank) != 0 and not use_shot(edit shots) { due &= ~only(rank) }
+  }
 
   due
+}
+
+// Counts one tick, and says whether the pusher is due in it.
+inline fn Countdown.advance(edit self) -> Bool {
+  is_due = @delay == 0
+  @delay = @delay + @period * Int(is_due) - 1
+  is_due
 }
 
 const low_bits: u64 = 0x0101_0101_0101_0101
@@ -162,7 +219,7 @@ spec fn ShortClock.timer_in(self, rank: Int) -> Timer {
 }
 
 spec fn is_short(timer: Timer) -> Bool {
-  timer.delay <= max_short_time and timer.period <= max_short_time
+  timer.delay <= max_short_time and timer.period <= max_short_time and timer.shots is none
 }
 
 pub inline fn ShortClock.of(count: Size, timer_at: fn(Size) -> Timer) -> ShortClock {
@@ -252,24 +309,25 @@ pub ShortClock is Timekeeper {
 // Either kind of clock.
 pub type Timers = short(ShortClock) | long(Box<LongClock>)
 
-pub fn Timers.of(take timers: List<Timer>) -> Timers {
+pub fn Timers.of(timers: [Timer]) -> Timers {
   claim match result {
     :short(clock) => timers.size <= 8
       and clock.is_valid()
       and every rank in 0..timers.size { clock.timer_in(rank) == timers[rank] }
-    :long(clock) => clock.timers == timers
+    :long(clock) => clock.countdowns.size == timers.size
+      and every rank in 0..timers.size { clock.timer_in(rank) == timers[rank] }
   }
 
   if are_short(timers) {
     return :short(ShortClock.of(timers.size, rank => timers[rank]))
   }
 
-  :long(Box.of(LongClock { timers }))
+  :long(Box.of(LongClock.of(timers)))
 }
 
 pub fn Timers.at(self, rank: Size) -> Timer {
   match self {
     :short(clock) => clock.timer(rank)
-    :long(clock) => clock.timers[rank]
+    :long(clock) => clock.timer(rank)
   }
 }

@@ -53,10 +53,10 @@ pub fn Cluster.add(edit self, at: Position, block: Block) -> Bool {
   inside = @point_inside(at)
   (index, _) = parts.search(@parts, inside)
   @parts.insert(index, parts.part_of(inside, block))
-  if block is :pusher(Pusher { period, delay, strength, .. }) {
+  if block is :pusher(Pusher { period, delay, strength, shots, .. }) {
     rank = rank_of(@parts, index)
     @strengths.insert(rank, strength)
-    @timers.insert(rank, Timer { delay, period })
+    @timers.insert(rank, Timer { delay, period, shots })
   }
 
   true
@@ -162,8 +162,8 @@ pub inline fn block_at(all: [Part], index: Size, settings: fn(Size) -> (Count, T
 
 inline fn block_of(part: Part, settings: fn() -> (Count, Timer)) -> Block {
   if not is_pusher(part) { return parts.bare_block(part) }
-  (strength, Timer { delay, period }) = settings()
-  :pusher(Pusher { facing: facing_of(part), period, delay, strength })
+  (strength, Timer { delay, period, shots }) = settings()
+  :pusher(Pusher { facing: facing_of(part), period, delay, strength, shots })
 }
 
 fn rank_of(all: [Part], index: Size) -> Size { all[..index].count(is_pusher) }

@@ -120,7 +120,7 @@ fn hash_of(block: Block) -> u64 {
     :sticky => mix(0, 1)
     :slippery => mix(0, 2)
     :anchor => mix(0, 3)
-    :pusher(Pusher { facing, period, delay, strength }) =>
+    :pusher(Pusher { facing, period, delay, strength, .. }) =>
       mix(mix(mix(mix(0, 4 + Int(facing)), period), delay), strength)
   }
 }

@@ -106,7 +106,7 @@ fn drifts_apart<C: Timekeeper>(edit known: Atlas, edit bench: Workbench, run: Ru
 // goes in each period from then on.
 fn course_of(edit known: Atlas, edit bench: Workbench, cluster: Cluster) -> (Bounds, Point)? {
   shape = known.intern(cluster.parts, cluster.strengths, edit bench)
-  clock = LongClock { timers: cluster.timers }
+  clock = LongClock.of(cluster.timers)
   (tick_count, drift) = match try explore(
     edit known,
     edit bench,

@@ -5,7 +5,7 @@ part replay
 import ./atlas { Atlas, Entry, ShapeId, Slack, Step, StepId, is_spent, unknown_step }
 import ./blocks { Timer }
 import ./bounds { Point, by_axis }
-import ./clocks { Lane, Row, ShortClock, Timers, lanes_in_both, row_size }
+import ./clocks { Lane, LongClock, Row, ShortClock, Timers, lanes_in_both, row_size }
 import ./masks { each_cell, only }
 import ./parts { Spot }
 import ./report { Jam, Jammed, Movement, Push, Report }
@@ -54,7 +54,7 @@ pub type Islands {
   rows: List<Row>,
   // For each class, the banks that have a free lane.
   open_banks: [List<Size>; 4],
-  long_timers: Map<IslandId, List<Timer>>,
+  long_timers: Map<IslandId, LongClock>,
   // How many have been added or removed since the last `regroup`.
   turnover: Size,
 }
@@ -71,14 +71,14 @@ pub fn Islands.new() -> Islands {
   }
 }
 
-pub fn Islands.add(edit self, entry: Entry, corner: Point, take timers: List<Timer>) -> IslandId {
+pub fn Islands.add(edit self, entry: Entry, corner: Point, timers: [Timer]) -> IslandId {
   is_short = clocks.are_short(timers)
   id = @take_lane(if is_short { bank_depths.count(depth => depth < timers.size) } else { 0 })
   if is_short {
     first_row = @banks[id / row_size].first_row
     for rank, timer in timers { @rows[first_row + rank].set(id % row_size, timer) }
   } else {
-    @long_timers[id] = timers
+    @long_timers[id] = LongClock.of(timers)
   }
 
   @list[id].corner = Corner.of(corner)
@@ -178,7 +178,7 @@ pub inline fn Islands.each_id(self, visit: fn(IslandId)) {
 pub inline fn Islands.timer(self, id: IslandId, rank: Size) -> Timer {
   bank = @banks[id / row_size]
   if bank.class == 0 {
-    @long_timers[id][rank]
+    @long_timers[id].timer(rank)
   } else {
     @rows[bank.first_row + rank].timer(id % row_size)
   }
@@ -205,7 +205,7 @@ pub inline fn Islands.copy_timers(self, id: IslandId, pushers: PusherSet) -> Tim
 
 pub fn Islands.reorder_timers(edit self, id: IslandId, order: [u8]) {
   bank = @banks[id / row_size]
-  if bank.class == 0 { return atlas.reorder(edit @long_timers[id], order) }
+  if bank.class == 0 { return @long_timers[id].reorder(order) }
   timers = order.map(rank => @timer(id, rank))
   for rank, timer in timers { @rows[bank.first_row + rank].set(id % row_size, timer) }
 }

@@ -30,7 +30,7 @@ pub fn Islands.run(edit self, known: Atlas, edit report: Report, edit errands: E
   take_steps(edit @banks, edit @list, known.steps, edit errands)
   for (id, _) in errands.unfinished { known.prefetch(@list[id].shape) }
   for id, edit timers in @long_timers {
-    due = clocks.advance_each(edit timers)
+    due = timers.fire()
     if due == 0 { continue }
     island = @list[id]
     shape = known.shapes[island.shape]

@@ -4,7 +4,7 @@
 part tick_rules, proofs/ticks
 
 import ./attempts { Attempts, can_go }
-import ./blocks { a_tick_later, are_glued }
+import ./blocks { a_tick_later, are_glued, use_shot }
 import ./carrying { Hold, Trip, carries, is_carried }
 import ./conflicts { Contest, clash, load_of }
 import ./grid { Grid, Mounted, are_adjacent, brick_beside, is_live, void }
@@ -79,7 +79,7 @@ pub fn run(edit grid: Grid, edit work: Workspace) -> Report {
   report
 }
 
-// Runs every timer, and says what each pusher that's due would do if it were alone.
+// Runs every timer, and says what each pusher that fires would do if it were alone.
 inline fn fire_all(
   edit grid: Grid,
   edit attempts: Attempts,
@@ -114,6 +114,7 @@ inline fn fire_all(
     }
 
     waiting.delay = waiting.period - 1
+    if not use_shot(edit waiting.shots) { continue }
     mounted = grid.pushers[index]
     pusher = position_of(grid.bricks[mounted.brick].corner, mounted.cell)
     spec (before, earlier) = (grid, attempts)

@@ -31,7 +31,7 @@ fn Realm.settle_whole(edit self, take cluster: Cluster) {
     match @find_site(core, core.grown(1)) {
       :free(territory) => {
         shape = @atlas.intern(whole.parts, whole.strengths, edit @bench)
-        id = @islands.add(@atlas.entry_of(shape), whole.bounds.low, take whole.timers)
+        id = @islands.add(@atlas.entry_of(shape), whole.bounds.low, whole.timers)
         @islands.misses[id] = u8(whole.misses + 1)
         return @assign(id, territory)
       }

@@ -72,11 +72,16 @@ fn lost_conflict(own: Candidate, candidates: [Candidate]) -> Jam? {
   :deadlocked(try equals.flat_map(other => clashes(own, other)).min())
 }
 
+// It's due, and isn't spent.
+pub fn fires(pusher: Pusher) -> Bool {
+  pusher.delay == 0 and (pusher.shots is none or (pusher.shots is some(left) and left > 0))
+}
+
 pub fn plain_tick(edit cells: Cells) -> Outcome {
   var candidates = List<Candidate>(), pushes = List<Push>(), jams = List<Jammed>()
   for at, block in cells {
     :pusher(pusher) = block else continue
-    if pusher.delay > 0 { continue }
+    if not fires(pusher) { continue }
     (from, jam) = plain_load(cells, at, pusher)
     to = Set.of(from.keys().filter_map(each => next_to(each, pusher.facing)))
     if jam is some(reason) {
@@ -113,6 +118,7 @@ pub fn a_tick_later(block: Block) -> Block {
   :pusher(Pusher {
     ..pusher,
     delay: if pusher.delay == 0 { pusher.period - 1 } else { pusher.delay - 1 },
+    shots: if fires(pusher) { pusher.shots.map(left => left - 1) } else { pusher.shots },
   })
 }
 

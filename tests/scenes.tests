@@ -1,6 +1,6 @@
 // Worlds for the tests to run.
 import random
-import ../engine/blocks { Block, Placed, Pusher }
+import ../engine/blocks { Block, Count, Placed, Pusher }
 import ../engine/grid { Grid }
 import ../engine/space { Coordinate, Direction, Position }
 
@@ -88,6 +88,14 @@ pub fn drawn(rows: [Str], legend: [(Char, Pusher)] = []) -> List<Placed> {
 
 pub fn shifted(scene: [Placed], x: Int, y: Int, z: Int) -> List<Placed> {
   scene.map(each => Placed { ..each, at: Position(each.at.x + x, each.at.y + y, each.at.z + z) })
+}
+
+// Gives every pusher the same number of shots.
+pub fn with_shots(scene: [Placed], shots: Count?) -> List<Placed> {
+  scene.map(each => {
+    :pusher(pusher) = each.block else return each
+    Placed { ..each, block: :pusher(Pusher { ..pusher, shots }) }
+  })
 }
 
 // The rear pusher shoves the other up to the frame, and then that one shoves the frame, which
