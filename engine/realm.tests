@@ -4,7 +4,7 @@ import ./blocks { Pusher }
 import ./space { Direction }
 import ../tests/scenes {
   banked_comb, crawler, drawn, grid_of, random_convoy, random_invasion, random_platform,
-  random_racks, random_sprawl, random_thicket, random_town, shifted,
+  random_racks, random_sprawl, random_thicket, random_town, rationed, shifted, with_shots,
 }
 import ../tests/ticks as checks
 
@@ -90,6 +90,12 @@ test "and when they're long, part company or are run down by the mainland" (
   _ = expect_same_as_grid(scene, 60, edit_count % 3, seed)
 }
 
+test "and when their pushers run out of shots" (seed: u64, edit_count: u8) {
+  set_time_limit(120s)
+  scene = each(random_town(seed), random_convoy(seed), random_invasion(seed), random_platform(seed))
+  _ = expect_same_as_grid(rationed(scene, seed), 60, edit_count % 3, seed)
+}
+
 test "and when they fill many bricks along every axis" (seed: u64) {
   set_time_limit(120s)
   _ = expect_same_as_grid(random_thicket(seed), 8, 0, seed)
@@ -114,6 +120,12 @@ test "machines that are apart are islands, and share their shapes" {
   expect realm.mainland.block_count == 0
     and realm.ids().size == 100
     and realm.atlas.shapes.size == 2
+}
+
+test "they share them whatever shots they have left" {
+  scene = List.filled_by(300, i => with_shots(shifted(crawler(), i, 5 * i, -i), 2 * i)).flatten()
+  realm = expect_same_as_grid(scene, 10, 0, 0)
+  expect realm.mainland.block_count == 0 and realm.atlas.shapes.size == 2
 }
 
 test "the atlas forgets the shapes that edits leave behind" {
@@ -148,7 +160,8 @@ test "a crawler that has passed the mainland is an island again" {
 }
 
 test "regrouping a crowd of islands changes nothing" (seed: u64) {
-  var realm = realm_of(random_town(seed)), plain = grid_of(random_town(seed)), work = Workspace {}
+  scene = each(random_town(seed), rationed(random_town(seed), seed))
+  var realm = realm_of(scene), plain = grid_of(scene), work = Workspace {}
   for _ in 0..30 {
     expect checks.outcome_of(realm.tick()) == checks.outcome_of(ticks.run(edit plain, edit work))
     realm.regroup()

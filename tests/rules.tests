@@ -1,20 +1,23 @@
 // The harms in NOTES.md, checked on what a game would see. None of this runs the model's tick.
 import pushers { Direction, Jam, Jammed, Placed, Position, Push, Pusher, World }
 import random
-import ./model { Cells, Outcome, a_tick_later, are_glued, cells_of, next_to }
+import ./model { Cells, Outcome, a_tick_later, are_glued, cells_of, fires, next_to }
 import ./scenes {
   random_convoy, random_invasion, random_platform, random_scene, random_sprawl, random_town,
+  rationed,
 }
 import ./ticks { sorted_tick }
 
 // Each kind of scene runs for as long as things keep happening in it.
-table Setting | tick_count: Int {
-  tangle      | 8
-  platform    | 8
-  town        | 60
-  convoy      | 60
-  sprawl      | 12
-  invasion    | 30
+table Setting     | tick_count: Int {
+  tangle          | 8
+  platform        | 8
+  town            | 60
+  convoy          | 60
+  sprawl          | 12
+  invasion        | 30
+  rationed_tangle | 8
+  rationed_town   | 30
 }
 
 fn Setting.scene(self, seed: u64) -> List<Placed> {
@@ -25,6 +28,8 @@ fn Setting.scene(self, seed: u64) -> List<Placed> {
     :convoy => random_convoy(seed)
     :sprawl => random_sprawl(seed)
     :invasion => random_invasion(seed)
+    :rationed_tangle => rationed(random_scene(seed), seed)
+    :rationed_town => rationed(random_town(seed), seed)
   }
 }
 
@@ -65,7 +70,7 @@ test "no block is made, lost, stacked or torn off, and no anchor moves" (seed: u
 fn expect_each_firing_reported(before: Cells, outcome: Outcome) {
   fired = before.filter_map((at, block) => {
     :pusher(pusher) = block else return none
-    if pusher.delay == 0 and before.has(try next_to(at, pusher.facing)) { at } else { none }
+    if fires(pusher) and before.has(try next_to(at, pusher.facing)) { at } else { none }
   })
 
   reported = outcome.pushes.map(push => push.pusher) + outcome.jams.map(jam => jam.pusher)
@@ -117,7 +122,7 @@ fn expect_true_reason(jam: Jammed, before: Cells) {
 fn has_rival(cells: Cells, pusher: Pusher, is_strong_enough: fn(Int) -> Bool) -> Bool {
   cells.any((_, block) => {
     :pusher(other) = block else return false
-    other.delay == 0 and other.facing != pusher.facing and is_strong_enough(other.strength)
+    fires(other) and other.facing != pusher.facing and is_strong_enough(other.strength)
   })
 }
 
@@ -161,6 +166,38 @@ test "a world that's rebuilt from its blocks carries on as the original does" (s
     var rebuilt = World.of(world.blocks())
     expect sorted_tick(edit rebuilt) == sorted_tick(edit world)
     expect rebuilt.blocks() == world.blocks()
+  }
+}
+
+// This follows each pusher by the reports, and goes by the settings that it was placed with.
+test "a pusher with N shots fires on the first N ticks on which it's due, wherever it is" (
+  seed: u64,
+) {
+  set_time_limit(120s)
+  setting = each(Setting.all)
+  scene = rationed(setting.scene(seed), seed)
+  var world = World.of(scene), pushers = Map<Position, Pusher>()
+  for Placed { at, block } in scene {
+    if block is :pusher(pusher) { pushers[at] = pusher }
+  }
+
+  for now in 0..setting.tick_count {
+    before = cells_of(world.blocks())
+    outcome = sorted_tick(edit world)
+    moves = Map.of_pairs(outcome.moves)
+    reported = outcome.pushes.map(push => push.pusher) + outcome.jams.map(jam => jam.pusher)
+    for at, pusher in pushers {
+      waited = now - pusher.delay
+      times_due = if waited < 0 { 0 } else { waited / pusher.period + 1 }
+      is_due = waited >= 0 and waited % pusher.period == 0
+      is_allowed = if pusher.shots is some(limit) { times_due <= limit } else { true }
+      has_target = next_to(at, pusher.facing) is some(front) and before.has(front)
+      expect reported.has(at) == (is_due and is_allowed and has_target)
+      expect world.get(moves.get(at) else at) is some(:pusher(after))
+        and after.shots == pusher.shots.map(limit => max(limit - times_due, 0))
+    }
+
+    pushers = Map.of_pairs(pushers.map((at, pusher) => (moves.get(at) else at, pusher)))
   }
 }
 
@@ -215,4 +252,22 @@ test "in the sprawls, long loads often move" {
   })
 
   expect moved.count(pushes => pushes.any(push => push.load > 32)) >= 10
+}
+
+test "in the rationed scenes, last shots are often fired, and spent pushers carried" {
+  setting = each(Setting.rationed_tangle, Setting.rationed_town)
+  var last_shots = 0, carried = 0
+  for seed in 0..50 {
+    var world = World.of(setting.scene(u64(seed)))
+    for _ in 0..setting.tick_count {
+      before = cells_of(world.blocks())
+      outcome = sorted_tick(edit world)
+      last_shots += outcome.pushes.count(
+        push => before[push.pusher] is :pusher(it) and it.shots == 1
+      )
+      carried += outcome.moves.count(move => before[move.0] is :pusher(it) and it.shots == 0)
+    }
+  }
+
+  expect last_shots >= 20 and carried >= 20
 }

@@ -98,6 +98,20 @@ pub fn with_shots(scene: [Placed], shots: Count?) -> List<Placed> {
   })
 }
 
+// Gives some, most or all of the pushers a limit. Many have none left, or run out within a few
+// ticks, and a few have too many to use.
+pub fn rationed(scene: [Placed], seed: u64) -> List<Placed> {
+  var rng = random.new(seed)
+  percent_limited = [20, 70, 100][rng.below(3)]
+  most = [2, 5, 12][rng.below(3)]
+  scene.map(each => {
+    :pusher(pusher) = each.block else return each
+    if rng.below(100) >= percent_limited { return each }
+    shots = if rng.below(20) == 0 { Int.max_value() } else { rng.below(most + 1) }
+    Placed { ..each, block: :pusher(Pusher { ..pusher, shots }) }
+  })
+}
+
 // The rear pusher shoves the other up to the frame, and then that one shoves the frame, which
 // carries the rear one along. It goes east by one cell in two ticks.
 pub fn crawler() -> List<Placed> { drawn([">>.#", "#..#", "####"]) }

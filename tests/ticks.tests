@@ -2,7 +2,9 @@ import pushers { Coordinate, Placed, Position, Report, World }
 import random
 import ../engine/ticks { Workspace }
 import ./model { Outcome, cells_of, plain_tick }
-import ./scenes { grid_of, random_platform, random_scene, random_sprawl, random_town, shifted }
+import ./scenes {
+  grid_of, random_platform, random_scene, random_sprawl, random_town, rationed, shifted,
+}
 
 pub fn sorted_tick(edit world: World) -> Outcome { outcome_of(world.tick()) }
 
@@ -41,6 +43,12 @@ test "it does when machines run into each other" (seed: u64) {
 
 test "it does in shapes that are long on any axis" (seed: u64) {
   expect_same_as_model(random_sprawl(seed), 8)
+}
+
+test "it does when pushers run out of shots" (seed: u64) {
+  set_time_limit(120s)
+  scene = each(random_scene(seed), random_platform(seed), random_town(seed), random_sprawl(seed))
+  expect_same_as_model(rationed(scene, seed), 12)
 }
 
 // Returns what to add to some coordinates so that they touch an edge of the world.
