@@ -1,6 +1,6 @@
 // Tells what a contraption does in the long run, by running it until a state comes round again.
 import ./blocks { Block, Count, Period, Pusher }
-import ./grid { Grid }
+import ./grid { Grid, Mounted }
 import ./masks { least }
 import ./report { Jam }
 import ./space { Position }
@@ -14,8 +14,8 @@ pub type Fate =
   // It didn't repeat in the ticks that were allowed. One that leaves a part behind never does.
   | unknown
 
-// From `after` ticks on, every block and timer is as it will be `period` ticks later. Both numbers
-// are the least for which that's true.
+// From `after` ticks on, every block, timer and number of shots is as it will be `period` ticks
+// later. Both numbers are the least for which that's true.
 pub data Cycle { after: Count, period: Period }
 
 // The same, except that each period takes the whole machine this far. That lasts until it comes to
@@ -28,7 +28,7 @@ pub fn find_fate(start: Grid, max_ticks: Count, fingerprint: fn(Grid) -> u64) ->
   var grid = copy start, work = Workspace {}, seen = Map<u64, List<Count>>()
   var last_move = 0, last_edge_jam = 0, all_tried_at = ticks_until_all_fire(grid), now = 0
   loop {
-    // If every pusher has tried and failed by itself, the timers needn't come round as well.
+    // If every pusher is spent, or has tried and failed by itself, the timers needn't come round.
     if now >= all_tried_at { return :rests(last_move) }
 
     edit look_alikes = seen.get_or_insert(fingerprint(grid), [])
@@ -66,7 +66,10 @@ fn is_conflict(jam: Jam) -> Bool {
 
 fn ticks_until_all_fire(grid: Grid) -> i128 {
   var longest: i128 = 0
-  for mounted in grid.pushers { longest = max(longest, i128(mounted.pusher.delay) + 1) }
+  for Mounted { pusher, .. } in grid.pushers {
+    if pusher.shots != 0 { longest = max(longest, i128(pusher.delay) + 1) }
+  }
+
   longest
 }
 
@@ -120,8 +123,10 @@ fn hash_of(block: Block) -> u64 {
     :sticky => mix(0, 1)
     :slippery => mix(0, 2)
     :anchor => mix(0, 3)
-    :pusher(Pusher { facing, period, delay, strength, .. }) =>
-      mix(mix(mix(mix(0, 4 + Int(facing)), period), delay), strength)
+    :pusher(Pusher { facing, period, delay, strength, shots }) => {
+      hash = mix(mix(mix(mix(0, 4 + Int(facing)), period), delay), strength)
+      if shots is some(left) { mix(hash, left) } else { hash }
+    }
   }
 }
 

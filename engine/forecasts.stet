@@ -138,11 +138,15 @@ inline fn Search.new(shape: ShapeId, clock: C) -> Search<C> {
 
 inline fn Search.resume(edit self, known: Atlas, max_ticks: Count) -> Progress {
   loop {
-    // If no pusher can move anything, it's at rest once they've all tried.
+    // If no pusher can move anything, it's at rest once all that aren't spent have tried.
     shape = known.shapes[@run.shape]
-    if shape.movable == 0 {
+    if @run.are_spent(shape.movable) {
       var longest = -1
-      for rank in 0..shape.pusher_count { longest = max(longest, @run.clock.timer(rank).delay) }
+      for rank in 0..shape.pusher_count {
+        timer = @run.clock.timer(rank)
+        if timer.shots != 0 { longest = max(longest, timer.delay) }
+      }
+
       return :found(if longest < max_ticks - @run.now { :rests(@run.last_move) } else { :unknown })
     }
 
@@ -185,6 +189,13 @@ inline fn fate_between<C: Timekeeper>(earlier: Run<C>, later: Run<C>) -> Fate {
   if later.last_move <= after { return :rests(later.last_move) }
   if (dx, dy, dz) == (0, 0, 0) { return :cycles(Cycle { after, period }) }
   :crawls(Crawl { after, period, dx, dy, dz })
+}
+
+// It's true of an empty set too.
+inline fn Run.are_spent(self, pushers: PusherSet) -> Bool {
+  var rest = pushers
+  while rest != 0 and @clock.timer(rest.trailing_zeros()).shots == 0 { rest &= rest - 1 }
+  rest == 0
 }
 
 inline fn Run.is_like(self, other: Run<C>) -> Bool {

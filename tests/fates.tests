@@ -2,7 +2,8 @@
 import pushers { Count, Crawl, Cycle, Direction, Fate, Placed, Position, World }
 import ./model { lasting_fate, plain_fate }
 import ./scenes {
-  crawler, oriented, random_ambush, random_convoy, random_edge_runner, random_sprawl, shifted,
+  crawler, oriented, random_ambush, random_convoy, random_edge_runner, random_sprawl, rationed,
+  shifted,
 }
 
 // It's wide enough that a convoy is one contraption.
@@ -64,6 +65,12 @@ test "so does a long shape" (seed: u64) {
   expect_true_fates(random_sprawl(seed), 30)
 }
 
+test "so do machines whose pushers run out of shots" (seed: u64) {
+  set_time_limit(120s)
+  scene = each(random_convoy(seed), random_ambush(seed))
+  expect_true_fates(rationed(scene, seed), 60)
+}
+
 test "the convoys come to every fate, and some crawl with a long period" {
   fates = List.filled_by(200, seed => World.of(random_convoy(u64(seed))).fate(90))
   expect fates.count(fate => fate is :rests(_)) >= 3
@@ -90,17 +97,19 @@ test "each of the world's six edges stops a crawler before it can repeat" {
   expect_true_fates(scene, 10)
 }
 
+fn expect_lasting_fate(scene: [Placed]) {
+  expected = lasting_fate(scene, 20)
+  world = World.of(scene)
+  for fate in [world.fate(20), world.contraptions(gap)[0].fate(20)] {
+    expect fate == expected or (expected is :unknown and fate is :rests(_))
+    expect_to_come_true(fate, scene)
+  }
+}
+
 test "beside any edge, a machine's fate is the first repeat that lasts" (seed: u64) {
   set_time_limit(120s)
-  for other in 0..4 {
-    scene = random_edge_runner(seed +% u64(other))
-    expected = lasting_fate(scene, 20)
-    world = World.of(scene)
-    for fate in [world.fate(20), world.contraptions(gap)[0].fate(20)] {
-      expect fate == expected or (expected is :unknown and fate is :rests(_))
-      expect_to_come_true(fate, scene)
-    }
-  }
+  for other in 0..4 { expect_lasting_fate(random_edge_runner(seed +% u64(other))) }
+  expect_lasting_fate(rationed(random_edge_runner(seed), seed))
 }
 
 test "some of those crawl as they jam against the edge, and some repeat only once" {

@@ -1,5 +1,7 @@
 // Pushers that run out of shots, on small scenes whose outcome was worked out by hand.
-import pushers { Block, Count, Jammed, Placed, Position, Push, Pusher, Report, World }
+import pushers {
+  Block, Count, Crawl, Cycle, Fate, Jammed, Placed, Position, Push, Pusher, Report, World,
+}
 import ./model { cells_of }
 import ./scenes { crawler, drawn, shifted, with_shots }
 import ./ticks { sorted_tick }
@@ -109,4 +111,39 @@ test "any number of shots is counted exactly, on an island or at the edge of the
   expect_blocks(world, crawler_at(x + 1, 0, shots - 2))
   expect_blocks(world.contraptions()[0], world.blocks())
   expect world.remove(Position(x + 1, 0, 0)) == facing_east(shots - 2)
+}
+
+// Asking a contraption follows remembered steps, and asking a world runs a copy of it.
+fn expect_fate(scene: [Placed], max_ticks: Count, expected: Fate) {
+  world = World.of(scene)
+  expect world.fate(max_ticks) == expected
+  expect world.contraptions().map(each => each.fate(max_ticks)) == [expected]
+}
+
+test "a crawler that will run out isn't said to crawl, and rests once it's seen to stop" {
+  expect_fate(with_shots(crawler(), 10), 9, :unknown)
+  expect_fate(with_shots(crawler(), 10), 10, :rests(10))
+  expect_fate(with_shots(crawler(), 1_000_000), 3000, :unknown)
+}
+
+test "a machine only repeats once its passenger is spent, and then with that one's timer" {
+  legend = [('p', Pusher { facing: :up, period: 3, shots: 2 })]
+  laden = drawn([">>.#", "#..#", "####", "p"], legend)
+  expect_fate(laden, 10, :crawls(Crawl { after: 4, period: 6, dx: 3, dy: 0, dz: 0 }))
+  expect_fate(laden, 9, :unknown)
+  expect_fate(drawn([">o.<", "p"], legend), 10, :cycles(Cycle { after: 4, period: 6 }))
+}
+
+test "rest doesn't wait for a spent pusher's timer, or for a jammed pusher's shots" {
+  legend = [('s', Pusher { facing: :east, period: 997, delay: Int.max_value(), shots: 0 })]
+  expect_fate(drawn(["so"], legend), 0, :rests(0))
+  expect_fate(drawn(["so", ">o"], legend), 2, :rests(1))
+  expect_fate(with_shots(drawn([">A"]), Int.max_value()), 1, :rests(0))
+}
+
+test "a deadlock isn't rest if one side will run out first" {
+  scene = drawn([">o.oa"], [('a', Pusher { facing: :west, shots: 20 })])
+  expect_fate(scene, 20, :unknown)
+  expect_fate(scene, 22, :rests(21))
+  expect_fate(with_shots(scene, 20), 20, :rests(0))
 }

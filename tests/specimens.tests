@@ -5,7 +5,9 @@ import pushers { Count, Crawl, Direction, Placed, Position, Pusher, World }
 import random
 import ../engine/fates
 import ../engine/groups
-import ./scenes { crawler, drawn, grid_of, random_platform, random_scene, random_town, shifted }
+import ./scenes {
+  crawler, drawn, grid_of, random_platform, random_scene, random_town, rationed, shifted,
+}
 import ./ticks { sorted_tick }
 
 fn expect_plain_contraptions(world: World, gap: u8, max_ticks: Count) {
@@ -32,6 +34,16 @@ test "a running town has the contraptions and fates that a grid gives" (seed: u6
 test "so do tangles and platforms, with any limit" (seed: u64, max_ticks: u8) {
   expect_plain_contraptions(World.of(random_scene(seed)), max_ticks % 2, max_ticks % 40)
   expect_plain_contraptions(World.of(random_platform(seed)), 1, max_ticks % 40)
+}
+
+test "so do those whose pushers run out of shots" (seed: u64, max_ticks: u8) {
+  set_time_limit(120s)
+  scene = each(random_town(seed), random_scene(seed), random_platform(seed))
+  var world = World.of(rationed(scene, seed))
+  for _ in 0..3 {
+    expect_plain_contraptions(world, max_ticks % 3, max_ticks % 40)
+    for _ in 0..3 { _ = world.tick() }
+  }
 }
 
 type Short = Int where 1 <= it <= 6
