@@ -44,7 +44,7 @@ fn Watch.new(start: Grid) -> Watch {
 }
 
 fn Watch.tick(edit self) {
-  due = @grid.pushers.filter(mounted => mounted.pusher.delay == 0)
+  due = @grid.pushers.filter(mounted => mounted.pusher.delay == 0 and mounted.pusher.shots != 0)
   for push in Direction.all {
     for from in due {
       if from.pusher.facing == push { @tie_load(from) }

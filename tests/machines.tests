@@ -1,6 +1,6 @@
 // Machines, on small scenes whose outcome was worked out by hand.
 import pushers { Block, Crawl, Fate, Machines, Placed, Position, Pusher, World }
-import ./scenes { crawler, drawn, shifted }
+import ./scenes { crawler, drawn, shifted, with_shots }
 
 fn one(x: Int, y: Int, z: Int, block: Block) -> List<Placed> {
   [Placed { at: Position(x, y, z), block }]
@@ -138,4 +138,17 @@ test "a machine can be run, edited and divided again, and the world doesn't noti
   found.worlds[0].place(Position(0, 0, 0), :anchor)
   _ = expect_machines(found.worlds[0], 2, [shifted(crawler(), 1, 0, 0)])
   _ = expect_machines(world, 2, [crawler()])
+}
+
+test "a spent pusher has no load, stop or rival, but can be another's load" {
+  legend = [('s', Pusher { facing: :west, shots: 0 })]
+  expect_drawn(["Aos"], 8, [["..s"]], legend)
+  expect_drawn([">o.os"], 8, [[">o"], ["....s"]], legend)
+  expect_drawn([">s"], 8, [[">s"]], legend)
+}
+
+test "a machine keeps its shots, and isn't tied to what it will stop short of" {
+  limited = with_shots(crawler(), 10)
+  found = expect_machines(World.of(limited + one(9, 0, 0, :anchor)), 32, [limited])
+  expect fates_of(found) == [:rests(10)]
 }

@@ -213,7 +213,7 @@ pub fn plain_machines(scene: [Placed], longest: Int) -> List<List<List<Placed>>>
     var candidates = List<Candidate>(), pairs = List<(Position, Position)>()
     for at, block in cells {
       :pusher(pusher) = block else continue
-      if pusher.delay > 0 { continue }
+      if not fires(pusher) { continue }
       (from, jam) = plain_load(cells, at, pusher)
       for each in from { pairs.push((at, each)) }
       stops.get_or_insert(names[at], Set()).extend(plain_stops(cells, at, pusher, from))

@@ -4,18 +4,21 @@ import random
 import ./model { Outcome, cells_of, plain_machines }
 import ./scenes {
   cornered, random_convoy, random_knot, random_platform, random_scene, random_sprawl, random_town,
-  random_yard,
+  random_yard, rationed,
 }
 import ./ticks { sorted_tick }
 
-table Setting | watch: Int {
-  tangle      | 4
-  knot        | 3
-  yard        | 6
-  platform    | 4
-  town        | 20
-  convoy      | 30
-  sprawl      | 5
+table Setting   | watch: Int {
+  tangle        | 4
+  knot          | 3
+  yard          | 6
+  platform      | 4
+  town          | 20
+  convoy        | 30
+  sprawl        | 5
+  rationed_knot | 3
+  rationed_yard | 6
+  rationed_town | 12
 }
 
 fn Setting.scene(self, seed: u64) -> List<Placed> {
@@ -27,6 +30,9 @@ fn Setting.scene(self, seed: u64) -> List<Placed> {
     :town => random_town(seed)
     :convoy => random_convoy(seed)
     :sprawl => random_sprawl(seed)
+    :rationed_knot => rationed(random_knot(seed), seed)
+    :rationed_yard => rationed(random_yard(seed), seed)
+    :rationed_town => rationed(random_town(seed), seed)
   }
 }
 
