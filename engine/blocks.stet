@@ -40,6 +40,32 @@ pub spec fn Timer.a_tick_later(self) -> Timer {
   Timer { ..self, delay: @period - 1, shots: if @shots is some(n) { max(n - 1, 0) } else { none } }
 }
 
+pub spec fn Timer.after(self, tick_count: Count) -> Timer {
+  if tick_count == 0 { self } else { @after(tick_count - 1).a_tick_later() }
+}
+
+pub spec fn Timer.times_fired(self, tick_count: Count) -> Int {
+  if tick_count == 0 { return 0 }
+  @times_fired(tick_count - 1) + Int(@after(tick_count - 1).fires())
+}
+
+// With N shots, a timer fires on just the first N ticks on which it would with no limit, and keeps
+// the same time. It never fires more than N times, and always has the rest left.
+pub proof fn shots_are_the_first_firings(unlimited: Timer, shots: Count, tick_count: Count) {
+  require unlimited.shots is none
+
+  spec limited = Timer { ..unlimited, shots }
+  claim limited.after(tick_count).fires()
+    == (unlimited.after(tick_count).delay == 0 and unlimited.times_fired(tick_count) < shots)
+  claim limited.times_fired(tick_count) == min(unlimited.times_fired(tick_count), shots)
+  claim limited.after(tick_count).shots == shots - limited.times_fired(tick_count)
+  claim Timer { ..limited.after(tick_count), shots: none } == unlimited.after(tick_count)
+
+  if tick_count > 0 {
+    shots_are_the_first_firings(unlimited, shots, tick_count - 1)
+  }
+}
+
 pub spec fn Pusher.a_tick_later(self) -> Pusher {
   later = Timer { delay: @delay, period: @period, shots: @shots }.a_tick_later()
   Pusher { ..self, delay: later.delay, shots: later.shots }

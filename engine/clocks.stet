@@ -178,8 +178,24 @@ pub inline fn LongClock.fire(edit self) -> PusherSet {
   claim every rank in 0..64 { has_bit(result, rank) == (old self).fires(rank) }
 
   var due: PusherSet = 0
-  for rank in 0..@countdowns.size { due |= u64(@countdowns[rank].advance()) << rank }
+  for rank in 0..@countdowns.size {
+    invariant every bit in 0..64 {
+      has_bit(due, bit) == (bit < rank and (old @countdowns)[bit].delay == 0)
+    }
+
+    due |= u64(@countdowns[rank].advance()) << rank
+  }
+
+  spec all_due = due
   for rank, edit shots in @shots {
+    invariant every bit in 0..64 {
+      has_bit(due, bit) == (has_bit(all_due, bit) and (bit >= rank or (old @shots)[bit] != 0))
+    }
+
+    invariant every done in 0..min(rank, @countdowns.size) {
+      @shots[done] == (old self).timer_in(done).a_tick_later().shots
+    }
+
     if due & only(rank) != 0 and not use_shot(edit shots) { due &= ~only(rank) }
   }
 

@@ -39,7 +39,7 @@ pub spec fn Tick.takes(self, from: Position, to: Position) -> Bool {
     }
 }
 
-// Each block is where the report says, and is the same but for its timer.
+// Each block is where the report says, and is the same but for its timer and shots.
 pub spec fn Tick.loses_no_block(self) -> Bool {
   (every from: Position {
     @before.block_at(from) is none or any to: Position { @takes(from, to) }
@@ -101,10 +101,12 @@ pub spec fn Tick.lists_each_move_once(self) -> Bool {
   }
 }
 
-// That pusher was due, the load is within its strength, and the block in front of it moved.
+// That pusher was due and wasn't spent, the load is within its strength, and the block in front of
+// it moved.
 pub spec fn Tick.is_true(self, push: Push) -> Bool {
   @before.block_at(push.pusher) is some(:pusher(pusher))
     and pusher.delay == 0
+    and pusher.shots != 0
     and pusher.facing == push.direction
     and push.load <= pusher.strength
     and push.pusher.step(push.direction) is some(front)

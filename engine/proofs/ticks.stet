@@ -85,11 +85,12 @@ proof fn timing_keeps_blocks(before: Grid, after: Grid) {
   grid.extending_keeps_blocks(timed, after)
 }
 
-// The pusher there was due, and this attempt is its own.
+// The pusher there was due and wasn't spent, and this attempt is its own.
 spec fn has_fired(before: Grid, all: Attempts, at: Position, index: Int) -> Bool {
   attempt = all.list.get(index) else return false
   before.block_at(at) is some(:pusher(pusher))
     and pusher.delay == 0
+    and pusher.shots != 0
     and pusher.facing == attempt.direction
     and pusher.strength == attempt.strength
     and attempt.start <= attempt.end <= all.pieces.size
@@ -119,7 +120,8 @@ proof fn just_fired(
   require before.is_sound(), now.is_linked(), now.extends(Grid { ..before, pushers: now.pushers })
   require are_timed(before.pushers, now.pushers, index + 1),
     0 <= index < now.pushers.size,
-    before.pushers[index].pusher.delay == 0
+    before.pushers[index].pusher.delay == 0,
+    before.pushers[index].pusher.shots != 0
 
   spec from = now.pushers[index]
 
