@@ -1,0 +1,18 @@
+#!/bin/sh
+# Asks for fates that are a long way off, in a built program. A world that's one contraption is
+# asked both ways.
+set -eu
+stet build bench/fates.stet -o tmp/fates-test >/dev/null
+
+# Takes a level, a limit on ticks, the fate, and the most milliseconds for each answer.
+expect() {
+  found=$(timeout 30 tmp/fates-test "$1" "$2") || { echo "$1 $2 failed, or took over 30 s"; exit 1; }
+  echo "$found" | while read -r _ line; do
+    ms=${line##*, in }
+    [ "${line%, in *}" = "$3" ] && [ "${ms% ms}" -lt "$4" ] ||
+      { echo "$1 $2: expected '$3' within $4 ms, and found '$line'"; exit 1; }
+  done
+}
+
+expect gate 36010 "rests(36001)" 2000
+expect floor 100010 "rests(100000)" 2000
