@@ -85,7 +85,7 @@ pub fn World.tick(edit self) -> Report { @realm().tick() }
 // max_ticks. That's enough for any machine whose lead-in and period add up to no more.
 pub fn World.fate(self, max_ticks: Count) -> Fate {
   match @contents {
-    :realm(whole) => fates.find_fate(whole.to_grid(), max_ticks, fates.fingerprint_of)
+    :realm(whole) => fates.find_fate(whole.to_grid(), max_ticks)
     :specimen(specimen) => specimen.fate(max_ticks)
   }
 }

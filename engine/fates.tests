@@ -1,10 +1,8 @@
-import ./blocks { Placed }
+import ./blocks { Placed, Pusher }
 import ../tests/model { plain_fate }
 import ../tests/scenes { crawler, drawn, grid_of, random_scene, shifted }
 
-fn fate_of(scene: [Placed], max_ticks: Count = 100) -> Fate {
-  find_fate(grid_of(scene), max_ticks, fingerprint_of)
-}
+fn fate_of(scene: [Placed], max_ticks: Count = 100) -> Fate { find_fate(grid_of(scene), max_ticks) }
 
 test "a machine that travels is a crawler, and two ticks are enough to see it" {
   expected = Crawl { after: 0, period: 2, dx: 1, dy: 0, dz: 0 }
@@ -87,7 +85,7 @@ fn expect_plain_fate(scene: [Placed]) {
   // Rest can be certain before any state repeats, so then the model may need longer.
   expect found
     == if expected is :unknown and found is :rests(_) { plain_fate(scene, 600) } else { expected }
-  expect find_fate(grid_of(scene), 60, _ => 0) == found
+  expect find_fate(grid_of(scene), 60, print_mask: 0) == found
 }
 
 test "random scenes get the plain search's answer, even if all fingerprints collide" (seed: u64) {

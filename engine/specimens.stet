@@ -43,5 +43,5 @@ pub fn Specimen.fate(self, max_ticks: Count) -> Fate {
   }
 
   if found is some(fate) and (horizon == max_ticks or fate is not :unknown) { return fate }
-  fates.find_fate(@to_grid(), max_ticks, fates.fingerprint_of)
+  fates.find_fate(@to_grid(), max_ticks)
 }

@@ -14,8 +14,7 @@ fn expect_plain_contraptions(world: World, gap: u8, max_ticks: Count) {
   found = world.contraptions(gap)
   expect found.map(each => each.blocks()) == groups.groups_of(grid_of(world.blocks()), gap)
   for each in found {
-    expect each.fate(max_ticks)
-      == fates.find_fate(grid_of(each.blocks()), max_ticks, fates.fingerprint_of)
+    expect each.fate(max_ticks) == fates.find_fate(grid_of(each.blocks()), max_ticks)
   }
 }
 
