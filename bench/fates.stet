@@ -1,12 +1,19 @@
 // Times fates that are a long way off. The arguments are a level and a limit on ticks.
-import pushers { Count, Fate, Placed, Pusher, World }
-import ./designs { block_at, crawler, large_floor }
+import pushers { Count, Placed, Pusher, World }
+import tasks
+import ./designs { block_at, crawler, large_floor, shuttle }
 
 type Level =
   // A pusher on a floor of 460,000 blocks, which fires once, after 36,000 ticks.
   | gate
   // A crawler on that floor, with 100,000 shots.
   | floor
+  // A crawler with 10 million shots.
+  | shots
+  // The same, with an anchor far away.
+  | anchor
+  // Two shuttles whose periods are large primes.
+  | shuttles
 
 fn Level.blocks(self) -> List<Placed> {
   match self {
@@ -15,12 +22,18 @@ fn Level.blocks(self) -> List<Placed> {
       block_at(1, 0, 0, :slippery),
     ]
     :floor => large_floor() + crawler(0, 0, 0, 100_000)
+    :shots => crawler(0, 0, 0, 10_000_000)
+    :anchor => crawler(0, 0, 0, 10_000_000) + [block_at(0, 0, 1000, :anchor)]
+    :shuttles => shuttle(0, 0, 997) + shuttle(0, 300, 1009)
   }
 }
 
-fn time(name: Str, ask: fn() -> Fate) {
+// It fails if the fate takes much memory. Work may briefly use three times its limit, so this one
+// keeps a small world under 50 MB.
+fn time(name: Str, world: World, max_ticks: Count) {
+  limits = tasks.Limits { memory: 15_000_000 + 200 * world.block_count() }
   start = Clock.monotonic()
-  fate = ask()
+  fate = tasks.isolated(limits, f: () => world.fate(max_ticks))
   Console.print("{name}: {fate}, in {(Clock.monotonic() - start).ms()} ms")
 }
 
@@ -29,10 +42,8 @@ fn main() -> u8 {
   level = Level.from_name(arguments.first() else "") else return usage()
   max_ticks = Count.of(arguments.get(1)?.to_int() else -1) else return usage()
   world = World.of(level.blocks())
-  time("world", () => world.fate(max_ticks))
-  if world.contraptions() is [contraption] {
-    time("contraption", () => contraption.fate(max_ticks))
-  }
+  time("world", world, max_ticks)
+  if world.contraptions() is [contraption] { time("contraption", contraption, max_ticks) }
 
   0
 }

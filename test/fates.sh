@@ -16,3 +16,10 @@ expect() {
 
 expect gate 36010 "rests(36001)" 2000
 expect floor 100010 "rests(100000)" 2000
+
+# These are about memory, which the program limits.
+expect shots 9999999 unknown 30000
+expect shots 10000000 "rests(10000000)" 30000
+expect anchor 10000000 "rests(10000000)" 30000
+expect shuttles 2011945 unknown 30000
+expect shuttles 2011946 "cycles(Cycle { after: 0, period: 2011946 })" 30000
