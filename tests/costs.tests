@@ -3,7 +3,8 @@
 import pushers { Block, Count, Placed, Position, Pusher, World }
 import random
 import runtime
-import ./scenes { random_convoy, rationed }
+import tasks
+import ./scenes { random_convoy, random_edge_runner, rationed }
 
 fn work_of(action: fn()) -> Int {
   before = steps_so_far()
@@ -35,4 +36,11 @@ test "scenery adds to a fate's work once, and not for each tick" (seed: u64) {
   (bare, furnished) = (World.of(scene + scenery.first_items(1)), World.of(scene + scenery))
   expect work_of(() => { _ = furnished.fate(500) })
     <= 2 * work_of(() => { _ = bare.fate(500) }) + 1000 * scenery.size
+}
+
+test "a fate's memory doesn't grow with the ticks that it follows" (seed: u64) {
+  set_time_limit(120s)
+  scene = each(random_convoy(seed), rationed(random_convoy(seed), seed), random_edge_runner(seed))
+  world = World.of(scene + sleeper(Int.max_value()))
+  expect tasks.isolated(tasks.Limits { memory: 200_000 }, f: () => world.fate(5000)) == :unknown
 }
