@@ -1,9 +1,9 @@
 // The fates that a game is told, for machines whose parts have different periods.
 import pushers { Count, Crawl, Cycle, Direction, Fate, Placed, Position, World }
-import ./model { lasting_fate, plain_fate }
+import ./model { fate_until_edge, lasting_fate, plain_fate }
 import ./scenes {
-  crawler, oriented, random_ambush, random_convoy, random_edge_runner, random_sprawl, rationed,
-  shifted,
+  crawler, oriented, random_ambush, random_convoy, random_edge_runner, random_late_runner,
+  random_sprawl, rationed, shifted,
 }
 
 // It's wide enough that a convoy is one contraption.
@@ -125,4 +125,25 @@ test "some of those crawl as they jam against the edge, and some repeat only onc
   }
 
   expect sliders >= 20 and false_starts >= 3
+}
+
+test "a crawler that an edge is about to stop still crawls, if it repeats first" (
+  seed: u64,
+  slack: u8,
+) {
+  set_time_limit(120s)
+  max_ticks = 50 - slack % 40
+  for scene in [random_late_runner(seed), random_late_runner(~seed), random_edge_runner(seed)] {
+    (world, expected) = (World.of(scene), fate_until_edge(scene, max_ticks))
+    for fate in [world.fate(max_ticks), world.contraptions(gap)[0].fate(max_ticks)] {
+      expect fate == expected or (expected is :unknown and fate is :rests(_))
+      if fate is :rests(after) { expect_rest(scene, after) }
+    }
+  }
+}
+
+test "some of those repeat just before they're stopped, and some are stopped first" {
+  fates = List.filled_by(100, seed => World.of(random_late_runner(u64(seed))).fate(100))
+  expect fates.count(fate => fate is :crawls(crawl) and crawl.after > 8) >= 20
+  expect fates.count(fate => fate is :rests(_)) >= 10
 }

@@ -186,6 +186,34 @@ pub fn lasting_fate(scene: [Placed], max_ticks: Int) -> Fate {
   :unknown
 }
 
+// The first repeat that lasts until the edge that it's heading for, however near that is. That's one
+// in which no edge jammed a pusher, or else one that goes on for another period.
+pub fn fate_until_edge(scene: [Placed], max_ticks: Int) -> Fate {
+  var cells = cells_of(scene), history = List.filled(1, plain_shape(cells))
+  var outcomes = List<Outcome>()
+  for _ in 0..2 * max_ticks {
+    outcomes.push(plain_tick(edit cells))
+    history.push(plain_shape(cells))
+  }
+
+  for now in 1..=max_ticks {
+    for after in 0..now {
+      period = now - after
+      (dx, dy, dz) = travel(history, after, period) else continue
+      last_move = 1 + (outcomes[..now].find_last_where(each => not each.moves.is_empty()) else -1)
+      if last_move <= after { return :rests(last_move) }
+      if (dx, dy, dz) == (0, 0, 0) { return :cycles(Cycle { after, period }) }
+      jams = outcomes[after..now].flat_map(each => each.jams)
+      if jams.all(jam => jam.reason is not :edge_of_world)
+          or every at in after..now + 1 { travel(history, at, period) == (dx, dy, dz) } {
+        return :crawls(Crawl { after, period, dx, dy, dz })
+      }
+    }
+  }
+
+  :unknown
+}
+
 // How far a machine went in some ticks, if it ended them as it began.
 fn travel(history: [(Shape, Position)], start: Int, tick_count: Int) -> (Int, Int, Int)? {
   ((before, from), (after, to)) = (history[start], history[start + tick_count])

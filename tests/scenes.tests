@@ -391,6 +391,24 @@ pub fn random_edge_runner(seed: u64) -> List<Placed> {
   scene
 }
 
+// A crawler that starts late, and may have just time to repeat before an edge stops it. It may slide
+// along another edge too, and jam against it.
+pub fn random_late_runner(seed: u64) -> List<Placed> {
+  var rng = random.new(seed)
+  legend = [
+    ('a', Pusher { facing: :east, period: 1 + rng.below(2), delay: rng.below(24), strength: 30 }),
+    ('s', Pusher { facing: :south, period: 1 + rng.below(4), delay: rng.below(3) }),
+  ]
+
+  design = drawn(if rng.below(3) == 0 { ["aa.#", "#..#", "####"] } else { ["aa.#", "#..#s", "####o"] }, legend)
+  forward = Direction.all[rng.below(6)]
+  sideways = Direction.all[(Int(forward) + 4) % 6]
+  scene = design.map(each => oriented(each, Position(0, 0, 0), forward))
+  room = rng.below(7)
+  in_corner = against_edge(against_edge(scene, sideways), forward)
+  shifted(in_corner, -room * forward.dx, -room * forward.dy, -room * forward.dz)
+}
+
 fn against_edge(scene: [Placed], side: Direction) -> List<Placed> {
   edge = if side.dx + side.dy + side.dz > 0 { (1 << 31) - 1 } else { 1 << 31 }
   lead = scene.map(each => each.at.x * side.dx + each.at.y * side.dy + each.at.z * side.dz).max()
