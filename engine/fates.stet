@@ -1,8 +1,11 @@
 // Tells what a contraption does in the long run, by running it until a state comes round again.
+part repeats
+
 import ./blocks { Count, Period }
 import ./grid { Grid, Mounted }
-import ./report { Jam }
-import ./runs { Run }
+import ./report { Jam, Report }
+import ./runs { Run, Sample }
+import ./space { Direction }
 
 pub type Fate =
   // Nothing moves after this many ticks.
@@ -20,33 +23,46 @@ pub data Cycle { after: Count, period: Period }
 // the edge of the world that it's heading for.
 pub data Crawl { after: Count, period: Period, dx: Int, dy: Int, dz: Int }
 
-// Only a fingerprint of each state is kept. It just proposes a repeat, which is then confirmed by
-// running to the earlier state again and comparing every block, so a collision only costs time. A
-// test can force collisions by leaving bits out of `print_mask`.
+// This keeps just one earlier state's fingerprint, and moves that mark on at ever longer intervals.
+// So it may pass the first repeat, which is then found by running from the start again.
+//
+// A fingerprint only proposes a repeat, which is confirmed by comparing every block, so a collision
+// only costs time. A test can force collisions by leaving bits out of `print_mask`.
 pub fn find_fate(take grid: Grid, max_ticks: Count, print_mask: u64 = u64.max_value()) -> Fate {
-  start = Run.new(grid)
-  var run = copy start
-  var seen = Map<u64, List<Count>>()
-  var all_tried_at = ticks_until_all_fire(run.grid)
-  loop {
-    // If every pusher is spent, or has tried and failed by itself, the timers needn't come round.
-    if run.now >= all_tried_at { return :rests(run.last_move) }
+  var all_tried_at = ticks_until_all_fire(grid)
+  if all_tried_at == 0 { return :rests(0) }
 
-    edit look_alikes = seen.get_or_insert(run.fingerprint() & print_mask, [])
-    for after in look_alikes {
-      var earlier = copy start
-      earlier.go_to(after)
-      if fate_between(earlier, run) is some(fate) { return fate }
+  start = Run.new(grid, print_mask)
+  var run = copy start, latest = start.sample(), mark = latest, edges = EdgeWatch {}
+  while run.now < max_ticks {
+    report = run.tick()
+    if run.last_edge_jam == run.now and edges.repeat_before(start, latest, report) is some(repeat) {
+      return repeat.fate
     }
 
-    look_alikes.push(run.now)
-    if run.now == max_ticks { return :unknown }
-
-    report = run.tick()
     if run.last_move == run.now or report.jams.any(jam => is_conflict(jam.reason)) {
       all_tried_at = run.now + ticks_until_all_fire(run.grid)
     }
+
+    // If every pusher is spent, or has tried and failed by itself, the timers needn't come round.
+    if run.now >= all_tried_at { return :rests(run.last_move) }
+
+    latest = run.sample()
+    if latest.looks_like(mark) {
+      // Until an edge has mattered, a state's first return gives the least period.
+      found = if run.last_edge_jam == 0 {
+        first_with_period(start, run.now - mark.tick, run.now)
+      } else {
+        first_repeat(start, latest)
+      }
+
+      if found is some(repeat) { return repeat.fate }
+    }
+
+    if run.now >= 2 * mark.tick + 8 { mark = latest }
   }
+
+  first_repeat(start, latest)?.fate else :unknown
 }
 
 fn is_conflict(jam: Jam) -> Bool {
@@ -63,35 +79,4 @@ fn ticks_until_all_fire(grid: Grid) -> i128 {
   }
 
   longest
-}
-
-// Returns none unless the later state is a repeat of the earlier one, of a kind that lasts.
-fn fate_between(earlier: Run, later: Run) -> Fate? {
-  [dx, dy, dz] = try earlier.shift_to(later)
-  (after, period) = (earlier.now, later.now - earlier.now)
-  if later.last_move <= after { return :rests(later.last_move) }
-  if (dx, dy, dz) == (0, 0, 0) { return :cycles(Cycle { after, period }) }
-
-  // The edge doesn't travel with a machine, so a stretch in which it mattered may not recur.
-  if later.last_edge_jam > after and not keep_in_step(earlier, later) { return none }
-  :crawls(Crawl { after, period, dx, dy, dz })
-}
-
-// Whether a state, and the same one a period later, stay alike for one more period. Then they
-// always will, since by then the machine is clear of any edge that it's leaving, and an edge that
-// it slides along treats each period alike.
-fn keep_in_step(earlier: Run, later: Run) -> Bool {
-  shift = earlier.shift_to(later)
-  var behind = copy earlier, ahead = copy later
-  while behind.now < later.now {
-    _ = behind.tick()
-    _ = ahead.tick()
-
-    // They can only come to differ in a tick in which the edge jams one of them and a block moves.
-    has_jam = behind.last_edge_jam == behind.now or ahead.last_edge_jam == ahead.now
-    has_move = behind.last_move == behind.now or ahead.last_move == ahead.now
-    if has_jam and has_move and behind.shift_to(ahead) != shift { return false }
-  }
-
-  true
 }

@@ -15,12 +15,21 @@ pub type Run {
   pub readonly last_move: Count,
   pub readonly last_edge_jam: Count,
   prints: Fingerprinter,
+  print_mask: u64,
   work: Workspace,
 }
 
-pub fn Run.new(take grid: Grid) -> Run {
+// What's kept of a state. It has no fingerprint if a pusher still has shots to use up, since then
+// it can't come round again.
+pub data Sample { tick: Count, print: u64? }
+
+pub fn Sample.can_repeat(self) -> Bool { @print is not none }
+
+pub fn Sample.looks_like(self, other: Sample) -> Bool { @can_repeat() and @print == other.print }
+
+pub fn Run.new(take grid: Grid, print_mask: u64) -> Run {
   prints = Fingerprinter.of(grid)
-  Run { grid, now: 0, last_move: 0, last_edge_jam: 0, prints, work: Workspace {} }
+  Run { grid, now: 0, last_move: 0, last_edge_jam: 0, prints, print_mask, work: Workspace {} }
 }
 
 pub fn Run.tick(edit self) -> Report {
@@ -36,7 +45,21 @@ pub fn Run.go_to(edit self, tick: Count) {
   while @now < tick { _ = @tick() }
 }
 
-pub fn Run.fingerprint(self) -> u64 { @prints.read(@grid) }
+pub fn Run.sample(self) -> Sample {
+  has_shots = @grid.pushers.any(mounted => mounted.pusher.shots is some(left) and left > 0)
+  Sample { tick: @now, print: if has_shots { none } else { @prints.read(@grid) & @print_mask } }
+}
+
+// Goes on to a tick, and returns the last one before it whose state looked like the sample.
+pub fn Run.last_look_alike(edit self, wanted: Sample, tick: Count) -> Count? {
+  var found: Count? = none
+  while @now < tick {
+    if @sample().looks_like(wanted) { found = @now }
+    _ = @tick()
+  }
+
+  found
+}
 
 // Returns how far another run of the same blocks is from this one, if that's the only difference
 // between their states. It compares every block, and there has to be at least one.

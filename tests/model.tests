@@ -186,8 +186,8 @@ pub fn lasting_fate(scene: [Placed], max_ticks: Int) -> Fate {
   :unknown
 }
 
-// The first repeat that lasts until the edge that it's heading for, however near that is. That's one
-// in which no edge jammed a pusher, or else one that goes on for another period.
+// The first repeat that lasts until the edge that it's heading for, however near that is. That's
+// one in which no edge jammed a pusher, or else one that goes on for another period.
 pub fn fate_until_edge(scene: [Placed], max_ticks: Int) -> Fate {
   var cells = cells_of(scene), history = List.filled(1, plain_shape(cells))
   var outcomes = List<Outcome>()

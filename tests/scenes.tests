@@ -391,8 +391,8 @@ pub fn random_edge_runner(seed: u64) -> List<Placed> {
   scene
 }
 
-// A crawler that starts late, and may have just time to repeat before an edge stops it. It may slide
-// along another edge too, and jam against it.
+// A crawler that starts late, and may have just time to repeat before an edge stops it. It may
+// slide along another edge too, and jam against it.
 pub fn random_late_runner(seed: u64) -> List<Placed> {
   var rng = random.new(seed)
   legend = [
@@ -400,7 +400,10 @@ pub fn random_late_runner(seed: u64) -> List<Placed> {
     ('s', Pusher { facing: :south, period: 1 + rng.below(4), delay: rng.below(3) }),
   ]
 
-  design = drawn(if rng.below(3) == 0 { ["aa.#", "#..#", "####"] } else { ["aa.#", "#..#s", "####o"] }, legend)
+  design = drawn(
+    if rng.below(3) == 0 { ["aa.#", "#..#", "####"] } else { ["aa.#", "#..#s", "####o"] },
+    legend,
+  )
   forward = Direction.all[rng.below(6)]
   sideways = Direction.all[(Int(forward) + 4) % 6]
   scene = design.map(each => oriented(each, Position(0, 0, 0), forward))
