@@ -3,6 +3,7 @@ part repeats
 
 import ./blocks { Count, Period }
 import ./grid { Grid, Mounted }
+import ./masks
 import ./report { Jam, Report }
 import ./runs { Run, Sample }
 import ./space { Direction }
@@ -34,9 +35,12 @@ pub fn find_fate(take grid: Grid, max_ticks: Count, print_mask: u64 = u64.max_va
 
   start = Run.new(grid, print_mask)
   var run = copy start, latest = start.sample(), mark = latest, edges = EdgeWatch {}
+  var sieve = Sieve.new(max_ticks), may_be_repeat = sieve.add(latest)
   while run.now < max_ticks {
     report = run.tick()
-    if run.last_edge_jam == run.now and edges.repeat_before(start, latest, report) is some(repeat) {
+    if may_be_repeat
+        and run.last_edge_jam == run.now
+        and edges.repeat_before(start, latest, report) is some(repeat) {
       return repeat.fate
     }
 
@@ -48,6 +52,7 @@ pub fn find_fate(take grid: Grid, max_ticks: Count, print_mask: u64 = u64.max_va
     if run.now >= all_tried_at { return :rests(run.last_move) }
 
     latest = run.sample()
+    may_be_repeat = sieve.add(latest)
     if latest.looks_like(mark) {
       // Until an edge has mattered, a state's first return gives the least period.
       found = if run.last_edge_jam == 0 {
@@ -62,7 +67,27 @@ pub fn find_fate(take grid: Grid, max_ticks: Count, print_mask: u64 = u64.max_va
     if run.now >= 2 * mark.tick + 8 { mark = latest }
   }
 
-  first_repeat(start, latest)?.fate else :unknown
+  if may_be_repeat and first_repeat(start, latest) is some(repeat) { repeat.fate } else { :unknown }
+}
+
+// Tells most new states from old ones, which saves running from the start to look for them.
+type Sieve { words: List<u64> }
+
+// This is 512 KB. It's of less use after a million ticks, but that only costs time.
+const max_sieve_words = 1 << 16
+
+fn Sieve.new(max_ticks: Count) -> Sieve {
+  Sieve { words: List.filled(min(max_ticks, max_sieve_words - 1) + 1, 0) }
+}
+
+// Returns false if the state is sure not to be a repeat.
+fn Sieve.add(edit self, sample: Sample) -> Bool {
+  print = sample.print else return false
+  bit = Int(print.mul_high(u64(64 * @words.size)))
+  edit word = @words[bit >> 6]
+  was_set = masks.has(word, bit & 63)
+  word |= masks.only(bit & 63)
+  was_set
 }
 
 fn is_conflict(jam: Jam) -> Bool {

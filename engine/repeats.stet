@@ -10,7 +10,7 @@ data Repeat { fate: Fate, end: Sample }
 // Returns the first repeat, if there has been one by `last`. No edge may have ended it before then.
 fn first_repeat(start: Run, last: Sample) -> Repeat? {
   var first: Repeat? = none, end = last, before = last.tick
-  while end.can_repeat() and before > 0 {
+  while before > 0 {
     var run = copy start
     before = run.last_look_alike(end, before) else break
 
@@ -49,7 +49,6 @@ data EdgeWatch {
 
 // Takes a report that has a jam against an edge, and the state from just before that tick.
 fn EdgeWatch.repeat_before(edit self, start: Run, last: Sample, report: Report) -> Repeat? {
-  if not last.can_repeat() { return none }
   if @shadow is none { @shadow = start }
   edit shadow = @shadow else panic("it has just been made")
   shadow.go_to(last.tick)

@@ -23,9 +23,9 @@ pub type Run {
 // it can't come round again.
 pub data Sample { tick: Count, print: u64? }
 
-pub fn Sample.can_repeat(self) -> Bool { @print is not none }
-
-pub fn Sample.looks_like(self, other: Sample) -> Bool { @can_repeat() and @print == other.print }
+pub fn Sample.looks_like(self, other: Sample) -> Bool {
+  @print is not none and @print == other.print
+}
 
 pub fn Run.new(take grid: Grid, print_mask: u64) -> Run {
   prints = Fingerprinter.of(grid)
