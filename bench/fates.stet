@@ -14,6 +14,10 @@ type Level =
   | anchor
   // Two shuttles whose periods are large primes.
   | shuttles
+  // A crawler that leaves a block behind.
+  | shedder
+  // The same, 1,000 cells from the edge of the world that it's heading for.
+  | doomed
 
 fn Level.blocks(self) -> List<Placed> {
   match self {
@@ -25,8 +29,12 @@ fn Level.blocks(self) -> List<Placed> {
     :shots => crawler(0, 0, 0, 10_000_000)
     :anchor => crawler(0, 0, 0, 10_000_000) + [block_at(0, 0, 1000, :anchor)]
     :shuttles => shuttle(0, 0, 997) + shuttle(0, 300, 1009)
+    :shedder => shedder(0)
+    :doomed => shedder(2_147_482_647)
   }
 }
+
+fn shedder(x: Int) -> List<Placed> { crawler(x, 0, 0) + [block_at(x - 1, 0, 0, :slippery)] }
 
 // It fails if the fate takes much memory. Work may briefly use three times its limit, so this one
 // keeps a small world under 50 MB.
