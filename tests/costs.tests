@@ -1,10 +1,12 @@
 // What the calls may cost. Work is counted in the test runner's steps, which are the same on every
 // machine.
-import pushers { Block, Count, Placed, Position, Pusher, World }
+import pushers { Block, Count, Direction, Placed, Position, Pusher, World }
 import random
 import runtime
 import tasks
-import ./scenes { random_convoy, random_edge_runner, rationed }
+import ./scenes {
+  against_edge, drawn, oriented, random_convoy, random_edge_runner, rationed, shifted,
+}
 
 fn work_of(action: fn()) -> Int {
   before = steps_so_far()
@@ -43,4 +45,39 @@ test "a fate's memory doesn't grow with the ticks that it follows" (seed: u64) {
   scene = each(random_convoy(seed), rationed(random_convoy(seed), seed), random_edge_runner(seed))
   world = World.of(scene + sleeper(Int.max_value()))
   expect tasks.isolated(tasks.Limits { memory: 200_000 }, f: () => world.fate(5000)) == :unknown
+}
+
+// A crawler with some blocks behind it, and perhaps a floor, a far anchor or a shuttle. It may be
+// against any edge of the world but the one that it's heading for.
+fn random_shedder(seed: u64) -> List<Placed> {
+  var rng = random.new(seed)
+  legend = [('a', Pusher { facing: :east, period: 1 + rng.below(3), delay: rng.below(20) })]
+  left = drawn([["o"], ["o", "oA"], [">o.<"]][rng.below(3)][..])
+  extra = match rng.below(3) {
+    0 => List<Placed>()
+    1 => shifted(drawn(["A"]), -rng.below(1000), 0, 5 + rng.below(1000))
+    else => shifted(drawn(List.filled(3, "o".repeat(20 + rng.below(150))[..])), -5, 0, 3)
+  }
+
+  forward = Direction.all[rng.below(6)]
+  design = drawn(["aa.#", "#..#", "####"], legend) + shifted(left, -5, 0, 0) + extra
+  scene = design.map(each => oriented(each, Position(0, 0, 0), forward))
+  side = Direction.all[rng.below(6)]
+  if side == forward or rng.below(2) == 0 { scene } else { against_edge(scene, side) }
+}
+
+type LargeLimit = Int where it >= 1_000_000
+
+test "a crawler that leaves anything behind is soon unknown, however large the limit" (
+  seed: u64,
+  max_ticks: LargeLimit,
+  age: u8,
+) {
+  var world = World.of(random_shedder(seed))
+  for _ in 0..age { _ = world.tick() }
+  for asked in world.contraptions(9) + [world] {
+    expect work_of(() => { _ = asked.fate(max_ticks) }) <= 50_000_000
+  }
+
+  expect world.fate(max_ticks) == :unknown
 }

@@ -412,7 +412,7 @@ pub fn random_late_runner(seed: u64) -> List<Placed> {
   shifted(in_corner, -room * forward.dx, -room * forward.dy, -room * forward.dz)
 }
 
-fn against_edge(scene: [Placed], side: Direction) -> List<Placed> {
+pub fn against_edge(scene: [Placed], side: Direction) -> List<Placed> {
   edge = if side.dx + side.dy + side.dz > 0 { (1 << 31) - 1 } else { 1 << 31 }
   lead = scene.map(each => each.at.x * side.dx + each.at.y * side.dy + each.at.z * side.dz).max()
   distance = edge - (lead else panic("it has blocks"))
