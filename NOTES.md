@@ -19,6 +19,8 @@ None.
 13. The time that it takes to find machines may grow with the ticks watched, but the memory may not.
 14. A pusher that's given N shots fires on just the first N ticks on which it's due, wherever it's carried.
 15. Saving a world at any tick and restoring it changes nothing about what happens next.
+16. A fate's answer doesn't depend on how the world was made.
+17. The memory that a fate takes has a bound that doesn't depend on the limit on ticks.
 
 ## Other rules
 The owner has settled these:
@@ -29,6 +31,7 @@ The owner has settled these:
 - A contraption is blocks that are near each other. It's judged as if it were alone.
 - A load needn't be grown again on every tick. Every load is found by masks, but a small structure's is remembered and reused while it has a shape that has been seen before.
 - A machine that sheds a block is `:unknown`, since its whole state never repeats.
+- A machine with many shots or a slow spent passenger is `:unknown` until the limit on ticks is long enough.
 - Strength has no limit, and `gap` has none but its type's, even where that takes longer than a frame.
 
 Machines:

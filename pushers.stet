@@ -81,12 +81,17 @@ pub fn World.blocks(self) -> List<Placed> {
 // one cell.
 pub fn World.tick(edit self) -> Report { @realm().tick() }
 
+// A fate is given up as :unknown after this many ticks, however many its caller allows.
+const max_fate_ticks = 20_000_000
+
 // Says what all of this world's blocks will do if they're left alone, by running a copy for up to
-// max_ticks. That's enough for any machine whose lead-in and period add up to no more.
+// max_ticks, or for 20 million if that's less. That's enough for any machine whose lead-in and
+// period add up to no more.
 pub fn World.fate(self, max_ticks: Count) -> Fate {
+  limit = min(max_ticks, max_fate_ticks)
   match @contents {
-    :realm(whole) => fates.find_fate(whole.to_grid(), max_ticks)
-    :specimen(specimen) => specimen.fate(max_ticks)
+    :realm(whole) => fates.find_fate(whole.to_grid(), limit)
+    :specimen(specimen) => specimen.fate(limit)
   }
 }
 

@@ -18,6 +18,10 @@ type Level =
   | shedder
   // The same, 1,000 cells from the edge of the world that it's heading for.
   | doomed
+  // A pusher that first tries, and fails, in the last tick that a fate may follow.
+  | punctual
+  // The same, a tick later.
+  | late
 
 fn Level.blocks(self) -> List<Placed> {
   match self {
@@ -31,10 +35,16 @@ fn Level.blocks(self) -> List<Placed> {
     :shuttles => shuttle(0, 0, 997) + shuttle(0, 300, 1009)
     :shedder => shedder(0)
     :doomed => shedder(2_147_482_647)
+    :punctual => jammed_after(19_999_999)
+    :late => jammed_after(20_000_000)
   }
 }
 
 fn shedder(x: Int) -> List<Placed> { crawler(x, 0, 0) + [block_at(x - 1, 0, 0, :slippery)] }
+
+fn jammed_after(delay: Count) -> List<Placed> {
+  [block_at(0, 0, 0, :pusher(Pusher { facing: :east, delay })), block_at(1, 0, 0, :anchor)]
+}
 
 // It fails if the fate takes much memory. Work may briefly use three times its limit, so this one
 // keeps a small world under 50 MB.

@@ -1,12 +1,13 @@
 // Tells what a contraption does in the long run, by running it until a state comes round again.
-part repeats
+part repeats, spreading
 
 import ./blocks { Count, Period }
+import ./bounds { Bounds, Point, by_axis, point_of }
 import ./grid { Grid, Mounted }
 import ./masks
 import ./report { Jam, Report }
 import ./runs { Run, Sample }
-import ./space { Direction }
+import ./space { Coordinate, Direction }
 
 pub type Fate =
   // Nothing moves after this many ticks.
@@ -64,7 +65,10 @@ pub fn find_fate(take grid: Grid, max_ticks: Count, print_mask: u64 = u64.max_va
       if found is some(repeat) { return repeat.fate }
     }
 
-    if run.now >= 2 * mark.tick + 8 { mark = latest }
+    if run.now >= 2 * mark.tick + 8 {
+      if is_spreading(run, max_ticks) { return :unknown }
+      mark = latest
+    }
   }
 
   if may_be_repeat and first_repeat(start, latest) is some(repeat) { repeat.fate } else { :unknown }

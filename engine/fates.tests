@@ -1,6 +1,8 @@
+import random
 import ./blocks { Placed, Pusher }
+import ./space { Position }
 import ../tests/model { plain_fate }
-import ../tests/scenes { crawler, drawn, grid_of, random_scene, shifted }
+import ../tests/scenes { against_edge, crawler, drawn, grid_of, oriented, random_scene, shifted }
 
 fn fate_of(scene: [Placed], max_ticks: Count = 100) -> Fate { find_fate(grid_of(scene), max_ticks) }
 
@@ -115,4 +117,55 @@ test "so do crawlers and shuttles with any timers" (
 
   expect_plain_fate(scene)
   expect if crawls { fate_of(scene) is :crawls(_) } else { fate_of(scene) is :cycles(_) }
+}
+
+// Machines that are far apart in a line. Some leave the others, some keep pace, and some catch up
+// or reach an edge after hundreds of ticks.
+fn random_chase(seed: u64) -> List<Placed> {
+  var rng = random.new(seed), scene = List<Placed>()
+  (heading, spacing) = (Direction.all[rng.below(6)], 20 + rng.below(150))
+  for place in 0..2 + rng.below(2) {
+    period = 1 + rng.below(2)
+    legend = [('a', Pusher { facing: :east, period, delay: rng.below(3), strength: 30 })]
+    design = drawn(if rng.below(4) == 0 { ["A"] } else { ["aa.#", "#..#", "####"] }, legend)
+    corner = Position(0, 0, 0).step(heading, place * spacing) else panic("far from the edge")
+    forward = if rng.below(5) == 0 { Direction.all[rng.below(6)] } else { heading }
+    scene.append(design.map(each => oriented(each, corner, forward)))
+  }
+
+  if rng.below(3) > 0 { return scene }
+  room = rng.below(200)
+  shifted(against_edge(scene, heading), -room * heading.dx, -room * heading.dy, -room * heading.dz)
+}
+
+// Whether the search could have given up at any multiple of 50 ticks.
+fn ever_seems_to_spread(scene: [Placed], max_ticks: Count) -> Bool {
+  var run = Run.new(grid_of(scene))
+  while run.now < max_ticks {
+    if is_spreading(run, max_ticks) { return true }
+    run.go_to(run.now + 50)
+  }
+
+  false
+}
+
+test "a world that's said to be spreading goes on moving, and meets nothing" (seed: u64) {
+  set_time_limit(120s)
+  scene = random_chase(seed)
+  if not ever_seems_to_spread(scene, 1500) { return }
+  start = Run.new(grid_of(scene))
+  var run = copy start
+  run.go_to(1500)
+  expect run.last_edge_jam == 0
+    and run.last_move > 1490
+    and first_repeat(start, run.sample()) is none
+}
+
+test "some chases spread, and others end in a rest or a crawl that comes late" {
+  set_time_limit(120s)
+  chases = List.filled_by(100, seed => random_chase(u64(seed)))
+  expect chases.count(scene => ever_seems_to_spread(scene, 1500)) >= 20
+  fates = chases.map(scene => fate_of(scene, 1500))
+  expect fates.count(fate => fate is :rests(after) and after > 200) >= 5
+  expect fates.count(fate => fate is :crawls(crawl) and crawl.after > 200) >= 2
 }

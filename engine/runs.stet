@@ -27,7 +27,7 @@ pub fn Sample.looks_like(self, other: Sample) -> Bool {
   @print is not none and @print == other.print
 }
 
-pub fn Run.new(take grid: Grid, print_mask: u64) -> Run {
+pub fn Run.new(take grid: Grid, print_mask: u64 = u64.max_value()) -> Run {
   prints = Fingerprinter.of(grid)
   Run { grid, now: 0, last_move: 0, last_edge_jam: 0, prints, print_mask, work: Workspace {} }
 }

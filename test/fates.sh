@@ -18,6 +18,8 @@ expect gate 36010 "rests(36001)" 2000
 expect floor 100010 "rests(100000)" 2000
 for limit in 2000000000 2147483647 9223372036854775807; do expect shedder $limit unknown 1000; done
 expect doomed 9223372036854775807 "rests(1995)" 1000
+expect punctual 9223372036854775807 "rests(0)" 30000
+expect late 9223372036854775807 unknown 30000
 
 # These are about memory, which the program limits.
 expect shots 9999999 unknown 30000

@@ -1,8 +1,8 @@
 // The fates that a game is told, for machines whose parts have different periods.
-import pushers { Count, Crawl, Cycle, Direction, Fate, Placed, Position, World }
+import pushers { Count, Crawl, Cycle, Direction, Fate, Placed, Position, Pusher, World }
 import ./model { fate_until_edge, lasting_fate, plain_fate }
 import ./scenes {
-  crawler, oriented, random_ambush, random_convoy, random_edge_runner, random_late_runner,
+  crawler, drawn, oriented, random_ambush, random_convoy, random_edge_runner, random_late_runner,
   random_sprawl, rationed, shifted,
 }
 
@@ -146,4 +146,11 @@ test "some of those repeat just before they're stopped, and some are stopped fir
   fates = List.filled_by(100, seed => World.of(random_late_runner(u64(seed))).fate(100))
   expect fates.count(fate => fate is :crawls(crawl) and crawl.after > 8) >= 20
   expect fates.count(fate => fate is :rests(_)) >= 10
+}
+
+test "a fate is given up after 20 million ticks, whatever the limit" {
+  delay = each(19_999_999, 20_000_000)
+  jammed = drawn(["aA"], [('a', Pusher { facing: :east, delay })])
+  expected: Fate = if delay < 20_000_000 { :rests(0) } else { :unknown }
+  expect World.of(jammed).contraptions()[0].fate(each(20_000_000, Int.max_value())) == expected
 }
