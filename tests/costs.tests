@@ -4,8 +4,10 @@ import pushers { Block, Count, Direction, Placed, Position, Pusher, World }
 import random
 import runtime
 import tasks
+import ../engine/ticks { Workspace }
 import ./scenes {
-  against_edge, drawn, oriented, random_convoy, random_edge_runner, rationed, shifted,
+  against_edge, crawler, drawn, grid_of, oriented, random_convoy, random_edge_runner, rationed,
+  shifted,
 }
 
 fn work_of(action: fn()) -> Int {
@@ -80,4 +82,47 @@ test "a crawler that leaves anything behind is soon unknown, however large the l
   }
 
   expect world.fate(max_ticks) == :unknown
+}
+
+// A bare Grid only works for its pushers and their loads. All else that a world does, to choose
+// where to keep its blocks and to remember their steps, has to stay in proportion on every tick.
+fn expect_no_stall(scene: [Placed], tick_count: Int) {
+  var grid = grid_of(scene), work = Workspace {}, world = World.of(scene), plain = 0
+  for _ in 0..4 {
+    plain = max(plain, work_of(() => { _ = ticks.run(edit grid, edit work) }))
+  }
+
+  for _ in 0..tick_count {
+    expect work_of(() => { _ = world.tick() }) <= 5 * plain
+  }
+}
+
+fn floor(length: Size, width: Size) -> List<Placed> {
+  List.filled_by(length * width, i => Placed {
+    at: Position(i / width, -1, i % width),
+    block: :slippery,
+  })
+}
+
+// Crawlers or shuttles in rows. They're against an edge of the world, or on rails, which the
+// crawlers leave.
+fn random_fleet(seed: u64) -> List<Placed> {
+  var rng = random.new(seed)
+  design = if rng.below(3) == 0 { drawn([">#.<", ".#"]) } else { crawler() }
+  (row_size, spacing) = (10 + rng.below(30), 8 + rng.below(4))
+  fleet = List
+    .filled_by(1000, i => shifted(design, spacing * (i % row_size), 0, 5 * (i / row_size)))
+    .flatten()
+  if rng.below(2) == 0 {
+    return against_edge(fleet, [Direction.up, :down][rng.below(2)])
+  }
+
+  rails = floor(spacing * row_size, 5 * 1000 / row_size)
+    .filter(each => each.at.x == 0 or each.at.z % 10 == 3)
+  rails + fleet
+}
+
+test "no tick of a steady fleet stalls" (seed: u64) {
+  set_time_limit(120s)
+  expect_no_stall(random_fleet(seed), 300)
 }
