@@ -1,6 +1,6 @@
 // Boxes of cells, whose sides lie along the axes.
 import ./masks { Mask, has }
-import ./space { Position }
+import ./space { Coordinate, Position }
 
 // Unlike a Position, this can be indexed by axis, and may be outside the world.
 pub type Point = [Int; 3]
@@ -10,6 +10,12 @@ pub inline fn point_of(at: Position) -> Point { [at.x, at.y, at.z] }
 pub inline fn position_at(point: Point) -> Position { Position(point[0], point[1], point[2]) }
 
 pub inline fn by_axis(value: fn(Int) -> Int) -> Point { [value(0), value(1), value(2)] }
+
+// Returns none if that would be outside the world.
+pub inline fn moved(from: Position, shift: Point) -> Position? {
+  [x, y, z] = by_axis(axis => point_of(from)[axis] + shift[axis])
+  Position(try Coordinate.of(x), try Coordinate.of(y), try Coordinate.of(z))
+}
 
 // The form in which a point is stored.
 pub type ShortPoint = [i32; 3]

@@ -3,7 +3,7 @@ part carrying_rules, proofs/carrying
 
 import ./attempts { can_go }
 import ./conflicts { Attempt, clash, enters, load_of }
-import ./grid { Brick, BrickId, Grid, Mounted, brick_beside, is_live, void }
+import ./grid { Brick, BrickId, Grid, Mounted, brick_beside, fetch_ahead, is_live, void }
 import ./loads { Piece, holds, takes_along }
 import ./masks { Cell, beside, has, is_on_face, only, step_across, step_within }
 import ./matter { Matter }
@@ -59,6 +59,11 @@ pub inline fn move_winners(
 
       invariant if is_ready { has_load(hold.cargo, load_of(pieces, attempt)[..at]) }
 
+      if pieces.get(attempt.start + at + fetch_ahead) is some(later) {
+        grid.bricks.prefetch(later.brick)
+        grid.pusher_indexes.prefetch(later.brick)
+      }
+
       spec before = hold.cargo
       lift(edit grid, piece, attempt.direction, edit hold, edit movements, proof_only(old grid))
       proof if is_ready {
@@ -78,6 +83,7 @@ pub inline fn move_winners(
       cargo_has_room(trip, lifted, grid, done)
     }
 
+    if hold.cargo.get(done + fetch_ahead) is some(later) { grid.bricks.prefetch(later.brick) }
     spec before = grid
     put_down(edit grid.bricks, cargo)
     proof if is_ready { putting_down(trip, lifted, before, grid, done) }

@@ -59,6 +59,21 @@ pub inline fn Grid.get(self, at: Position) -> Block? {
   if @block_count == 0 { none } else { @block_in(@find_brick(corner_of(at)), cell_of(at)) }
 }
 
+// The bricks of a crowd that has moved about are scattered through memory, so a tick starts to
+// fetch each this many items before it's needed.
+pub const fetch_ahead = 16
+
+// Starts to fetch what the pushers that come a little after this one will read, if they're due.
+pub inline fn Grid.prefetch_after(self, index: Size) {
+  if @pushers.get(index + fetch_ahead) is some(far) and far.pusher.delay == 0 {
+    @bricks.prefetch(far.brick)
+  }
+
+  if @pushers.get(index + fetch_ahead / 2) is some(near) and near.pusher.delay == 0 {
+    for id in @bricks[near.brick].neighbors { @bricks.prefetch(id) }
+  }
+}
+
 // Whether a cell's brick has any blocks.
 pub inline fn Grid.has_blocks_beside(self, at: Position) -> Bool {
   @block_count > 0 and @bricks[@find_brick(corner_of(at))].matter.solid != 0
@@ -75,6 +90,22 @@ pub fn Grid.has_block_in(self, bounds: Bounds) -> Bool {
   })
 
   is_found
+}
+
+// Cuts a box down until no brick's blocks are in it or next to it. It keeps all of `core`, which
+// has to be that far from them already.
+pub fn Grid.clear_part_of(self, bounds: Bounds, core: Bounds) -> Bounds {
+  var clear = bounds
+  bounds.grown(1).each_cube(2, at => {
+    corner = by_axis(axis => at[axis] * brick_width)
+    around = Bounds { low: corner, high: by_axis(axis => corner[axis] + brick_width - 1) }.grown(1)
+    if not around.overlaps(clear) { return }
+    brick = @bricks[@find_brick(position_at(corner))]
+    if brick.matter.solid == 0 { return }
+    clear = clear.clear_of(Bounds.of_mask(brick.corner, brick.matter.solid).grown(1), core)
+  })
+
+  clear
 }
 
 // Adds a block that's coming from another part of the same world.

@@ -7,8 +7,8 @@ import ./parts { Part, along }
 import ./space { Direction, Position }
 
 // Two blocks are in one group if at most `gap` cells lie between them along each axis. The groups
-// and their blocks are in order of position. A group with more than max_blocks is left out.
-pub fn groups_of(grid: Grid, gap: u8, max_blocks: Int = Int.max_value()) -> List<List<Placed>> {
+// and their blocks are in order of position.
+pub fn groups_of(grid: Grid, gap: u8) -> List<List<Placed>> {
   var ungrouped = grid.bricks.map(brick => brick.matter.solid), groups = List<List<Placed>>()
   var pieces = List<(BrickId, Mask)>()
   for start in 0..grid.bricks.size {
@@ -30,7 +30,6 @@ pub fn groups_of(grid: Grid, gap: u8, max_blocks: Int = Int.max_value()) -> List
         })
       }
 
-      if size > max_blocks { continue }
       var group = List<Placed>()
       group.reserve(size)
       for (id, cells) in pieces {

@@ -13,7 +13,8 @@ import ./atlas { Atlas, is_spent, parting_gap, slack_between, slack_fits, unknow
 import ./blocks { Block, Placed }
 import ./bounds { Bounds, by_axis, point_of }
 import ./clusters { Cluster }
-import ./grid { Grid, Occupied }
+import ./crowds { crowd_from }
+import ./grid { Brick, BrickId, Grid, Occupied }
 import ./groups
 import ./islands { Errands, Islands }
 import ./report { Report }
@@ -36,9 +37,12 @@ const max_weight_per_block = 64
 const max_misses = 200
 const cooling_period = 256
 
-// The mainland is searched for islands once it has reported this many things for each of its
-// blocks, so that searching takes a small share of its time even if it never finds any.
-const work_between_searches = 32
+// The mainland has to report this many things for each block that's searched for islands, so that
+// searching takes a small share of its time even if it never finds any.
+const work_per_searched_block = 32
+
+// A search waits until it can pay for this many blocks, or for all of a smaller mainland.
+const blocks_per_search = 1024
 
 pub type Realm {
   pub readonly islands: Islands,
@@ -49,7 +53,10 @@ pub type Realm {
   pub readonly block_count: Size,
   pruned_weight: Size,
   ticks_since_cooling: Size,
-  mainland_work: Size,
+  // What the mainland has reported, less what searching it has cost.
+  mainland_work: Int,
+  // Where the next search starts.
+  next_brick: Size,
   // The rest is only kept so that its memory is used again.
   workspace: Workspace,
   bench: Workbench,
@@ -72,6 +79,7 @@ pub fn Realm.new() -> Realm {
     pruned_weight: 0,
     ticks_since_cooling: 0,
     mainland_work: 0,
+    next_brick: 0,
     workspace: Workspace {},
     bench: Workbench.new(),
     errands: Errands {},
@@ -88,7 +96,7 @@ pub fn Realm.of_cluster(take cluster: Cluster) -> Realm {
 pub fn Realm.of_mainland(blocks: [Placed]) -> Realm {
   var whole = Realm { ..Realm.new(), block_count: blocks.size }
   for each in blocks { whole.mainland.put(each) }
-  whole.mark_mainland()
+  for id in 0..whole.mainland.bricks.size { whole.mark_brick(u32(id)) }
   whole
 }
 
@@ -171,9 +179,8 @@ pub fn Realm.tick(edit self) -> Report {
   }
 
   while @errands.strays.pop() is some(id) { @rehome(id) }
-  if @mainland_work > work_between_searches * (@mainland.block_count + @mainland.bricks.size) {
-    @free_islands()
-  }
+  search_size = min(@mainland.block_count + @mainland.bricks.size, blocks_per_search)
+  if @mainland_work > work_per_searched_block * search_size { @free_islands() }
 
   @cool()
   @tidy_atlas()

@@ -45,7 +45,12 @@ fn expect_same_as_grid(scene: [Placed], tick_count: Int, edit_count: Int, seed: 
     expect checks.outcome_of(realm.tick()) == checks.outcome_of(ticks.run(edit plain, edit work))
     realm.expect_sound_territories()
     if now % 24 == 23 { realm.prune_atlas() }
-    if now % 40 == 30 and tick_count < 1000 { realm.free_islands() }
+    if now % 40 == 30 and tick_count < 1000 {
+      // This pays for searching anything from one brick to the whole mainland.
+      realm.mainland_work = 1 << rng.below(24)
+      realm.free_islands()
+    }
+
     for _ in 0..edit_count {
       at = scene[rng.below(scene.size)].at.step(Direction.all[rng.below(6)], rng.below(4))
         else continue
@@ -271,4 +276,21 @@ test "pruning keeps every step of a machine that repeats, however many pushers i
   step_count = realm.atlas.steps.size
   realm.prune_atlas()
   expect step_count == 3 and realm.atlas.steps.size == step_count
+}
+
+test "a large fleet that's well spaced leaves the mainland, a few crawlers at a time" {
+  set_time_limit(120s)
+  scene = List.filled_by(400, i => shifted(crawler(), 20 * (i % 20), 0, 20 * (i / 20))).flatten()
+  var realm = Realm.of_mainland(scene)
+  for _ in 0..3000 {
+    before = realm.mainland.block_count
+    _ = realm.tick()
+    expect before - realm.mainland.block_count < 2 * blocks_per_search
+    if realm.mainland.block_count != before { realm.expect_sound_territories() }
+  }
+
+  // A round can miss a crawler whose bricks change, and the last few report too little to pay for
+  // another soon.
+  expect realm.ids().size >= 390
+  expect realm.to_grid().blocks() == shifted(scene, 1500, 0, 0).sorted_by(each => each.at)
 }

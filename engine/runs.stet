@@ -1,10 +1,9 @@
 // A copy of a grid that's left to run by itself.
 import ./blocks { Count }
-import ./bounds { Point, by_axis, point_of }
+import ./bounds { Point, by_axis, moved }
 import ./fingerprints { Fingerprinter }
 import ./grid { Grid }
 import ./report { Report }
-import ./space { Coordinate, Position }
 import ./ticks { Workspace }
 
 pub type Run {
@@ -74,9 +73,4 @@ pub fn Run.shift_to(self, other: Run) -> Point? {
   })
 
   if is_alike { shift } else { none }
-}
-
-inline fn moved(from: Position, shift: Point) -> Position? {
-  [x, y, z] = by_axis(axis => point_of(from)[axis] + shift[axis])
-  Position(try Coordinate.of(x), try Coordinate.of(y), try Coordinate.of(z))
 }

@@ -32,10 +32,12 @@ pub type Territories {
   // A bit for each hash of a sector, which is set if any of its cells may be in or next to a block
   // of the mainland. It's empty if none is.
   mainland: List<u64>,
+  // The same, for just the marks that were made since the last `age_mainland`.
+  fresh_marks: List<u64>,
 }
 
 pub fn Territories.new() -> Territories {
-  Territories { plots: [], buckets: [[]], entry_count: 0, mainland: [] }
+  Territories { plots: [], buckets: [[]], entry_count: 0, mainland: [], fresh_marks: [] }
 }
 
 // After a release, this is still the last territory that the island had.
@@ -128,10 +130,15 @@ pub fn Territories.survey(self, bounds: Bounds, edit found: List<IslandId>) {
 }
 
 pub inline fn Territories.add_mainland(edit self, bounds: Bounds) {
-  if @mainland.is_empty() { @mainland.grow_to(mainland_words, 0) }
+  if @fresh_marks.is_empty() {
+    @mainland.grow_to(mainland_words, 0)
+    @fresh_marks.grow_to(mainland_words, 0)
+  }
+
   bounds.each_cube(sector_shift, sector => {
     bit = hash_of(sector, 64 * mainland_words)
     @mainland[bit >> 6] |= masks.only(bit & 63)
+    @fresh_marks[bit >> 6] |= masks.only(bit & 63)
   })
 }
 
@@ -146,7 +153,8 @@ pub fn Territories.may_have_mainland(self, bounds: Bounds) -> Bool {
   is_found
 }
 
-pub fn Territories.forget_mainland(edit self) { @mainland.clear() }
+// Forgets the marks that haven't been made again since the last call.
+pub fn Territories.age_mainland(edit self) { @mainland = @fresh_marks.take() }
 
 inline fn Territories.bucket_of(self, sector: Point) -> Size { hash_of(sector, @buckets.size) }
 

@@ -29,7 +29,9 @@ test "the mainland is remembered until it's forgotten, and released territories 
   territories.add_mainland(area.bounds())
   territories.release(3)
   expect territories.may_have_mainland(Bounds.of_cell(area.bounds().high))
-  territories.forget_mainland()
+  territories.age_mainland()
+  expect territories.may_have_mainland(Bounds.of_cell(area.bounds().high))
+  territories.age_mainland()
   expect not territories.may_have_mainland(area.bounds())
   expect territories.buckets.all(bucket => bucket.is_empty())
 }

@@ -132,7 +132,10 @@ inline fn fire_all(
     match outcome {
       :nothing => {}
       :stuck(reason) => jams.push(Jammed { pusher, reason })
-      :attempt(attempt) => firings.push((pusher, attempt))
+      :attempt(attempt) => {
+        firings.push((pusher, attempt))
+        grid.prefetch_after(index)
+      }
     }
   }
 

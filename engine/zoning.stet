@@ -72,7 +72,7 @@ fn Realm.find_site(edit self, core: Bounds, wanted: Bounds) -> Site {
   @territories.survey(wanted, edit @nearby)
   if @territories.may_have_mainland(wanted) {
     if @mainland.has_block_in(core.grown(1)) { return :unfit }
-    if @mainland.has_block_in(wanted.grown(1)) { site = core }
+    site = @mainland.clear_part_of(wanted, core)
   }
 
   for index in 0..@nearby.size {
@@ -175,30 +175,49 @@ fn Realm.rehome(edit self, id: IslandId) {
   }
 }
 
-// Gives each small group of the mainland another try at being an island.
+// Gives some of the mainland's small groups another try at being islands, and pays for that out of
+// `mainland_work`. It goes on from the brick where it stopped, so no tick has to search them all.
+//
+// A crowd leaves all at once, or stays if it's too large. Close-packed crawlers that were half on
+// the mainland would be slower than on either, since each would keep making way for the next.
 fn Realm.free_islands(edit self) {
-  @mainland_work = 0
-  var freed = List<Cluster>()
-  for group in groups.groups_of(@mainland, 1, clusters.max_blocks) {
-    freed.push(Cluster.of(group) else continue)
-    for each in group { _ = @mainland.remove(each.at) }
+  while @mainland_work > 0 and @next_brick < @mainland.bricks.size {
+    id = u32(@next_brick)
+    @next_brick += 1
+    (found, looked_at) = crowd_from(@mainland, id)
+    @mainland_work -= work_per_searched_block * (1 + looked_at)
+    if found is some(crowd) {
+      for group in groups.groups_of(crowd, 1) { @free_group(group) }
+    }
+
+    @mark_brick(id)
   }
 
   if @mainland.block_count == 0 {
     @mainland = Grid {}
     @workspace = Workspace {}
+    @territories.age_mainland()
+  } else if @next_brick < @mainland.bricks.size {
+    return
   }
 
-  @mark_mainland()
-  for cluster in take freed { @settle(cluster) }
+  // Every block has been marked since this round began, either here or as it moved or was added. So
+  // the older marks can go, along with the trail of them that a crawler leaves.
+  @territories.age_mainland()
+  (@next_brick, @mainland_work) = (0, min(@mainland_work, 0))
 }
 
-// The marks are only ever added to between calls of this, so a crawler leaves a trail of them.
-fn Realm.mark_mainland(edit self) {
-  @territories.forget_mainland()
-  for brick in @mainland.bricks {
-    if brick.matter.solid == 0 { continue }
-    @territories.add_mainland(Bounds.of_mask(brick.corner, brick.matter.solid).grown(1))
+fn Realm.free_group(edit self, group: [Placed]) {
+  cluster = Cluster.of(group) else return
+  if not inland.holds(cluster.bounds.grown(2)) { return }
+  for each in group { _ = @mainland.remove(each.at) }
+  @settle(cluster)
+}
+
+fn Realm.mark_brick(edit self, id: BrickId) {
+  Brick { corner, matter, .. } = @mainland.bricks[id]
+  if matter.solid != 0 {
+    @territories.add_mainland(Bounds.of_mask(corner, matter.solid).grown(1))
   }
 }
 
