@@ -7,9 +7,15 @@ stet build bench/frames.stet -o tmp/frames-test >/dev/null
 expect() {
   found=$(timeout 60 tmp/frames-test "$1") || { echo "$1 failed, or took over 60 s"; exit 1; }
   slowest=${found##*slowest }
-  [ "$(echo "$found" | head -n 1)" = "$2" ] && [ "${slowest% us}" -le 16000 ] ||
+  case $found in *"$2"*) [ "${slowest% us}" -le 16000 ] ;; *) false ;; esac ||
     { echo "$1: expected '$2' with no tick over 16 ms, and found '$found'"; exit 1; }
 }
 
 expect floor "20000000 pushes and 0 jams"
 expect bottom "20000000 pushes and 0 jams"
+for level in plots quick restored; do
+  joined=$(tmp/frames-test $level joined)
+  expect $level "${joined%% *} pushes and 0 jams
+$(echo "$joined" | grep '^checksum')
+"
+done
