@@ -86,14 +86,14 @@ test "a crawler that leaves anything behind is soon unknown, however large the l
 
 // A bare Grid only works for its pushers and their loads. All else that a world does, to choose
 // where to keep its blocks and to remember their steps, has to stay in proportion on every tick.
-fn expect_no_stall(scene: [Placed], tick_count: Int) {
+fn expect_no_stall(scene: [Placed], tick_count: Int, allowance: Int = 0) {
   var grid = grid_of(scene), work = Workspace {}, world = World.of(scene), plain = 0
   for _ in 0..4 {
     plain = max(plain, work_of(() => { _ = ticks.run(edit grid, edit work) }))
   }
 
   for _ in 0..tick_count {
-    expect work_of(() => { _ = world.tick() }) <= 5 * plain
+    expect work_of(() => { _ = world.tick() }) <= 5 * plain + allowance
   }
 }
 
@@ -125,4 +125,40 @@ fn random_fleet(seed: u64) -> List<Placed> {
 test "no tick of a steady fleet stalls" (seed: u64) {
   set_time_limit(120s)
   expect_no_stall(random_fleet(seed), 300)
+}
+
+// Separate floors of any size, each with its own blemish, and some shuttles or crawlers that have
+// all sorts of periods.
+fn random_plots(seed: u64) -> List<Placed> {
+  var rng = random.new(seed), scene = List<Placed>()
+  width = 10 + rng.below(52)
+  (columns, rows) = (1 + rng.below(min(width / 9, 4)), 1 + rng.below(min(width / 5, 8)))
+  (longest, crawls) = ([3, 9, 40][rng.below(3)], rng.below(3) == 0)
+  for plot in 0..60 {
+    var design = floor(width, width)
+    design.remove(plot)
+    for i in 0..columns * rows {
+      period = 1 + rng.below(longest)
+      legend = [('a', Pusher { facing: :east, period }), ('b', Pusher { facing: :west, period })]
+      machine = if crawls and i < rows {
+        drawn(["aa.#", "#..#", "####"], legend)
+      } else {
+        drawn(["ao.b"], legend)
+      }
+
+      design.append(shifted(machine, 9 * (columns - 1 - i / rows), 0, 5 * (i % rows)))
+    }
+
+    scene.append(shifted(design, 0, 20 * plot, 0))
+  }
+
+  scene
+}
+
+test "nor does any tick of machines on separate floors, however they were placed" (seed: u64) {
+  set_time_limit(120s)
+  scene = random_plots(seed)
+
+  // The allowance is for trying one plot as an island, which a tick may do now and then.
+  expect_no_stall(each(scene, scene.sorted_by(placed => placed.at)), 30, allowance: 25_000_000)
 }
