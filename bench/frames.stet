@@ -4,8 +4,10 @@ import pushers { Placed, World }
 import random
 import ./designs { crawler, floor, large_floor, shuttle }
 
-// A tick does the same work in each round, so its least time leaves out the machine's own pauses.
-const round_count = 3
+// A level that misses a frame is run again, up to this many times in all. A tick does the same work
+// in each round, so its least time leaves out the machine's own pauses.
+const max_rounds = 4
+const frame = 16ms
 
 type Level =
   // 10,000 crawlers with a million shots, on a floor of 460,000 blocks.
@@ -63,7 +65,7 @@ fn main() -> u8 {
 
   var times = List.filled(if level is :restored { 100 } else { 2000 }, forever)
   var pushes = 0, jams = 0, checksum = 0
-  for _ in 0..round_count {
+  for _ in 0..max_rounds {
     var world = level.build(Env.args().has("joined"))
     (pushes, jams, checksum) = (0, 0, 0)
     for now, edit time in times {
@@ -75,6 +77,8 @@ fn main() -> u8 {
       checksum += (now + 1)
         * report.pushes.sum(push => push.pusher.x + 7 * push.pusher.z + push.load)
     }
+
+    if times.all(time => time <= frame) { break }
   }
 
   times.sort()

@@ -24,6 +24,14 @@ pub const max_linked_pushers = 8
 // then parts that only just separate would be cut and joined on every stroke.
 pub const parting_gap = 4
 
+// A shape is bulky if it has more blocks than this, and this many more for each of its pushers and
+// for each block of its lightest load.
+const base_bulk = 32
+const bulk_per_mover = 4
+
+// The most steps that `learn_all_steps` will follow.
+const max_learned_steps = 12
+
 // What a tick needs to know about a shape, if that has a table of links.
 pub data Entry {
   shape: ShapeId = 0,
@@ -333,7 +341,7 @@ pub fn Atlas.add_step(edit self, id: ShapeId, due: PusherSet, edit bench: Workbe
   each_cell(due, rank => {
     direction = @direction_of(shape, rank)
     directions |= only(Int(direction))
-    load = @load_of(shape, rank).sum(word => word.count_ones())
+    load = @blocks_in_load(shape, rank)
     pusher = @stances[shape.first_pusher + rank].pusher
     @notes.push(Note { pusher, verdict: :pushes(direction, u16(load)) })
   })
@@ -383,6 +391,45 @@ pub fn Atlas.add_step(edit self, id: ShapeId, due: PusherSet, edit bench: Workbe
   step.shift = [i8(extent.low[0] - 1), i8(extent.low[1] - 1), i8(extent.low[2] - 1)]
   step.slack_change = slack_change_of(shape, step.shift, @shapes[next])
   @add_link(id, due, step)
+}
+
+// Working out a step visits every block of a shape, and a Grid only visits the pushers and their
+// loads. This says whether a step could cost out of all proportion, as it does for a small machine
+// on a floor.
+pub fn Atlas.is_bulky(self, id: ShapeId) -> Bool {
+  shape = @shapes[id]
+  excess = Int(shape.part_count) - base_bulk - bulk_per_mover * Int(shape.pusher_count)
+  if excess <= 0 { return false }
+  var has_light_load = false
+  each_cell(shape.movable, rank => {
+    if excess > bulk_per_mover * @blocks_in_load(shape, rank) { has_light_load = true }
+  })
+
+  has_light_load
+}
+
+// Works out every step that a shape could come to while it's whole, whatever its timers. It gives
+// up and returns false if there are more than a few.
+pub fn Atlas.learn_all_steps(edit self, start: ShapeId, edit bench: Workbench) -> Bool {
+  var reached: List<ShapeId> = [start], done = 0, budget = max_learned_steps
+  while reached.get(done) is some(id) {
+    done += 1
+    leaders = @leaders_of(id, @shapes[id].movable)
+    if (i128(1) << leaders.count_ones()) - 1 > budget { return false }
+
+    // This visits each subset that isn't empty.
+    var due = leaders
+    while due != 0 {
+      budget -= 1
+      var step = @find_step(id, due)
+      if step == unknown_step { step = @add_step(id, due, edit bench) }
+      next = @steps[step].next.shape
+      if @shapes[next].is_whole { reached.push_unique(next) }
+      due = (due - 1) & leaders
+    }
+  }
+
+  true
 }
 
 // It panics if a side of the shape has moved by more than a cell, since a Slack could miss that.
@@ -440,6 +487,10 @@ inline fn Atlas.direction_of(self, shape: Shape, rank: Int) -> Direction {
 inline fn Atlas.load_of(self, shape: Shape, rank: Cell) -> [u64] {
   start = shape.first_load + (shape.movable & (only(rank) - 1)).count_ones() * shape.load_size()
   @loads[start..start + shape.load_size()]
+}
+
+inline fn Atlas.blocks_in_load(self, shape: Shape, rank: Cell) -> Int {
+  @load_of(shape, rank).sum(word => word.count_ones())
 }
 
 pub inline fn Shape.load_size(self) -> Size { (@part_count + 63) / 64 }

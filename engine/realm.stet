@@ -1,7 +1,8 @@
 // A whole world. Each of its blocks is in one of three places:
 // - An island, if it's part of a small structure with at least two empty cells all round it.
 // - The mainland, which is a Grid. That takes whatever is too large for an island, is too close to
-//   the edge of the world, or changes too often for its steps to be worth remembering.
+//   the edge of the world, or changes too often, or at too great a cost, for its steps to be worth
+//   remembering.
 // - The sketch, which gathers a run of nearby edits, so that they make one new shape and not many.
 //
 // Blocks can only affect each other if they touch, or would both enter one cell. So each island has
@@ -9,7 +10,7 @@
 // overlaps another, or has a cell that's in or next to a block of the mainland.
 part zoning
 
-import ./atlas { Atlas, is_spent, parting_gap, slack_between, slack_fits, unknown_step }
+import ./atlas { Atlas, ShapeId, is_spent, parting_gap, slack_between, slack_fits, unknown_step }
 import ./blocks { Block, Placed }
 import ./bounds { Bounds, by_axis, point_of }
 import ./clusters { Cluster }
@@ -192,13 +193,15 @@ fn Realm.finish_tick(edit self, id: IslandId, fired: PusherSet, edit report: Rep
   shape = @islands.list[id].shape
   leaders = @atlas.leaders_of(shape, fired)
   var step = @atlas.find_step(shape, leaders)
-  if step == unknown_step {
+  is_miss = step == unknown_step
+  if is_miss {
     step = @atlas.add_step(shape, leaders, edit @bench)
     @islands.misses[id] += 1
   }
 
   @islands.take_step(id, fired, leaders, step, @atlas, edit report)
-  if is_spent(@islands.list[id].slack) or @islands.misses[id] > max_misses {
+  is_in_doubt = is_miss and @atlas.is_bulky(@islands.list[id].shape)
+  if is_in_doubt or is_spent(@islands.list[id].slack) or @islands.misses[id] > max_misses {
     @errands.strays.push(id)
   }
 }

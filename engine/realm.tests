@@ -294,3 +294,49 @@ test "a large fleet that's well spaced leaves the mainland, a few crawlers at a 
   expect realm.ids().size >= 390
   expect realm.to_grid().blocks() == shifted(scene, 1500, 0, 0).sorted_by(each => each.at)
 }
+
+fn slab(block: Block) -> List<Placed> {
+  List.filled_by(400, i => Placed { at: Position(i / 20, -1, i % 20), block })
+}
+
+fn shuttles(count: Size) -> List<Placed> {
+  List
+    .filled_by(count, i => {
+      legend = [
+        ('a', Pusher { facing: :east, period: 2 + i }),
+        ('b', Pusher { facing: :west, period: 2 + i }),
+      ]
+      shifted(drawn(["ao.b"], legend), 0, 0, 2 * i)
+    })
+    .flatten()
+}
+
+test "shuttles on a floor are an island only if all their steps can be learned at once" {
+  count = each(0, 1, 2, 3, 8)
+  var realm = realm_of(slab(:slippery) + shuttles(count))
+  realm.finish_sketch()
+  expect realm.ids().size == Int(count <= 2)
+
+  known_steps = realm.atlas.steps.size
+  for _ in 0..40 { _ = realm.tick() }
+  expect realm.atlas.steps.size == known_steps
+  _ = expect_same_as_grid(slab(:slippery) + shuttles(count), 100, 0, 0)
+}
+
+test "an island that comes to be bulky joins the mainland" {
+  // A late push brings the sheet, and a row of loose blocks, up to pushers that had faced nothing.
+  once = Placed {
+    at: Position(-1, -1, 0),
+    block: :pusher(Pusher { facing: :east, delay: 5, strength: 500, shots: 1 }),
+  }
+
+  cargo = List.filled_by(8, i => Placed { at: Position(20, -1, 2 * i), block: :slippery })
+  lifts = cargo.map(each => Placed {
+    at: Position(21, -2, each.at.z),
+    block: :pusher(Pusher { facing: :up }),
+  })
+
+  scene = slab(:sticky) + [once] + cargo + lifts
+  expect expect_same_as_grid(scene, 5, 0, 0).mainland.block_count == 0
+  expect expect_same_as_grid(scene, 6, 0, 0).mainland.block_count == scene.size
+}

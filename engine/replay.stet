@@ -13,7 +13,7 @@ pub data Errands {
   firings: List<Firing> = [],
   // Islands whose steps aren't in a table of links, with the movable pushers that fired.
   unfinished: List<(IslandId, PusherSet)> = [],
-  // Islands that have outgrown their territories, or come apart.
+  // Islands that have outgrown their territories or come apart, or may be better on the mainland.
   strays: List<IslandId> = [],
   // Islands whose timers have yet to follow their pushers into a new order.
   reordered: List<(IslandId, StepId)> = [],

@@ -31,8 +31,10 @@ fn Realm.settle_whole(edit self, take cluster: Cluster) {
     match @find_site(core, core.grown(1)) {
       :free(territory) => {
         shape = @atlas.intern(whole.parts, whole.strengths, edit @bench)
+        known_steps = @atlas.steps.size
+        if not @suits_island(shape) { break }
         id = @islands.add(@atlas.entry_of(shape), whole.bounds.low, whole.timers)
-        @islands.misses[id] = u8(whole.misses + 1)
+        @islands.misses[id] = u8(whole.misses + 1 + @atlas.steps.size - known_steps)
         return @assign(id, territory)
       }
       :crowded => if not @absorb_neighbors(edit whole) { break }
@@ -41,6 +43,12 @@ fn Realm.settle_whole(edit self, take cluster: Cluster) {
   }
 
   @add_to_mainland(whole)
+}
+
+// Every island may need a new step in the same tick, and bulky ones would then take many frames. So
+// a bulky shape is only an island if it has nothing left to learn.
+fn Realm.suits_island(edit self, shape: ShapeId) -> Bool {
+  not @atlas.is_bulky(shape) or @atlas.learn_all_steps(shape, edit @bench)
 }
 
 // Joins a cluster to each island that's too close to it. It stops and returns false at one that
@@ -166,8 +174,10 @@ fn Realm.territory_wanted_by(self, id: IslandId) -> Bounds {
 
 fn Realm.rehome(edit self, id: IslandId) {
   (core, wanted) = (@core_of(id), @territory_wanted_by(id))
-  if @atlas.shapes[@islands.list[id].shape].is_whole
+  shape = @islands.list[id].shape
+  if @atlas.shapes[shape].is_whole
       and @islands.misses[id] <= max_misses
+      and @suits_island(shape)
       and @find_site(core, wanted) is :free(territory) {
     @assign(id, territory)
   } else {
@@ -210,6 +220,7 @@ fn Realm.free_islands(edit self) {
 fn Realm.free_group(edit self, group: [Placed]) {
   cluster = Cluster.of(group) else return
   if not inland.holds(cluster.bounds.grown(2)) { return }
+  if not @suits_island(@atlas.intern(cluster.parts, cluster.strengths, edit @bench)) { return }
   for each in group { _ = @mainland.remove(each.at) }
   @settle(cluster)
 }
