@@ -66,6 +66,7 @@ pub fn find_fate(take grid: Grid, max_ticks: Count, print_mask: u64 = u64.max_va
     }
 
     if run.now >= 2 * mark.tick + 8 {
+      // allow(may-not-terminate): it asks for fates of only the square root of the ticks so far.
       if is_spreading(run, max_ticks) { return :unknown }
       mark = latest
     }
