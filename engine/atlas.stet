@@ -25,7 +25,7 @@ pub const max_linked_pushers = 8
 pub const parting_gap = 4
 
 // A shape is bulky if it has more blocks than this, and this many more for each of its pushers and
-// for each block of its lightest load.
+// for each block of its average load.
 const base_bulk = 32
 const bulk_per_mover = 4
 
@@ -400,12 +400,9 @@ pub fn Atlas.is_bulky(self, id: ShapeId) -> Bool {
   shape = @shapes[id]
   excess = Int(shape.part_count) - base_bulk - bulk_per_mover * Int(shape.pusher_count)
   if excess <= 0 { return false }
-  var has_light_load = false
-  each_cell(shape.movable, rank => {
-    if excess > bulk_per_mover * @blocks_in_load(shape, rank) { has_light_load = true }
-  })
-
-  has_light_load
+  var total_load = 0
+  each_cell(shape.movable, rank => { total_load += @blocks_in_load(shape, rank) })
+  excess * shape.movable.count_ones() > bulk_per_mover * total_load
 }
 
 // Works out every step that a shape could come to while it's whole, whatever its timers. It gives
