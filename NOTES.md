@@ -31,6 +31,7 @@ The owner has settled these:
 - A contraption is blocks that are near each other. It's judged as if it were alone.
 - A load needn't be grown again on every tick. Every load is found by masks, but a small structure's is remembered and reused while it has a shape that has been seen before.
 - A machine that sheds a block is `:unknown`, since its whole state never repeats.
+- An occasional tick may take longer than a frame when machines meet or need room ahead.
 - A machine with many shots or a slow spent passenger is `:unknown` until the limit on ticks is long enough.
 - Strength has no limit, and `gap` has none but its type's, even where that takes longer than a frame.
 

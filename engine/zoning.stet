@@ -185,7 +185,7 @@ fn Realm.rehome(edit self, id: IslandId) {
   }
 }
 
-// Gives some of the mainland's small groups another try at being islands, and pays for that out of
+// Gives some of the mainland's small crowds another try at being islands, and pays for that out of
 // `mainland_work`. It goes on from the brick where it stopped, so no tick has to search them all.
 //
 // A crowd leaves all at once, or stays if it's too large. Close-packed crawlers that were half on
