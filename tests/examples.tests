@@ -1,5 +1,5 @@
 // Each rule, on a small scene whose outcome was worked out by hand.
-import pushers { Jam, Placed, Position, Push, Pusher, World }
+import pushers { Jam, Jammed, Placed, Position, Push, Pusher, Report, World }
 import ./model { cells_of }
 import ./scenes { drawn, shifted }
 import ./ticks { sorted_tick }
@@ -112,4 +112,56 @@ test "nothing is pushed over the edge of the world" {
   expect world.tick().jams.map(each => each.reason)
     == [:edge_of_world, :edge_of_world, :edge_of_world]
   expect world.blocks() == before
+}
+
+// Runs one tick of a scene in which no block moves.
+fn reasons_of(scene: [Placed]) -> List<Jam> {
+  var world = World.of(scene)
+  outcome = sorted_tick(edit world)
+  expect outcome.moves.is_empty() and cells_of(world.blocks()) == cells_of(scene)
+  outcome.jams.map(each => each.reason)
+}
+
+fn anchor_at(x: Int, y: Int, z: Int) -> Placed { Placed { at: Position(x, y, z), block: :anchor } }
+
+test "a push at the edge of the world is given the first of the reasons for its jam" {
+  last = (1 << 31) - 1
+  expect reasons_of(shifted(drawn([">#", "##"]), last - 1, 0, 0)) == [:pushes_itself]
+
+  strength = each(12, 3, 2)
+  hook = shifted(drawn(["a#", "##"], [('a', Pusher { facing: :east, strength })]), last - 1, 0, 0)
+  expected: Jam = if strength == 2 { :overloaded } else { :anchored(Position(last, 1, 0)) }
+  expect reasons_of(hook + [anchor_at(last, 1, 0)]) == [expected]
+}
+
+test "of several anchors, a jam names the one with the least x, then y, then z" {
+  anchors = [anchor_at(1, 0, -1), anchor_at(1, 0, 1), anchor_at(1, 1, 0), anchor_at(2, 0, 0)]
+  first = each(0..4)
+  expect reasons_of(drawn([">#"]) + anchors[first..]) == [:anchored(anchors[first].at)]
+}
+
+test "a pusher of strength 0 is overloaded by any block but an anchor" {
+  feeble = [('a', Pusher { facing: :east, strength: 0 })]
+  expect reasons_of(drawn(["ao"], feeble)) == [:overloaded]
+  expect reasons_of(drawn(["aA"], feeble)) == [:anchored(cell(1, 0))]
+  var world = World.of(drawn(["a"], feeble))
+  expect world.tick() == Report {}
+}
+
+test "a push that's overpowered still deadlocks an equal one" {
+  var world = World.of(shifted(drawn([".vs", ">oo"], legend), 0, 0, -1))
+  outcome = sorted_tick(edit world)
+  expect outcome.moves == [(cell(2, 0), cell(2, 1))]
+  expect outcome.jams == [
+    Jammed { pusher: cell(0, 0), reason: :overpowered(cell(2, 0)) },
+    Jammed { pusher: cell(1, -1), reason: :deadlocked(cell(1, 0)) },
+  ]
+}
+
+test "a push moves the blocks that overload the pusher beside it" {
+  var world = World.of(drawn([">#", "a#"], [('a', Pusher { facing: :east, strength: 1 })]))
+  outcome = sorted_tick(edit world)
+  expect outcome.pushes == [Push { pusher: cell(0, 0), direction: :east, load: 2 }]
+  expect outcome.jams == [Jammed { pusher: cell(0, 1), reason: :overloaded }]
+  expect outcome.moves == [(cell(1, 0), cell(2, 0)), (cell(1, 1), cell(2, 1))]
 }

@@ -3,7 +3,7 @@ import pushers { Count, Crawl, Cycle, Direction, Fate, Placed, Position, Pusher,
 import ./model { fate_until_edge, lasting_fate, plain_fate }
 import ./scenes {
   crawler, drawn, oriented, random_ambush, random_convoy, random_edge_runner, random_late_runner,
-  random_sprawl, rationed, shifted,
+  random_sprawl, rationed, shifted, with_shots,
 }
 
 // It's wide enough that a convoy is one contraption.
@@ -153,4 +153,18 @@ test "a fate is given up after 20 million ticks, whatever the limit" {
   jammed = drawn(["aA"], [('a', Pusher { facing: :east, delay })])
   expected: Fate = if delay < 20_000_000 { :rests(0) } else { :unknown }
   expect World.of(jammed).contraptions()[0].fate(each(20_000_000, Int.max_value())) == expected
+}
+
+test "a crawler that leaves a block behind still rests at a far anchor, if the limit allows" {
+  world = World.of(crawler() + shifted(drawn(["o"]), -1, 0, 0) + shifted(drawn(["A"]), 5000, 0, 0))
+  expect world.fate(9993) == :unknown
+  expect world.fate(each(9994, Int.max_value())) == :rests(9993)
+}
+
+test "a machine is followed through 20 million shots, and no more" {
+  set_time_limit(120s)
+  shots = each(20_000_000, 20_000_001)
+  expected: Fate = if shots == 20_000_000 { :rests(shots) } else { :unknown }
+  found = World.of(with_shots(crawler(), shots)).machines(2)
+  expect found.worlds.map(machine => machine.fate(Int.max_value())) == [expected]
 }

@@ -60,6 +60,13 @@ test "firing at an empty cell uses a shot" {
   expect_blocks(world, with_shots(drawn([">o"]), 0))
 }
 
+test "firing out of the world uses a shot, and isn't a jam" {
+  at = Position((1 << 31) - 1, 0, 0)
+  var world = World.of([Placed { at, block: facing_east(2) }])
+  expect_quiet(edit world, 1)
+  expect world.get(at) == facing_east(1)
+}
+
 test "a crawler goes five cells and stops, even if it's saved and restored on the way" {
   var world = World.of(with_shots(crawler(), 10))
   run(edit world, 4)
