@@ -2,7 +2,10 @@ import random
 import ./blocks { Placed, Pusher }
 import ./space { Position }
 import ../tests/model { plain_fate }
-import ../tests/scenes { against_edge, crawler, drawn, grid_of, oriented, random_scene, shifted }
+import ../tests/scenes {
+  against_edge, crawler, drawn, grid_of, oriented, random_edge_runner, random_late_runner,
+  random_scene, shifted,
+}
 
 fn fate_of(scene: [Placed], max_ticks: Count = 100) -> Fate { find_fate(grid_of(scene), max_ticks) }
 
@@ -147,6 +150,25 @@ fn ever_seems_to_spread(scene: [Placed], max_ticks: Count) -> Bool {
   }
 
   false
+}
+
+// Only the tests that decide the answer, with no mark, sieve or test for spreading.
+fn fate_without_shortcuts(scene: [Placed], max_ticks: Count) -> Fate {
+  grid = grid_of(scene)
+  if ticks_until_all_fire(grid) == 0 { return :rests(0) }
+  var search = Search.new(Run.new(grid), max_ticks)
+  for _ in 0..max_ticks {
+    if search.advance() is some(fate) { return fate }
+    search.may_be_repeat = true
+  }
+
+  search.fate_at_limit()
+}
+
+test "the search's shortcuts change no fate" (seed: u64, max_ticks: u8) {
+  set_time_limit(120s)
+  scene = each(random_chase(seed), random_edge_runner(seed), random_late_runner(seed))
+  expect fate_of(scene, max_ticks) == fate_without_shortcuts(scene, max_ticks)
 }
 
 test "a world that's said to be spreading goes on moving, and meets nothing" (seed: u64) {
