@@ -1,7 +1,9 @@
 // Finds the fate of a small structure by following its steps through an atlas. A state is just a
 // shape and a clock, so a repeat is found by comparing states exactly, and none has to be stored.
 //
-// This gives the answers of fates.stet, but knows nothing of the edge of the world.
+// This gives the answers of fates.stet, but knows nothing of the edge of the world. A name that's
+// also there, or in repeats.stet or runs.stet, does the same job. The two searches share no logic,
+// since tests check one against the other.
 import ./atlas { Atlas, ShapeId, parting_gap, unknown_step }
 import ./blocks { Count }
 import ./bounds { Bounds, Point, by_axis }
@@ -32,7 +34,7 @@ data Run<C: Timekeeper> {
 data Search<C: Timekeeper> {
   start: Run<C>,
   run: Run<C>,
-  // A later state to compare with, in case the start is never seen again.
+  // An earlier state, which each new one is compared with in case the start is never seen again.
   mark: Run<C>,
 }
 
@@ -52,7 +54,7 @@ pub fn forecast<C: Timekeeper>(known: Atlas, shape: ShapeId, clock: C, max_ticks
     own_shape,
     clock,
     max_ticks,
-    (edit atlas, edit spare_bench, run) => drifts_apart(edit atlas, edit spare_bench, run),
+    (edit atlas, edit spare_bench, run) => is_spreading(edit atlas, edit spare_bench, run),
   )
 }
 
@@ -86,8 +88,8 @@ fn explore<C: Timekeeper>(
 
 // Whether a structure that has a gap through it is sure to spread for ever, so that it never
 // repeats. That's so if each side repeats by itself, without coming near the other, and they head
-// different ways. Following it would find a new shape at each move.
-fn drifts_apart<C: Timekeeper>(edit known: Atlas, edit bench: Workbench, run: Run<C>) -> Bool {
+// different ways. This only saves time, since following it would find a new shape at each move.
+fn is_spreading<C: Timekeeper>(edit known: Atlas, edit bench: Workbench, run: Run<C>) -> Bool {
   timers = List.filled_by(known.shapes[run.shape].pusher_count, rank => run.clock.timer(rank))
   whole = known.cluster_of(run.shape, [0; 3], timers)
   gap = whole.find_gap(parting_gap) else return false
@@ -123,7 +125,7 @@ fn course_of(edit known: Atlas, edit bench: Workbench, cluster: Cluster) -> (Bou
 
   var run = Run { shape, clock }, reach = cluster.bounds
   for _ in 0..tick_count {
-    run.retrace(known)
+    run.tick(known)
     corner = by_axis(axis => cluster.bounds.low[axis] + run.travel[axis])
     reach = reach.joined(known.shapes[run.shape].bounds_at(corner))
   }
@@ -136,53 +138,72 @@ inline fn Search.new(shape: ShapeId, clock: C) -> Search<C> {
   Search { start, run: start, mark: start }
 }
 
+// Two tests decide the answer: for rest, and at the limit for a repeat. Comparing with the start
+// and the mark only finds that answer sooner.
 inline fn Search.resume(edit self, known: Atlas, max_ticks: Count) -> Progress {
   loop {
-    // If no pusher can move anything, it's at rest once all that aren't spent have tried.
-    shape = known.shapes[@run.shape]
-    if @run.are_spent(shape.movable) {
-      var longest = -1
-      for rank in 0..shape.pusher_count {
-        timer = @run.clock.timer(rank)
-        if timer.shots != 0 { longest = max(longest, timer.delay) }
-      }
+    if @fate_at_rest(known, max_ticks) is some(fate) { return :found(fate) }
+    if @run.now == max_ticks { return :found(@fate_at_limit(known)) }
+    if @run.try_tick(known) is some(due) { return :lacks(due) }
 
-      return :found(if longest < max_ticks - @run.now { :rests(@run.last_move) } else { :unknown })
-    }
-
-    if @run.now == max_ticks { return :found(look_back(@start, @run, known)) }
-    if @run.advance(known) is some(due) { return :lacks(due) }
+    // The rest of this loop only saves time.
     if @run.is_like(@start) { return :found(fate_between(@start, @run)) }
     if @run.is_like(@mark) {
-      return :found(first_repeat(@start, @run.now - @mark.now, known))
+      return :found(first_with_period(@start, @run.now - @mark.now, known))
     }
 
-    if @run.now >= 4 * @mark.now + 8 { @mark = @run }
+    if @run.now >= next_mark_after(@mark.now) { @mark = @run }
   }
+}
+
+// If no pusher can move anything, it's at rest once all that aren't spent have tried. It's :unknown
+// if that would be after the limit.
+inline fn Search.fate_at_rest(self, known: Atlas, max_ticks: Count) -> Fate? {
+  shape = known.shapes[@run.shape]
+  if not @run.are_spent(shape.movable) { return none }
+  var longest = -1
+  for rank in 0..shape.pusher_count {
+    timer = @run.clock.timer(rank)
+    if timer.shots != 0 { longest = max(longest, timer.delay) }
+  }
+
+  if longest < max_ticks - @run.now { :rests(@run.last_move) } else { :unknown }
 }
 
 // If any state has repeated, then so has the last.
-fn look_back<C: Timekeeper>(start: Run<C>, last: Run<C>, known: Atlas) -> Fate {
+inline fn Search.fate_at_limit(self, known: Atlas) -> Fate {
+  first_repeat(@start, @run, known) else :unknown
+}
+
+// The mark waits ever longer, so that in time it's past any lead-in and stays for any period. Every
+// rate gives the same answers. Here it moves less often than in fates.stet, because a tick costs
+// little, and a mark that stays for longer tends to catch a long period sooner.
+inline fn next_mark_after(tick: Count) -> Int { 4 * tick + 8 }
+
+// Returns the fate that the first repeat shows, if there has been one by `last`.
+fn first_repeat<C: Timekeeper>(start: Run<C>, last: Run<C>, known: Atlas) -> Fate? {
   var run = copy start, period = 0
   while run.now < last.now {
     if run.is_like(last) { period = last.now - run.now }
-    run.retrace(known)
+    run.tick(known)
   }
 
-  if period == 0 { :unknown } else { first_repeat(start, period, known) }
+  if period == 0 { none } else { first_with_period(start, period, known) }
 }
 
-fn first_repeat<C: Timekeeper>(start: Run<C>, period: Count, known: Atlas) -> Fate {
+// The search has to have seen a repeat with this period.
+fn first_with_period<C: Timekeeper>(start: Run<C>, period: Count, known: Atlas) -> Fate {
   var earlier = copy start, later = copy start
-  for _ in 0..period { later.retrace(known) }
+  for _ in 0..period { later.tick(known) }
   while not later.is_like(earlier) {
-    earlier.retrace(known)
-    later.retrace(known)
+    earlier.tick(known)
+    later.tick(known)
   }
 
   fate_between(earlier, later)
 }
 
+// The later state has to be a repeat of the earlier one.
 inline fn fate_between<C: Timekeeper>(earlier: Run<C>, later: Run<C>) -> Fate {
   (after, period) = (earlier.now, later.now - earlier.now)
   [dx, dy, dz] = by_axis(axis => later.travel[axis] - earlier.travel[axis])
@@ -203,7 +224,7 @@ inline fn Run.is_like(self, other: Run<C>) -> Bool {
 }
 
 // Runs one tick. If the atlas lacks its step, this changes nothing and says which pushers were due.
-inline fn Run.advance(edit self, known: Atlas) -> PusherSet? {
+inline fn Run.try_tick(edit self, known: Atlas) -> PusherSet? {
   fired = @clock.due() & known.shapes[@shape].movable
   if fired == 0 {
     @clock.advance()
@@ -223,6 +244,7 @@ inline fn Run.advance(edit self, known: Atlas) -> PusherSet? {
   none
 }
 
-inline fn Run.retrace(edit self, known: Atlas) {
-  if @advance(known) is not none { panic("the search has been this way") }
+// Runs a tick that a search has already run, so the atlas has its step.
+inline fn Run.tick(edit self, known: Atlas) {
+  if @try_tick(known) is not none { panic("the search has been this way") }
 }
