@@ -8,17 +8,15 @@ import ./clusters { Cluster }
 import ./masks { Cell, each_cell, only }
 import ./mover { Tile }
 import ./parts { Part }
+import ./shapes { Shape, ShapeId, max_linked_pushers }
+import ./slack { slack_change_of }
 import ./space { Direction, Position }
 import ./workbench { Note, PusherSet, Workbench }
 
-pub type ShapeId = u32
 pub type StepId = u32
 
 // Stands for a step that hasn't been worked out.
 pub const unknown_step: StepId = 0
-
-// A shape with up to this many pushers has a table of links, with one for each set of them.
-pub const max_linked_pushers = 8
 
 // A structure is cut in two once a gap this thick runs through it. Two cells would be safe, but
 // then parts that only just separate would be cut and joined on every stroke.
@@ -41,25 +39,6 @@ pub data Entry {
   movable: u8 = 0,
 }
 
-pub data Shape {
-  first_part: u32,
-  first_pusher: u32,
-  first_load: u32,
-  first_link: u32,
-  // The pushers that would jam even if they were alone, and those that would move something.
-  stuck: PusherSet,
-  movable: PusherSet,
-  hash: u32,
-  part_count: u16,
-  pusher_count: u8,
-  widths: [u8; 3],
-  // Some of its pushers share a leader. See `leaders_of`.
-  has_teams: Bool,
-  // It fits in a cluster, and has no parting gap.
-  is_whole: Bool,
-  has_steps: Bool = false,
-}
-
 // What happens when some of a shape's movable pushers fire together.
 pub data Step {
   next: Entry = Entry {},
@@ -74,83 +53,6 @@ pub data Step {
   shift: [i8; 3] = [0; 3],
   reorders_pushers: Bool = false,
 }
-
-// How far a shape could spread on each side and stay inside some box. There's a byte for each
-// direction, so that one addition updates all six, and one test finds any that's below 0 or above
-// 127. A step that leaves a shape in pieces fails that test too, through the next byte.
-pub type Slack = u64
-
-pub inline fn is_spent(slack: Slack) -> Bool { slack & 0x0080_8080_8080_8080 != 0 }
-
-// How many cells lie between one box and another around it, on the side with this number.
-spec fn room_on(side: Int, inner: Bounds, outer: Bounds) -> Int {
-  require 0 <= side < 6
-
-  axis = side / 2
-  if side % 2 == 0 {
-    outer.high[axis] - inner.high[axis]
-  } else {
-    inner.low[axis] - outer.low[axis]
-  }
-}
-
-pub spec fn has_room(inner: Bounds, outer: Bounds, least: Int, most: Int) -> Bool {
-  every side in 0..6 { least <= room_on(side, inner, outer) <= most }
-}
-
-// Whether a Slack can say how far one box is inside another.
-pub inline fn slack_fits(inner: Bounds, outer: Bounds) -> Bool {
-  claim result == has_room(inner, outer, 0, 127)
-
-  outer.holds(inner) and inner.grown(127).holds(outer)
-}
-
-// A step's change keeps an island's slack true, and it's spent as soon as the island crosses a side
-// of its territory, or is left in pieces. A step moves each side by at most one cell.
-pub proof fn slack_follows_a_step(before: Bounds, after: Bounds, territory: Bounds) {
-  require has_room(before, territory, 0, 127), has_room(after, before, -1, 1)
-
-  spec slack = slack_between(before, territory) +% slack_between(after, before)
-  claim slack == slack_between(after, territory)
-  claim is_spent(slack) == not has_room(after, territory, 0, 127)
-  claim is_spent(slack +% in_pieces)
-
-  spec rooms = [
-    room_on(0, after, territory),
-    room_on(1, after, territory),
-    room_on(2, after, territory),
-    room_on(3, after, territory),
-    room_on(4, after, territory),
-    room_on(5, after, territory),
-  ]
-  spent_bytes(rooms[0], rooms[1], rooms[2], rooms[3], rooms[4], rooms[5])
-}
-
-type Room = Int where -1 <= it <= 128
-
-proof fn spent_bytes(a: Room, b: Room, c: Room, d: Room, e: Room, f: Room) {
-  spec slack = u64.wrap(a + (b << 8) + (c << 16) + (d << 24) + (e << 32) + (f << 40))
-  claim is_spent(slack)
-    == not (0 <= a < 128
-      and 0 <= b < 128
-      and 0 <= c < 128
-      and 0 <= d < 128
-      and 0 <= e < 128
-      and 0 <= f < 128)
-  claim is_spent(slack +% in_pieces)
-}
-
-pub fn slack_between(inner: Bounds, outer: Bounds) -> Slack {
-  var sum = 0
-  for axis in 0..3 {
-    sum += (outer.high[axis] - inner.high[axis]) * (1 << (16 * axis))
-    sum += (inner.low[axis] - outer.low[axis]) * (1 << (16 * axis + 8))
-  }
-
-  u64.wrap(sum)
-}
-
-const in_pieces: Slack = 0xc0 << 48
 
 const no_shape: ShapeId = u32.max_value()
 
@@ -187,14 +89,6 @@ pub inline fn Atlas.entry_of(self, id: ShapeId) -> Entry {
   Shape { first_pusher, first_link, stuck, movable, pusher_count, .. } = @shapes[id]
   if pusher_count > max_linked_pushers { return Entry { shape: id, first_pusher } }
   Entry { shape: id, first_pusher, first_link, stuck: u8(stuck), movable: u8(movable) }
-}
-
-pub inline fn Shape.bounds_at(self, corner: Point) -> Bounds {
-  Bounds { low: corner, high: by_axis(axis => corner[axis] + @widths[axis] - 1) }
-}
-
-pub fn Shape.all_pushers(self) -> PusherSet {
-  if @pusher_count == 0 { 0 } else { u64.max_value() >> (64 - @pusher_count) }
 }
 
 // Reads a cell of a structure that has this shape and corner.
@@ -429,53 +323,6 @@ pub fn Atlas.learn_all_steps(edit self, start: ShapeId, edit bench: Workbench) -
   true
 }
 
-// It panics if a side of the shape has moved by more than a cell, since a Slack could miss that.
-inline fn slack_change_of(shape: Shape, shift: [i8; 3], next: Shape) -> Slack {
-  claim is_slack_change(result, shape, shift, next)
-
-  (before, after) = (shape.bounds_at([0; 3]), next.bounds_at(by_axis(axis => shift[axis])))
-  if not before.grown(1).holds(after) or not after.grown(1).holds(before) {
-    panic("a block moved by more than a cell")
-  }
-
-  slack_between(after, before) +% (if next.is_whole { 0 } else { in_pieces })
-}
-
-// It's what `slack_follows_a_step` asks for, when one shape becomes another and its corner shifts.
-pub spec fn is_slack_change(change: Slack, shape: Shape, shift: [i8; 3], next: Shape) -> Bool {
-  (before, after) = (shape.bounds_at([0; 3]), next.bounds_at([shift[0], shift[1], shift[2]]))
-  has_room(after, before, -1, 1)
-    and change == slack_between(after, before) +% (if next.is_whole { 0 } else { in_pieces })
-}
-
-// Wherever an island stands, such a change spends its slack unless the next shape is whole, and is
-// still in its territory along with the cells around it.
-pub proof fn unspent_slack_is_true(
-  change: Slack,
-  shape: Shape,
-  shift: [i8; 3],
-  next: Shape,
-  corner: [i32; 3],
-  territory: Bounds,
-) {
-  spec before = shape.bounds_at([corner[0], corner[1], corner[2]]).grown(1)
-  spec after = next.bounds_at([
-    Int(corner[0]) + shift[0],
-    Int(corner[1]) + shift[1],
-    Int(corner[2]) + shift[2],
-  ]).grown(1)
-
-  require is_slack_change(change, shape, shift, next), has_room(before, territory, 0, 127)
-
-  spec slack = slack_between(before, territory) +% change
-  claim is_spent(slack) == not (next.is_whole and has_room(after, territory, 0, 127))
-  claim is_spent(slack) or slack == slack_between(after, territory)
-
-  prove slack_between(after, before)
-    == slack_between(next.bounds_at([shift[0], shift[1], shift[2]]), shape.bounds_at([0; 3]))
-  slack_follows_a_step(before, after, territory)
-}
-
 inline fn Atlas.direction_of(self, shape: Shape, rank: Int) -> Direction {
   :movable(direction, _) = @stances[shape.first_pusher + rank].verdict else panic("it's movable")
   direction
@@ -489,8 +336,6 @@ inline fn Atlas.load_of(self, shape: Shape, rank: Cell) -> [u64] {
 inline fn Atlas.blocks_in_load(self, shape: Shape, rank: Cell) -> Int {
   @load_of(shape, rank).sum(word => word.count_ones())
 }
-
-pub inline fn Shape.load_size(self) -> Size { (@part_count + 63) / 64 }
 
 fn Atlas.add_link(edit self, id: ShapeId, due: PusherSet, step: Step) -> StepId {
   step_id = u32(@steps.size)
@@ -519,10 +364,6 @@ pub inline fn Atlas.weight(self) -> Size {
 pub fn reorder<T: Plain>(edit items: [T], order: [u8]) {
   before = copy items
   for rank, old_rank in order { items[rank] = before[old_rank] }
-}
-
-pub fn Shape.link_count(self) -> Size {
-  if @movable == 0 or @pusher_count > max_linked_pushers { 0 } else { Int(@movable) + 1 }
 }
 
 inline fn parts_in(all: [Part], shape: Shape) -> [Part] {

@@ -73,13 +73,3 @@ test "a shape whose hash is taken is still told apart" {
   second = atlas.intern([1], [], edit bench)
   expect second != first and atlas.intern([1], [], edit bench) == second
 }
-
-test "slack is spent just when a side runs out" {
-  side = each(0..3)
-  inner = Bounds.of_cell([0, 0, 0])
-  moved = Bounds.of_cell(by_axis(axis => each(-1, 1) * Int(axis == side)))
-  change = slack_between(moved, inner)
-  slack = slack_between(inner, inner.grown(1))
-  expect not is_spent(slack +% change) and is_spent(slack +% change +% change)
-  expect is_spent(slack +% change +% in_pieces) and is_spent(slack +% change +% change +% in_pieces)
-}

@@ -1,6 +1,6 @@
 // Divides a realm into contraptions, each of which becomes a specimen if it's small enough. So does
 // each of a list of machines.
-import ./atlas { Atlas, ShapeId }
+import ./atlas { Atlas }
 import ./blocks { Placed }
 import ./bounds { Bounds, Point, ShortPoint, by_axis, narrow, point_of, widen }
 import ./clocks { Timers }
@@ -12,6 +12,7 @@ import ./masks { only }
 import ./parts
 import ./realm { Realm }
 import ./selections { Selection }
+import ./shapes { ShapeId }
 import ./specimens { Specimen }
 import ./territories { IslandId }
 import ./workbench { PusherSet, Workbench }

@@ -1,8 +1,9 @@
 // Runs the timers of many islands side by side, with a byte for each timer.
 import masks as lanes
-import ./atlas { max_linked_pushers }
+import ./atlas
 import ./blocks { Count, Period, Timer, use_shot }
 import ./masks { only }
+import ./shapes { max_linked_pushers }
 import ./workbench { PusherSet }
 
 // A row has one timer from each of this many islands.

@@ -4,12 +4,13 @@
 // This gives the answers of fates.stet, but knows nothing of the edge of the world. A name that's
 // also there, or in repeats.stet or runs.stet, does the same job. The two searches share no logic,
 // since tests check one against the other.
-import ./atlas { Atlas, ShapeId, parting_gap, unknown_step }
+import ./atlas { Atlas, parting_gap, unknown_step }
 import ./blocks { Count }
 import ./bounds { Bounds, Point, by_axis }
 import ./clocks { LongClock, Timekeeper }
 import ./clusters { Cluster }
 import ./fates { Crawl, Cycle, Fate }
+import ./shapes { ShapeId }
 import ./workbench { PusherSet, Workbench }
 
 // Past this, remembering a structure's shapes costs more memory than it's likely to save time.

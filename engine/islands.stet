@@ -2,13 +2,15 @@
 // corner and some timers, so its tick is a matter of copying a remembered step into the report.
 part replay
 
-import ./atlas { Atlas, Entry, ShapeId, Slack, Step, StepId, is_spent, unknown_step }
+import ./atlas { Atlas, Entry, Step, StepId, unknown_step }
 import ./blocks { Timer }
 import ./bounds { Point, by_axis }
 import ./clocks { Lane, LongClock, Row, ShortClock, Timers, lanes_in_both, row_size }
 import ./masks { each_cell, only }
 import ./parts { Spot }
 import ./report { Jam, Jammed, Movement, Push, Report }
+import ./shapes { ShapeId }
+import ./slack { Slack, is_out_of_room }
 import ./space { Position }
 import ./territories { IslandId }
 import ./workbench { Note, PusherSet }

@@ -10,7 +10,7 @@
 // overlaps another, or has a cell that's in or next to a block of the mainland.
 part zoning
 
-import ./atlas { Atlas, ShapeId, is_spent, parting_gap, slack_between, slack_fits, unknown_step }
+import ./atlas { Atlas, parting_gap, unknown_step }
 import ./blocks { Block, Placed }
 import ./bounds { Bounds, by_axis, point_of }
 import ./clusters { Cluster }
@@ -20,6 +20,8 @@ import ./groups
 import ./islands { Errands, Islands }
 import ./report { Report }
 import ./selections { Selection }
+import ./shapes { ShapeId }
+import ./slack { is_out_of_room, slack_between, slack_fits }
 import ./space { Position }
 import ./territories { IslandId, Territories }
 import ./ticks { Workspace }
@@ -201,7 +203,7 @@ fn Realm.finish_tick(edit self, id: IslandId, fired: PusherSet, edit report: Rep
 
   @islands.take_step(id, fired, leaders, step, @atlas, edit report)
   is_in_doubt = is_miss and @atlas.is_bulky(@islands.list[id].shape)
-  if is_in_doubt or is_spent(@islands.list[id].slack) or @islands.misses[id] > max_misses {
+  if is_in_doubt or is_out_of_room(@islands.list[id].slack) or @islands.misses[id] > max_misses {
     @errands.strays.push(id)
   }
 }

@@ -120,7 +120,7 @@ simd fn take_steps(edit banks: [Bank], edit list: [Island], steps: [Step], edit 
     move(edit island, step)
     enter(edit island, edit banks[id / row_size], id % row_size, step.next)
     if step.reorders_pushers { errands.reordered.push((id, step_id)) }
-    if is_spent(island.slack) { errands.strays.push(id) }
+    if is_out_of_room(island.slack) { errands.strays.push(id) }
   }
 }
 

@@ -1,5 +1,6 @@
 // Picks the part of an atlas that's still wanted, to keep it in place or to copy it.
-import ./atlas { Atlas, ShapeId, StepId, max_linked_pushers, unknown_step }
+import ./atlas { Atlas, StepId, unknown_step }
+import ./shapes { ShapeId, max_linked_pushers }
 
 // Some shapes, and all that their known steps lead to.
 pub type Selection { shapes: Subset, steps: Subset }

@@ -1,6 +1,6 @@
 // A specimen is a copy of one contraption. It's only a few words, since all those that are taken
 // from a world at one time share a copy of its atlas.
-import ./atlas { Atlas, ShapeId }
+import ./atlas { Atlas }
 import ./blocks { Block, Count, Timer }
 import ./bounds { ShortPoint, widen }
 import ./clocks { Timers }
@@ -8,6 +8,7 @@ import ./clusters { Cluster }
 import ./fates { Fate }
 import ./forecasts { forecast }
 import ./grid { Grid }
+import ./shapes { ShapeId }
 import ./space { Position }
 
 pub data Specimen { known: Frozen<Atlas>, shape: ShapeId, corner: ShortPoint, timers: Timers }
