@@ -8,6 +8,7 @@ import ./clusters { Cluster }
 import ./masks { Cell, each_cell, only }
 import ./mover { Tile }
 import ./parts { Part }
+import ./shape_index { ShapeIndex, hash_of }
 import ./shapes { Shape, ShapeId, max_linked_pushers }
 import ./slack { slack_change_of }
 import ./space { Direction, Position }
@@ -54,10 +55,6 @@ pub data Step {
   reorders_pushers: Bool = false,
 }
 
-const no_shape: ShapeId = u32.max_value()
-
-data Slot { hash: u32 = 0, shape: ShapeId = no_shape }
-
 // Most of these lists hold a run of items for each shape or step, in the order of their ids.
 pub data Atlas {
   shapes: List<Shape> = [],
@@ -75,8 +72,7 @@ pub data Atlas {
   wide_links: Map<(ShapeId, PusherSet), StepId> = Map(),
   // For each step that reorders pushers, their old numbers in the new order.
   orders: Map<StepId, List<u8>> = Map(),
-  // An open hash table, whose size is a power of two and which is at most half full.
-  by_hash: List<Slot> = [Slot {}, Slot {}],
+  by_hash: ShapeIndex = ShapeIndex.new(),
 }
 
 pub inline fn Atlas.parts_of(self, id: ShapeId) -> [Part] { parts_in(@parts, @shapes[id]) }
@@ -133,12 +129,8 @@ pub fn Atlas.cluster_of(self, id: ShapeId, corner: Point, take timers: List<Time
 // Returns the id of a shape, which is added if it's new. It has to start at 0 on each axis.
 pub fn Atlas.intern(edit self, all: [Part], strengths: [Count], edit bench: Workbench) -> ShapeId {
   hash = hash_of(all, strengths)
-  var index = hash & (@by_hash.size - 1)
-  while @by_hash[index].shape != no_shape {
-    Slot { hash: other, shape: id } = @by_hash[index]
-    if other == hash and @parts_of(id) == all and @strengths_of(id) == strengths { return id }
-    index = (index + 1) & (@by_hash.size - 1)
-  }
+  found = @by_hash.find(hash, id => @parts_of(id) == all and @strengths_of(id) == strengths)
+  if found is some(id) { return id }
 
   (first_pusher, first_load) = (@stances.size, @loads.size)
   bench.survey(all, strengths, edit @stances, edit @loads)
@@ -177,19 +169,8 @@ pub fn Atlas.intern(edit self, all: [Part], strengths: [Count], edit bench: Work
   @parts.extend(all)
   @strengths.extend(strengths)
   @links.grow_by(shape.link_count(), unknown_step)
-  @by_hash[index] = Slot { hash, shape: id }
-  if 2 * @shapes.size > @by_hash.size { @index_all_shapes() }
+  @by_hash.add_last(@shapes)
   id
-}
-
-pub fn Atlas.index_all_shapes(edit self) {
-  @by_hash.fill(Slot {})
-  @by_hash.grow_to(2 << @shapes.size.bit_width(), Slot {})
-  for id, shape in @shapes {
-    var index = shape.hash & (@by_hash.size - 1)
-    while @by_hash[index].shape != no_shape { index = (index + 1) & (@by_hash.size - 1) }
-    @by_hash[index] = Slot { hash: shape.hash, shape: u32(id) }
-  }
 }
 
 // Replaces each pusher with the first that always fares as it does, so that a bank of pushers needs
@@ -376,13 +357,4 @@ inline fn strengths_in(all: [Count], shape: Shape) -> [Count] {
   from all
 
   all[shape.first_pusher..shape.first_pusher + shape.pusher_count]
-}
-
-// The factor is 2^64 over the golden ratio.
-fn hash_of(all: [Part], strengths: [Count]) -> u32 {
-  factor = u64(0x9e37_79b9_7f4a_7c15)
-  var hash: u64 = 0
-  for part in all { hash = (hash.rotate_left(23) ^ u64(part)) *% factor }
-  for strength in strengths { hash = (hash.rotate_left(23) ^ u64(strength)) *% factor }
-  u32(hash >> 32)
 }

@@ -69,7 +69,7 @@ test "a shape whose hash is taken is still told apart" {
   var atlas = Atlas {}, bench = Workbench.new()
   first = atlas.intern([0], [], edit bench)
   atlas.shapes[first].hash = hash_of([1], [])
-  atlas.index_all_shapes()
+  atlas.by_hash.rebuild(atlas.shapes)
   second = atlas.intern([1], [], edit bench)
   expect second != first and atlas.intern([1], [], edit bench) == second
 }

@@ -135,7 +135,7 @@ fn Selection.renumber(self, edit known: Atlas) {
     if @steps.is_kept[step] { known.orders[@steps.new_ids[step]] = order }
   }
 
-  known.index_all_shapes()
+  known.by_hash.rebuild(known.shapes)
 }
 
 // Visits the ranges of a list that belong to the kept ids, given where each id's items start.
