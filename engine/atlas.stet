@@ -28,9 +28,6 @@ pub const parting_gap = 4
 const base_bulk = 32
 const bulk_per_mover = 4
 
-// The most steps that `learn_all_steps` will follow.
-const max_learned_steps = 12
-
 // What a tick needs to know about a shape, if that has a table of links.
 pub data Entry {
   shape: ShapeId = 0,
@@ -278,30 +275,6 @@ pub fn Atlas.is_bulky(self, id: ShapeId) -> Bool {
   var total_load = 0
   each_cell(shape.movable, rank => { total_load += @blocks_in_load(shape, rank) })
   excess * shape.movable.count_ones() > bulk_per_mover * total_load
-}
-
-// Works out every step that a shape could come to while it's whole, whatever its timers. It gives
-// up and returns false if there are more than a few.
-pub fn Atlas.learn_all_steps(edit self, start: ShapeId, edit bench: Workbench) -> Bool {
-  var reached: List<ShapeId> = [start], done = 0, budget = max_learned_steps
-  while reached.get(done) is some(id) {
-    done += 1
-    leaders = @leaders_of(id, @shapes[id].movable)
-    if (i128(1) << leaders.count_ones()) - 1 > budget { return false }
-
-    // This visits each subset that isn't empty.
-    var due = leaders
-    while due != 0 {
-      budget -= 1
-      var step = @find_step(id, due)
-      if step == unknown_step { step = @add_step(id, due, edit bench) }
-      next = @steps[step].next.shape
-      if @shapes[next].is_whole { reached.push_unique(next) }
-      due = (due - 1) & leaders
-    }
-  }
-
-  true
 }
 
 inline fn Atlas.direction_of(self, shape: Shape, rank: Int) -> Direction {

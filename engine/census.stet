@@ -11,6 +11,7 @@ import ./machines { Machine }
 import ./masks { only }
 import ./parts
 import ./realm { Realm }
+import ./rehearsals { learn_first_steps }
 import ./selections { Selection }
 import ./shapes { ShapeId }
 import ./specimens { Specimen }
@@ -19,9 +20,6 @@ import ./workbench { PusherSet, Workbench }
 
 // At least this many cells lie between islands, so with a smaller gap each is divided by itself.
 const island_spacing = 2
-
-// A shape that has never run has this many steps worked out, for all its specimens to share.
-const rehearsed_steps = 12
 
 // What a World holds.
 pub type Contents = specimen(Specimen) | realm(Box<Realm>)
@@ -202,24 +200,7 @@ fn Census.intern(edit self, cluster: Cluster) -> ShapeId {
   shape
 }
 
-// If a shape has no steps yet, this adds the first few that it could take with any timers. A
-// specimen can't add to the shared atlas, so otherwise each would work them out again.
-fn Census.rehearse(edit self, start: ShapeId) {
-  if @known.shapes[start].has_steps or @known.shapes[start].movable == 0 { return }
-  var waiting: List<ShapeId> = [start], budget = rehearsed_steps
-  while waiting.pop() is some(shape) {
-    if @known.shapes[shape].has_steps { continue }
-    leaders = @known.leaders_of(shape, @known.shapes[shape].movable)
-
-    // This visits each subset that isn't empty.
-    var due = leaders
-    while due != 0 {
-      if budget == 0 { return }
-      budget -= 1
-      step = @known.add_step(shape, due, edit @bench)
-      next = @known.steps[step].next.shape
-      if @known.shapes[next].is_whole { waiting.push(next) }
-      due = (due - 1) & leaders
-    }
-  }
+// A specimen can't add to the shared atlas, so each would work out again the steps that it lacks.
+inline fn Census.rehearse(edit self, shape: ShapeId) {
+  learn_first_steps(edit @known, shape, edit @bench)
 }

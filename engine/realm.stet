@@ -18,6 +18,7 @@ import ./crowds { crowd_from }
 import ./grid { Brick, BrickId, Grid, Occupied }
 import ./groups
 import ./islands { Errands, Islands }
+import ./rehearsals { learn_all_steps }
 import ./report { Report }
 import ./selections { Selection }
 import ./shapes { ShapeId }

@@ -48,7 +48,7 @@ fn Realm.settle_whole(edit self, take cluster: Cluster) {
 // Every island may need a new step in the same tick, and bulky ones would then take many frames. So
 // a bulky shape is only an island if it has nothing left to learn.
 fn Realm.suits_island(edit self, shape: ShapeId) -> Bool {
-  not @atlas.is_bulky(shape) or @atlas.learn_all_steps(shape, edit @bench)
+  not @atlas.is_bulky(shape) or learn_all_steps(edit @atlas, shape, edit @bench)
 }
 
 // Joins a cluster to each island that's too close to it. It stops and returns false at one that
