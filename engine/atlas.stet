@@ -23,11 +23,6 @@ pub const unknown_step: StepId = 0
 // then parts that only just separate would be cut and joined on every stroke.
 pub const parting_gap = 4
 
-// A shape is bulky if it has more blocks than this, and this many more for each of its pushers and
-// for each block of its average load.
-const base_bulk = 32
-const bulk_per_mover = 4
-
 // What a tick needs to know about a shape, if that has a table of links.
 pub data Entry {
   shape: ShapeId = 0,
@@ -265,18 +260,6 @@ pub fn Atlas.add_step(edit self, id: ShapeId, due: PusherSet, edit bench: Workbe
   @add_link(id, due, step)
 }
 
-// Working out a step visits every block of a shape, and a Grid only visits the pushers and their
-// loads. This says whether a step could cost out of all proportion, as it does for a small machine
-// on a floor.
-pub fn Atlas.is_bulky(self, id: ShapeId) -> Bool {
-  shape = @shapes[id]
-  excess = Int(shape.part_count) - base_bulk - bulk_per_mover * Int(shape.pusher_count)
-  if excess <= 0 { return false }
-  var total_load = 0
-  each_cell(shape.movable, rank => { total_load += @blocks_in_load(shape, rank) })
-  excess * shape.movable.count_ones() > bulk_per_mover * total_load
-}
-
 inline fn Atlas.direction_of(self, shape: Shape, rank: Int) -> Direction {
   :movable(direction, _) = @stances[shape.first_pusher + rank].verdict else panic("it's movable")
   direction
@@ -287,7 +270,7 @@ inline fn Atlas.load_of(self, shape: Shape, rank: Cell) -> [u64] {
   @loads[start..start + shape.load_size()]
 }
 
-inline fn Atlas.blocks_in_load(self, shape: Shape, rank: Cell) -> Int {
+pub inline fn Atlas.blocks_in_load(self, shape: Shape, rank: Cell) -> Int {
   @load_of(shape, rank).sum(word => word.count_ones())
 }
 

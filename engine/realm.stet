@@ -2,13 +2,13 @@
 // - An island, if it's part of a small structure with at least two empty cells all round it.
 // - The mainland, which is a Grid. That takes whatever is too large for an island, is too close to
 //   the edge of the world, or changes too often, or at too great a cost, for its steps to be worth
-//   remembering.
+//   remembering. choosing.stet has those tests.
 // - The sketch, which gathers a run of nearby edits, so that they make one new shape and not many.
 //
 // Blocks can only affect each other if they touch, or would both enter one cell. So each island has
 // a territory, which holds its blocks and every cell next to them. Between ticks, no territory
 // overlaps another, or has a cell that's in or next to a block of the mainland.
-part zoning
+part choosing, zoning
 
 import ./atlas { Atlas, parting_gap, unknown_step }
 import ./blocks { Block, Placed }
@@ -18,6 +18,7 @@ import ./crowds { crowd_from }
 import ./grid { Brick, BrickId, Grid, Occupied }
 import ./groups
 import ./islands { Errands, Islands }
+import ./masks { each_cell }
 import ./rehearsals { learn_all_steps }
 import ./report { Report }
 import ./selections { Selection }
@@ -34,12 +35,6 @@ const atlas_allowance = 1 << 17
 // If pruning leaves more than the allowance, and this much for each block, the steps are forgotten
 // too. The islands' present shapes always weigh less than that.
 const max_weight_per_block = 64
-
-// A miss is a shape or step that had to be worked out, which costs several times as much as running
-// it in a Grid. An island with more than this joins the mainland. They're halved after each
-// `cooling_period` of ticks.
-const max_misses = 200
-const cooling_period = 256
 
 // The mainland has to report this many things for each block that's searched for islands, so that
 // searching takes a small share of its time even if it never finds any.
@@ -186,7 +181,7 @@ pub fn Realm.tick(edit self) -> Report {
   search_size = min(@mainland.block_count + @mainland.bricks.size, blocks_per_search)
   if @mainland_work > work_per_searched_block * search_size { @free_islands() }
 
-  @cool()
+  @cool_misses()
   @tidy_atlas()
   @last_sizes = (report.pushes.size, report.jams.size, report.movements.size)
   report
@@ -203,20 +198,10 @@ fn Realm.finish_tick(edit self, id: IslandId, fired: PusherSet, edit report: Rep
   }
 
   @islands.take_step(id, fired, leaders, step, @atlas, edit report)
-  is_in_doubt = is_miss and @atlas.is_bulky(@islands.list[id].shape)
-  if is_in_doubt or is_out_of_room(@islands.list[id].slack) or @islands.misses[id] > max_misses {
-    @errands.strays.push(id)
-  }
+  if @needs_review(id, is_miss) { @errands.strays.push(id) }
 }
 
 fn Realm.regroup(edit self) { @territories.renumber(@islands.regroup(@atlas)) }
-
-inline fn Realm.cool(edit self) {
-  @ticks_since_cooling += 1
-  if @ticks_since_cooling < cooling_period { return }
-  @ticks_since_cooling = 0
-  for edit misses in @islands.misses { misses /= 2 }
-}
 
 inline fn Realm.finish_sketch(edit self) {
   if @sketch.is_empty() { return }

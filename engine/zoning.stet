@@ -1,11 +1,8 @@
-// Decides which blocks are islands, and keeps the islands' territories apart.
+// Moves blocks between islands and the mainland, and keeps the islands' territories apart.
 part of realm
 
 // An island that leaves its territory asks for this many more cells in that direction.
 const look_ahead = 64
-
-// No territory goes outside this, so an island's pushes never meet the edge of the world.
-const inland = Bounds { low: [-(1 << 31); 3], high: [(1 << 31) - 1; 3] }.grown(-256)
 
 // Makes some loose blocks into islands, or adds them to whatever they're near.
 fn Realm.settle(edit self, take cluster: Cluster) {
@@ -25,30 +22,22 @@ fn Realm.settle(edit self, take cluster: Cluster) {
 // The cluster has no parting gap, and joining it to a neighbor can't make one.
 fn Realm.settle_whole(edit self, take cluster: Cluster) {
   var whole = cluster
-  while whole.misses <= max_misses
-      and clusters.fits(whole.bounds, whole.parts.size, whole.timers.size) {
-    core = whole.bounds.grown(1)
-    match @find_site(core, core.grown(1)) {
+  while may_become_island(whole) {
+    match @find_site(whole.bounds.grown(1), first_territory_of(whole)) {
       :free(territory) => {
         shape = @atlas.intern(whole.parts, whole.strengths, edit @bench)
         known_steps = @atlas.steps.size
-        if not @suits_island(shape) { break }
+        if not @can_afford(shape) { break }
         id = @islands.add(@atlas.entry_of(shape), whole.bounds.low, whole.timers)
         @islands.misses[id] = u8(whole.misses + 1 + @atlas.steps.size - known_steps)
         return @assign(id, territory)
       }
       :crowded => if not @absorb_neighbors(edit whole) { break }
-      :unfit => break
+      :beside_mainland => break
     }
   }
 
   @add_to_mainland(whole)
-}
-
-// Every island may need a new step in the same tick, and bulky ones would then take many frames. So
-// a bulky shape is only an island if it has nothing left to learn.
-fn Realm.suits_island(edit self, shape: ShapeId) -> Bool {
-  not @atlas.is_bulky(shape) or learn_all_steps(edit @atlas, shape, edit @bench)
 }
 
 // Joins a cluster to each island that's too close to it. It stops and returns false at one that
@@ -70,16 +59,15 @@ fn Realm.absorb_neighbors(edit self, edit whole: Cluster) -> Bool {
   true
 }
 
-type Site = free(Bounds) | crowded | unfit
+type Site = free(Bounds) | crowded | beside_mainland
 
 // Finds as much of the wanted box as is free, which has to include the core. Other islands give up
 // any part of the core that they aren't using.
 fn Realm.find_site(edit self, core: Bounds, wanted: Bounds) -> Site {
-  if not inland.holds(wanted) { return :unfit }
   var site = wanted
   @territories.survey(wanted, edit @nearby)
   if @territories.may_have_mainland(wanted) {
-    if @mainland.has_block_in(core.grown(1)) { return :unfit }
+    if @mainland.has_block_in(core.grown(1)) { return :beside_mainland }
     site = @mainland.clear_part_of(wanted, core)
   }
 
@@ -149,6 +137,9 @@ fn Realm.take_island(edit self, id: IslandId) -> Cluster {
   cluster
 }
 
+// A new island asks for just a cell more than it needs on each side.
+inline fn first_territory_of(cluster: Cluster) -> Bounds { cluster.bounds.grown(2) }
+
 // A stray asks for a territory that reaches a long way in the direction that it left by.
 fn Realm.territory_wanted_by(self, id: IslandId) -> Bounds {
   core = @core_of(id)
@@ -172,13 +163,12 @@ fn Realm.territory_wanted_by(self, id: IslandId) -> Bounds {
   wanted
 }
 
+// Finds a stray a new territory. If it can't stay as it is, its blocks are settled afresh.
 fn Realm.rehome(edit self, id: IslandId) {
-  (core, wanted) = (@core_of(id), @territory_wanted_by(id))
-  shape = @islands.list[id].shape
-  if @atlas.shapes[shape].is_whole
-      and @islands.misses[id] <= max_misses
-      and @suits_island(shape)
-      and @find_site(core, wanted) is :free(territory) {
+  wanted = @territory_wanted_by(id)
+  if @may_stay_island(id, wanted)
+      and @can_afford(@islands.list[id].shape)
+      and @find_site(@core_of(id), wanted) is :free(territory) {
     @assign(id, territory)
   } else {
     @settle(@take_island(id))
@@ -219,8 +209,8 @@ fn Realm.free_islands(edit self) {
 
 fn Realm.free_group(edit self, group: [Placed]) {
   cluster = Cluster.of(group) else return
-  if not inland.holds(cluster.bounds.grown(2)) { return }
-  if not @suits_island(@atlas.intern(cluster.parts, cluster.strengths, edit @bench)) { return }
+  if not may_become_island(cluster) { return }
+  if not @can_afford(@atlas.intern(cluster.parts, cluster.strengths, edit @bench)) { return }
   for each in group { _ = @mainland.remove(each.at) }
   @settle(cluster)
 }
