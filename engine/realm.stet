@@ -8,7 +8,7 @@
 // Blocks can only affect each other if they touch, or would both enter one cell. So each island has
 // a territory, which holds its blocks and every cell next to them. Between ticks, no territory
 // overlaps another, or has a cell that's in or next to a block of the mainland.
-part choosing, zoning
+part choosing, reclaiming, zoning
 
 import ./atlas { Atlas, parting_gap, unknown_step }
 import ./blocks { Block, Placed }
@@ -20,7 +20,7 @@ import ./groups
 import ./islands { Errands, Islands }
 import ./masks { each_cell }
 import ./rehearsals { learn_all_steps }
-import ./report { Report }
+import ./report { Movement, Report }
 import ./selections { Selection }
 import ./shapes { ShapeId }
 import ./slack { is_out_of_room, slack_between, slack_fits }
@@ -35,13 +35,6 @@ const atlas_allowance = 1 << 17
 // If pruning leaves more than the allowance, and this much for each block, the steps are forgotten
 // too. The islands' present shapes always weigh less than that.
 const max_weight_per_block = 64
-
-// The mainland has to report this many things for each block that's searched for islands, so that
-// searching takes a small share of its time even if it never finds any.
-const work_per_searched_block = 32
-
-// A search waits until it can pay for this many blocks, or for all of a smaller mainland.
-const blocks_per_search = 1024
 
 pub type Realm {
   pub readonly islands: Islands,
@@ -151,42 +144,49 @@ pub fn Realm.to_grid(self) -> Grid {
   all
 }
 
+// Territories keep the mainland and the islands apart, so each can run the whole tick by itself.
 pub fn Realm.tick(edit self) -> Report {
   @finish_sketch()
   if @islands.is_jumbled() { @regroup() }
-  var report = ticks.run(edit @mainland, edit @workspace)
-  mainland_moves = report.movements.size
-  @mainland_work += report.pushes.size + report.jams.size + mainland_moves
 
-  // A report is usually about as long as the last.
-  report.pushes.reserve(@last_sizes.0 * 5 / 4)
-  report.jams.reserve(@last_sizes.1 * 5 / 4)
-  report.movements.reserve(@last_sizes.2 * 5 / 4)
+  var report = @run_mainland()
+  mainland_moves = report.movements.size
+  @run_islands(edit report)
+  @mend_territories(report.movements[..mainland_moves])
+
+  // The rest only keeps later ticks quick, and memory small.
+  if @is_search_due() { @search_mainland() }
+  @cool_misses()
+  @tidy_atlas()
+  report
+}
+
+inline fn Realm.run_mainland(edit self) -> Report {
+  report = ticks.run(edit @mainland, edit @workspace)
+  @pay_toward_search(report)
+  report
+}
+
+// Adds the islands' share to the report, and lists the strays among them.
+inline fn Realm.run_islands(edit self, edit report: Report) {
+  @make_room_in(edit report)
   @islands.run(@atlas, edit report, edit @errands)
   while @errands.reordered.pop() is some((id, step)) {
     @islands.reorder_timers(id, @atlas.orders[step])
   }
 
   while @errands.unfinished.pop() is some((id, fired)) { @finish_tick(id, fired, edit report) }
-
-  // The strays all leave first, so that every territory that's left does hold its island.
-  for id in @errands.strays { @territories.prefetch(@territories.of(id)) }
-  for id in @errands.strays { @territories.prefetch(@territory_wanted_by(id)) }
-  for id in @errands.strays { @territories.release(id) }
-  for movement in report.movements[..mainland_moves] {
-    @make_way(Bounds.of_mask(movement.corner, movement.cells).grown(1))
-  }
-
-  while @errands.strays.pop() is some(id) { @rehome(id) }
-  search_size = min(@mainland.block_count + @mainland.bricks.size, blocks_per_search)
-  if @mainland_work > work_per_searched_block * search_size { @free_islands() }
-
-  @cool_misses()
-  @tidy_atlas()
   @last_sizes = (report.pushes.size, report.jams.size, report.movements.size)
-  report
 }
 
+// A report is usually about as long as the last.
+inline fn Realm.make_room_in(self, edit report: Report) {
+  report.pushes.reserve(@last_sizes.0 * 5 / 4)
+  report.jams.reserve(@last_sizes.1 * 5 / 4)
+  report.movements.reserve(@last_sizes.2 * 5 / 4)
+}
+
+// Takes an island's step that wasn't in a table of links, and works it out if it's new.
 fn Realm.finish_tick(edit self, id: IslandId, fired: PusherSet, edit report: Report) {
   shape = @islands.list[id].shape
   leaders = @atlas.leaders_of(shape, fired)

@@ -48,7 +48,7 @@ fn expect_same_as_grid(scene: [Placed], tick_count: Int, edit_count: Int, seed: 
     if now % 40 == 30 and tick_count < 1000 {
       // This pays for searching anything from one brick to the whole mainland.
       realm.mainland_work = 1 << rng.below(24)
-      realm.free_islands()
+      realm.search_mainland()
     }
 
     for _ in 0..edit_count {

@@ -156,6 +156,9 @@ pub fn Territories.may_have_mainland(self, bounds: Bounds) -> Bool {
 // Forgets the marks that haven't been made again since the last call.
 pub fn Territories.age_mainland(edit self) { @mainland = @fresh_marks.take() }
 
+// Forgets every mark, however fresh.
+pub fn Territories.forget_mainland(edit self) { (@mainland, @fresh_marks) = ([], []) }
+
 inline fn Territories.bucket_of(self, sector: Point) -> Size { hash_of(sector, @buckets.size) }
 
 // Returns a number below `count`. The factors are arbitrary odd numbers.

@@ -33,5 +33,10 @@ test "the mainland is remembered until it's forgotten, and released territories 
   expect territories.may_have_mainland(Bounds.of_cell(area.bounds().high))
   territories.age_mainland()
   expect not territories.may_have_mainland(area.bounds())
+  territories.add_mainland(area.bounds())
+  territories.forget_mainland()
+  expect not territories.may_have_mainland(area.bounds())
+  territories.age_mainland()
+  expect not territories.may_have_mainland(area.bounds())
   expect territories.buckets.all(bucket => bucket.is_empty())
 }

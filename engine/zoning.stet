@@ -4,6 +4,25 @@ part of realm
 // An island that leaves its territory asks for this many more cells in that direction.
 const look_ahead = 64
 
+// Puts the territories right after a tick, in which islands may have strayed from theirs, and the
+// mainland may have moved into some.
+inline fn Realm.mend_territories(edit self, mainland_moves: [Movement]) {
+  @prefetch_for_strays()
+
+  // The strays all leave first, so that every territory that's left does hold its island.
+  for id in @errands.strays { @territories.release(id) }
+  for movement in mainland_moves {
+    @make_way(Bounds.of_mask(movement.corner, movement.cells).grown(1))
+  }
+
+  while @errands.strays.pop() is some(id) { @rehome(id) }
+}
+
+inline fn Realm.prefetch_for_strays(self) {
+  for id in @errands.strays { @territories.prefetch(@territories.of(id)) }
+  for id in @errands.strays { @territories.prefetch(@territory_wanted_by(id)) }
+}
+
 // Makes some loose blocks into islands, or adds them to whatever they're near.
 fn Realm.settle(edit self, take cluster: Cluster) {
   var next = cluster, waiting = List<Cluster>()
@@ -172,53 +191,6 @@ fn Realm.rehome(edit self, id: IslandId) {
     @assign(id, territory)
   } else {
     @settle(@take_island(id))
-  }
-}
-
-// Gives some of the mainland's small crowds another try at being islands, and pays for that out of
-// `mainland_work`. It goes on from the brick where it stopped, so no tick has to search them all.
-//
-// A crowd leaves all at once, or stays if it's too large. Close-packed crawlers that were half on
-// the mainland would be slower than on either, since each would keep making way for the next.
-fn Realm.free_islands(edit self) {
-  while @mainland_work > 0 and @next_brick < @mainland.bricks.size {
-    id = u32(@next_brick)
-    @next_brick += 1
-    (found, looked_at) = crowd_from(@mainland, id)
-    @mainland_work -= work_per_searched_block * (1 + looked_at)
-    if found is some(crowd) {
-      for group in groups.groups_of(crowd, 1) { @free_group(group) }
-    }
-
-    @mark_brick(id)
-  }
-
-  if @mainland.block_count == 0 {
-    @mainland = Grid {}
-    @workspace = Workspace {}
-    @territories.age_mainland()
-  } else if @next_brick < @mainland.bricks.size {
-    return
-  }
-
-  // Every block has been marked since this round began, either here or as it moved or was added. So
-  // the older marks can go, along with the trail of them that a crawler leaves.
-  @territories.age_mainland()
-  (@next_brick, @mainland_work) = (0, min(@mainland_work, 0))
-}
-
-fn Realm.free_group(edit self, group: [Placed]) {
-  cluster = Cluster.of(group) else return
-  if not may_become_island(cluster) { return }
-  if not @can_afford(@atlas.intern(cluster.parts, cluster.strengths, edit @bench)) { return }
-  for each in group { _ = @mainland.remove(each.at) }
-  @settle(cluster)
-}
-
-fn Realm.mark_brick(edit self, id: BrickId) {
-  Brick { corner, matter, .. } = @mainland.bricks[id]
-  if matter.solid != 0 {
-    @territories.add_mainland(Bounds.of_mask(corner, matter.solid).grown(1))
   }
 }
 
