@@ -1,6 +1,6 @@
 // Boxes of cells, whose sides lie along the axes.
 import ./masks { Mask, has }
-import ./space { Coordinate, Position }
+import ./space { Coordinate, Position, max_coordinate, min_coordinate }
 
 // Unlike a Position, this can be indexed by axis, and may be outside the world.
 pub type Point = [Int; 3]
@@ -26,6 +26,8 @@ pub inline fn widen(at: ShortPoint) -> Point { by_axis(axis => at[axis]) }
 
 // Both corners are included.
 pub data Bounds { low: Point, high: Point }
+
+pub const whole_world = Bounds { low: [min_coordinate; 3], high: [max_coordinate; 3] }
 
 pub inline fn Bounds.of_cell(at: Point) -> Bounds { Bounds { low: at, high: at } }
 
@@ -79,6 +81,12 @@ pub inline fn Bounds.holds(self, other: Bounds) -> Bool {
 pub inline fn Bounds.width(self, axis: Int) -> Int { @high[axis] - @low[axis] + 1 }
 
 pub inline fn Bounds.longest_side(self) -> Int { max(@width(0), max(@width(1), @width(2))) }
+
+// How many cells lie between this and the nearest edge of the world.
+pub inline fn Bounds.room_to_edge(self) -> Int {
+  [x, y, z] = by_axis(axis => min(@low[axis] - min_coordinate, max_coordinate - @high[axis]))
+  min(x, min(y, z))
+}
 
 // It has at least one cell.
 pub spec fn Bounds.is_box(self) -> Bool {

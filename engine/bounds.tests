@@ -21,3 +21,11 @@ test "a box that's cut clear of an obstacle keeps its core" (at: [Near; 3], size
   cut = core.grown(4).clear_of(obstacle, core)
   expect cut.holds(core) and core.grown(4).holds(cut) and not cut.overlaps(obstacle)
 }
+
+test "a box has no room once it touches any of the world's six edges" {
+  (axis, is_high, room) = (each(0..3), each(false, true), each(0, 5))
+  var box = Bounds.of_cell([0, 0, 0])
+  if is_high { box.high[axis] = 2_147_483_647 - room } else { box.low[axis] = room - 2_147_483_648 }
+  expect box.room_to_edge() == room
+  expect whole_world.holds(box.grown(room)) and not whole_world.holds(box.grown(room + 1))
+}

@@ -10,9 +10,6 @@ part of realm
 const max_misses = 200
 const cooling_period = 256
 
-// No territory goes outside this, so an island's pushes never meet the edge of the world.
-const inland = Bounds { low: [-(1 << 31); 3], high: [(1 << 31) - 1; 3] }.grown(-256)
-
 // A shape is bulky if it has more blocks than this, and this many more for each of its pushers and
 // for each block of its average load.
 const base_bulk = 32

@@ -4,19 +4,25 @@ part replay
 
 import ./atlas { Atlas, Entry, Step, StepId, unknown_step }
 import ./blocks { Timer }
-import ./bounds { Point, by_axis }
+import ./bounds { Point, by_axis, whole_world }
 import ./clocks { Lane, LongClock, Row, ShortClock, Timers, lanes_in_both, row_size }
 import ./masks { each_cell, only }
 import ./parts { Spot }
 import ./report { Jam, Jammed, Movement, Push, Report }
 import ./shapes { ShapeId }
 import ./slack { Slack, is_out_of_room }
-import ./space { Position }
+import ./space { Position, max_coordinate }
 import ./territories { IslandId }
 import ./workbench { Note, PusherSet }
 
+// Inland is at least this far from the edge of the world, which is more than a byte can count.
+const coast_width = 256
+
+// No territory goes outside this, so an island's pushes never meet the edge of the world.
+pub const inland = whole_world.grown(-coast_width)
+
 // A coordinate of an island's corner. Adding a byte to it gives a Coordinate, with no need to test.
-type Inland = i32 where it < (1 << 31) - 256
+type Inland = i32 where it <= max_coordinate - coast_width
 
 pub data Corner { x: Inland = 0, y: Inland = 0, z: Inland = 0 }
 

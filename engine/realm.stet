@@ -17,7 +17,7 @@ import ./clusters { Cluster }
 import ./crowds { crowd_from }
 import ./grid { Brick, BrickId, Grid, Occupied }
 import ./groups
-import ./islands { Errands, Islands }
+import ./islands { Errands, Islands, inland }
 import ./masks { each_cell }
 import ./rehearsals { learn_all_steps }
 import ./report { Movement, Report }

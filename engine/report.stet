@@ -1,6 +1,6 @@
 // What a tick tells its caller.
-import ./masks { Mask, each_cell, position_of }
-import ./space { Direction, Position }
+import ./masks { Mask, brick_width, each_cell, position_of }
+import ./space { Direction, Position, max_coordinate, min_coordinate }
 
 // Positions are those from before the tick, and the lists are in no particular order. A pusher that
 // fired at an empty cell isn't listed.
@@ -44,7 +44,7 @@ pub fn Report.each_move(self, visit: fn(Position, Position)) {
     Position { x, y, z } = corner
 
     // Away from the edge of the world, one test here saves nine for each block.
-    if is_inland(x) and is_inland(y) and is_inland(z) {
+    if has_room_to_step(x) and has_room_to_step(y) and has_room_to_step(z) {
       (dx, dy, dz) = steps[Int(direction)]
       each_cell(cells, cell => {
         from = Position(x + (cell >> 4), y + ((cell >> 2) & 3), z + (cell & 3))
@@ -70,4 +70,7 @@ const steps: [(UnitStep, UnitStep, UnitStep); 6] = [
   (0, 0, -1),
 ]
 
-inline fn is_inland(n: Int) -> Bool { -(1 << 31) < n < (1 << 31) - 4 }
+// Whether a movement whose corner has this coordinate stays in the world, whichever way it goes.
+inline fn has_room_to_step(corner: Int) -> Bool {
+  min_coordinate < corner <= max_coordinate - brick_width
+}

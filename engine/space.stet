@@ -1,7 +1,10 @@
 // Cells of the world, and the ways to get from one to the next.
 
 // The world has 2^32 cells along each axis, so a game can keep a coordinate in an i32.
-pub type Coordinate = Int where -(1 << 31) <= it < 1 << 31
+pub const min_coordinate = -(1 << 31)
+pub const max_coordinate = (1 << 31) - 1
+
+pub type Coordinate = Int where min_coordinate <= it <= max_coordinate
 
 // Positions are ordered by x, then by y, and then by z.
 pub data Position { x: Coordinate, y: Coordinate, z: Coordinate }

@@ -32,12 +32,7 @@ pub fn Specimen.to_grid(self) -> Grid {
 
 pub fn Specimen.fate(self, max_ticks: Count) -> Fate {
   // A block moves one cell in a tick at most, so the edge of the world can't matter for this long.
-  bounds = @known.shapes[@shape].bounds_at(widen(@corner))
-  var horizon = max_ticks
-  for axis in 0..3 {
-    horizon = min(horizon, min(bounds.low[axis] + (1 << 31), (1 << 31) - 1 - bounds.high[axis]))
-  }
-
+  horizon = min(max_ticks, @known.shapes[@shape].bounds_at(widen(@corner)).room_to_edge())
   found = match @timers {
     :short(clock) => forecast(@known.value, @shape, clock, horizon)
     :long(clock) => forecast(@known.value, @shape, clock.value, horizon)
