@@ -5,7 +5,7 @@
 import ./blocks { Block, Count, Timer }
 import ./bounds { Bounds, Point, by_axis, point_of }
 import ./clusters { Cluster }
-import ./masks { Cell, each_cell, only }
+import ./masks { Bit, each_bit, only }
 import ./mover { Tile }
 import ./parts { Part }
 import ./shape_index { ShapeIndex, hash_of }
@@ -170,7 +170,7 @@ pub fn Atlas.intern(edit self, all: [Part], strengths: [Count], edit bench: Work
 pub inline fn Atlas.leaders_of(self, id: ShapeId, due: PusherSet) -> PusherSet {
   if not @shapes[id].has_teams { return due }
   var leaders: PusherSet = 0
-  each_cell(due, rank => { leaders |= only(@leader_of(id, rank)) })
+  each_bit(due, rank => { leaders |= only(@leader_of(id, rank)) })
   leaders
 }
 
@@ -205,7 +205,7 @@ pub fn Atlas.add_step(edit self, id: ShapeId, due: PusherSet, edit bench: Workbe
   shape = @shapes[id]
   (first_note, first_tile) = (@notes.size, @tiles.size)
   var directions: u64 = 0
-  each_cell(due, rank => {
+  each_bit(due, rank => {
     direction = @direction_of(shape, rank)
     directions |= only(Int(direction))
     load = @blocks_in_load(shape, rank)
@@ -235,8 +235,8 @@ pub fn Atlas.add_step(edit self, id: ShapeId, due: PusherSet, edit bench: Workbe
   if winners == 0 { return @add_link(id, due, step) }
 
   bench.mover.start(parts_in(@parts, shape))
-  each_cell(directions, way => {
-    each_cell(winners, rank => {
+  each_bit(directions, way => {
+    each_bit(winners, rank => {
       if Int(@direction_of(shape, rank)) == way { bench.mover.pick(@load_of(shape, rank)) }
     })
 
@@ -265,12 +265,12 @@ inline fn Atlas.direction_of(self, shape: Shape, rank: Int) -> Direction {
   direction
 }
 
-inline fn Atlas.load_of(self, shape: Shape, rank: Cell) -> [u64] {
+inline fn Atlas.load_of(self, shape: Shape, rank: Bit) -> [u64] {
   start = shape.first_load + (shape.movable & (only(rank) - 1)).count_ones() * shape.load_size()
   @loads[start..start + shape.load_size()]
 }
 
-pub inline fn Atlas.blocks_in_load(self, shape: Shape, rank: Cell) -> Int {
+pub inline fn Atlas.blocks_in_load(self, shape: Shape, rank: Bit) -> Int {
   @load_of(shape, rank).sum(word => word.count_ones())
 }
 

@@ -1,5 +1,5 @@
 // Boxes of cells, whose sides lie along the axes.
-import ./masks { Mask, has }
+import ./masks { Mask, brick_width, has }
 import ./space { Coordinate, Position, max_coordinate, min_coordinate }
 
 // Unlike a Position, this can be indexed by axis, and may be outside the world.
@@ -138,6 +138,13 @@ pub inline fn Bounds.each_cube(self, shift: Int, visit: fn(Point)) {
       for z in @low[2] >> shift..=@high[2] >> shift { visit([x, y, z]) }
     }
   }
+}
+
+const brick_shift = brick_width.trailing_zeros()
+
+// Visits the corner of each brick that this touches.
+pub inline fn Bounds.each_brick(self, visit: fn(Point)) {
+  @each_cube(brick_shift, cube => visit(by_axis(axis => cube[axis] * brick_width)))
 }
 
 inline fn on_every_axis(test: fn(Int) -> Bool) -> Bool { test(0) & test(1) & test(2) }

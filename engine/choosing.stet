@@ -54,7 +54,7 @@ fn Realm.is_bulky(self, id: ShapeId) -> Bool {
   excess = Int(shape.part_count) - base_bulk - bulk_per_mover * Int(shape.pusher_count)
   if excess <= 0 { return false }
   var total_load = 0
-  each_cell(shape.movable, rank => { total_load += @atlas.blocks_in_load(shape, rank) })
+  each_bit(shape.movable, rank => { total_load += @atlas.blocks_in_load(shape, rank) })
   excess * shape.movable.count_ones() > bulk_per_mover * total_load
 }
 

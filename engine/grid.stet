@@ -74,17 +74,16 @@ pub inline fn Grid.prefetch_after(self, index: Size) {
   }
 }
 
-// Whether a cell's brick has any blocks.
-pub inline fn Grid.has_blocks_beside(self, at: Position) -> Bool {
+pub inline fn Grid.has_blocks_in_brick_of(self, at: Position) -> Bool {
   @block_count > 0 and @bricks[@find_brick(corner_of(at))].matter.solid != 0
 }
 
 // Whether the box around some brick's blocks overlaps the given one, which is inside the world.
 pub fn Grid.has_block_in(self, bounds: Bounds) -> Bool {
   var is_found = false
-  bounds.each_cube(2, at => {
+  bounds.each_brick(corner => {
     if is_found { return }
-    brick = @bricks[@find_brick(position_at(by_axis(axis => at[axis] * brick_width)))]
+    brick = @bricks[@find_brick(position_at(corner))]
     is_found =
       brick.matter.solid != 0 and Bounds.of_mask(brick.corner, brick.matter.solid).overlaps(bounds)
   })
@@ -96,8 +95,7 @@ pub fn Grid.has_block_in(self, bounds: Bounds) -> Bool {
 // has to be that far from them already.
 pub fn Grid.clear_part_of(self, bounds: Bounds, core: Bounds) -> Bounds {
   var clear = bounds
-  bounds.grown(1).each_cube(2, at => {
-    corner = by_axis(axis => at[axis] * brick_width)
+  bounds.grown(1).each_brick(corner => {
     around = Bounds { low: corner, high: by_axis(axis => corner[axis] + brick_width - 1) }.grown(1)
     if not around.overlaps(clear) { return }
     brick = @bricks[@find_brick(position_at(corner))]

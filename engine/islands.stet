@@ -6,7 +6,7 @@ import ./atlas { Atlas, Entry, Step, StepId, unknown_step }
 import ./blocks { Timer }
 import ./bounds { Point, by_axis, whole_world }
 import ./clocks { Lane, LongClock, Row, ShortClock, Timers, lanes_in_both, row_size }
-import ./masks { each_cell, only }
+import ./masks { each_bit, only }
 import ./parts { Spot }
 import ./report { Jam, Jammed, Movement, Push, Report }
 import ./shapes { ShapeId }
@@ -163,7 +163,7 @@ pub inline fn Islands.set_shape(edit self, id: IslandId, entry: Entry) {
 
 pub inline fn Islands.change_shapes(edit self, change: fn(ShapeId) -> Entry) {
   for index in 0..@banks.size {
-    each_cell(@banks[index].used, lane => {
+    each_bit(@banks[index].used, lane => {
       id = u32(index * row_size + lane)
       @set_shape(id, change(@list[id].shape))
     })
@@ -179,7 +179,7 @@ pub fn Islands.shapes_in_use(self, known: Atlas) -> List<Bool> {
 
 pub inline fn Islands.each_id(self, visit: fn(IslandId)) {
   for index, bank in @banks {
-    each_cell(bank.used, lane => visit(u32(index * row_size + lane)))
+    each_bit(bank.used, lane => visit(u32(index * row_size + lane)))
   }
 }
 
@@ -199,7 +199,7 @@ pub fn Islands.timers_of(self, id: IslandId, known: Atlas) -> List<Timer> {
 // Copies the timers of some of an island's pushers.
 pub inline fn Islands.copy_timers(self, id: IslandId, pushers: PusherSet) -> Timers {
   var ranks = [u8(0); 64], count = 0
-  each_cell(pushers, rank => {
+  each_bit(pushers, rank => {
     ranks[count] = u8(rank)
     count += 1
   })

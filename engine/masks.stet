@@ -55,8 +55,15 @@ pub inline fn step_across(mask: Mask, direction: Direction) -> Mask {
   (mask & faces[Int(direction)]).rotate_left(steps_across[Int(direction)])
 }
 
-pub inline fn each_cell(mask: Mask, visit: fn(Cell)) {
-  var remaining = mask
+// Visits a mask's cells in order of position.
+pub inline fn each_cell(mask: Mask, visit: fn(Cell)) { each_bit(mask, visit) }
+
+// A member of any set that's kept in a u64, such as a pusher's rank, a lane or a direction.
+pub type Bit = Int where 0 <= it < 64
+
+// Visits the bits that are set, from the lowest up.
+pub inline fn each_bit(bits: u64, visit: fn(Bit)) {
+  var remaining = bits
   while remaining != 0 {
     decreases remaining
 

@@ -18,7 +18,7 @@ import ./crowds { crowd_from }
 import ./grid { Brick, BrickId, Grid, Occupied }
 import ./groups
 import ./islands { Errands, Islands, inland }
-import ./masks { each_cell }
+import ./masks { each_bit }
 import ./rehearsals { learn_all_steps }
 import ./report { Movement, Report }
 import ./selections { Selection }
@@ -105,7 +105,7 @@ fn Realm.get_from_island(self, at: Position) -> Block? {
 pub fn Realm.place(edit self, at: Position, block: Block) fails Occupied {
   if @get(at) is not none { fail Occupied { at } }
   @block_count += 1
-  if @mainland.has_blocks_beside(at) {
+  if @mainland.has_blocks_in_brick_of(at) {
     @mainland.put(Placed { at, block })
     return @make_way(Bounds.of_cell(point_of(at)))
   }

@@ -34,7 +34,7 @@ pub fn Islands.run(edit self, known: Atlas, edit report: Report, edit errands: E
     if due == 0 { continue }
     island = @list[id]
     shape = known.shapes[island.shape]
-    each_cell(due & shape.stuck, rank => {
+    each_bit(due & shape.stuck, rank => {
       report.jams.push(jam_at(island.corner, known.stances[shape.first_pusher + rank]))
     })
 
@@ -63,7 +63,7 @@ simd fn find_firings(
       jammed = lanes_in_both(stuck, due)
       if jammed == 0 { break }
       for lane in 0..row_size { stuck[lane] &= due[lane] }
-      each_cell(jammed, lane => {
+      each_bit(jammed, lane => {
         note = Int(members[lane].first_pusher) + stuck[lane].trailing_zeros()
         known.stances.prefetch(note)
         errands.jams.push((first_id | u32(lane), u32(note)))
@@ -72,7 +72,7 @@ simd fn find_firings(
       for lane in 0..row_size { stuck[lane] &= stuck[lane] -% 1 }
     }
 
-    each_cell(lanes_in_both(bank.movable, due), lane => {
+    each_bit(lanes_in_both(bank.movable, due), lane => {
       fired = bank.movable[lane] & due[lane]
       step = known.links[Int(members[lane].first_link) + fired]
       errands.firings.push(Firing { id: first_id | u32(lane), step, fired })
@@ -140,7 +140,7 @@ pub fn Islands.take_step(
   if fired == leaders {
     for note in notes { report_push(edit report, island.corner, note) }
   } else {
-    each_cell(fired, rank => {
+    each_bit(fired, rank => {
       earlier_leaders = leaders & (only(known.leader_of(island.shape, rank)) - 1)
       report_push(edit report, island.corner, Note {
         pusher: known.stances[island.first_pusher + rank].pusher,

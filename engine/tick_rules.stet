@@ -1,4 +1,8 @@
-// The rules of NOTES.md, in terms of positions and blocks. `run` claims each of them.
+// The rules that `run` claims of a grid's tick, in terms of positions and blocks: no block is made,
+// lost, stacked or torn off, no anchor moves, and the report's movements and pushes are true.
+//
+// They're only some of the rules in NOTES.md. They say nothing of jams, of whether enough blocks
+// moved or too many, or of islands, fates and machines. README.md says how those are checked.
 part of ticks
 
 pub spec fn keeps_the_rules(before: Grid, after: Grid, report: Report) -> Bool {

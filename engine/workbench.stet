@@ -5,7 +5,7 @@ import ./blocks { Block, Count, Pusher }
 import ./bounds { Point, by_axis, point_of, position_at }
 import ./conflicts { Attempt }
 import ./grid { Brick, BrickId, Grid, Mounted, void }
-import ./masks { each_cell, has, only }
+import ./masks { each_bit, has, only }
 import ./matter { Matter }
 import ./mover { Mover }
 import ./parts { Part, Spot, along, facing_of, is_pusher, point_in, spot_of }
@@ -101,14 +101,14 @@ pub fn Workbench.find_winners(
   edit notes: [Note],
 ) -> PusherSet {
   @lay_out(all)
-  each_cell(due, rank => {
+  each_bit(due, rank => {
     :attempt(index) = @fire(all, rank, strengths[rank]) else panic("it's movable")
     @indexes.push(index)
   })
 
   @attempts.settle(@grid.bricks)
   var winners = due, next = 0
-  each_cell(due, rank => {
+  each_bit(due, rank => {
     if @attempts.list[@indexes[next]].jam is some(jam) {
       notes[next].verdict = verdict_of(jam)
       winners &= ~only(rank)
