@@ -1,8 +1,9 @@
 import random
 import ./blocks { Placed }
 import ./clocks { LongClock }
+import ../tests/generators { random_platform, random_scene }
 import ../tests/model { cells_of, plain_tick }
-import ../tests/scenes { crawler, drawn, random_platform, random_scene, shifted }
+import ../tests/scenes { crawler, drawn, shifted }
 
 fn Atlas.shape_of(edit self, cluster: Cluster, edit bench: Workbench) -> ShapeId {
   @intern(cluster.parts, cluster.strengths, edit bench)

@@ -1,5 +1,6 @@
 import random
-import ../tests/scenes { drawn, random_scene, shifted }
+import ../tests/generators { random_scene }
+import ../tests/scenes { drawn, shifted }
 
 fn listed(cluster: Cluster) -> List<Placed> {
   var found = List<Placed>()

@@ -1,11 +1,9 @@
 import random
 import ./blocks { Placed, Pusher }
 import ./space { Position }
+import ../tests/generators { random_edge_runner, random_late_runner, random_scene }
 import ../tests/model { plain_fate }
-import ../tests/scenes {
-  against_edge, crawler, drawn, grid_of, oriented, random_edge_runner, random_late_runner,
-  random_scene, shifted,
-}
+import ../tests/scenes { against_edge, crawler, drawn, grid_of, oriented, shifted }
 
 fn fate_of(scene: [Placed], max_ticks: Count = 100) -> Fate { find_fate(grid_of(scene), max_ticks) }
 

@@ -1,6 +1,7 @@
 import ./blocks { Placed }
 import ./ticks { Workspace }
-import ../tests/scenes { grid_of, random_convoy, random_platform, random_scene, shifted }
+import ../tests/generators { random_convoy, random_platform, random_scene }
+import ../tests/scenes { grid_of, shifted }
 
 fn fingerprint_of(scene: [Placed]) -> u64 {
   grid = grid_of(scene)

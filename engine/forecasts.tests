@@ -1,4 +1,4 @@
-import ../tests/scenes { banked_comb }
+import ../tests/generators { banked_comb }
 
 test "a search stops remembering once its steps are too many, even if its shapes are few" {
   cluster = Cluster.of(banked_comb(2)) else panic("it fits")

@@ -1,6 +1,7 @@
 // That the bricks stay linked, and that their memory is reused.
 import ./ticks { Workspace }
-import ../tests/scenes { crawler, grid_of, random_scene, shifted }
+import ../tests/generators { random_scene }
+import ../tests/scenes { crawler, grid_of, shifted }
 
 fn Grid.expect_sound_bricks(self) {
   bricks = @bricks

@@ -1,7 +1,7 @@
 import ./grid { Grid }
 import ./masks { each_cell, position_of }
+import ../tests/generators { random_scene }
 import ../tests/model { cells_of, plain_load }
-import ../tests/scenes { random_scene }
 
 test "each pusher's load is the one that a search by single blocks finds" (seed: u64) {
   scene = random_scene(seed)

@@ -2,11 +2,12 @@
 import random
 import ./blocks { Pusher }
 import ./space { Direction }
-import ../tests/scenes {
-  banked_comb, crawler, drawn, grid_of, random_convoy, random_invasion, random_platform,
-  random_racks, random_sprawl, random_thicket, random_town, rationed, shifted, with_shots,
+import ../tests/generators {
+  banked_comb, random_convoy, random_invasion, random_platform, random_racks, random_sprawl,
+  random_thicket, random_town,
 }
-import ../tests/ticks as checks
+import ../tests/outcomes { outcome_of }
+import ../tests/scenes { crawler, drawn, grid_of, rationed, shifted, with_shots }
 
 fn realm_of(scene: [Placed]) -> Realm {
   var realm = Realm.new()
@@ -42,7 +43,7 @@ fn Realm.expect_sound_territories(self) {
 fn expect_same_as_grid(scene: [Placed], tick_count: Int, edit_count: Int, seed: u64) -> Realm {
   var realm = realm_of(scene), plain = grid_of(scene), work = Workspace {}, rng = random.new(seed)
   for now in 0..tick_count {
-    expect checks.outcome_of(realm.tick()) == checks.outcome_of(ticks.run(edit plain, edit work))
+    expect outcome_of(realm.tick()) == outcome_of(ticks.run(edit plain, edit work))
     realm.expect_sound_territories()
     if now % 24 == 23 { realm.prune_atlas() }
     if now % 40 == 30 and tick_count < 1000 {
@@ -168,7 +169,7 @@ test "regrouping a crowd of islands changes nothing" (seed: u64) {
   scene = each(random_town(seed), rationed(random_town(seed), seed))
   var realm = realm_of(scene), plain = grid_of(scene), work = Workspace {}
   for _ in 0..30 {
-    expect checks.outcome_of(realm.tick()) == checks.outcome_of(ticks.run(edit plain, edit work))
+    expect outcome_of(realm.tick()) == outcome_of(ticks.run(edit plain, edit work))
     realm.regroup()
   }
 
@@ -259,7 +260,7 @@ test "memory stays in proportion to the blocks, and forgetting changes no answer
 
   var realm = realm_of(scene), plain = grid_of(scene), work = Workspace {}
   for _ in 0..3000 {
-    expect checks.outcome_of(realm.tick()) == checks.outcome_of(ticks.run(edit plain, edit work))
+    expect outcome_of(realm.tick()) == outcome_of(ticks.run(edit plain, edit work))
     realm.expect_small_atlas()
   }
 

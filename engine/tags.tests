@@ -1,4 +1,5 @@
-import ../tests/scenes { grid_of, random_scene, random_town }
+import ../tests/generators { random_scene, random_town }
+import ../tests/scenes { grid_of }
 import ./ticks { Workspace }
 
 test "each number stays with its block, as the report says that it moves" (seed: u64) {

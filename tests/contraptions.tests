@@ -1,6 +1,7 @@
 import pushers { Crawl, Cycle, Placed, Position, World }
 import random
-import ./scenes { crawler, drawn, random_scene, shifted }
+import ./generators { random_scene }
+import ./scenes { crawler, drawn, shifted }
 
 fn are_near(a: Position, b: Position, gap: Int) -> Bool {
   [a.x - b.x, a.y - b.y, a.z - b.z].all(difference => difference.abs() <= gap + 1)

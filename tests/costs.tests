@@ -5,10 +5,8 @@ import random
 import runtime
 import tasks
 import ../engine/ticks { Workspace }
-import ./scenes {
-  against_edge, crawler, drawn, grid_of, oriented, random_convoy, random_edge_runner, rationed,
-  shifted,
-}
+import ./generators { random_convoy, random_edge_runner }
+import ./scenes { against_edge, crawler, drawn, grid_of, oriented, rationed, shifted }
 
 fn work_of(action: fn()) -> Int {
   before = steps_so_far()

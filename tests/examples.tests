@@ -1,8 +1,8 @@
 // Each rule, on a small scene whose outcome was worked out by hand.
 import pushers { Jam, Jammed, Placed, Position, Push, Pusher, Report, World }
 import ./model { cells_of }
+import ./outcomes { sorted_tick }
 import ./scenes { drawn, shifted }
-import ./ticks { sorted_tick }
 
 // S and W are strong and weak pushers that face east, and s and w face south.
 const legend: [(Char, Pusher); 4] = [

@@ -1,10 +1,10 @@
 // The fates that a game is told, for machines whose parts have different periods.
 import pushers { Count, Crawl, Cycle, Direction, Fate, Placed, Position, Pusher, World }
-import ./model { fate_until_edge, lasting_fate, plain_fate }
-import ./scenes {
-  crawler, drawn, oriented, random_ambush, random_convoy, random_edge_runner, random_late_runner,
-  random_sprawl, rationed, shifted, with_shots,
+import ./generators {
+  random_ambush, random_convoy, random_edge_runner, random_late_runner, random_sprawl,
 }
+import ./model { fate_until_edge, lasting_fate, plain_fate }
+import ./scenes { crawler, drawn, oriented, rationed, shifted, with_shots }
 
 // It's wide enough that a convoy is one contraption.
 const gap = 9

@@ -1,12 +1,12 @@
 // The harms in NOTES.md, checked on what a game would see. None of this runs the model's tick.
 import pushers { Direction, Jam, Jammed, Placed, Position, Push, Pusher, World }
 import random
-import ./model { Cells, Outcome, a_tick_later, are_glued, cells_of, fires, next_to }
-import ./scenes {
+import ./generators {
   random_convoy, random_invasion, random_platform, random_scene, random_sprawl, random_town,
-  rationed,
 }
-import ./ticks { sorted_tick }
+import ./model { Cells, Outcome, a_tick_later, are_glued, cells_of, fires, next_to }
+import ./outcomes { sorted_tick }
+import ./scenes { rationed }
 
 // Each kind of scene runs for as long as things keep happening in it.
 table Setting     | tick_count: Int {

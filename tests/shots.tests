@@ -3,8 +3,8 @@ import pushers {
   Block, Count, Crawl, Cycle, Fate, Jammed, Placed, Position, Push, Pusher, Report, World,
 }
 import ./model { cells_of }
+import ./outcomes { sorted_tick }
 import ./scenes { crawler, drawn, shifted, with_shots }
-import ./ticks { sorted_tick }
 
 const origin = Position { x: 0, y: 0, z: 0 }
 

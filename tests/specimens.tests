@@ -5,10 +5,9 @@ import pushers { Count, Crawl, Direction, Placed, Position, Pusher, World }
 import random
 import ../engine/fates
 import ../engine/groups
-import ./scenes {
-  crawler, drawn, grid_of, random_platform, random_scene, random_town, rationed, shifted,
-}
-import ./ticks { sorted_tick }
+import ./generators { random_platform, random_scene, random_town }
+import ./outcomes { sorted_tick }
+import ./scenes { crawler, drawn, grid_of, rationed, shifted }
 
 fn expect_plain_contraptions(world: World, gap: u8, max_ticks: Count) {
   found = world.contraptions(gap)

@@ -1,22 +1,10 @@
-import pushers { Coordinate, Placed, Position, Report, World }
+import pushers { Placed, World }
 import random
 import ../engine/ticks { Workspace }
-import ./model { Outcome, cells_of, plain_tick }
-import ./scenes {
-  grid_of, random_platform, random_scene, random_sprawl, random_town, rationed, shifted,
-}
-
-pub fn sorted_tick(edit world: World) -> Outcome { outcome_of(world.tick()) }
-
-pub fn outcome_of(report: Report) -> Outcome {
-  var moves = List<(Position, Position)>()
-  report.each_move((from, to) => moves.push((from, to)))
-  Outcome {
-    pushes: report.pushes.sorted_by(each => each.pusher),
-    jams: report.jams.sorted_by(each => each.pusher),
-    moves: moves.sorted(),
-  }
-}
+import ./generators { random_platform, random_scene, random_sprawl, random_town }
+import ./model { cells_of, plain_tick }
+import ./outcomes { outcome_of, sorted_tick }
+import ./scenes { cornered, grid_of, rationed }
 
 // A world keeps most small scenes as islands, so each is also run in a bare Grid.
 fn expect_same_as_model(scene: [Placed], tick_count: Int) {
@@ -51,21 +39,8 @@ test "it does when pushers run out of shots" (seed: u64) {
   expect_same_as_model(rationed(scene, seed), 12)
 }
 
-// Returns what to add to some coordinates so that they touch an edge of the world.
-fn to_edge(coordinates: [Coordinate], is_high: Bool) -> Int {
-  if is_high {
-    (1 << 31) - 1 - (coordinates.max() else 0)
-  } else {
-    -(1 << 31) - (coordinates.min() else 0)
-  }
-}
-
 test "it does in each corner of the world too" (seed: u64, is_high: [Bool; 3]) {
-  scene = random_scene(seed)
-  x = to_edge(scene.map(each => each.at.x), is_high[0])
-  y = to_edge(scene.map(each => each.at.y), is_high[1])
-  z = to_edge(scene.map(each => each.at.z), is_high[2])
-  expect_same_as_model(shifted(scene, x, y, z), 4)
+  expect_same_as_model(cornered(random_scene(seed), is_high), 4)
 }
 
 test "it does when blocks are placed and removed between ticks" (seed: u64, other_seed: u64) {

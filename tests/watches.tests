@@ -1,12 +1,13 @@
 // Machines in generated worlds: first against the plain model, and then the harms in NOTES.md.
 import pushers { Placed, Position, World }
 import random
-import ./model { Outcome, cells_of, plain_machines }
-import ./scenes {
-  cornered, random_convoy, random_knot, random_platform, random_scene, random_sprawl, random_town,
-  random_yard, rationed,
+import ./generators {
+  random_convoy, random_knot, random_platform, random_scene, random_sprawl, random_town,
+  random_yard,
 }
-import ./ticks { sorted_tick }
+import ./model { Outcome, cells_of, plain_machines }
+import ./outcomes { sorted_tick }
+import ./scenes { cornered, rationed }
 
 table Setting   | watch: Int {
   tangle        | 4
