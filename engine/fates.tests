@@ -102,18 +102,12 @@ test "so do crawlers and shuttles with any timers" (
   delays: [Short; 2],
   crawls: Bool,
 ) {
-  legend = [
-    ('a', Pusher { facing: :east, period: periods[0], delay: delays[0] }),
-    (
-      'b',
-      Pusher { facing: if crawls { :east } else { :west }, period: periods[1], delay: delays[1] },
-    ),
-  ]
-
+  first = Pusher { facing: :east, period: periods[0], delay: delays[0] }
+  second = Pusher { facing: :east, period: periods[1], delay: delays[1] }
   scene = if crawls {
-    drawn(["ab.#", "#..#", "####"], legend)
+    crawler(first, second)
   } else {
-    drawn(["a#.b", ".#"], legend)
+    drawn(["a#.b", ".#"], [('a', first), ('b', Pusher { ..second, facing: :west })])
   }
 
   expect_plain_fate(scene)
@@ -127,8 +121,8 @@ fn random_chase(seed: u64) -> List<Placed> {
   (heading, spacing) = (Direction.all[rng.below(6)], 20 + rng.below(150))
   for place in 0..2 + rng.below(2) {
     period = 1 + rng.below(2)
-    legend = [('a', Pusher { facing: :east, period, delay: rng.below(3), strength: 30 })]
-    design = drawn(if rng.below(4) == 0 { ["A"] } else { ["aa.#", "#..#", "####"] }, legend)
+    driver = Pusher { facing: :east, period, delay: rng.below(3), strength: 30 }
+    design = if rng.below(4) == 0 { drawn(["A"]) } else { crawler(driver) }
     corner = Position(0, 0, 0).step(heading, place * spacing) else panic("far from the edge")
     forward = if rng.below(5) == 0 { Direction.all[rng.below(6)] } else { heading }
     scene.append(design.map(each => oriented(each, corner, forward)))

@@ -51,7 +51,7 @@ test "a fate's memory doesn't grow with the ticks that it follows" (seed: u64) {
 // against any edge of the world but the one that it's heading for.
 fn random_shedder(seed: u64) -> List<Placed> {
   var rng = random.new(seed)
-  legend = [('a', Pusher { facing: :east, period: 1 + rng.below(3), delay: rng.below(20) })]
+  driver = Pusher { facing: :east, period: 1 + rng.below(3), delay: rng.below(20) }
   left = drawn([["o"], ["o", "oA"], [">o.<"]][rng.below(3)][..])
   extra = match rng.below(3) {
     0 => List<Placed>()
@@ -60,7 +60,7 @@ fn random_shedder(seed: u64) -> List<Placed> {
   }
 
   forward = Direction.all[rng.below(6)]
-  design = drawn(["aa.#", "#..#", "####"], legend) + shifted(left, -5, 0, 0) + extra
+  design = crawler(driver) + shifted(left, -5, 0, 0) + extra
   scene = design.map(each => oriented(each, Position(0, 0, 0), forward))
   side = Direction.all[rng.below(6)]
   if side == forward or rng.below(2) == 0 { scene } else { against_edge(scene, side) }
@@ -139,7 +139,7 @@ fn random_plots(seed: u64) -> List<Placed> {
       period = 1 + rng.below(longest)
       legend = [('a', Pusher { facing: :east, period }), ('b', Pusher { facing: :west, period })]
       machine = if crawls and i < rows {
-        drawn(["aa.#", "#..#", "####"], legend)
+        crawler(Pusher { facing: :east, period })
       } else {
         drawn(["ao.b"], legend)
       }

@@ -2,7 +2,9 @@
 import random
 import ../engine/blocks { Block, Placed, Pusher }
 import ../engine/space { Direction, Position }
-import ./scenes { against_edge, away, crawler, drawn, oriented, shifted, without_overlaps }
+import ./scenes {
+  against_edge, away, crawler, drawn, laden_crawler, oriented, shifted, without_overlaps,
+}
 
 // ---- Loads and conflicts
 
@@ -212,9 +214,9 @@ pub fn random_town(seed: u64) -> List<Placed> {
 pub fn random_invasion(seed: u64) -> List<Placed> {
   var rng = random.new(seed)
   forward = Direction.all[rng.below(6)]
-  strong = [('S', Pusher { facing: :east, strength: 500 })]
+  strong = Pusher { facing: :east, strength: 500 }
   beam = List.filled_by(130, z => Placed { at: Position(3, 0, 3 + z), block: :sticky })
-  design = shifted(drawn(["SS.#", "#..#", "####"], strong) + beam, -8 - rng.below(8), 0, -40)
+  design = shifted(crawler(strong) + beam, -8 - rng.below(8), 0, -40)
   start = Position(rng.below(12), rng.below(12), rng.below(12))
   without_overlaps(design.map(each => oriented(each, start, forward)) + random_town(seed))
 }
@@ -229,15 +231,12 @@ pub fn random_convoy(seed: u64) -> List<Placed> {
   for _ in 0..2 + rng.below(2) {
     period = if rng.below(3) == 0 { 1 + rng.below(4) } else { usual_period }
     delay = [0, 0, 1, 2, 12, 25][rng.below(6)]
-    legend = [
-      ('a', Pusher { facing: :east, period, delay }),
-      ('b', Pusher { facing: :west, period, delay }),
-      ('p', Pusher { facing: :west, period: 1 + rng.below(5) }),
-    ]
-
+    driver = Pusher { facing: :east, period, delay }
+    passenger = Pusher { facing: :west, period: 1 + rng.below(5) }
+    legend = [('a', driver), ('b', Pusher { ..driver, facing: :west }), ('p', passenger)]
     design = match rng.below(8) {
-      0..=2 => drawn(["aa.#", "#..#", "####"], legend)
-      3..=5 => drawn(["aa.#", "#..#", "####", "p"], legend)
+      0..=2 => crawler(driver)
+      3..=5 => laden_crawler(passenger, driver)
       6 => drawn(["a#.b", ".#", ".p"], legend)
       else => drawn(["ao"], legend)
     }
@@ -296,15 +295,18 @@ pub fn random_edge_runner(seed: u64) -> List<Placed> {
 // slide along another edge too, and jam against it.
 pub fn random_late_runner(seed: u64) -> List<Placed> {
   var rng = random.new(seed)
+  driver = Pusher { facing: :east, period: 1 + rng.below(2), delay: rng.below(24), strength: 30 }
   legend = [
-    ('a', Pusher { facing: :east, period: 1 + rng.below(2), delay: rng.below(24), strength: 30 }),
+    ('a', driver),
     ('s', Pusher { facing: :south, period: 1 + rng.below(4), delay: rng.below(3) }),
   ]
 
-  design = drawn(
-    if rng.below(3) == 0 { ["aa.#", "#..#", "####"] } else { ["aa.#", "#..#s", "####o"] },
-    legend,
-  )
+  design = if rng.below(3) == 0 {
+    crawler(driver)
+  } else {
+    drawn(["aa.#", "#..#s", "####o"], legend)
+  }
+
   forward = Direction.all[rng.below(6)]
   sideways = Direction.all[(Int(forward) + 4) % 6]
   scene = design.map(each => oriented(each, Position(0, 0, 0), forward))

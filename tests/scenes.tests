@@ -34,8 +34,16 @@ pub fn drawn(rows: [Str], legend: [(Char, Pusher)] = []) -> List<Placed> {
 }
 
 // The rear pusher shoves the other up to the frame, and then that one shoves the frame, which
-// carries the rear one along. It goes east by one cell in two ticks.
-pub fn crawler() -> List<Placed> { drawn([">>.#", "#..#", "####"]) }
+// carries the rear one along. By default it goes east by one cell in two ticks. The front pusher is
+// like the rear one, unless it's given.
+pub fn crawler(rear: Pusher = Pusher { facing: :east }, front: Pusher? = none) -> List<Placed> {
+  drawn(["ab.#", "#..#", "####"], [('a', rear), ('b', front else rear)])
+}
+
+// A crawler that carries a third pusher, which is glued to its south side.
+pub fn laden_crawler(passenger: Pusher, driver: Pusher = Pusher { facing: :east }) -> List<Placed> {
+  crawler(driver) + [Placed { at: Position(0, 0, 3), block: :pusher(passenger) }]
+}
 
 // Where two blocks are in one cell, this keeps the first.
 pub fn without_overlaps(scene: [Placed]) -> List<Placed> {

@@ -4,7 +4,7 @@ import pushers {
 }
 import ./model { cells_of }
 import ./outcomes { sorted_tick }
-import ./scenes { crawler, drawn, shifted, with_shots }
+import ./scenes { crawler, drawn, laden_crawler, shifted, with_shots }
 
 const origin = Position { x: 0, y: 0, z: 0 }
 
@@ -134,11 +134,11 @@ test "a crawler that will run out isn't said to crawl, and rests once it's seen 
 }
 
 test "a machine only repeats once its passenger is spent, and then with that one's timer" {
-  legend = [('p', Pusher { facing: :up, period: 3, shots: 2 })]
-  laden = drawn([">>.#", "#..#", "####", "p"], legend)
+  passenger = Pusher { facing: :up, period: 3, shots: 2 }
+  laden = laden_crawler(passenger)
   expect_fate(laden, 10, :crawls(Crawl { after: 4, period: 6, dx: 3, dy: 0, dz: 0 }))
   expect_fate(laden, 9, :unknown)
-  expect_fate(drawn([">o.<", "p"], legend), 10, :cycles(Cycle { after: 4, period: 6 }))
+  expect_fate(drawn([">o.<", "p"], [('p', passenger)]), 10, :cycles(Cycle { after: 4, period: 6 }))
 }
 
 test "rest doesn't wait for a spent pusher's timer, or for a jammed pusher's shots" {

@@ -7,7 +7,7 @@ import ../engine/fates
 import ../engine/groups
 import ./generators { random_platform, random_scene, random_town }
 import ./outcomes { sorted_tick }
-import ./scenes { crawler, drawn, grid_of, rationed, shifted }
+import ./scenes { crawler, drawn, grid_of, laden_crawler, rationed, shifted }
 
 fn expect_plain_contraptions(world: World, gap: u8, max_ticks: Count) {
   found = world.contraptions(gap)
@@ -47,13 +47,10 @@ test "so do those whose pushers run out of shots" (seed: u64, max_ticks: u8) {
 type Short = Int where 1 <= it <= 6
 
 test "each limit gives a shuttle or a crawler the grid's answer" (periods: [Short; 2], delay: u8) {
-  legend = [
-    ('a', Pusher { facing: :east, period: periods[0], delay: delay % 12 }),
-    ('b', Pusher { facing: :east, period: periods[1] }),
-    ('c', Pusher { facing: :west, period: periods[1] }),
-  ]
-
-  scene = drawn(["ab.#", "#..#", "####", "", "", "a#.c", "", "", "ao.oc", "", "", "aoA"], legend)
+  first = Pusher { facing: :east, period: periods[0], delay: delay % 12 }
+  legend = [('a', first), ('c', Pusher { facing: :west, period: periods[1] })]
+  others = drawn(["a#.c", "", "", "ao.oc", "", "", "aoA"], legend)
+  scene = crawler(first, Pusher { facing: :east, period: periods[1] }) + shifted(others, 0, 0, 5)
   for max_ticks in 0..45 { expect_plain_contraptions(World.of(scene), 1, max_ticks) }
 }
 
@@ -90,25 +87,23 @@ test "one that leaves a block behind may still be stopped by a part of itself" {
 }
 
 test "two crawlers that part come to no fate, unless they keep in step" {
-  legend = [
-    ('a', Pusher { facing: :east, period: each(1, 2, 5) }),
-    ('b', Pusher { facing: :east, delay: 14 }),
-  ]
-  behind = shifted(drawn([each("aa.#", "bb.#", "ab.#"), "#..#", "####"], legend), -5, 0, 0)
+  timed = Pusher { facing: :east, period: each(1, 2, 5) }
+  late = Pusher { facing: :east, delay: 14 }
+  behind = shifted(each(crawler(timed), crawler(late), crawler(timed, late)), -5, 0, 0)
   expect_plain_contraptions(World.of(crawler() + behind), 1, 70)
   expect_plain_contraptions(World.of(shifted(crawler(), 0, 0, 4) + shifted(behind, 5, 0, 0)), 1, 70)
 }
 
 test "two crawlers that go side by side at one speed keep in step, though their periods differ" {
-  laden = drawn([">>.#", "#..#", "####", "p"], [('p', Pusher { facing: :up, period: 3 })])
+  laden = laden_crawler(Pusher { facing: :up, period: 3 })
   found = World.of(crawler() + shifted(laden, 0, 5, 0)).contraptions(4)
   expect found.map(each => each.fate(20))
     == [:crawls(Crawl { after: 0, period: 6, dx: 3, dy: 0, dz: 0 })]
 }
 
 test "a fast crawler that starts late catches up with a slow one, and isn't thought to have gone" {
-  slow = drawn(["aa.#", "#..#", "####"], [('a', Pusher { facing: :east, period: 3 })])
-  late = drawn(["aa.#", "#..#", "####"], [('a', Pusher { facing: :east, delay: 30 })])
+  slow = crawler(Pusher { facing: :east, period: 3 })
+  late = crawler(Pusher { facing: :east, delay: 30 })
   expect_plain_contraptions(World.of(slow + shifted(late, -5, 0, 0)), 1, 200)
 }
 
