@@ -9,6 +9,12 @@ import ./scenes { crawler, drawn, oriented, rationed, shifted, with_shots }
 // It's wide enough that a convoy is one contraption.
 const gap = 9
 
+// Rest can be certain before any state repeats, and the model only looks for repeats. So where it
+// has no answer, a rest is allowed too, and the caller has to see that it comes true.
+fn expect_to_match_model(fate: Fate, expected: Fate) {
+  expect fate == expected or (expected is :unknown and fate is :rests(_))
+}
+
 // Asking a contraption follows remembered steps, and asking a world runs a copy of it.
 fn expect_true_fates(scene: [Placed], max_ticks: Count) {
   for contraption in World.of(scene).contraptions(gap) {
@@ -16,10 +22,7 @@ fn expect_true_fates(scene: [Placed], max_ticks: Count) {
     fate = contraption.fate(max_ticks)
     expect World.of(blocks).fate(max_ticks) == fate
     expect_to_come_true(fate, blocks)
-
-    // Rest can be certain before any state repeats.
-    expected = plain_fate(blocks, max_ticks)
-    expect fate == expected or (expected is :unknown and fate is :rests(_))
+    expect_to_match_model(fate, plain_fate(blocks, max_ticks))
   }
 }
 
@@ -101,7 +104,7 @@ fn expect_lasting_fate(scene: [Placed]) {
   expected = lasting_fate(scene, 20)
   world = World.of(scene)
   for fate in [world.fate(20), world.contraptions(gap)[0].fate(20)] {
-    expect fate == expected or (expected is :unknown and fate is :rests(_))
+    expect_to_match_model(fate, expected)
     expect_to_come_true(fate, scene)
   }
 }
@@ -136,7 +139,7 @@ test "a crawler that an edge is about to stop still crawls, if it repeats first"
   for scene in [random_late_runner(seed), random_late_runner(~seed), random_edge_runner(seed)] {
     (world, expected) = (World.of(scene), fate_until_edge(scene, max_ticks))
     for fate in [world.fate(max_ticks), world.contraptions(gap)[0].fate(max_ticks)] {
-      expect fate == expected or (expected is :unknown and fate is :rests(_))
+      expect_to_match_model(fate, expected)
       if fate is :rests(after) { expect_rest(scene, after) }
     }
   }

@@ -1,37 +1,11 @@
 // The harms in NOTES.md, checked on what a game would see. None of this runs the model's tick.
 import pushers { Direction, Jam, Jammed, Placed, Position, Push, Pusher, World }
 import random
-import ./generators {
-  random_convoy, random_invasion, random_platform, random_scene, random_sprawl, random_town,
-}
+import ./generators { random_scene, random_sprawl }
 import ./model { Cells, Outcome, a_tick_later, are_glued, cells_of, fires, next_to }
 import ./outcomes { sorted_tick }
 import ./scenes { rationed }
-
-// Each kind of scene runs for as long as things keep happening in it.
-table Setting     | tick_count: Int {
-  tangle          | 8
-  platform        | 8
-  town            | 60
-  convoy          | 60
-  sprawl          | 12
-  invasion        | 30
-  rationed_tangle | 8
-  rationed_town   | 30
-}
-
-fn Setting.scene(self, seed: u64) -> List<Placed> {
-  match self {
-    :tangle => random_scene(seed)
-    :platform => random_platform(seed)
-    :town => random_town(seed)
-    :convoy => random_convoy(seed)
-    :sprawl => random_sprawl(seed)
-    :invasion => random_invasion(seed)
-    :rationed_tangle => rationed(random_scene(seed), seed)
-    :rationed_town => rationed(random_town(seed), seed)
-  }
-}
+import ./settings { Setting }
 
 type Moves = Map<Position, Position>
 

@@ -1,41 +1,11 @@
 // Machines in generated worlds: first against the plain model, and then the harms in NOTES.md.
 import pushers { Placed, Position, World }
 import random
-import ./generators {
-  random_convoy, random_knot, random_platform, random_scene, random_sprawl, random_town,
-  random_yard,
-}
+import ./generators { random_knot, random_town, random_yard }
 import ./model { Outcome, cells_of, plain_machines }
 import ./outcomes { sorted_tick }
-import ./scenes { cornered, rationed }
-
-table Setting   | watch: Int {
-  tangle        | 4
-  knot          | 3
-  yard          | 6
-  platform      | 4
-  town          | 20
-  convoy        | 30
-  sprawl        | 5
-  rationed_knot | 3
-  rationed_yard | 6
-  rationed_town | 12
-}
-
-fn Setting.scene(self, seed: u64) -> List<Placed> {
-  match self {
-    :tangle => random_scene(seed)
-    :knot => random_knot(seed)
-    :yard => random_yard(seed)
-    :platform => random_platform(seed)
-    :town => random_town(seed)
-    :convoy => random_convoy(seed)
-    :sprawl => random_sprawl(seed)
-    :rationed_knot => rationed(random_knot(seed), seed)
-    :rationed_yard => rationed(random_yard(seed), seed)
-    :rationed_town => rationed(random_town(seed), seed)
-  }
-}
+import ./scenes { cornered }
+import ./settings { Setting }
 
 fn listed(world: World, watch: Int) -> List<List<Placed>> {
   world.machines(watch).worlds.map(machine => machine.blocks())
