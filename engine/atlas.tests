@@ -41,7 +41,9 @@ test "a step leads to the shape that the plain model reaches" (seed: u64) {
   expect_steps_match_model(random_platform(seed))
 }
 
-test "so it does in a shape that sprawls over many bricks" (seed: u64) {
+test "a step of a shape that sprawls over many bricks leads where the plain model does" (
+  seed: u64,
+) {
   var rng = random.new(seed), scene = List<Placed>()
   reach = [3, 3, 12][rng.below(3)]
   for _ in 0..12 {

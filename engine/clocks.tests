@@ -27,7 +27,10 @@ test "timers in rows fire when plain ones do" (settings: [(Delay, ShortPeriod); 
   }
 }
 
-test "so do those of a short clock, in any order" (settings: [(Delay, ShortPeriod); 8], count: u8) {
+test "a short clock's timers fire when a long clock's do, in any order" (
+  settings: [(Delay, ShortPeriod); 8],
+  count: u8,
+) {
   var long = LongClock.of(settings[..count % 9].map(((delay, period)) => Timer { delay, period }))
 
   var short = ShortClock.of(long.countdowns.size, rank => long.timer(rank))
@@ -42,7 +45,9 @@ test "so do those of a short clock, in any order" (settings: [(Delay, ShortPerio
   }
 }
 
-test "so do those of a long clock, whose shots follow them into any order" (timers: List<Timer>) {
+test "a long clock's timers fire when plain ones do, and keep their shots in any order" (
+  timers: List<Timer>,
+) {
   var plain = copy timers.first_items(64), clock = LongClock.of(plain)
   order = List.filled_by(plain.size, rank => u8((rank + 3) % plain.size))
   for _ in 0..20 {

@@ -97,7 +97,7 @@ test "random scenes get the plain search's answer, even if all fingerprints coll
 
 type Short = Int where 1 <= it <= 4
 
-test "so do crawlers and shuttles with any timers" (
+test "crawlers and shuttles with any timers get the plain search's fate" (
   periods: [Short; 2],
   delays: [Short; 2],
   crawls: Bool,

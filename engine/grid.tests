@@ -32,7 +32,7 @@ test "crawlers leave no trail of bricks" {
   expect grid.bricks.size <= 10 * 5
 }
 
-test "nor do blocks that are placed and removed without a tick" {
+test "blocks that are placed and removed without a tick leave no trail of bricks" {
   var grid = Grid {}
   for x in 0..1000 {
     grid.place(Position(4 * x, 0, 0), :sticky)

@@ -79,14 +79,17 @@ test "islands meet, part and are edited just as blocks in a grid are" (seed: u64
   _ = expect_same_as_grid(random_town(seed), 100, edit_count % 3, seed)
 }
 
-test "so they are in any order of placing, and beside the mainland" (seed: u64, edit_count: u8) {
+test "islands run as a grid does in any order of placing, and beside the mainland" (
+  seed: u64,
+  edit_count: u8,
+) {
   var scene = random_town(seed), rng = random.new(seed)
   scene.append(long_beam().filter(each => not scene.any(other => other.at == each.at)))
   rng.shuffle(edit scene)
   _ = expect_same_as_grid(scene, 60, edit_count % 3, seed)
 }
 
-test "and when they're long, part company or are run down by the mainland" (
+test "islands run as a grid does when they're long, part company or are run down by the mainland" (
   seed: u64,
   edit_count: u8,
 ) {
@@ -96,18 +99,18 @@ test "and when they're long, part company or are run down by the mainland" (
   _ = expect_same_as_grid(scene, 60, edit_count % 3, seed)
 }
 
-test "and when their pushers run out of shots" (seed: u64, edit_count: u8) {
+test "islands run as a grid does when their pushers run out of shots" (seed: u64, edit_count: u8) {
   set_time_limit(120s)
   scene = each(random_town(seed), random_convoy(seed), random_invasion(seed), random_platform(seed))
   _ = expect_same_as_grid(rationed(scene, seed), 60, edit_count % 3, seed)
 }
 
-test "and when they fill many bricks along every axis" (seed: u64) {
+test "islands run as a grid does when they fill many bricks along every axis" (seed: u64) {
   set_time_limit(120s)
   _ = expect_same_as_grid(random_thicket(seed), 8, 0, seed)
 }
 
-test "and as they crawl to the edge of the world" {
+test "an island runs as a grid does as it crawls to the edge of the world" {
   last = (1 << 31) - 1
   realm = expect_same_as_grid(shifted(crawler(), last - 300, 0, 0), 700, 0, 0)
   expect realm.get(Position(last, 0, 0)) == :sticky
@@ -128,7 +131,7 @@ test "machines that are apart are islands, and share their shapes" {
     and realm.atlas.shapes.size == 2
 }
 
-test "they share them whatever shots they have left" {
+test "islands share their shapes whatever shots they have left" {
   scene = List.filled_by(300, i => with_shots(shifted(crawler(), i, 5 * i, -i), 2 * i)).flatten()
   realm = expect_same_as_grid(scene, 10, 0, 0)
   expect realm.mainland.block_count == 0 and realm.atlas.shapes.size == 2

@@ -38,7 +38,7 @@ test "contraptions are the groups that comparing every pair finds" (seed: u64, g
   expect World.of(scene).contraptions(gap).map(each => each.blocks()) == plain_groups(scene, gap)
 }
 
-test "the widest gap, in the corners of the world" {
+test "contraptions are found with the widest gap, in the corners of the world" {
   last = (1 << 31) - 1
   scene = [-last - 1, last - 513, last - 256, last].map(n => Placed {
     at: Position(n, n, n),

@@ -153,7 +153,7 @@ fn random_plots(seed: u64) -> List<Placed> {
   scene
 }
 
-test "nor does any tick of machines on separate floors, however they were placed" (seed: u64) {
+test "no tick of machines on separate floors stalls, however they were placed" (seed: u64) {
   set_time_limit(120s)
   scene = random_plots(seed)
 

@@ -59,16 +59,18 @@ test "a convoy does what it's said to, and is only :unknown if it hasn't repeate
   for other in 0..6 { expect_true_fates(random_convoy(seed +% u64(other)), 90) }
 }
 
-test "so does a crawler that would have left, if it weren't caught from across a gap" (seed: u64) {
+test "the fate of a crawler that may be caught from across a gap comes true" (seed: u64) {
   expect_true_fates(random_ambush(seed), 40)
 }
 
-test "so does a long shape" (seed: u64) {
+test "a long shape's fate is the plain model's, and comes true" (seed: u64) {
   set_time_limit(120s)
   expect_true_fates(random_sprawl(seed), 30)
 }
 
-test "so do machines whose pushers run out of shots" (seed: u64) {
+test "the fates of machines that run out of shots are the plain model's, and come true" (
+  seed: u64,
+) {
   set_time_limit(120s)
   scene = each(random_convoy(seed), random_ambush(seed))
   expect_true_fates(rationed(scene, seed), 60)
@@ -115,7 +117,7 @@ test "beside any edge, a machine's fate is the first repeat that lasts" (seed: u
   expect_lasting_fate(rationed(random_edge_runner(seed), seed))
 }
 
-test "some of those crawl as they jam against the edge, and some repeat only once" {
+test "some edge runners crawl as they jam against the edge, and some repeat only once" {
   var sliders = 0, false_starts = 0
   for seed in 0..200 {
     scene = random_edge_runner(u64(seed))
@@ -145,7 +147,7 @@ test "a crawler that an edge is about to stop still crawls, if it repeats first"
   }
 }
 
-test "some of those repeat just before they're stopped, and some are stopped first" {
+test "some late runners repeat just before an edge stops them, and some are stopped first" {
   fates = List.filled_by(100, seed => World.of(random_late_runner(u64(seed))).fate(100))
   expect fates.count(fate => fate is :crawls(crawl) and crawl.after > 8) >= 20
   expect fates.count(fate => fate is :rests(_)) >= 10

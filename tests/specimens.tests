@@ -29,12 +29,18 @@ test "a running town has the contraptions and fates that a grid gives" (seed: u6
   }
 }
 
-test "so do tangles and platforms, with any limit" (seed: u64, max_ticks: u8) {
+test "tangles and platforms have the contraptions and fates that a grid gives, with any limit" (
+  seed: u64,
+  max_ticks: u8,
+) {
   expect_plain_contraptions(World.of(random_scene(seed)), max_ticks % 2, max_ticks % 40)
   expect_plain_contraptions(World.of(random_platform(seed)), 1, max_ticks % 40)
 }
 
-test "so do those whose pushers run out of shots" (seed: u64, max_ticks: u8) {
+test "worlds whose pushers run out of shots have the contraptions and fates that a grid gives" (
+  seed: u64,
+  max_ticks: u8,
+) {
   set_time_limit(120s)
   scene = each(random_town(seed), random_scene(seed), random_platform(seed))
   var world = World.of(rationed(scene, seed))
@@ -79,7 +85,7 @@ test "a crawler that leaves a block behind is followed for as long as it's asked
   expect_plain_contraptions(world, 1, each(5, 400))
 }
 
-test "one that leaves a block behind may still be stopped by a part of itself" {
+test "a crawler that leaves a block behind may still be stopped by a part of its contraption" {
   // The rail keeps the anchor in the crawler's group, and the crawler runs off the end of it.
   rail = List.filled_by(12, x => Placed { at: Position(x - 6, 2, 0), block: :slippery })
   stop = shifted(drawn(["A"]), each(6, 7), 0, 0)
@@ -121,7 +127,7 @@ test "a contraption can be read, edited, run and divided like any world" (seed: 
   }
 }
 
-test "one that's too large for a specimen still meets what's placed beside it" {
+test "a contraption that's too large for a specimen still meets what's placed beside it" {
   beam = drawn(["S" + "#".repeat(200)], [('S', Pusher { facing: :east, strength: 500 })])
   var taken = copy World.of(beam).contraptions()[0]
   taken.place(Position(201, 0, 0), :anchor)

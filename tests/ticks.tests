@@ -21,29 +21,32 @@ test "each tick does what the plain model does" (seed: u64) {
   expect_same_as_model(random_scene(seed), 8)
 }
 
-test "it does when banks of pushers share a large load" (seed: u64) {
+test "ticks match the plain model when banks of pushers share a large load" (seed: u64) {
   expect_same_as_model(random_platform(seed), 6)
 }
 
-test "it does when machines run into each other" (seed: u64) {
+test "ticks match the plain model when machines run into each other" (seed: u64) {
   expect_same_as_model(random_town(seed), 20)
 }
 
-test "it does in shapes that are long on any axis" (seed: u64) {
+test "ticks match the plain model in shapes that are long on any axis" (seed: u64) {
   expect_same_as_model(random_sprawl(seed), 8)
 }
 
-test "it does when pushers run out of shots" (seed: u64) {
+test "ticks match the plain model when pushers run out of shots" (seed: u64) {
   set_time_limit(120s)
   scene = each(random_scene(seed), random_platform(seed), random_town(seed), random_sprawl(seed))
   expect_same_as_model(rationed(scene, seed), 12)
 }
 
-test "it does in each corner of the world too" (seed: u64, is_high: [Bool; 3]) {
+test "ticks match the plain model in each corner of the world" (seed: u64, is_high: [Bool; 3]) {
   expect_same_as_model(cornered(random_scene(seed), is_high), 4)
 }
 
-test "it does when blocks are placed and removed between ticks" (seed: u64, other_seed: u64) {
+test "ticks match the plain model when blocks are placed and removed between them" (
+  seed: u64,
+  other_seed: u64,
+) {
   var world = World.of(random_scene(seed)), cells = cells_of(random_scene(seed))
   var edits = random_scene(other_seed), rng = random.new(seed)
   rng.shuffle(edit edits)

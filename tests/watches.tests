@@ -24,16 +24,20 @@ test "the machines are those that the plain model finds" (seed: u64) {
 }
 
 // Few knots have a pusher that's the only way to part of another's load, so this tries many.
-test "they are in knots of pushers that push themselves and each other" (seed: u64) {
+test "machines match the plain model in knots of pushers that push themselves and each other" (
+  seed: u64,
+) {
   expect_same_as_model(World.of(random_knot(seed)), 2)
 }
 
-test "they are in each corner of the world" (seed: u64, is_high: [Bool; 3]) {
+test "machines match the plain model in each corner of the world" (seed: u64, is_high: [Bool; 3]) {
   scene = each(Setting.tangle, Setting.yard).scene(seed)
   expect_same_as_model(World.of(cornered(scene, is_high)), 3)
 }
 
-test "they are in a world that has been run and edited, and in its contraptions" (seed: u64) {
+test "machines match the plain model in a world that has been run and edited, and its contraptions" (
+  seed: u64,
+) {
   set_time_limit(120s)
   var world = World.of(random_town(seed))
   for _ in 0..seed % 20 { _ = world.tick() }
