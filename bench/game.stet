@@ -2,6 +2,7 @@
 // depend on the order of a report's lists, so two builds can be compared by them.
 import pushers { Block, Direction, Fate, Jam, Placed, Position, Pusher, Report, World }
 import random
+import ./designs { crawler_with }
 
 const contraption_count = 20_000
 const tick_count = 2000
@@ -11,6 +12,10 @@ const spacing = 20
 // Each design is drawn flat and facing east.
 fn block_at(x: Int, z: Int, block: Block) -> Placed { Placed { at: Position(x, 0, z), block } }
 
+fn random_pusher(edit rng: random.Rng, facing: Direction, strength: Int = 12) -> Pusher {
+  Pusher { facing, period: 1 + rng.below(8), delay: rng.below(8), strength }
+}
+
 fn pusher_at(
   edit rng: random.Rng,
   x: Int,
@@ -18,8 +23,7 @@ fn pusher_at(
   facing: Direction,
   strength: Int = 12,
 ) -> Placed {
-  pusher = Pusher { facing, period: 1 + rng.below(8), delay: rng.below(8), strength }
-  block_at(x, z, :pusher(pusher))
+  block_at(x, z, :pusher(random_pusher(edit rng, facing, strength)))
 }
 
 fn sticky_sheet(length: Int, width: Int) -> List<Placed> {
@@ -27,9 +31,9 @@ fn sticky_sheet(length: Int, width: Int) -> List<Placed> {
 }
 
 fn crawler(edit rng: random.Rng) -> List<Placed> {
-  frame = [(0, 1), (0, 2), (1, 2), (2, 2), (3, 2), (3, 1), (3, 0)]
-  frame.map(((x, z)) => block_at(x, z, :sticky))
-    + [pusher_at(edit rng, 0, 0, :east), pusher_at(edit rng, 1, 0, :east)]
+  rear = random_pusher(edit rng, :east)
+  front = random_pusher(edit rng, :east)
+  crawler_with(0, 0, 0, rear, front, :frame_first)
 }
 
 fn shuttle(edit rng: random.Rng, length: Int, width: Int, strength: Int) -> List<Placed> {
@@ -40,7 +44,7 @@ fn shuttle(edit rng: random.Rng, length: Int, width: Int, strength: Int) -> List
 }
 
 fn deadlocked_pair(edit rng: random.Rng) -> List<Placed> {
-  pusher = Pusher { facing: :east, period: 1 + rng.below(8), delay: rng.below(8) }
+  pusher = random_pusher(edit rng, :east)
   [
     block_at(0, 0, :pusher(pusher)),
     block_at(1, 0, :slippery),

@@ -1,6 +1,7 @@
 // Times finding the machines of large levels, with their fates. The arguments are a watch, and the
 // levels to try if not all of them.
 import pushers { Direction, Position, Pusher, World }
+import ./designs { crawler, floor }
 
 type Level =
   // 10,000 crawlers on a slippery floor of 460,000 blocks.
@@ -19,14 +20,9 @@ fn put_pusher(edit world: World, at: Position, facing: Direction) {
 }
 
 fn crawlers_on_floor() -> World {
-  var world = World.new()
-  for i in 0..460_000 { world.place(Position(i / 400, -1, i % 400), :slippery) }
+  var world = World.of(floor(0, 0, 1150, 400))
   for i in 0..10_000 {
-    (left, back) = (i / 100 * 11, i % 100 * 4)
-    for x in [0, 1] { put_pusher(edit world, Position(left + x, 0, back), :east) }
-    for (x, z) in [(0, 1), (0, 2), (1, 2), (2, 2), (3, 2), (3, 1), (3, 0)] {
-      world.place(Position(left + x, 0, back + z), :sticky)
-    }
+    for each in crawler(i / 100 * 11, 0, i % 100 * 4) { world.place(each.at, each.block) }
   }
 
   world

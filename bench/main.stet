@@ -1,19 +1,15 @@
 // Times the package on crowded worlds. An argument sets how many contraptions each has.
-import pushers { Block, Count, Direction, Placed, Position, Pusher, World }
+import pushers { Block, Direction, Placed, Position, Pusher, World }
+import ./designs { crawler }
 
 const tick_count = 200
 
-fn pusher(x: Int, z: Int, facing: Direction, strength: Int = 12, shots: Count? = none) -> Placed {
-  Placed { at: Position(x, 0, z), block: :pusher(Pusher { facing, strength, shots }) }
+fn pusher(x: Int, z: Int, facing: Direction, strength: Int = 12) -> Placed {
+  Placed { at: Position(x, 0, z), block: :pusher(Pusher { facing, strength }) }
 }
 
 fn blocks(block: Block, cells: [(Int, Int)]) -> List<Placed> {
   cells.map(((x, z)) => Placed { at: Position(x, 0, z), block })
-}
-
-fn crawler(shots: Count? = none) -> List<Placed> {
-  frame = blocks(:sticky, [(0, 1), (0, 2), (1, 2), (2, 2), (3, 2), (3, 1), (3, 0)])
-  frame + [pusher(0, 0, :east, shots: shots), pusher(1, 0, :east, shots: shots)]
 }
 
 fn shuttle() -> List<Placed> {
@@ -84,8 +80,11 @@ fn main() -> u8 {
     }
   }
 
-  measure("crawlers", copies(crawler(), count))
-  measure("crawlers with a million shots", copies(crawler(1_000_000), count))
+  measure("crawlers", copies(crawler(0, 0, 0, order: :frame_first), count))
+  measure(
+    "crawlers with a million shots",
+    copies(crawler(0, 0, 0, 1_000_000, order: :frame_first), count),
+  )
   measure("shuttles", copies(shuttle(), count))
   measure("standoffs", copies(standoff(), count))
   measure("one cube", cube(count))

@@ -1,12 +1,10 @@
 // Times loads that are unlike the game's, so that tuning for one doesn't ruin the others.
 import pushers { Block, Direction, Placed, Position, Pusher, World }
 import random
+import ./designs { floor }
 
 fn crawler(x: Int, y: Int, z: Int, period: Int = 1) -> List<Placed> {
-  pusher: Block = :pusher(Pusher { facing: :east, period })
-  frame = [(0, 1), (0, 2), (1, 2), (2, 2), (3, 2), (3, 1), (3, 0)]
-  frame.map(((dx, dz)) => Placed { at: Position(x + dx, y, z + dz), block: :sticky })
-    + [0, 1].map(dx => Placed { at: Position(x + dx, y, z), block: pusher })
+  designs.crawler(x, y, z, period: period, order: :frame_first)
 }
 
 fn fleet(period: Int = 1) -> List<Placed> {
@@ -55,10 +53,8 @@ fn rubble(count: Int, width: Int) -> List<Placed> {
 
 // The floor joins all the crawlers into one contraption.
 fn crawlers_on_a_floor() -> Int {
-  floor =
-    List.filled_by(90_000, i => Placed { at: Position(i / 300, -1, i % 300), block: :slippery })
-  var world =
-    World.of(floor + List.filled_by(900, i => crawler(i / 30 * 10, 0, i % 30 * 10)).flatten())
+  crawlers = List.filled_by(900, i => crawler(i / 30 * 10, 0, i % 30 * 10)).flatten()
+  var world = World.of(floor(0, 0, 300, 300) + crawlers)
   var moves = 0
   for now in 0..500 {
     _ = world.remove(Position(now % 300, -1, now / 300))
@@ -70,7 +66,7 @@ fn crawlers_on_a_floor() -> Int {
 
 // Crawlers creep along a slab that's edited on every tick, so it never looks the same twice.
 fn busy_slab() -> Int {
-  slab = List.filled_by(3000, i => Placed { at: Position(i / 30, -1, i % 30), block: :slippery })
+  slab = floor(0, 0, 100, 30)
   var world = World.of(slab + List.filled_by(5, i => crawler(0, 0, 6 * i, 30 + i)).flatten())
   var moves = 0
   for now in 0..3000 {
