@@ -3,6 +3,7 @@
 import pushers { Placed, World }
 import random
 import ./designs { crawler, floor, large_floor, shuttle }
+import ./figures
 
 // A level that misses a frame is run again, up to this many times in all. A tick does the same work
 // in each round, so its least time leaves out the machine's own pauses.
@@ -82,9 +83,13 @@ fn main() -> u8 {
   }
 
   times.sort()
-  (median, slowest) = (times[times.size / 2], times[times.size - 1])
-  Console.print("{pushes} pushes and {jams} jams")
-  Console.print("checksum {checksum}")
-  Console.print("median {median.micros()} us, slowest {slowest.micros()} us")
+  figures.print(level.name, [
+    ("pushes", pushes),
+    ("jams", jams),
+    ("checksum", checksum),
+    ("median_us", times[times.size / 2].micros()),
+    ("slowest_us", times[times.size - 1].micros()),
+  ])
+
   0
 }

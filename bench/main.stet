@@ -1,6 +1,7 @@
 // Times the package on crowded worlds. An argument sets how many contraptions each has.
 import pushers { Block, Direction, Placed, Position, Pusher, World }
 import ./designs { crawler }
+import ./figures
 
 const tick_count = 200
 
@@ -59,15 +60,21 @@ fn measure(name: Str, take world: World) {
   }
 
   times.sort()
-  Console.print(
-    "{name}: {world.block_count()} blocks, {pushes / tick_count} pushes and {jams / tick_count} jams a tick"
-  )
-  Console.print("  tick: median {times[tick_count / 2]}, slowest {times[tick_count - 1]}")
-
   start = Clock.monotonic()
   fates = world.contraptions().map(each => each.fate(100))
   known = fates.count(fate => fate is not :unknown)
-  Console.print("  {known} of {fates.size} contraptions recognized in {Clock.monotonic() - start}")
+  fates_time = Clock.monotonic() - start
+
+  figures.print(name, [
+    ("blocks", world.block_count()),
+    ("pushes_per_tick", pushes / tick_count),
+    ("jams_per_tick", jams / tick_count),
+    ("median_us", times[tick_count / 2].micros()),
+    ("slowest_us", times[tick_count - 1].micros()),
+    ("contraptions", fates.size),
+    ("recognized", known),
+    ("fates_us", fates_time.micros()),
+  ])
 }
 
 fn main() -> u8 {
@@ -81,12 +88,9 @@ fn main() -> u8 {
   }
 
   measure("crawlers", copies(crawler(0, 0, 0, order: :frame_first), count))
-  measure(
-    "crawlers with a million shots",
-    copies(crawler(0, 0, 0, 1_000_000, order: :frame_first), count),
-  )
+  measure("crawlers_with_shots", copies(crawler(0, 0, 0, 1_000_000, order: :frame_first), count))
   measure("shuttles", copies(shuttle(), count))
   measure("standoffs", copies(standoff(), count))
-  measure("one cube", cube(count))
+  measure("cube", cube(count))
   0
 }
